@@ -20,9 +20,26 @@ pub data Options {
 pub unique type Batch<T: Owned> {
   pub readonly items: List<T>,
   pub readonly weight: Size,
-} must finish
+  item_weights: List<Weight>,
+} where 1 <= items.size == item_weights.size must finish
 
-type Entry<T: Owned> { item: T, weight: Weight }
+// How a batch went. Every case but the first means that none of its items was kept.
+pub type Outcome =
+  | accepted
+  | bad_content  // At least one item is invalid.
+  | try_again    // It failed for some other reason, such as a timeout or an outage.
+
+// What became of a batch's items.
+pub type Fate<T: Owned> = accepted(List<T>) | rejected(T, Reason) | requeued
+
+// Why an item was refused when it was sent on its own.
+pub type Reason = bad_content
+
+type Count = Size where it >= 1
+
+// An item that's waiting. Once it has been in a batch that failed, max_count is the most items that
+// its next batch may hold.
+type Entry<T: Owned> { item: T, weight: Weight, max_count: Count }
 
 pub type Tuner<T: Owned> { options: Options, queue: Deque<Entry<T>> }
 
@@ -37,7 +54,7 @@ pub fn Tuner.new(options: Options) -> Tuner<T> {
 pub fn Tuner.add(edit self, take item: T, weight: Size = 1) {
   claim identical(@waiting(), (old self).waiting() + [old item])
 
-  @queue.push_back(Entry { item, weight: max(weight, 1) })
+  @queue.push_back(Entry { item, weight: max(weight, 1), max_count: Size.largest() })
 }
 
 // Returns how many items are waiting, not counting those in batches that are out.
@@ -50,26 +67,86 @@ pub fn Tuner.waiting_count(self) -> Size {
 // Cuts a batch from the front of the queue, or returns none if nothing is waiting. An item that's
 // too heavy for any batch goes alone, since only the receiver can say that it's too large.
 pub fn Tuner.next_batch(edit self) -> Batch<T>? {
+  spec queued = (old @queue).items()
+
   claim (result is none) == ((old self).waiting().size == 0)
   claim if result is some(batch) {
     batch.items.size > 0 and identical(batch.items + @waiting(), (old self).waiting())
   }
 
+  claim if result is some(batch) {
+    every entry in queued[..batch.items.size] { batch.items.size <= entry.max_count }
+  }
+
   first = try @queue.pop_front()
-  var weight: Size = first.weight, items: List<T> = [take first.item]
-  while @queue.first() is some(next) and weight + next.weight <= @options.first_weight {
+  var weight: Size = first.weight, max_count = first.max_count
+  var item_weights: List<Weight> = [first.weight], items: List<T> = [take first.item]
+  while @queue.first() is some(next) {
+    invariant identical(@queue.items(), queued[items.size..])
+    invariant items.size <= max_count
+      and every entry in queued[..items.size] { max_count <= entry.max_count }
+
+    if items.size >= min(max_count, next.max_count) { break }
+    if weight + next.weight > @options.first_weight { break }
+
     entry = @queue.pop_front() else never
     weight += entry.weight
+    max_count = min(max_count, entry.max_count)
+    item_weights.push(entry.weight)
     items.push(take entry.item)
   }
 
-  Batch { items, weight }
+  Batch { items, weight, item_weights }
 }
 
-// Says that a batch was accepted, and returns its items.
-pub fn Tuner.report(edit self, take batch: Batch<T>) -> List<T> {
-  Batch { items, .. } = take batch
-  items
+// Says how a batch went, and returns what became of its items. A batch that failed goes back to the
+// front of the queue, to be offered in halves, unless it's one item that was refused.
+pub fn Tuner.report(edit self, take batch: Batch<T>, outcome: Outcome) -> Fate<T> {
+  spec sent = old batch.items
+
+  claim (result is :accepted(_)) == (outcome is :accepted)
+  claim (result is :rejected(_, _)) == (sent.size == 1 and outcome is :bad_content)
+
+  // Each item is either handed back or queued again, and never both.
+  claim match result {
+    :accepted(items) => identical(items, sent) and identical(@queue, old @queue)
+    :rejected(item, _) => identical([item], sent) and identical(@queue, old @queue)
+    :requeued => identical(@waiting(), sent + (old self).waiting())
+  }
+
+  Batch { items, item_weights, .. } = take batch
+  match outcome {
+    :accepted => :accepted(items)
+    :bad_content => @reject_or_split(items, item_weights, :bad_content)
+    :try_again => {
+      @requeue_in_halves(items, item_weights)
+      :requeued
+    }
+  }
+}
+
+fn Tuner.reject_or_split(
+  edit self,
+  take items: List<T>,
+  weights: [Weight],
+  reason: Reason,
+) -> Fate<T> {
+  require 1 <= items.size == weights.size
+
+  if items.size == 1 { return :rejected(items.remove(0), reason) }
+  @requeue_in_halves(items, weights)
+  :requeued
+}
+
+// The limit is kept with each item, so it holds however many other batches come back in between.
+fn Tuner.requeue_in_halves(edit self, take items: List<T>, weights: [Weight]) {
+  require 1 <= items.size == weights.size
+  claim identical(@waiting(), old items + (old self).waiting())
+
+  max_count = items.size.ceil_div(2)
+  while items.pop() is some(item) {
+    @queue.push_front(Entry { item, weight: weights[items.size], max_count })
+  }
 }
 
 // The items that are waiting, from the front of the queue to the back.
