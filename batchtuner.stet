@@ -7,8 +7,11 @@ pub module
 
 must only panic explicitly
 
+import ./ceiling { Ceiling }
+import ./weights
+
 // What an item or a batch weighs, in any unit that the caller likes, such as bytes or rows.
-pub type Weight = Size where it >= 1
+pub type Weight = weights.Weight
 
 pub data Options {
   // The most that a batch may weigh.
@@ -19,13 +22,14 @@ pub data Options {
 // only way to be rid of it is to report it, once.
 pub unique type Batch<T: Owned> {
   pub readonly items: List<T>,
-  pub readonly weight: Size,
+  pub readonly weight: Weight,
   item_weights: List<Weight>,
 } where 1 <= items.size == item_weights.size must finish
 
 // How a batch went. Every case but the first means that none of its items was kept.
 pub type Outcome =
   | accepted
+  | too_large
   | bad_content  // At least one item is invalid.
   | try_again    // It failed for some other reason, such as a timeout or an outage.
 
@@ -33,7 +37,7 @@ pub type Outcome =
 pub type Fate<T: Owned> = accepted(List<T>) | rejected(T, Reason) | requeued
 
 // Why an item was refused when it was sent on its own.
-pub type Reason = bad_content
+pub type Reason = too_large | bad_content
 
 type Count = Size where it >= 1
 
@@ -41,18 +45,19 @@ type Count = Size where it >= 1
 // its next batch may hold.
 type Entry<T: Owned> { item: T, weight: Weight, max_count: Count }
 
-pub type Tuner<T: Owned> { options: Options, queue: Deque<Entry<T>> }
+pub type Tuner<T: Owned> { options: Options, queue: Deque<Entry<T>>, ceiling: Ceiling }
 
 pub fn Tuner.new(options: Options) -> Tuner<T> {
-  claim result.waiting().size == 0
+  claim result.waiting().size == 0 and result.size_ceiling() is none
 
-  Tuner { options, queue: Deque() }
+  Tuner { options, queue: Deque(), ceiling: Ceiling.new() }
 }
 
 // Queues an item behind those that are waiting. A weight of 0 counts as 1, since even an empty item
 // costs something to send, and no limit on weight could bound a batch of weightless ones.
 pub fn Tuner.add(edit self, take item: T, weight: Size = 1) {
   claim identical(@waiting(), (old self).waiting() + [old item])
+  claim @size_ceiling() == (old self).size_ceiling()
 
   @queue.push_back(Entry { item, weight: max(weight, 1), max_count: Size.largest() })
 }
@@ -62,6 +67,18 @@ pub fn Tuner.waiting_count(self) -> Size {
   claim result == @waiting().size
 
   @queue.size
+}
+
+// Returns the greatest weight that's below every batch that was refused as too large, or none if
+// there hasn't been one. Only an item that's on its own is ever offered above it.
+pub fn Tuner.size_ceiling(self) -> Size? { @ceiling.weight() }
+
+// Lets batches grow past the ceiling again, as when the receiver's limit has been raised. The items
+// of batches that were already refused still go in smaller ones.
+pub fn Tuner.forget_size_ceiling(edit self) {
+  claim @size_ceiling() is none and identical(@queue, old @queue)
+
+  @ceiling = Ceiling.new()
 }
 
 // Cuts a batch from the front of the queue, or returns none if nothing is waiting. An item that's
@@ -78,16 +95,27 @@ pub fn Tuner.next_batch(edit self) -> Batch<T>? {
     every entry in queued[..batch.items.size] { batch.items.size <= entry.max_count }
   }
 
+  claim @size_ceiling() == (old self).size_ceiling()
+  claim if result is some(batch) {
+    batch.weight == queued[..batch.items.size].sum(entry => entry.weight)
+  }
+
+  claim if result is some(batch) and @size_ceiling() is some(highest) {
+    batch.weight <= highest or batch.items.size == 1
+  }
+
+  limit = min(@options.first_weight, @ceiling.limit())
   first = try @queue.pop_front()
-  var weight: Size = first.weight, max_count = first.max_count
+  var weight: Weight = first.weight, max_count = first.max_count
   var item_weights: List<Weight> = [first.weight], items: List<T> = [take first.item]
   while @queue.first() is some(next) {
     invariant identical(@queue.items(), queued[items.size..])
+    invariant weight == queued[..items.size].sum(entry => entry.weight)
     invariant items.size <= max_count
       and every entry in queued[..items.size] { max_count <= entry.max_count }
 
     if items.size >= min(max_count, next.max_count) { break }
-    if weight + next.weight > @options.first_weight { break }
+    if weight + next.weight > limit { break }
 
     entry = @queue.pop_front() else never
     weight += entry.weight
@@ -105,7 +133,7 @@ pub fn Tuner.report(edit self, take batch: Batch<T>, outcome: Outcome) -> Fate<T
   spec sent = old batch.items
 
   claim (result is :accepted(_)) == (outcome is :accepted)
-  claim (result is :rejected(_, _)) == (sent.size == 1 and outcome is :bad_content)
+  claim (result is :rejected(_, _)) == (sent.size == 1 and outcome is :too_large | :bad_content)
 
   // Each item is either handed back or queued again, and never both.
   claim match result {
@@ -114,9 +142,24 @@ pub fn Tuner.report(edit self, take batch: Batch<T>, outcome: Outcome) -> Fate<T
     :requeued => identical(@waiting(), sent + (old self).waiting())
   }
 
-  Batch { items, item_weights, .. } = take batch
+  // Only a refusal for size moves the ceiling.
+  claim if outcome is :too_large {
+    @size_ceiling() is some(highest)
+      and highest == min(old batch.weight - 1, (old self).size_ceiling() else Size.largest())
+  } else {
+    @size_ceiling() == (old self).size_ceiling()
+  }
+
+  Batch { items, weight, item_weights } = take batch
   match outcome {
-    :accepted => :accepted(items)
+    :accepted => {
+      @ceiling.record_accepted(weight)
+      :accepted(items)
+    }
+    :too_large => {
+      @ceiling.record_too_large(weight)
+      @reject_or_split(items, item_weights, :too_large)
+    }
     :bad_content => @reject_or_split(items, item_weights, :bad_content)
     :try_again => {
       @requeue_in_halves(items, item_weights)
@@ -128,24 +171,24 @@ pub fn Tuner.report(edit self, take batch: Batch<T>, outcome: Outcome) -> Fate<T
 fn Tuner.reject_or_split(
   edit self,
   take items: List<T>,
-  weights: [Weight],
+  item_weights: [Weight],
   reason: Reason,
 ) -> Fate<T> {
-  require 1 <= items.size == weights.size
+  require 1 <= items.size == item_weights.size
 
   if items.size == 1 { return :rejected(items.remove(0), reason) }
-  @requeue_in_halves(items, weights)
+  @requeue_in_halves(items, item_weights)
   :requeued
 }
 
 // The limit is kept with each item, so it holds however many other batches come back in between.
-fn Tuner.requeue_in_halves(edit self, take items: List<T>, weights: [Weight]) {
-  require 1 <= items.size == weights.size
+fn Tuner.requeue_in_halves(edit self, take items: List<T>, item_weights: [Weight]) {
+  require 1 <= items.size == item_weights.size
   claim identical(@waiting(), old items + (old self).waiting())
 
   max_count = items.size.ceil_div(2)
   while items.pop() is some(item) {
-    @queue.push_front(Entry { item, weight: weights[items.size], max_count })
+    @queue.push_front(Entry { item, weight: item_weights[items.size], max_count })
   }
 }
 

@@ -37,6 +37,11 @@ fn refuse_any(bad: [Int], items: [Int]) -> Outcome {
   if items.any(item => bad.has(item)) { :bad_content } else { :accepted }
 }
 
+// Answers as a receiver with a size limit.
+fn refuse_over(limit: Size, weight: Size) -> Outcome {
+  if weight > limit { :too_large } else { :accepted }
+}
+
 // Reports the next batch, and returns its items.
 fn answer_next(edit tuner: Tuner<Int>, outcome: Outcome) -> List<Int> {
   batch = tuner.next_batch() else panic("something is waiting")
@@ -93,4 +98,43 @@ test "an outage halves batches, but rejects nothing" {
   tries = List.filled_by(4, _ => answer_next(edit tuner, :try_again))
   expect tries == [[0, 1, 2, 3], [0, 1], [0], [0]]
   expect run(edit tuner, (_, _) => :accepted).accepted == [0, 1, 2, 3]
+}
+
+test "a batch that's too large is split, and the ceiling is remembered" {
+  var tuner = tuner_of([10; 20], Options { first_weight: 80 })
+  log = run(edit tuner, (_, weight) => refuse_over(45, weight))
+
+  // Each probe is halfway between the 40 that fits and the lightest refusal: 60, and then 50.
+  expect log.offered.map(batch => batch.size) == [8, 4, 4, 6, 3, 3, 5, 3, 3]
+  expect log.accepted == List.filled_by(20, index => index)
+  expect tuner.size_ceiling() == 49
+}
+
+test "an item that's too large on its own is rejected, and the rest get through" {
+  var tuner = tuner_of([1, 1, 50, 1, 1], Options { first_weight: 100 })
+  log = run(edit tuner, (_, weight) => refuse_over(10, weight))
+  expect log.accepted == [0, 1, 3, 4] and log.rejected == [(2, :too_large)]
+}
+
+test "an item above the ceiling is still offered, since its weight may be a poor estimate" {
+  var tuner = tuner_of([5, 5, 50], Options { first_weight: 10 })
+  expect answer_next(edit tuner, :too_large) == [0, 1]
+  expect accept_all(edit tuner) == [[0], [1], [2]]
+}
+
+test "bad content and outages leave the ceiling alone" {
+  var tuner = tuner_of([1; 16], Options { first_weight: 16 })
+  outcome: Outcome = each(:bad_content, :try_again)
+  _ = answer_next(edit tuner, outcome)
+  expect tuner.size_ceiling() is none
+  _ = answer_next(edit tuner, :too_large)
+  for _ in 0..5 { _ = answer_next(edit tuner, outcome) }
+  expect tuner.size_ceiling() == 7
+}
+
+test "forgetting the ceiling frees later batches, but doesn't rejoin the refused one" {
+  var tuner = tuner_of([1; 8], Options { first_weight: 4 })
+  _ = answer_next(edit tuner, :too_large)
+  tuner.forget_size_ceiling()
+  expect accept_all(edit tuner) == [[0, 1], [2, 3], [4, 5, 6, 7]]
 }

@@ -1,0 +1,38 @@
+// Searches for the receiver's size limit, which lies between the heaviest batch that it accepted
+// and the lightest that it refused as too large.
+
+must only panic explicitly
+
+import ./weights { Weight }
+
+// Each probe that fails wastes an upload, so the search stops within 1/16 of the limit.
+const precision = 16
+
+pub type Ceiling { highest: Size? = none, known_to_fit: Size = 0 }
+  where highest is none or highest is some(weight) and known_to_fit <= weight
+
+pub fn Ceiling.new() -> Ceiling { Ceiling {} }
+
+// Returns the greatest weight that no refusal has ruled out, or none before the first refusal.
+pub fn Ceiling.weight(self) -> Size? { @highest }
+
+// Returns the most that the next batch should weigh.
+pub fn Ceiling.limit(self) -> Size {
+  claim if @weight() is some(highest) { result <= highest }
+
+  highest = @highest else return Size.largest()
+  untried = highest - @known_to_fit
+  if untried <= highest / precision { @known_to_fit } else { @known_to_fit + untried.ceil_div(2) }
+}
+
+pub fn Ceiling.record_accepted(edit self, weight: Weight) {
+  // A batch can get through above the ceiling, if weights are only estimates. The refusal stands.
+  if @highest is some(highest) and weight > highest { return }
+  @known_to_fit = max(@known_to_fit, weight)
+}
+
+pub fn Ceiling.record_too_large(edit self, weight: Weight) {
+  // If a weight that used to fit no longer does, the limit has moved, and may be anywhere below.
+  if weight <= @known_to_fit { @known_to_fit = 0 }
+  @highest = min(@highest else Size.largest(), weight - 1)
+}

@@ -1,0 +1,40 @@
+test "the search for a limit ends just under it, after few refusals" (
+  limit: Weight,
+  first: Weight,
+) {
+  if first <= limit { return }
+
+  var ceiling = Ceiling.new(), refusals = 0
+  ceiling.record_too_large(first)
+  for _ in 0..70 {
+    weight = ceiling.limit()
+    if weight <= limit {
+      ceiling.record_accepted(weight)
+    } else {
+      ceiling.record_too_large(weight)
+      refusals += 1
+    }
+  }
+
+  expect limit - limit / 15 - 1 <= ceiling.limit() <= limit
+
+  // It halves until it's under the limit, and then needs at most five more tries.
+  expect F64(refusals) <= (F64(first) / F64(limit)).log2() + 5.0
+}
+
+test "a limit that has dropped is searched for again" {
+  var ceiling = Ceiling.new()
+  ceiling.record_accepted(1000)
+  ceiling.record_too_large(1001)
+  expect ceiling.limit() == 1000
+  ceiling.record_too_large(1000)
+  expect ceiling.weight() == 999 and ceiling.limit() == 500
+}
+
+test "late news of a heavier batch doesn't raise the ceiling" {
+  var ceiling = Ceiling.new()
+  ceiling.record_too_large(100)
+  ceiling.record_too_large(400)
+  ceiling.record_accepted(200)
+  expect ceiling.weight() == 99 and ceiling.limit() == 50
+}
