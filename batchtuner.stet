@@ -8,15 +8,22 @@ pub module
 must only panic explicitly
 
 import ./ceiling { Ceiling }
-import ./weights
+import ./timing { Timings }
+import ./weights { Count }
 
 // What an item or a batch weighs, in any unit that the caller likes, such as bytes or rows.
 pub type Weight = weights.Weight
 
+// What the tuner has learned of how long a batch takes.
+pub type Cost = timing.Cost
+
 pub data Options {
-  // The most that a batch may weigh.
+  // How long each batch should take.
+  target: Duration,
+
+  // The most that a batch may weigh until one has been timed.
   first_weight: Weight,
-}
+} where target > 0s
 
 // Items that are to be sent together. The batch owns them, and can't be copied or dropped, so the
 // only way to be rid of it is to report it, once.
@@ -28,7 +35,7 @@ pub unique type Batch<T: Owned> {
 
 // How a batch went. Every case but the first means that none of its items was kept.
 pub type Outcome =
-  | accepted
+  | accepted(Duration)  // This is how long it took.
   | too_large
   | bad_content  // At least one item is invalid.
   | try_again    // It failed for some other reason, such as a timeout or an outage.
@@ -39,18 +46,21 @@ pub type Fate<T: Owned> = accepted(List<T>) | rejected(T, Reason) | requeued
 // Why an item was refused when it was sent on its own.
 pub type Reason = too_large | bad_content
 
-type Count = Size where it >= 1
-
 // An item that's waiting. Once it has been in a batch that failed, max_count is the most items that
 // its next batch may hold.
 type Entry<T: Owned> { item: T, weight: Weight, max_count: Count }
 
-pub type Tuner<T: Owned> { options: Options, queue: Deque<Entry<T>>, ceiling: Ceiling }
+pub type Tuner<T: Owned> {
+  options: Options,
+  queue: Deque<Entry<T>>,
+  ceiling: Ceiling,
+  timings: Timings,
+}
 
 pub fn Tuner.new(options: Options) -> Tuner<T> {
   claim result.waiting().size == 0 and result.size_ceiling() is none
 
-  Tuner { options, queue: Deque(), ceiling: Ceiling.new() }
+  Tuner { options, queue: Deque(), ceiling: Ceiling.new(), timings: Timings.new(options.target) }
 }
 
 // Queues an item behind those that are waiting. A weight of 0 counts as 1, since even an empty item
@@ -68,6 +78,9 @@ pub fn Tuner.waiting_count(self) -> Size {
 
   @queue.size
 }
+
+// Returns the fitted overhead and cost per unit of weight, or none until a batch has been accepted.
+pub fn Tuner.cost(self) -> Cost? { @timings.cost }
 
 // Returns the greatest weight that's below every batch that was refused as too large, or none if
 // there hasn't been one. Only an item that's on its own is ever offered above it.
@@ -104,7 +117,7 @@ pub fn Tuner.next_batch(edit self) -> Batch<T>? {
     batch.weight <= highest or batch.items.size == 1
   }
 
-  limit = min(@options.first_weight, @ceiling.limit())
+  limit = min(@timings.limit() else @options.first_weight, @ceiling.limit())
   first = try @queue.pop_front()
   var weight: Weight = first.weight, max_count = first.max_count
   var item_weights: List<Weight> = [first.weight], items: List<T> = [take first.item]
@@ -132,7 +145,7 @@ pub fn Tuner.next_batch(edit self) -> Batch<T>? {
 pub fn Tuner.report(edit self, take batch: Batch<T>, outcome: Outcome) -> Fate<T> {
   spec sent = old batch.items
 
-  claim (result is :accepted(_)) == (outcome is :accepted)
+  claim (result is :accepted(_)) == (outcome is :accepted(_))
   claim (result is :rejected(_, _)) == (sent.size == 1 and outcome is :too_large | :bad_content)
 
   // Each item is either handed back or queued again, and never both.
@@ -152,7 +165,8 @@ pub fn Tuner.report(edit self, take batch: Batch<T>, outcome: Outcome) -> Fate<T
 
   Batch { items, weight, item_weights } = take batch
   match outcome {
-    :accepted => {
+    :accepted(elapsed) => {
+      @timings.record(items.size, weight, elapsed)
       @ceiling.record_accepted(weight)
       :accepted(items)
     }

@@ -5,6 +5,11 @@ fn tuner_of(weights: [Size], options: Options) -> Tuner<Int> {
   tuner
 }
 
+fn starting_at(first_weight: Weight) -> Options { Options { target: 1s, first_weight } }
+
+// An acceptance whose timing is ignored, which keeps batches at their first weight.
+const untimed: Outcome = :accepted(-1s)
+
 // What happened in an import.
 data Run {
   offered: List<List<Int>> = [],
@@ -29,17 +34,17 @@ fn run(edit tuner: Tuner<Int>, send: fn([Int], Size) -> Outcome) -> Run {
 }
 
 fn accept_all(edit tuner: Tuner<Int>) -> List<List<Int>> {
-  run(edit tuner, (_, _) => :accepted).offered
+  run(edit tuner, (_, _) => untimed).offered
 }
 
 // Answers as a receiver for which the given items are invalid.
 fn refuse_any(bad: [Int], items: [Int]) -> Outcome {
-  if items.any(item => bad.has(item)) { :bad_content } else { :accepted }
+  if items.any(item => bad.has(item)) { :bad_content } else { untimed }
 }
 
 // Answers as a receiver with a size limit.
 fn refuse_over(limit: Size, weight: Size) -> Outcome {
-  if weight > limit { :too_large } else { :accepted }
+  if weight > limit { :too_large } else { untimed }
 }
 
 // Reports the next batch, and returns its items.
@@ -51,24 +56,24 @@ fn answer_next(edit tuner: Tuner<Int>, outcome: Outcome) -> List<Int> {
 }
 
 test "items are cut by weight, in the order they were added" {
-  var tuner = tuner_of([4, 6, 1, 9, 1], Options { first_weight: 10 })
+  var tuner = tuner_of([4, 6, 1, 9, 1], starting_at(10))
   expect tuner.waiting_count() == 5
   expect accept_all(edit tuner) == [[0, 1], [2, 3], [4]]
   expect tuner.waiting_count() == 0
 }
 
 test "an item that's heavier than any batch goes alone" {
-  var tuner = tuner_of([1, Size.largest(), 1], Options { first_weight: 10 })
+  var tuner = tuner_of([1, Size.largest(), 1], starting_at(10))
   expect accept_all(edit tuner) == [[0], [1], [2]]
 }
 
 test "weightless items count as 1" {
-  var tuner = tuner_of([0, 0, 0], Options { first_weight: 2 })
+  var tuner = tuner_of([0, 0, 0], starting_at(2))
   expect accept_all(edit tuner) == [[0, 1], [2]]
 }
 
 test "a batch with bad content is halved until the bad item is alone" {
-  var tuner = tuner_of([1; 8], Options { first_weight: 8 })
+  var tuner = tuner_of([1; 8], starting_at(8))
   log = run(edit tuner, (items, _) => refuse_any([2], items))
   expect log.offered
     == [[0, 1, 2, 3, 4, 5, 6, 7], [0, 1, 2, 3], [0, 1], [2, 3], [2], [3], [4, 5, 6, 7]]
@@ -77,31 +82,31 @@ test "a batch with bad content is halved until the bad item is alone" {
 }
 
 test "when every item is bad, each is rejected once" {
-  var tuner = tuner_of([1; 5], Options { first_weight: 8 })
+  var tuner = tuner_of([1; 5], starting_at(8))
   log = run(edit tuner, (_, _) => :bad_content)
   expect log.accepted.is_empty() and log.rejected.map(((item, _)) => item) == [0, 1, 2, 3, 4]
 }
 
 test "items that are only bad together are all accepted" {
-  var tuner = tuner_of([1; 4], Options { first_weight: 4 })
+  var tuner = tuner_of([1; 4], starting_at(4))
   log = run(edit tuner, (items, _) => if items.has(0) and items.has(1) {
     :bad_content
   } else {
-    :accepted
+    untimed
   })
 
   expect log.accepted == [0, 1, 2, 3] and log.rejected.is_empty()
 }
 
 test "an outage halves batches, but rejects nothing" {
-  var tuner = tuner_of([1; 4], Options { first_weight: 4 })
+  var tuner = tuner_of([1; 4], starting_at(4))
   tries = List.filled_by(4, _ => answer_next(edit tuner, :try_again))
   expect tries == [[0, 1, 2, 3], [0, 1], [0], [0]]
-  expect run(edit tuner, (_, _) => :accepted).accepted == [0, 1, 2, 3]
+  expect run(edit tuner, (_, _) => untimed).accepted == [0, 1, 2, 3]
 }
 
 test "a batch that's too large is split, and the ceiling is remembered" {
-  var tuner = tuner_of([10; 20], Options { first_weight: 80 })
+  var tuner = tuner_of([10; 20], starting_at(80))
   log = run(edit tuner, (_, weight) => refuse_over(45, weight))
 
   // Each probe is halfway between the 40 that fits and the lightest refusal: 60, and then 50.
@@ -111,19 +116,19 @@ test "a batch that's too large is split, and the ceiling is remembered" {
 }
 
 test "an item that's too large on its own is rejected, and the rest get through" {
-  var tuner = tuner_of([1, 1, 50, 1, 1], Options { first_weight: 100 })
+  var tuner = tuner_of([1, 1, 50, 1, 1], starting_at(100))
   log = run(edit tuner, (_, weight) => refuse_over(10, weight))
   expect log.accepted == [0, 1, 3, 4] and log.rejected == [(2, :too_large)]
 }
 
 test "an item above the ceiling is still offered, since its weight may be a poor estimate" {
-  var tuner = tuner_of([5, 5, 50], Options { first_weight: 10 })
+  var tuner = tuner_of([5, 5, 50], starting_at(10))
   expect answer_next(edit tuner, :too_large) == [0, 1]
   expect accept_all(edit tuner) == [[0], [1], [2]]
 }
 
 test "bad content and outages leave the ceiling alone" {
-  var tuner = tuner_of([1; 16], Options { first_weight: 16 })
+  var tuner = tuner_of([1; 16], starting_at(16))
   outcome: Outcome = each(:bad_content, :try_again)
   _ = answer_next(edit tuner, outcome)
   expect tuner.size_ceiling() is none
@@ -133,8 +138,27 @@ test "bad content and outages leave the ceiling alone" {
 }
 
 test "forgetting the ceiling frees later batches, but doesn't rejoin the refused one" {
-  var tuner = tuner_of([1; 8], Options { first_weight: 4 })
+  var tuner = tuner_of([1; 8], starting_at(4))
   _ = answer_next(edit tuner, :too_large)
   tuner.forget_size_ceiling()
   expect accept_all(edit tuner) == [[0, 1], [2, 3], [4, 5, 6, 7]]
+}
+
+// Answers as a receiver that takes 200ms, and 1ms for each unit of weight.
+fn timed(weight: Size) -> Outcome { :accepted(200ms + weight * 1ms) }
+
+test "batches are cut to meet the target" {
+  var tuner = tuner_of([10; 3000], starting_at(each(10, 100, 5000)))
+  expect tuner.cost() is none
+  log = run(edit tuner, (_, weight) => timed(weight))
+  expect log.offered[8..log.offered.size - 1].all(batch => batch.size == 80)
+
+  cost = tuner.cost() else panic("batches were timed")
+  expect (cost.overhead_seconds - 0.2).abs() < 1e-9 and (cost.seconds_per_unit - 0.001).abs() < 1e-9
+}
+
+test "the ceiling holds batches back even when there's time for more" {
+  var tuner = tuner_of([10; 1000], starting_at(100))
+  log = run(edit tuner, (_, weight) => if weight > 300 { :too_large } else { timed(weight) })
+  expect log.offered[15..log.offered.size - 1].all(batch => 28 <= batch.size <= 30)
 }

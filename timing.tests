@@ -1,0 +1,105 @@
+import random
+
+data Receiver { overhead: Duration, per_item: Duration }
+
+const item_weight = 100
+
+// Each can meet a target of 1s with a whole number of items.
+const receivers: List<Receiver> = [
+  Receiver { overhead: 0s, per_item: 1ms },
+  Receiver { overhead: 200ms, per_item: 100us },
+  Receiver { overhead: 200ms, per_item: 10ms },
+  Receiver { overhead: 100ms, per_item: 4500us },
+  Receiver { overhead: 600ms, per_item: 1ms },
+  Receiver { overhead: 900ms, per_item: 1ms },
+]
+
+const too_slow = Receiver { overhead: 2s, per_item: 1ms }
+
+// Sends equal items toward a target of 1s, at most doubling each batch.
+type Sender { timings: Timings = Timings.new(1s), count: Count, rng: random.Rng = random.new(1) }
+
+// Returns what each batch would have taken without the noise, which is a share of that time.
+fn Sender.send(edit self, receiver: Receiver, batches: Int, noise: F64 = 0.0) -> List<Duration> {
+  var times = List<Duration>()
+  for _ in 0..batches {
+    time = receiver.overhead + @count * receiver.per_item
+    times.push(time)
+    seconds = time.float_seconds() * (1.0 + noise * (2.0 * @rng.float() - 1.0))
+    elapsed = Duration.from_float_seconds(seconds) else panic("it's a few seconds")
+    @timings.record(@count, @count * item_weight, elapsed)
+    limit = @timings.limit() else panic("a batch was timed")
+    @count = (limit / item_weight).clamp(1, 2 * @count)
+  }
+
+  times
+}
+
+fn timings_of(samples: [(Weight, Duration)]) -> Timings {
+  var timings = Timings.new(1s)
+  for (weight, elapsed) in samples { timings.record(weight, weight, elapsed) }
+  timings
+}
+
+test "one timing is all put down to weight" {
+  expect timings_of([]).limit() is none
+  expect timings_of([(100, 250ms)]).limit() == 400
+}
+
+test "two timings give the overhead and the cost per unit" {
+  timings = timings_of([(100, 300ms), (200, 400ms)])
+  cost = timings.cost else panic("batches were timed")
+  expect (cost.overhead_seconds - 0.2).abs() < 1e-9 and (cost.seconds_per_unit - 0.001).abs() < 1e-9
+  expect timings.limit() == 800
+}
+
+test "jitter between batches of nearly one weight isn't taken for overhead" {
+  expect timings_of([(1000, 1s), (1001, 990ms), (999, 1010ms)]).cost?.overhead_seconds == 0.0
+}
+
+test "batches that take no time set no limit, and a negative time is ignored" {
+  expect timings_of([(1, 0s), (2, 0s)]).limit() == Size.largest()
+  expect timings_of([(1, -1ms)]).limit() is none
+}
+
+test "from any first batch, it settles exactly on the target" {
+  var sender = Sender { count: each(1, 10, 100_000) }
+  times = sender.send(each(receivers), 100)
+  expect times[40..].all(time => time == 1s)
+}
+
+test "it settles again after the receiver changes" {
+  var sender = Sender { count: 10 }
+  _ = sender.send(each(receivers + [too_slow]), 60)
+  expect sender.send(each(receivers), 100)[30..].all(time => 980ms <= time <= 1010ms)
+}
+
+test "it recovers from a tenfold slowdown within a few batches" {
+  var sender = Sender { count: 10 }
+  _ = sender.send(Receiver { overhead: 200ms, per_item: 1ms }, 60)
+  times = sender.send(Receiver { overhead: 200ms, per_item: 10ms }, 30)
+  expect times[2..].all(time => time <= 2s) and times[10..].all(time => time <= 1050ms)
+}
+
+test "with timings that are off by up to 20%, batches average within 3% of the target" {
+  var sender = Sender { count: 1, rng: random.new(each(1, 2, 3, 4, 5)) }
+  times = sender.send(each(receivers), 240, noise: 0.2)[40..]
+  expect 970ms <= times.sum() / times.size <= 1030ms
+}
+
+test "when the overhead alone misses the target, batches take a quarter longer than it" {
+  var sender = Sender { count: each(1, 1000) }
+  expect sender.send(too_slow, 100)[20..].all(time => 2300ms <= time <= 2500ms)
+}
+
+test "items that really are slow are only tried in a pair once" {
+  var sender = Sender { count: 1 }
+  times = sender.send(Receiver { overhead: 0s, per_item: 600ms }, 100)
+  expect times.filter(time => time > 1s) == [1200ms]
+}
+
+test "the cost is finite and never negative, whatever the timings" (samples: [(Weight, Duration)]) {
+  cost = timings_of(samples).cost else return
+  expect cost.overhead_seconds.is_finite() and cost.overhead_seconds >= 0.0
+  expect cost.seconds_per_unit.is_finite() and cost.seconds_per_unit >= 0.0
+}
