@@ -8,11 +8,15 @@ pub module
 must only panic explicitly
 
 import ./ceiling { Ceiling }
+import ./growth { Growth, Offer }
 import ./timing { Timings }
 import ./weights { Count }
 
 // What an item or a batch weighs, in any unit that the caller likes, such as bytes or rows.
 pub type Weight = weights.Weight
+
+// A number above 1, with up to two decimal places.
+pub type Factor = growth.Factor
 
 // What the tuner has learned of how long a batch takes.
 pub type Cost = timing.Cost
@@ -23,6 +27,9 @@ pub data Options {
 
   // The most that a batch may weigh until one has been timed.
   first_weight: Weight,
+
+  // How many times heavier a batch may be than the one before it.
+  growth_factor: Factor = 2,
 } where target > 0s
 
 // Items that are to be sent together. The batch owns them, and can't be copied or dropped, so the
@@ -55,12 +62,19 @@ pub type Tuner<T: Owned> {
   queue: Deque<Entry<T>>,
   ceiling: Ceiling,
   timings: Timings,
+  growth: Growth,
 }
 
 pub fn Tuner.new(options: Options) -> Tuner<T> {
   claim result.waiting().size == 0 and result.size_ceiling() is none
 
-  Tuner { options, queue: Deque(), ceiling: Ceiling.new(), timings: Timings.new(options.target) }
+  Tuner {
+    options,
+    queue: Deque(),
+    ceiling: Ceiling.new(),
+    timings: Timings.new(options.target),
+    growth: Growth.new(options.growth_factor),
+  }
 }
 
 // Queues an item behind those that are waiting. A weight of 0 counts as 1, since even an empty item
@@ -117,10 +131,17 @@ pub fn Tuner.next_batch(edit self) -> Batch<T>? {
     batch.weight <= highest or batch.items.size == 1
   }
 
+  claim if result is some(batch) {
+    count = batch.items.size
+    (old @growth).permits(count, batch.weight, queued[count - 1].weight)
+      and @growth.follows(old @growth, count, batch.weight)
+  }
+
   limit = min(@timings.limit() else @options.first_weight, @ceiling.limit())
   first = try @queue.pop_front()
   var weight: Weight = first.weight, max_count = first.max_count
   var item_weights: List<Weight> = [first.weight], items: List<T> = [take first.item]
+  var left_out: Weight? = none
   while @queue.first() is some(next) {
     invariant identical(@queue.items(), queued[items.size..])
     invariant weight == queued[..items.size].sum(entry => entry.weight)
@@ -128,7 +149,11 @@ pub fn Tuner.next_batch(edit self) -> Batch<T>? {
       and every entry in queued[..items.size] { max_count <= entry.max_count }
 
     if items.size >= min(max_count, next.max_count) { break }
-    if weight + next.weight > limit { break }
+    if weight + next.weight > limit or @growth.is_ahead_of_reports(weight) { break }
+    if not @growth.has_room(Offer { count: items.size, weight }, next.weight) {
+      left_out = next.weight
+      break
+    }
 
     entry = @queue.pop_front() else never
     weight += entry.weight
@@ -137,6 +162,7 @@ pub fn Tuner.next_batch(edit self) -> Batch<T>? {
     items.push(take entry.item)
   }
 
+  @growth.record_offered(Offer { count: items.size, weight }, left_out)
   Batch { items, weight, item_weights }
 }
 
@@ -168,6 +194,7 @@ pub fn Tuner.report(edit self, take batch: Batch<T>, outcome: Outcome) -> Fate<T
     :accepted(elapsed) => {
       @timings.record(items.size, weight, elapsed)
       @ceiling.record_accepted(weight)
+      @growth.record_accepted(weight)
       :accepted(items)
     }
     :too_large => {

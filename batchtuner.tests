@@ -76,7 +76,7 @@ test "a batch with bad content is halved until the bad item is alone" {
   var tuner = tuner_of([1; 8], starting_at(8))
   log = run(edit tuner, (items, _) => refuse_any([2], items))
   expect log.offered
-    == [[0, 1, 2, 3, 4, 5, 6, 7], [0, 1, 2, 3], [0, 1], [2, 3], [2], [3], [4, 5, 6, 7]]
+    == [[0, 1, 2, 3, 4, 5, 6, 7], [0, 1, 2, 3], [0, 1], [2, 3], [2], [3], [4, 5], [6, 7]]
   expect log.accepted == [0, 1, 3, 4, 5, 6, 7]
   expect log.rejected == [(2, :bad_content)]
 }
@@ -161,4 +161,44 @@ test "the ceiling holds batches back even when there's time for more" {
   var tuner = tuner_of([10; 1000], starting_at(100))
   log = run(edit tuner, (_, weight) => if weight > 300 { :too_large } else { timed(weight) })
   expect log.offered[15..log.offered.size - 1].all(batch => 28 <= batch.size <= 30)
+}
+
+// Returns the number of items in each batch, for a receiver that takes no time.
+fn ramp(weights: [Size], first_weight: Weight, growth_factor: Factor) -> List<Size> {
+  var tuner = tuner_of(weights, Options { target: 1s, first_weight, growth_factor })
+  run(edit tuner, (_, _) => :accepted(0s)).offered.map(batch => batch.size)
+}
+
+test "batches grow by the chosen factor" {
+  expect ramp([1; 150], 10, 2) == [10, 20, 40, 80]
+  expect ramp([1; 475], 100, 1.5) == [100, 150, 225]
+  expect ramp([1; 111], 1, 10) == [1, 10, 100]
+}
+
+test "growth that's too small for a whole item is saved until it pays for one" {
+  expect ramp([1; 17], 1, 1.5) == [1, 1, 2, 3, 4, 6]
+  expect ramp([1; 12], 1, 1.1) == [1, 1, 1, 1, 1, 1, 1, 1, 1, 1, 2]
+}
+
+test "items sorted by weight don't get stuck in batches of one" {
+  expect ramp(List.filled_by(22, index => 1000 + index), 1000, 2) == [1, 1, 2, 3, 5, 9, 1]
+}
+
+test "after a bad item, batches grow back step by step" {
+  var tuner = tuner_of([1; 23], starting_at(8))
+  log = run(edit tuner, (items, _) => refuse_any([7], items))
+  expect log.offered.map(batch => batch.size) == [8, 4, 4, 2, 2, 1, 1, 2, 4, 8, 1]
+}
+
+test "batches that are taken together don't compound their growth" {
+  var tuner = tuner_of([1; 1000], starting_at(10))
+  _ = answer_next(edit tuner, :accepted(0s))
+  var batches = List<Batch<Int>>()
+  for _ in 0..4 {
+    batches.push(tuner.next_batch() else panic("items are waiting"))
+  }
+
+  weights = batches.map(batch => batch.weight)
+  for batch in take batches { _ = tuner.report(batch, :accepted(0s)) }
+  expect weights == [20, 21, 21, 21]
 }
