@@ -10,7 +10,7 @@ must only panic explicitly
 import ./ceiling { Ceiling }
 import ./growth { Growth, Offer }
 import ./timing { Timings }
-import ./weights { Count }
+import ./weights { Count, TotalWeight }
 
 // What an item or a batch weighs, in any unit that the caller likes, such as bytes or rows.
 pub type Weight = weights.Weight
@@ -60,10 +60,12 @@ type Entry<T: Owned> { item: T, weight: Weight, max_count: Count }
 pub type Tuner<T: Owned> {
   options: Options,
   queue: Deque<Entry<T>>,
+  waiting_weight: TotalWeight = 0,
   ceiling: Ceiling,
   timings: Timings,
   growth: Growth,
 }
+  claim @waiting_weight == @queue.items().sum(entry => entry.weight)
 
 pub fn Tuner.new(options: Options) -> Tuner<T> {
   claim result.waiting().size == 0 and result.size_ceiling() is none
@@ -83,7 +85,9 @@ pub fn Tuner.add(edit self, take item: T, weight: Size = 1) {
   claim identical(@waiting(), (old self).waiting() + [old item])
   claim @size_ceiling() == (old self).size_ceiling()
 
-  @queue.push_back(Entry { item, weight: max(weight, 1), max_count: Size.largest() })
+  entry = Entry { item, weight: max(weight, 1), max_count: Size.largest() }
+  @waiting_weight += entry.weight
+  @queue.push_back(entry)
 }
 
 // Returns how many items are waiting, not counting those in batches that are out.
@@ -91,6 +95,21 @@ pub fn Tuner.waiting_count(self) -> Size {
   claim result == @waiting().size
 
   @queue.size
+}
+
+// Says whether more is waiting than the next batch can hold. A caller that streams its items can
+// add them until this is true, and so neither holds them all nor sends batches that are part empty.
+pub fn Tuner.has_full_batch(self) -> Bool {
+  @waiting_weight > @weight_limit() or @growth.is_beyond_reach(@waiting_weight)
+}
+
+// Gives up on the items that are waiting, and returns them in order.
+pub fn Tuner.into_waiting(take self) -> List<T> {
+  claim identical(result, (old self).waiting())
+
+  var items = List<T>()
+  for entry in take @queue.into_list() { items.push(take entry.item) }
+  items
 }
 
 // Returns the fitted overhead and cost per unit of weight, or none until a batch has been accepted.
@@ -137,7 +156,7 @@ pub fn Tuner.next_batch(edit self) -> Batch<T>? {
       and @growth.follows(old @growth, count, batch.weight)
   }
 
-  limit = min(@timings.limit() else @options.first_weight, @ceiling.limit())
+  limit = @weight_limit()
   first = try @queue.pop_front()
   var weight: Weight = first.weight, max_count = first.max_count
   var item_weights: List<Weight> = [first.weight], items: List<T> = [take first.item]
@@ -162,8 +181,14 @@ pub fn Tuner.next_batch(edit self) -> Batch<T>? {
     items.push(take entry.item)
   }
 
+  @waiting_weight -= weight
   @growth.record_offered(Offer { count: items.size, weight }, left_out)
   Batch { items, weight, item_weights }
+}
+
+// Returns the most that the time target and the size ceiling allow.
+fn Tuner.weight_limit(self) -> Size {
+  min(@timings.limit() else @options.first_weight, @ceiling.limit())
 }
 
 // Says how a batch went, and returns what became of its items. A batch that failed goes back to the
@@ -229,6 +254,7 @@ fn Tuner.requeue_in_halves(edit self, take items: List<T>, item_weights: [Weight
 
   max_count = items.size.ceil_div(2)
   while items.pop() is some(item) {
+    @waiting_weight += item_weights[items.size]
     @queue.push_front(Entry { item, weight: item_weights[items.size], max_count })
   }
 }

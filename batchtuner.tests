@@ -202,3 +202,50 @@ test "batches that are taken together don't compound their growth" {
   for batch in take batches { _ = tuner.report(batch, :accepted(0s)) }
   expect weights == [20, 21, 21, 21]
 }
+
+test "streaming gives the same batches as adding everything first" (
+  weights: List<u8>,
+  is_slow: Bool,
+) {
+  options = Options {
+    target: 500ms,
+    first_weight: 100,
+    growth_factor: if is_slow { 1.2 } else { 2 },
+  }
+
+  var loaded = tuner_of(weights.map(weight => Size(weight)), options)
+  expected = run(edit loaded, (_, weight) => timed(weight)).offered
+
+  var tuner = Tuner<Int>.new(options), offered = List<List<Int>>()
+  for index, weight in weights {
+    tuner.add(index, weight)
+    while tuner.has_full_batch() and tuner.next_batch() is some(batch) {
+      offered.push(batch.items)
+      outcome = timed(batch.weight)
+      _ = tuner.report(batch, outcome)
+    }
+  }
+
+  expect offered + run(edit tuner, (_, weight) => timed(weight)).offered == expected
+}
+
+test "a batch is full once an item is waiting that it has no room for" {
+  var tuner = tuner_of([4, 6], starting_at(10))
+  expect not tuner.has_full_batch()
+  tuner.add(2, 1)
+  expect tuner.has_full_batch()
+
+  // There's now time for any weight, so growth is the limit.
+  _ = answer_next(edit tuner, :accepted(0s))
+  tuner.add(3, 19)
+  expect not tuner.has_full_batch()
+  tuner.add(4, 1)
+  expect tuner.has_full_batch()
+}
+
+test "giving up returns the items that are left" {
+  var tuner = tuner_of([1; 5], starting_at(2))
+  _ = answer_next(edit tuner, untimed)
+  _ = answer_next(edit tuner, :try_again)
+  expect tuner.into_waiting() == [2, 3, 4]
+}
