@@ -83,7 +83,9 @@ pub fn Tuner.new(options: Options) -> Tuner<T> {
 // costs something to send, and no limit on weight could bound a batch of weightless ones.
 pub fn Tuner.add(edit self, take item: T, weight: Size = 1) {
   claim identical(@waiting(), (old self).waiting() + [old item])
-  claim @size_ceiling() == (old self).size_ceiling()
+  claim @queue.items()[@queue.size - 1].weight == max(weight, 1)
+  claim identical(@queue.items()[..@queue.size - 1], (old @queue).items())
+  claim @size_ceiling() == (old self).size_ceiling() and @growth == old @growth
 
   entry = Entry { item, weight: max(weight, 1), max_count: Size.largest() }
   @waiting_weight += entry.weight
@@ -122,7 +124,7 @@ pub fn Tuner.size_ceiling(self) -> Size? { @ceiling.weight() }
 // Lets batches grow past the ceiling again, as when the receiver's limit has been raised. The items
 // of batches that were already refused still go in smaller ones.
 pub fn Tuner.forget_size_ceiling(edit self) {
-  claim @size_ceiling() is none and identical(@queue, old @queue)
+  claim @size_ceiling() is none and identical(@queue, old @queue) and @growth == old @growth
 
   @ceiling = Ceiling.new()
 }
@@ -132,20 +134,26 @@ pub fn Tuner.forget_size_ceiling(edit self) {
 pub fn Tuner.next_batch(edit self) -> Batch<T>? {
   spec queued = (old @queue).items()
 
+  // A batch is the front of the queue, and the rest stays as it was.
   claim (result is none) == ((old self).waiting().size == 0)
+  claim if result is none { identical(@queue.items(), queued) and @growth == old @growth }
   claim if result is some(batch) {
-    batch.items.size > 0 and identical(batch.items + @waiting(), (old self).waiting())
+    batch.items.size > 0
+      and identical(batch.items + @waiting(), (old self).waiting())
+      and identical(@queue.items(), queued[batch.items.size..])
   }
 
+  // Items that were halved stay halved.
   claim if result is some(batch) {
     every entry in queued[..batch.items.size] { batch.items.size <= entry.max_count }
   }
 
-  claim @size_ceiling() == (old self).size_ceiling()
   claim if result is some(batch) {
     batch.weight == queued[..batch.items.size].sum(entry => entry.weight)
+      and batch.item_weights == queued[..batch.items.size].map(entry => entry.weight)
   }
 
+  claim @size_ceiling() == (old self).size_ceiling()
   claim if result is some(batch) and @size_ceiling() is some(highest) {
     batch.weight <= highest or batch.items.size == 1
   }
@@ -204,7 +212,20 @@ pub fn Tuner.report(edit self, take batch: Batch<T>, outcome: Outcome) -> Fate<T
     :accepted(items) => identical(items, sent) and identical(@queue, old @queue)
     :rejected(item, _) => identical([item], sent) and identical(@queue, old @queue)
     :requeued => identical(@waiting(), sent + (old self).waiting())
+      and identical(@queue.items()[sent.size..], (old @queue).items())
   }
+
+  // Items that go back keep their weights, and their next batch is at most half as long.
+  claim if result is :requeued {
+    every i in 0..sent.size {
+      @queue.items()[i].weight == (old batch.item_weights)[i]
+        and @max_count_at(i) == (sent.size + 1) / 2
+    }
+  }
+
+  // A report can't loosen the limit on growth.
+  claim @growth.previous == old @growth.previous and @growth.factor == old @growth.factor
+  claim @growth.saved_hundredths == old @growth.saved_hundredths
 
   // Only a refusal for size moves the ceiling.
   claim if outcome is :too_large {
@@ -251,9 +272,19 @@ fn Tuner.reject_or_split(
 fn Tuner.requeue_in_halves(edit self, take items: List<T>, item_weights: [Weight]) {
   require 1 <= items.size == item_weights.size
   claim identical(@waiting(), old items + (old self).waiting())
+  claim identical(@queue.items()[item_weights.size..], (old @queue).items())
+  claim every i in 0..item_weights.size {
+    @queue.items()[i].weight == item_weights[i]
+      and @queue.items()[i].max_count == (item_weights.size + 1) / 2
+  }
 
   max_count = items.size.ceil_div(2)
   while items.pop() is some(item) {
+    invariant every i in 0..item_weights.size - items.size {
+      @queue.items()[i].weight == item_weights[items.size + i]
+        and @queue.items()[i].max_count == max_count
+    }
+
     @waiting_weight += item_weights[items.size]
     @queue.push_front(Entry { item, weight: item_weights[items.size], max_count })
   }
@@ -261,3 +292,8 @@ fn Tuner.requeue_in_halves(edit self, take items: List<T>, item_weights: [Weight
 
 // The items that are waiting, from the front of the queue to the back.
 pub spec fn Tuner.waiting(self) -> List<T> { @queue.items().map(entry => entry.item) }
+
+// The most items that may be in a batch with the one at this position, or 0 if there's none there.
+pub spec fn Tuner.max_count_at(self, position: Int) -> Int {
+  if 0 <= position < @queue.size { @queue.items()[position].max_count } else { 0 }
+}
