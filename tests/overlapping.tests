@@ -1,0 +1,146 @@
+// Imports with several batches out at once, judged only by what a user of the package can see.
+
+import batchtuner { Batch, Factor, Fate, Options, Outcome, Tuner }
+import tasks
+
+type Step =
+  | add(List<u8>)
+  | take_batch
+  | report(u8, Outcome)  // The number picks one of the batches that are out.
+  | forget_ceiling
+
+// Watches an import, and expects the spec's rules of everything that it sees. An item is its own
+// position in weights.
+type Referee {
+  factor: Factor,
+  weights: List<Int> = [],
+  settled: Set<Int> = Set(),
+  refused: List<List<Int>> = [],
+  previous: (Int, Int)? = none,  // The last batch's count and weight.
+  unused: Int = 0,  // Growth that earlier batches were allowed but didn't use, in hundredths.
+}
+
+fn Referee.see_batch(edit self, items: [Int], weight: Int) {
+  expect not items.is_empty() and weight == items.sum(item => @weights[item])
+  expect not items.any(item => @settled.has(item))
+  expect not @refused.any(batch => batch.size > 1 and batch.all(item => items.has(item)))
+
+  if @previous is some((previous_count, previous_weight)) {
+    allowed = previous_weight * @factor.units
+    if 100 * weight > allowed and items.size > 1 {
+      expect items.size <= previous_count + 1
+      expect 100 * (weight - @weights[items[items.size - 1]]) <= allowed
+      expect 100 * weight <= allowed + @unused
+    }
+
+    @unused = max(@unused + allowed - 100 * weight, 0)
+  }
+
+  @previous = (items.size, weight)
+}
+
+fn Referee.report(edit self, edit tuner: Tuner<Int>, take batch: Batch<Int>, outcome: Outcome) {
+  sent = copy batch.items
+  weight = batch.weight
+  ceiling = tuner.size_ceiling()
+  match tuner.report(batch, outcome) {
+    :accepted(items) => {
+      expect outcome is :accepted(_) and items == sent
+      for item in items { expect @settled.add(item) }
+    }
+    :rejected(item, reason) => {
+      expect sent == [item] and @settled.add(item)
+      expect (outcome, reason) is (:too_large, :too_large) | (:bad_content, :bad_content)
+    }
+    :requeued => {
+      expect outcome is not :accepted(_)
+      @refused.push(sent)
+    }
+  }
+
+  if outcome is :too_large {
+    expect tuner.size_ceiling() == min(weight - 1, ceiling else weight)
+  } else {
+    expect tuner.size_ceiling() == ceiling
+  }
+}
+
+test "the rules hold in whatever order batches are taken and reported" (
+  steps: List<Step>,
+  first: u8,
+) {
+  growth_factor: Factor = each(1.01, 1.5, 2, 10)
+  var tuner = Tuner<Int>.new(Options { target: 1s, first_weight: Int(first) + 1, growth_factor })
+  var referee = Referee { factor: growth_factor }, out = List<Batch<Int>>()
+  for step in steps {
+    match step {
+      :add(weights) => for weight in weights {
+        tuner.add(referee.weights.size, weight)
+        referee.weights.push(max(weight, 1))
+      }
+      :take_batch => if tuner.next_batch() is some(batch) {
+        referee.see_batch(batch.items, batch.weight)
+        expect batch.items.size == 1 or batch.weight <= (tuner.size_ceiling() else batch.weight)
+        out.push(batch)
+      }
+      :report(pick, outcome) => if not out.is_empty() {
+        batch = out.remove(Int(pick) % out.size)
+        referee.report(edit tuner, batch, outcome)
+      }
+      :forget_ceiling => tuner.forget_size_ceiling()
+    }
+  }
+
+  for batch in take out { referee.report(edit tuner, batch, :bad_content) }
+  while tuner.next_batch() is some(batch) {
+    referee.see_batch(batch.items, batch.weight)
+    referee.report(edit tuner, batch, :accepted(100ms))
+  }
+
+  expect referee.settled.size == referee.weights.size
+}
+
+type Rows { tuner: Tuner<Int> }
+
+fn Rows.next_batch(edit self) -> Batch<Int>? { @tuner.next_batch() }
+
+fn Rows.report(edit self, take batch: Batch<Int>, outcome: Outcome) -> Fate<Int> {
+  @tuner.report(batch, outcome)
+}
+
+shared port Import = Rows { next_batch, report }
+
+fn is_bad(row: Int) -> Bool { row % 97 == 13 }
+
+// Returns the rows that this worker saw settled, each with whether it was accepted. A worker that
+// puts a batch back carries on, so the last one to stop leaves nothing waiting.
+fn work() -> List<(Int, Bool)> {
+  var settled = List<(Int, Bool)>()
+  while Import.next_batch() is some(batch) {
+    started = Clock.monotonic()
+    _ = tasks.sleep(50ms + batch.weight * 1ms)
+    outcome: Outcome = if batch.weight > 300 {
+      :too_large
+    } else if batch.items.any(is_bad) {
+      :bad_content
+    } else {
+      :accepted(Clock.monotonic() - started)
+    }
+
+    match Import.report(batch, outcome) {
+      :accepted(rows) => settled.extend(rows.map(row => (row, true)))
+      :rejected(row, _) => settled.push((row, false))
+      :requeued => {}
+    }
+  }
+
+  settled
+}
+
+test "four tasks that share a tuner settle each row once, and reject just the bad ones" {
+  var tuner = Tuner<Int>.new(Options { target: 1s, first_weight: 50 })
+  for row in 0..2000 { tuner.add(row, 1 + row % 9) }
+  by_worker = with Import = Rows { tuner } { tasks.map_index(4, _ => work()) }
+  expect by_worker.all(settled => not settled.is_empty())
+  expect by_worker.join([]).sorted() == List.filled_by(2000, row => (row, not is_bad(row)))
+}
