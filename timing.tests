@@ -81,6 +81,15 @@ test "it recovers from a tenfold slowdown within a few batches" {
   expect times[2..].all(time => time <= 2s) and times[10..].all(time => time <= 1050ms)
 }
 
+test "one long stall shrinks batches for a while, and never makes them late" {
+  var sender = Sender { count: 10 }
+  receiver = each(receivers)
+  _ = sender.send(receiver, 60)
+  _ = sender.send(Receiver { ..receiver, overhead: 60s }, 1)
+  times = sender.send(receiver, 60)
+  expect times.all(time => time <= 1010ms) and times[30..].all(time => time >= 980ms)
+}
+
 test "with timings that are off by up to 20%, batches average within 3% of the target" {
   var sender = Sender { count: 1, rng: random.new(each(1, 2, 3, 4, 5)) }
   times = sender.send(each(receivers), 240, noise: 0.2)[40..]
