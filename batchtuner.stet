@@ -69,6 +69,7 @@ pub type Tuner<T: Owned> {
 
 pub fn Tuner.new(options: Options) -> Tuner<T> {
   claim result.waiting().size == 0 and result.size_ceiling() is none
+  claim result.growth.factor == options.growth_factor and result.growth.saved_hundredths == 0
 
   Tuner {
     options,
