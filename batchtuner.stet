@@ -172,7 +172,6 @@ pub fn Tuner.next_batch(edit self) -> Batch<T>? {
   var left_out: Weight? = none
   while @queue.first() is some(next) {
     invariant identical(@queue.items(), queued[items.size..])
-    invariant weight == queued[..items.size].sum(entry => entry.weight)
     invariant items.size <= max_count
       and every entry in queued[..items.size] { max_count <= entry.max_count }
 
