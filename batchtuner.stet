@@ -57,7 +57,8 @@ pub type Reason = too_large | bad_content
 // its next batch may hold.
 type Entry<T: Owned> { item: T, weight: Weight, max_count: Count }
 
-pub type Tuner<T: Owned> {
+// A tuner can't be copied, since both copies would then offer the items that were waiting.
+pub unique type Tuner<T: Owned> {
   options: Options,
   queue: Deque<Entry<T>>,
   waiting_weight: TotalWeight = 0,

@@ -1,5 +1,5 @@
 #!/bin/sh
-# A program that loses a batch, or reports one twice, mustn't compile.
+# A program that loses a batch, reports one twice or uses a spent tuner mustn't compile.
 set -e
 mkdir -p tmp
 
@@ -30,3 +30,4 @@ refuse() {
 build '_ = tuner.report(batch, :too_large)'
 refuse 'Console.print("{batch.weight}")' not-finished
 refuse '_ = tuner.report(batch, :try_again); _ = tuner.report(batch, :try_again)' use-after-move
+refuse '_ = tuner.into_waiting(); _ = tuner.report(batch, :try_again)' use-after-move
