@@ -1,0 +1,87 @@
+// How batches recover from misleading timings, judged only by what a user of the package can see.
+// The target is 1s, and each item weighs 1.
+
+import batchtuner { Batch, Factor, Options, Tuner, Weight }
+
+data Receiver { overhead: Duration, per_item: Duration = 1ms }
+
+fn Receiver.time_for(self, count: Size) -> Duration { @overhead + count * @per_item }
+
+// An import that never runs out of items. It keeps the size of each batch that it has taken.
+type Import { tuner: Tuner<Int>, sizes: List<Size> = [] }
+
+fn Import.new(first_weight: Weight, growth_factor: Factor = 2) -> Import {
+  Import { tuner: Tuner<Int>.new(Options { target: 1s, first_weight, growth_factor }) }
+}
+
+fn Import.next_batch(edit self) -> Batch<Int> {
+  while not @tuner.has_full_batch() { @tuner.add(0) }
+  batch = @tuner.next_batch() else panic("items are waiting")
+  @sizes.push(batch.items.size)
+  batch
+}
+
+// Sends batches one at a time, and accepts each. time_of gets the batch's number and its size.
+fn Import.send(edit self, batches: Size, time_of: fn(Int, Size) -> Duration) {
+  for _ in 0..batches {
+    batch = @next_batch()
+    elapsed = time_of(@sizes.size, batch.items.size)
+    _ = @tuner.report(batch, :accepted(elapsed))
+  }
+}
+
+fn Import.send_steadily(edit self, batches: Size, receiver: Receiver) {
+  @send(batches, (_, size) => receiver.time_for(size))
+}
+
+// Returns the sizes of this batch and the later ones. Batches are numbered from 1.
+fn Import.sizes_from(self, number: Int) -> List<Size> { copy @sizes[number - 1..] }
+
+// Expects the reported cost to be within 5%, or for a small overhead, within 10ms.
+fn Import.expect_cost_of(self, receiver: Receiver) {
+  cost = @tuner.cost() else panic("batches were timed")
+  overhead = receiver.overhead.float_seconds()
+  expect (cost.overhead_seconds - overhead).abs() <= max(0.05 * overhead, 0.01)
+  expect 0.95 <= cost.seconds_per_unit / receiver.per_item.float_seconds() <= 1.05
+}
+
+// Sends 300 batches, of which the one with this number takes longer.
+fn with_slow_answer(receiver: Receiver, first_weight: Weight, slow: Int, by: Duration) -> Import {
+  var run = Import.new(first_weight)
+  run.send(300, (number, size) => receiver.time_for(size) + if number == slow { by } else { 0s })
+  run
+}
+
+test "batches and the cost recover from a slow first answer" {
+  receiver = Receiver { overhead: 600ms }
+  run = with_slow_answer(receiver, first_weight: 10, slow: 1, by: 5s)
+  expect run.sizes_from(61).all(size => 380 <= size <= 410)
+  run.expect_cost_of(receiver)
+}
+
+test "batches recover when the first pair is a little slow" {
+  run = with_slow_answer(Receiver { overhead: 800ms }, first_weight: 1, slow: 2, by: 300ms)
+  expect run.sizes_from(62).all(size => 180 <= size <= 210)
+}
+
+test "batches recover when a slow answer has left them at a few items" {
+  run = with_slow_answer(Receiver { overhead: 800ms }, first_weight: 100, slow: 1, by: 30s)
+  expect run.sizes_from(61).all(size => 180 <= size <= 210)
+}
+
+test "batches recover from a slow answer when the overhead misses the target" {
+  run = with_slow_answer(Receiver { overhead: 1500ms }, first_weight: 10, slow: 1, by: 5s)
+  expect run.sizes_from(61).all(size => 200 <= size <= 400)
+}
+
+test "items that really are slow go alone, apart from a rare pair" {
+  var run = Import.new(first_weight: 1)
+  run.send_steadily(1000, Receiver { overhead: 0s, per_item: 600ms })
+  expect run.sizes.all(size => size <= 2) and run.sizes.count(size => size == 1) >= 900
+}
+
+test "with no slow answer, batches settle on the target and stay there" {
+  var run = Import.new(first_weight: 10)
+  run.send_steadily(300, Receiver { overhead: 600ms })
+  expect run.sizes_from(10).all(size => size == 400)
+}
