@@ -7,15 +7,18 @@ data Receiver { overhead: Duration, per_item: Duration = 1ms }
 
 fn Receiver.time_for(self, count: Size) -> Duration { @overhead + count * @per_item }
 
-// An import that never runs out of items. It keeps the size of each batch that it has taken.
+// An import that always has more items. It keeps the size of each batch that it has taken.
 type Import { tuner: Tuner<Int>, sizes: List<Size> = [] }
 
 fn Import.new(first_weight: Weight, growth_factor: Factor = 2) -> Import {
   Import { tuner: Tuner<Int>.new(Options { target: 1s, first_weight, growth_factor }) }
 }
 
+// Timings that don't rise with size would double batches without end.
+const most_waiting = 4000
+
 fn Import.next_batch(edit self) -> Batch<Int> {
-  while not @tuner.has_full_batch() { @tuner.add(0) }
+  while not @tuner.has_full_batch() and @tuner.waiting_count() < most_waiting { @tuner.add(0) }
   batch = @tuner.next_batch() else panic("items are waiting")
   @sizes.push(batch.items.size)
   batch
@@ -84,4 +87,69 @@ test "with no slow answer, batches settle on the target and stay there" {
   var run = Import.new(first_weight: 10)
   run.send_steadily(300, Receiver { overhead: 600ms })
   expect run.sizes_from(10).all(size => size == 400)
+}
+
+type OverheadMs = Int where 0 <= it <= 3000
+type ItemMs = Int where 3 <= it <= 1500
+type FirstWeight = Int where 1 <= it <= 1000
+
+fn receiver_of(overhead: OverheadMs, per_item: ItemMs) -> Receiver {
+  Receiver { overhead: overhead * 1ms, per_item: per_item * 1ms }
+}
+
+// Returns the number of items that the rules call for.
+fn Receiver.suitable_size(self) -> Int {
+  spare = if @overhead < 1s { 1s - @overhead } else { @overhead / 4 }
+  max(spare.micros() / @per_item.micros(), 1)
+}
+
+// Expects batches that are within 5% of the suitable size, give or take an item for a rare trial.
+fn Import.expect_to_suit(edit self, receiver: Receiver) {
+  first = @sizes.size + 1
+  @send_steadily(40, receiver)
+  suitable = receiver.suitable_size()
+  misses = @sizes_from(first).map(size => (size - suitable).abs())
+  expect misses.all(miss => miss <= suitable / 20 + 1)
+  expect misses.count(miss => miss > suitable / 20) <= 4
+  @expect_cost_of(receiver)
+}
+
+type Stretch = Int where 1 <= it <= 20
+
+type Episode =
+  | one_answer(u16)  // It takes this many milliseconds, whatever the batch.
+  | other_receiver(OverheadMs, ItemMs, Stretch)
+
+type Past = List<Episode> where it.size <= 6
+
+test "whatever the past timings, 60 steady batches restore the size and the cost" (
+  past: Past,
+  first_weight: FirstWeight,
+  overhead: OverheadMs,
+  per_item: ItemMs,
+) {
+  var run = Import.new(first_weight, growth_factor: each(1.5, 2))
+  for episode in past {
+    match episode {
+      :one_answer(ms) => run.send(1, (_, _) => Int(ms) * 1ms)
+      :other_receiver(a, b, batches) => run.send_steadily(batches, receiver_of(a, b))
+    }
+  }
+
+  receiver = receiver_of(overhead, per_item)
+  run.send_steadily(60, receiver)
+  run.expect_to_suit(receiver)
+}
+
+// Drawn timings seldom lie on a believable line, as those around one slow answer do.
+test "one slow answer at any point is forgotten within 60 batches" {
+  receiver = Receiver { overhead: each(200ms, 800ms, 950ms, 1s, 1500ms), per_item: 5ms }
+  slow = each(1, 2, 3, 5, 18, 40)
+  by: Duration = each(100ms, 1s, 30s)
+  var run = Import.new(first_weight: each(1, 30, 500))
+  run.send(slow + 59, (number, size) => {
+    receiver.time_for(size) + if number == slow { by } else { 0s }
+  })
+
+  run.expect_to_suit(receiver)
 }
