@@ -7,6 +7,7 @@
 
 must only panic explicitly
 
+import ./line { Line, Sample }
 import ./weights { Count, Weight }
 
 // How many of the latest batches the line is fitted to.
@@ -14,9 +15,6 @@ const window = 16
 
 // How much a timing counts toward the cost per unit, compared with the one after it.
 const decay = 0.6
-
-// A line is trusted if its overhead's standard error is within this share of a typical timing.
-const tolerated_error = 0.1
 
 // Timings are taken to vary by at least this share, since any two fit a line perfectly.
 const least_noise = 0.02
@@ -41,8 +39,6 @@ fn Cost.weight_for(self, target: Duration) -> Size {
   seconds = if spare > 0.0 { spare } else { @overhead_seconds / 4.0 }
   (seconds / @seconds_per_unit * rounding_slack).to_int_clamped(0, Size.largest())
 }
-
-data Sample { count: Count, weight: F64, seconds: F64 }
 
 pub type Timings {
   target: Duration,
@@ -81,7 +77,8 @@ pub fn Timings.record(edit self, count: Count, weight: Weight, elapsed: Duration
   if @samples.size >= window { @samples.remove(0) }
   @samples.push(Sample { count, weight: F64(weight), seconds: elapsed.float_seconds() })
 
-  fitted = fitted_overhead(@samples)
+  line = Line.through(@samples)
+  fitted: F64? = if line.is_trusted(least_noise) { line.overhead } else { none }
   @has_fitted = @has_fitted or fitted is not none
   seconds = recent_mean(@samples, sample => sample.seconds)
   overhead_seconds = min(fitted else @assumed_overhead(), seconds)
@@ -99,29 +96,6 @@ fn Timings.assumed_overhead(self) -> F64 {
   // Giving up on the target would confirm itself, since equal batches never show that the overhead
   // has dropped. Doubting it varies their weights until a line can be fitted again.
   if known >= @target.float_seconds() { known * doubt } else { known }
-}
-
-// Returns the time of a weightless batch by the least-squares line. It's none if the weights are
-// too alike, or the timings too scattered, for that to mean anything.
-fn fitted_overhead(samples: [Sample]) -> F64? {
-  count = F64(samples.size)
-  mean_weight = samples.sum(sample => sample.weight) / count
-  mean_seconds = samples.sum(sample => sample.seconds) / count
-  spread = samples.sum(sample => (sample.weight - mean_weight).powi(2))
-  if spread <= 0.0 { return none }
-
-  covariation =
-    samples.sum(sample => (sample.weight - mean_weight) * (sample.seconds - mean_seconds))
-  slope = covariation / spread
-  overhead = mean_seconds - slope * mean_weight
-
-  squared_misses =
-    samples.sum(sample => (sample.seconds - overhead - slope * sample.weight).powi(2))
-  noise = max((squared_misses / max(count - 2.0, 1.0)).sqrt(), least_noise * mean_seconds)
-  error = noise * (1.0 / count + mean_weight.powi(2) / spread).sqrt()
-  if error > tolerated_error * mean_seconds { return none }
-
-  max(overhead, 0.0)
 }
 
 // Averages a value over the samples, with the newest counting most.
