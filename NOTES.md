@@ -11,11 +11,14 @@ None.
 5. Batch weight grows by no more than my chosen factor per step, with the two exceptions for whole items that README.md gives, and no others.
 6. Every batch that's offered is a step, including halves and retries.
 7. Once timings are steady, my batches take about as long as my target. Where the overhead alone misses it, they aim to take a quarter longer than the overhead.
+8. No past timing holds my batches down for good. Once the receiver is steady, they come back to about the size that suits it, within 60 batches if my growth factor lets them.
+9. No more than one batch in ten is late for being a trial, and a trial obeys the growth rule and the size ceiling.
 
 ## Other rules that a user would notice
 - A batch that failed goes to the front of the queue. Halves are by count, rounded up, so the second half of an odd batch may be joined by the next item.
 - An item that's heavier than the ceiling or the target allows is still offered, alone.
 - After a refusal for size, batches try halfway between the heaviest that fit and the ceiling, until those are within 1/16. So a few more may be refused.
 - Only accepted batches are timed. A negative time is ignored, and its items are still accepted.
-- Until the overhead is known, a batch may hold about one item more than the target allows, so that it can be measured.
+- Batches of several items that meet the target get no trials, once the cost has predicted a batch of a new weight.
+- A trial counts when it's offered, so one that fails isn't repeated any sooner.
 - Batches that are taken together don't compound their growth. Once one has been accepted, a batch stops at the item that takes it past the factor times the heaviest accepted.

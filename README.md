@@ -69,6 +69,14 @@ A batch weighs at most `growth_factor` times the one before it. Since items can'
 - An item that's heavier than that goes alone.
 - A batch that would otherwise gain no item may go over by one item, if earlier steps left that much growth unused. At 1.5, equal items go in batches of 1, 1, 2, 3, 4, 6. Without this they'd go one at a time forever.
 
+## Trials
+Batches that are all alike can't show how much of their time is overhead, so one slow answer could leave them small for good. To find out whether it has become too cautious, the tuner now and then tries a larger batch. Once the receiver is steady, batches return to the size that suits it within 60 batches, or later if a low growth factor holds them back.
+- A trial may be late. Items that really are slow are tried in a pair again and again, but no more than one batch in ten is late for that: trials are at least 17 batches apart.
+- With steady timings, a trial is 1% larger, rounded up to a whole item. With uneven ones it's up to half as large again.
+- It obeys the growth rule and the size ceiling like any other batch.
+
+Where the overhead alone misses the target, batches aim to take a quarter longer than the overhead. Their trials are smaller instead of larger, unless they hold one item.
+
 ## What's proved
 The proofs are checked for items of type Int.
 - No call loses or repeats an item. A batch is the front of the queue, and a report either hands each of its items back or queues it again.
@@ -80,6 +88,7 @@ The proofs are checked for items of type Int.
 
 ## What's only tested
 - The fitted costs, and that batches are as large as the target allows. The tests use simulated receivers, with noise, stalls and sudden changes.
+- That batches recover from any past timings, and that trials are rare.
 - That the search for a size limit ends near it after few refusals.
 - Whole imports with several batches out at once, or with the ceiling cleared. Each call in them is covered by the proofs.
 - `has_full_batch`, and an import of two million items.

@@ -192,6 +192,7 @@ pub fn Tuner.next_batch(edit self) -> Batch<T>? {
 
   @waiting_weight -= weight
   @growth.record_offered(Offer { count: items.size, weight }, left_out)
+  @timings.record_offered(items.size, weight, is_growing: left_out is not none)
   Batch { items, weight, item_weights }
 }
 

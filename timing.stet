@@ -4,25 +4,36 @@
 // and a tuner that has settled cuts batches that are all alike. So the overhead comes from a
 // least-squares line, and is kept until another line can be trusted. The cost per unit is whatever
 // explains the rest of the latest timings, so it follows a change within a few batches.
+//
+// A wrong overhead can keep batches at one size, where no timing would ever correct it. So now and
+// then the tuner offers a trial: one batch that's different enough to show the overhead again.
 
 must only panic explicitly
 
 import ./line { Line, Sample }
 import ./weights { Count, Weight }
 
-// How many of the latest batches the line is fitted to.
+// How many of the latest batches the line is fitted to, and the fewest that come between trials.
 const window = 16
 
 // How much a timing counts toward the cost per unit, compared with the one after it.
 const decay = 0.6
 
-// Timings are taken to vary by at least this share, since any two fit a line perfectly.
-const least_noise = 0.02
+// Until the window is full, timings are taken to vary by at least this share, since any two fit a
+// line perfectly.
+const early_noise = 0.02
 
-// How much is kept, after each batch, of an unconfirmed overhead that misses the target by itself.
-const doubt = 0.95
+// Timings that are within this share of each other count as equal.
+const precision = 0.0005
 
-// Keeps a float's rounding error from costing a batch its last unit of weight.
+// A trial differs from the batch before it by this many times the noise, as a share of each. That's
+// about twice what a line needs in order to be trusted.
+const trial_step = 20.0
+
+// The most that a trial differs by, as a share of the items, before it's rounded up to a whole one.
+const largest_step = 0.5
+
+// Keeps a float's rounding error from changing a batch by a whole unit of weight.
 const rounding_slack = 1.000_000_001
 
 // A batch is expected to take overhead_seconds + seconds_per_unit * its weight. These are floats,
@@ -35,67 +46,145 @@ fn Cost.weight_for(self, target: Duration) -> Size {
 
   // If the overhead alone misses the target, tiny batches would pay it for every item and still be
   // late. So they take a quarter longer than the least that's possible.
-  spare = target.float_seconds() - @overhead_seconds
-  seconds = if spare > 0.0 { spare } else { @overhead_seconds / 4.0 }
+  seconds = if misses(@overhead_seconds, target) {
+    @overhead_seconds / 4.0
+  } else {
+    target.float_seconds() - @overhead_seconds
+  }
+
   (seconds / @seconds_per_unit * rounding_slack).to_int_clamped(0, Size.largest())
 }
+
+// Says whether an overhead alone leaves no time for items.
+fn misses(overhead_seconds: F64, target: Duration) -> Bool {
+  overhead_seconds * rounding_slack >= target.float_seconds()
+}
+
+fn Cost.predicts(self, sample: Sample) -> Bool {
+  expected = @overhead_seconds + @seconds_per_unit * sample.weight
+  (sample.seconds - expected).abs() <= precision * sample.seconds
+}
+
+// Each case holds the most that the trial may weigh.
+type Trial = larger(Size) | smaller(Size)
 
 pub type Timings {
   target: Duration,
   samples: List<Sample> = [],  // The oldest is first.
-  has_fitted: Bool = false,
   pub readonly cost: Cost? = none,
+
+  // Whether the cost has predicted a batch of a new weight, and every batch since.
+  is_confirmed: Bool = false,
+
+  // The trial that the latest timings call for, and how many batches have to be offered first.
+  trial: Trial? = none,
+  trial_wait: Size = 0,
 }
 
 pub fn Timings.new(target: Duration) -> Timings { Timings { target } }
 
 // Returns the most that the next batch should weigh, or none before the first timing.
 pub fn Timings.limit(self) -> Size? {
-  planned = (try @cost).weight_for(@target)
-  @probe(planned) else planned
+  if @due_trial() is some(:larger(weight) | :smaller(weight)) { weight } else { @planned() }
 }
 
-// Returns room for one more item, if the plan would otherwise repeat itself without ever learning
-// the overhead. One item that takes 0.6s of a 1s target looks like all that fits, though nearly all
-// of that time may be overhead.
-fn Timings.probe(self, planned: Size) -> Size? {
-  latest = try @samples.last()
-  if @has_fitted or @samples.any(sample => sample.count != latest.count) { return none }
+fn Timings.planned(self) -> Size? { (try @cost).weight_for(@target) }
 
-  count = F64(latest.count)
-  item_weight = latest.weight / count
-  if max((F64(planned) / item_weight).floor(), 1.0) != count { return none }
+fn Timings.due_trial(self) -> Trial? {
+  if @trial_wait == 0 { @trial } else { none }
+}
 
-  // The extra half is for items that are a little heavier than the last ones.
-  ((count + 1.5) * item_weight).to_int_clamped(0, Size.largest())
+// Trials are spaced as they're offered and not as they're timed, or one would be repeated while it
+// was out, and after each time that it failed.
+pub fn Timings.record_offered(edit self, count: Count, weight: Weight, is_growing: Bool) {
+  is_trial = match @due_trial() {
+    // It stays due until the growth rule, the ceiling and the queue allow it.
+    some(:larger(_)) => count > 1 and @planned() is some(planned) and weight > planned
+    some(:smaller(_)) => true
+    none => false
+  }
+
+  // Batches that are growing don't count, or smaller trials could outpace a low growth factor.
+  if is_trial {
+    @trial_wait = window
+  } else if @trial_wait > 0 and not is_growing {
+    @trial_wait -= 1
+  }
 }
 
 pub fn Timings.record(edit self, count: Count, weight: Weight, elapsed: Duration) {
   // A clock that was set back says nothing about the batch.
   if elapsed < 0s { return }
 
+  latest = Sample { count, weight: F64(weight), seconds: elapsed.float_seconds() }
+  @is_confirmed = @cost is some(known)
+    and known.predicts(latest)
+    and (@is_confirmed or is_new_weight(latest.weight, @samples))
+
   if @samples.size >= window { @samples.remove(0) }
-  @samples.push(Sample { count, weight: F64(weight), seconds: elapsed.float_seconds() })
+  @samples.push(latest)
 
   line = Line.through(@samples)
-  fitted: F64? = if line.is_trusted(least_noise) { line.overhead } else { none }
-  @has_fitted = @has_fitted or fitted is not none
-  seconds = recent_mean(@samples, sample => sample.seconds)
-  overhead_seconds = min(fitted else @assumed_overhead(), seconds)
-  @cost = Cost {
-    overhead_seconds,
-    seconds_per_unit: (seconds - overhead_seconds) / recent_mean(@samples, sample => sample.weight),
+  is_trusted = line.is_trusted(if @samples.size < window { early_noise } else { precision })
+
+  // At first all of the time is put down to weight, which errs toward small batches.
+  overhead = if is_trusted { line.overhead } else { @cost?.overhead_seconds else 0.0 }
+  cost = recent_cost(@samples, overhead)
+  @cost = cost
+  @trial = if is_trusted { none } else { @choose_trial(cost, line, latest) }
+}
+
+// Returns a batch that would show the overhead, if there's reason to doubt it and the plan would
+// otherwise repeat the latest batch. One item that takes 0.6s of a 1s target looks like all that
+// fits, though nearly all of that time may be overhead.
+fn Timings.choose_trial(self, cost: Cost, line: Line, latest: Sample) -> Trial? {
+  planned = cost.weight_for(@target)
+  count = F64(latest.count)
+  item_weight = latest.weight / count
+  noise = line.noise_at_least(precision)
+  share = min(trial_step * noise / line.mean_seconds, largest_step)
+  step = (count * share / rounding_slack).ceil()
+
+  // Giving up on the target would confirm itself, since equal batches never show that the overhead
+  // has dropped. These batches are late already, so their trial is a smaller one.
+  if latest.count > 1 and misses(cost.overhead_seconds, @target) {
+    return :smaller(min(room_for(count - step, item_weight), planned))
+  }
+
+  is_repeat = max((F64(planned) / item_weight).floor(), 1.0) == count
+  was_tried = @samples.any(sample => sample.weight > (count + step - 0.5) * item_weight)
+  if not is_repeat or was_tried { return none }
+
+  // Batches of several items that meet the target are the right size, whatever the overhead is.
+  // Their trial only corrects the cost, so it waits until the smallest step will do.
+  is_off_target = (line.mean_seconds - @target.float_seconds()).abs() > noise
+  is_exact = line.noise <= precision * line.mean_seconds
+  if latest.count == 1 or is_off_target or (is_exact and not @is_confirmed) {
+    :larger(room_for(count + step, item_weight))
+  } else {
+    none
   }
 }
 
-// Returns the overhead to go by when the latest timings don't show it.
-fn Timings.assumed_overhead(self) -> F64 {
-  // At first all of the time is put down to weight, which errs toward small batches.
-  known = @cost?.overhead_seconds else return 0.0
+// The extra half is for items that are a little heavier than the last ones.
+fn room_for(count: F64, item_weight: F64) -> Size {
+  ((count + 0.5) * item_weight).to_int_clamped(0, Size.largest())
+}
 
-  // Giving up on the target would confirm itself, since equal batches never show that the overhead
-  // has dropped. Doubting it varies their weights until a line can be fitted again.
-  if known >= @target.float_seconds() { known * doubt } else { known }
+// Says whether a weight is at least the smallest trial's step from that of every sample.
+fn is_new_weight(weight: F64, samples: [Sample]) -> Bool {
+  smallest_step = trial_step * precision / rounding_slack
+  samples.all(sample => (weight - sample.weight).abs() >= smallest_step * sample.weight)
+}
+
+// Returns the cost that explains the latest timings, with at most this overhead.
+fn recent_cost(samples: [Sample], overhead: F64) -> Cost {
+  seconds = recent_mean(samples, sample => sample.seconds)
+  overhead_seconds = min(overhead, seconds)
+  Cost {
+    overhead_seconds,
+    seconds_per_unit: (seconds - overhead_seconds) / recent_mean(samples, sample => sample.weight),
+  }
 }
 
 // Averages a value over the samples, with the newest counting most.

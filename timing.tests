@@ -27,6 +27,7 @@ fn Sender.send(edit self, receiver: Receiver, batches: Int, noise: F64 = 0.0) ->
     times.push(time)
     seconds = time.float_seconds() * (1.0 + noise * (2.0 * @rng.float() - 1.0))
     elapsed = Duration.from_float_seconds(seconds) else panic("it's a few seconds")
+    @timings.record_offered(@count, @count * item_weight, is_growing: false)
     @timings.record(@count, @count * item_weight, elapsed)
     limit = @timings.limit() else panic("a batch was timed")
     @count = (limit / item_weight).clamp(1, 2 * @count)
@@ -101,10 +102,10 @@ test "when the overhead alone misses the target, batches take a quarter longer t
   expect sender.send(too_slow, 100)[20..].all(time => 2300ms <= time <= 2500ms)
 }
 
-test "items that really are slow are only tried in a pair once" {
+test "items that really are slow are tried in a pair once in 17 batches" {
   var sender = Sender { count: 1 }
   times = sender.send(Receiver { overhead: 0s, per_item: 600ms }, 100)
-  expect times.filter(time => time > 1s) == [1200ms]
+  expect times.filter(time => time > 1s) == [1200ms; 6]
 }
 
 test "the cost is finite and never negative, whatever the timings" (samples: [(Weight, Duration)]) {

@@ -1,7 +1,7 @@
 // How batches recover from misleading timings, judged only by what a user of the package can see.
 // The target is 1s, and each item weighs 1.
 
-import batchtuner { Batch, Factor, Options, Tuner, Weight }
+import batchtuner { Batch, Factor, Options, Outcome, Tuner, Weight }
 
 data Receiver { overhead: Duration, per_item: Duration = 1ms }
 
@@ -104,13 +104,13 @@ fn Receiver.suitable_size(self) -> Int {
 }
 
 // Expects batches that are within 5% of the suitable size, give or take an item for a rare trial.
-fn Import.expect_to_suit(edit self, receiver: Receiver) {
+fn Import.expect_to_suit(edit self, receiver: Receiver, most_trial_batches: Int = 4) {
   first = @sizes.size + 1
   @send_steadily(40, receiver)
   suitable = receiver.suitable_size()
   misses = @sizes_from(first).map(size => (size - suitable).abs())
   expect misses.all(miss => miss <= suitable / 20 + 1)
-  expect misses.count(miss => miss > suitable / 20) <= 4
+  expect misses.count(miss => miss > suitable / 20) <= most_trial_batches
   @expect_cost_of(receiver)
 }
 
@@ -128,7 +128,8 @@ test "whatever the past timings, 60 steady batches restore the size and the cost
   overhead: OverheadMs,
   per_item: ItemMs,
 ) {
-  var run = Import.new(first_weight, growth_factor: each(1.5, 2))
+  growth_factor: Factor = each(1.5, 2)
+  var run = Import.new(first_weight, growth_factor)
   for episode in past {
     match episode {
       :one_answer(ms) => run.send(1, (_, _) => Int(ms) * 1ms)
@@ -138,7 +139,9 @@ test "whatever the past timings, 60 steady batches restore the size and the cost
 
   receiver = receiver_of(overhead, per_item)
   run.send_steadily(60, receiver)
-  run.expect_to_suit(receiver)
+
+  // At 1.5, the growth rule holds each of three trials of one item for a second batch.
+  run.expect_to_suit(receiver, most_trial_batches: if growth_factor == 2 { 4 } else { 6 })
 }
 
 // Drawn timings seldom lie on a believable line, as those around one slow answer do.
@@ -152,4 +155,59 @@ test "one slow answer at any point is forgotten within 60 batches" {
   })
 
   run.expect_to_suit(receiver)
+}
+
+const slow_items = Receiver { overhead: 0s, per_item: 600ms }
+
+test "trials stay rare with several batches out, and when each pair fails" {
+  pair_outcome: Outcome = each(:accepted(1200ms), :try_again, :bad_content)
+  var run = Import.new(first_weight: 1)
+  out_count = each(1, 8)
+  for _ in 0..400 / out_count {
+    var out = List<Batch<Int>>()
+    for _ in 0..out_count { out.push(run.next_batch()) }
+    for batch in take out {
+      outcome: Outcome = if batch.items.size == 1 { :accepted(600ms) } else { pair_outcome }
+      _ = run.tuner.report(batch, outcome)
+    }
+  }
+
+  expect run.sizes.all(size => size <= 2) and run.sizes_from(380).has(2)
+  expect every start in 0..390 { run.sizes[start..start + 10].count(size => size == 2) <= 1 }
+}
+
+test "a trial keeps under the size ceiling" {
+  var run = Import.new(first_weight: 2)
+  pair = run.next_batch()
+  _ = run.tuner.report(pair, :too_large)
+  run.send_steadily(100, slow_items)
+  expect run.sizes_from(2).all(size => size == 1)
+}
+
+test "a trial waits for a low growth factor to pay for it, and isn't lost" {
+  var run = Import.new(first_weight: 1, growth_factor: 1.1)
+  run.send_steadily(50, slow_items)
+  expect run.sizes.find(2) == 10
+  run.send_steadily(150, Receiver { overhead: 599ms })
+  run.expect_to_suit(Receiver { overhead: 599ms })
+}
+
+test "smaller trials don't outpace a low growth factor" {
+  receiver = Receiver { overhead: 2s, per_item: 100ms }
+  var run = Import.new(first_weight: 5, growth_factor: 1.01)
+  run.send_steadily(600, receiver)
+  expect run.sizes_from(300).all(size => 4 <= size <= 5)
+}
+
+test "a receiver is relearned even if its change doesn't show at the present size" {
+  // Each pair takes the same time for the size that suits the first.
+  (before, after) = each(
+    (slow_items, Receiver { overhead: 599ms }),
+    (Receiver { overhead: 2s }, Receiver { overhead: 0s, per_item: 5ms }),
+  )
+
+  var run = Import.new(first_weight: 1)
+  run.send_steadily(100, before)
+  run.send_steadily(60, after)
+  run.expect_to_suit(after)
 }
