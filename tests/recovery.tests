@@ -211,3 +211,20 @@ test "a receiver is relearned even if its change doesn't show at the present siz
   run.send_steadily(60, after)
   run.expect_to_suit(after)
 }
+
+// Returns the mean size of this batch and the later ones.
+fn Import.mean_size_from(self, number: Int) -> Int {
+  sizes = @sizes_from(number)
+  sizes.sum() / sizes.size
+}
+
+test "batches don't collapse when timings alternate and the overhead misses the target" {
+  receiver = Receiver { overhead: 1500ms }
+  var run = Import.new(first_weight: 100)
+  run.send(400, (number, size) => {
+    percent = if number % 2 == 1 { 130 } else { 70 }
+    receiver.time_for(size) * percent / 100
+  })
+
+  expect 100 <= run.mean_size_from(201) <= 750
+}
