@@ -2,6 +2,7 @@
 // The target is 1s, and each item weighs 1.
 
 import batchtuner { Batch, Factor, Options, Outcome, Tuner, Weight }
+import random
 
 data Receiver { overhead: Duration, per_item: Duration = 1ms }
 
@@ -226,5 +227,62 @@ test "batches don't collapse when timings alternate and the overhead misses the 
     receiver.time_for(size) * percent / 100
   })
 
+  expect 100 <= run.mean_size_from(201) <= 750
+}
+
+type Unevenness = alternating | cycling | scattered | either_extreme
+
+// Returns how far a batch's timing is off, from -1 to 1.
+fn Unevenness.swing(self, number: Int, chance: F64) -> F64 {
+  match self {
+    :alternating => F64(number % 2 * 2 - 1)
+    :cycling => F64(number % 3 - 1)
+    :scattered => 2.0 * chance - 1.0
+    :either_extreme => if chance < 0.5 { -1.0 } else { 1.0 }
+  }
+}
+
+type Percent = Int where 0 <= it <= 35
+
+fn Import.send_unevenly(
+  edit self,
+  batches: Size,
+  receiver: Receiver,
+  kind: Unevenness,
+  percent: Percent,
+  seed: u8,
+) {
+  var rng = random.new(seed)
+  @send(batches, (number, size) => {
+    share = 1.0 + F64(percent) / 100.0 * kind.swing(number, rng.float())
+    seconds = receiver.time_for(size).float_seconds() * share
+    Duration.from_float_seconds(seconds) else panic("it's a few seconds")
+  })
+}
+
+type LateOverheadMs = Int where 1200 <= it <= 3000
+
+test "uneven timings neither collapse late batches nor blow them up" (
+  overhead: LateOverheadMs,
+  first_weight: FirstWeight,
+  kind: Unevenness,
+  percent: Percent,
+  seed: u8,
+) {
+  receiver = receiver_of(overhead, 3)
+  var run = Import.new(first_weight)
+  run.send_unevenly(600, receiver, kind, percent, seed)
+  suitable = receiver.suitable_size()
+  expect suitable / 5 <= run.mean_size_from(201) <= suitable * 4
+
+  // They leave nothing behind, either.
+  run.send_steadily(60, receiver)
+  run.expect_to_suit(receiver)
+}
+
+test "with timings that are off by up to 30%, late batches average near the size that suits" {
+  var run = Import.new(first_weight: each(1, 100))
+  receiver = Receiver { overhead: 1500ms }
+  run.send_unevenly(400, receiver, each(Unevenness.all), 30, seed: each(1, 2, 3, 4, 5))
   expect 100 <= run.mean_size_from(201) <= 750
 }
