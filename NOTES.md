@@ -13,6 +13,7 @@ None.
 7. Once timings are steady, my batches take about as long as my target. Where the overhead alone misses it, they aim to take a quarter longer than the overhead.
 8. No past timing holds my batches down for good. Once the receiver is steady, they come back to about the size that suits it, within 60 batches if my growth factor lets them.
 9. No more than one batch in ten is late for being a trial, and a trial obeys the growth rule and the size ceiling.
+10. Where the overhead misses the target, uneven timings may make my batches wander, but don't collapse them.
 
 ## Other rules that a user would notice
 - A batch that failed goes to the front of the queue. Halves are by count, rounded up, so the second half of an odd batch may be joined by the next item.
@@ -20,5 +21,6 @@ None.
 - After a refusal for size, batches try halfway between the heaviest that fit and the ceiling, until those are within 1/16. So a few more may be refused.
 - Only accepted batches are timed. A negative time is ignored, and its items are still accepted.
 - Batches of several items that meet the target get no trials, once the cost has predicted a batch of a new weight.
+- Where the overhead misses the target and timings are uneven, up to 64 batches are remembered, so a change in the receiver takes longer to follow.
 - A trial counts when it's offered, so one that fails isn't repeated any sooner.
 - Batches that are taken together don't compound their growth. Once one has been accepted, a batch stops at the item that takes it past the factor times the heaviest accepted.

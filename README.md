@@ -75,7 +75,7 @@ Batches that are all alike can't show how much of their time is overhead, so one
 - With steady timings, a trial is 1% larger, rounded up to a whole item. With uneven ones it's up to half as large again.
 - It obeys the growth rule and the size ceiling like any other batch.
 
-Where the overhead alone misses the target, batches aim to take a quarter longer than the overhead. Their trials are smaller instead of larger, unless they hold one item.
+Where the overhead alone misses the target, batches aim to take a quarter longer than the overhead. Their trials are smaller instead of larger, unless they hold one item. With uneven timings these batches wander, and if the overhead is near the target they dip at times to a few items.
 
 ## What's proved
 The proofs are checked for items of type Int.
@@ -88,7 +88,7 @@ The proofs are checked for items of type Int.
 
 ## What's only tested
 - The fitted costs, and that batches are as large as the target allows. The tests use simulated receivers, with noise, stalls and sudden changes.
-- That batches recover from any past timings, and that trials are rare.
+- That batches recover from past timings, that uneven ones don't collapse them, and that trials are rare. The tests draw the timings and the receivers.
 - That the search for a size limit ends near it after few refusals.
 - Whole imports with several batches out at once, or with the ceiling cleared. Each call in them is covered by the proofs.
 - `has_full_batch`, and an import of two million items.

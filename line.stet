@@ -2,12 +2,17 @@
 
 must only panic explicitly
 
-import ./weights { Count }
-
 // A line is trusted if its overhead's standard error is within this share of a typical timing.
 const tolerated_error = 0.1
 
-pub data Sample { count: Count, weight: F64, seconds: F64 }
+// A rough line leaves out a timing that's this many times what the median one could account for.
+const stall_ratio = 2.5
+
+pub data Sample { weight: F64, seconds: F64 }
+
+fn Sample.averaged_with(self, other: Sample) -> Sample {
+  Sample { weight: (@weight + other.weight) / 2.0, seconds: (@seconds + other.seconds) / 2.0 }
+}
 
 pub data Line {
   mean_seconds: F64,
@@ -50,4 +55,23 @@ pub fn Line.noise_at_least(self, share: F64) -> F64 { max(@noise, share * @mean_
 pub fn Line.is_trusted(self, least_noise: F64) -> Bool {
   @leverage is some(leverage)
     and @noise_at_least(least_noise) * leverage <= tolerated_error * @mean_seconds
+}
+
+// Returns the overhead by a line through uneven timings, which may be too scattered to trust.
+pub fn rough_overhead(samples: [Sample]) -> F64? {
+  // A stall on a light batch would pass for overhead. Time grows no faster than weight does.
+  median = try samples.sorted_by(sample => sample.seconds).get(samples.size / 2)
+  usual = samples.filter(sample => {
+    sample.seconds <= stall_ratio * median.seconds * max(sample.weight / median.weight, 1.0)
+  })
+
+  // A slow answer makes the next batch smaller. If that one is then fast, the noise would pass for
+  // a cost per unit, so neighbors are averaged first.
+  var pairs = List<Sample>()
+  for second in usual.size % 2 + 1..usual.size by 2 {
+    pairs.push(usual[second - 1].averaged_with(usual[second]))
+  }
+
+  line = Line.through(pairs)
+  if line.leverage is none { none } else { line.overhead }
 }

@@ -7,14 +7,27 @@
 //
 // A wrong overhead can keep batches at one size, where no timing would ever correct it. So now and
 // then the tuner offers a trial: one batch that's different enough to show the overhead again.
+//
+// Uneven timings may never give a line that can be trusted. That does no harm while batches meet
+// the target, but late batches and single items are sized by the overhead, so they take a longer
+// view.
 
 must only panic explicitly
 
-import ./line { Line, Sample }
+import ./line { Line, Sample, rough_overhead }
 import ./weights { Count, Weight }
 
 // How many of the latest batches the line is fitted to, and the fewest that come between trials.
 const window = 16
+
+// Timings are uneven if their noise is more than this share of a typical one.
+const uneven_noise = 0.02
+
+// How many uneven timings are kept for a rough line.
+const long_window = 64
+
+// How many uneven timings give the cost per unit, if the overhead misses the target.
+const late_window = 8
 
 // How much a timing counts toward the cost per unit, compared with the one after it.
 const decay = 0.6
@@ -73,6 +86,10 @@ pub type Timings {
   samples: List<Sample> = [],  // The oldest is first.
   pub readonly cost: Cost? = none,
 
+  // A few fast answers can put the cost's overhead below this one, but only a line changes it. At
+  // first all of the time is put down to weight, which errs toward small batches.
+  fitted_overhead: F64 = 0.0,
+
   // Whether the cost has predicted a batch of a new weight, and every batch since.
   is_confirmed: Bool = false,
 
@@ -116,59 +133,79 @@ pub fn Timings.record(edit self, count: Count, weight: Weight, elapsed: Duration
   // A clock that was set back says nothing about the batch.
   if elapsed < 0s { return }
 
-  latest = Sample { count, weight: F64(weight), seconds: elapsed.float_seconds() }
+  latest = Sample { weight: F64(weight), seconds: elapsed.float_seconds() }
   @is_confirmed = @cost is some(known)
     and known.predicts(latest)
-    and (@is_confirmed or is_new_weight(latest.weight, @samples))
+    and (@is_confirmed or is_new_weight(latest.weight, @recent()))
 
-  if @samples.size >= window { @samples.remove(0) }
+  if @samples.size >= long_window { @samples.remove(0) }
   @samples.push(latest)
 
-  line = Line.through(@samples)
+  line = Line.through(@recent())
   is_trusted = line.is_trusted(if @samples.size < window { early_noise } else { precision })
+  is_uneven = line.noise > uneven_noise * line.mean_seconds
+  if is_trusted or not is_uneven {
+    // Older timings aren't needed, and may be from before the receiver changed.
+    @samples.remove_range(0, max(@samples.size - window, 0))
+  }
 
-  // At first all of the time is put down to weight, which errs toward small batches.
-  overhead = if is_trusted { line.overhead } else { @cost?.overhead_seconds else 0.0 }
-  cost = recent_cost(@samples, overhead)
+  if is_trusted {
+    @fitted_overhead = line.overhead
+  } else if is_uneven and (count == 1 or misses(@fitted_overhead, @target)) {
+    // A rough overhead is better than an old one. If it's wrong, the size of batches changes, and
+    // that improves the next line.
+    @fitted_overhead = rough_overhead(@samples) else @fitted_overhead
+  }
+
+  // Items are only a fifth of a late batch's time, so its noise has five times the effect on their
+  // cost. An even average keeps the next batch's size from following each swing.
+  cost = if is_uneven and misses(@fitted_overhead, @target) {
+    cost_of(@samples.last_items(late_window), @fitted_overhead, kept: 1.0)
+  } else {
+    cost_of(@recent(), @fitted_overhead, kept: decay)
+  }
+
   @cost = cost
-  @trial = if is_trusted { none } else { @choose_trial(cost, line, latest) }
+  @trial = if is_trusted { none } else { @choose_trial(cost, line, latest, count) }
 }
+
+fn Timings.recent(self) -> [Sample] { @samples.last_items(window) }
 
 // Returns a batch that would show the overhead, if there's reason to doubt it and the plan would
 // otherwise repeat the latest batch. One item that takes 0.6s of a 1s target looks like all that
 // fits, though nearly all of that time may be overhead.
-fn Timings.choose_trial(self, cost: Cost, line: Line, latest: Sample) -> Trial? {
+fn Timings.choose_trial(self, cost: Cost, line: Line, latest: Sample, count: Count) -> Trial? {
   planned = cost.weight_for(@target)
-  count = F64(latest.count)
-  item_weight = latest.weight / count
+  items = F64(count)
+  item_weight = latest.weight / items
   noise = line.noise_at_least(precision)
   share = min(trial_step * noise / line.mean_seconds, largest_step)
-  step = (count * share / rounding_slack).ceil()
+  step = (items * share / rounding_slack).ceil()
 
   // Giving up on the target would confirm itself, since equal batches never show that the overhead
   // has dropped. These batches are late already, so their trial is a smaller one.
-  if latest.count > 1 and misses(cost.overhead_seconds, @target) {
-    return :smaller(min(room_for(count - step, item_weight), planned))
+  if count > 1 and misses(cost.overhead_seconds, @target) {
+    return :smaller(min(room_for(items - step, item_weight), planned))
   }
 
-  is_repeat = max((F64(planned) / item_weight).floor(), 1.0) == count
-  was_tried = @samples.any(sample => sample.weight > (count + step - 0.5) * item_weight)
+  is_repeat = max((F64(planned) / item_weight).floor(), 1.0) == items
+  was_tried = @recent().any(sample => sample.weight > (items + step - 0.5) * item_weight)
   if not is_repeat or was_tried { return none }
 
   // Batches of several items that meet the target are the right size, whatever the overhead is.
   // Their trial only corrects the cost, so it waits until the smallest step will do.
-  is_off_target = (line.mean_seconds - @target.float_seconds()).abs() > noise
+  is_early = max(line.mean_seconds, latest.seconds) + noise < @target.float_seconds()
   is_exact = line.noise <= precision * line.mean_seconds
-  if latest.count == 1 or is_off_target or (is_exact and not @is_confirmed) {
-    :larger(room_for(count + step, item_weight))
+  if count == 1 or is_early or (is_exact and not @is_confirmed) {
+    :larger(room_for(items + step, item_weight))
   } else {
     none
   }
 }
 
 // The extra half is for items that are a little heavier than the last ones.
-fn room_for(count: F64, item_weight: F64) -> Size {
-  ((count + 0.5) * item_weight).to_int_clamped(0, Size.largest())
+fn room_for(items: F64, item_weight: F64) -> Size {
+  ((items + 0.5) * item_weight).to_int_clamped(0, Size.largest())
 }
 
 // Says whether a weight is at least the smallest trial's step from that of every sample.
@@ -177,22 +214,20 @@ fn is_new_weight(weight: F64, samples: [Sample]) -> Bool {
   samples.all(sample => (weight - sample.weight).abs() >= smallest_step * sample.weight)
 }
 
-// Returns the cost that explains the latest timings, with at most this overhead.
-fn recent_cost(samples: [Sample], overhead: F64) -> Cost {
-  seconds = recent_mean(samples, sample => sample.seconds)
+// Returns the cost that explains these timings, with at most this overhead.
+fn cost_of(samples: [Sample], overhead: F64, kept: F64) -> Cost {
+  seconds = fading_mean(samples, kept, sample => sample.seconds)
+  weight = fading_mean(samples, kept, sample => sample.weight)
   overhead_seconds = min(overhead, seconds)
-  Cost {
-    overhead_seconds,
-    seconds_per_unit: (seconds - overhead_seconds) / recent_mean(samples, sample => sample.weight),
-  }
+  Cost { overhead_seconds, seconds_per_unit: (seconds - overhead_seconds) / weight }
 }
 
-// Averages a value over the samples, with the newest counting most.
-fn recent_mean(samples: [Sample], value_of: fn(Sample) -> F64) -> F64 {
+// Averages a value over the samples. Each counts for `kept` times as much as the one after it.
+fn fading_mean(samples: [Sample], kept: F64, value_of: fn(Sample) -> F64) -> F64 {
   var sum = 0.0, total = 0.0
   for sample in samples {
-    sum = sum * decay + value_of(sample)
-    total = total * decay + 1.0
+    sum = sum * kept + value_of(sample)
+    total = total * kept + 1.0
   }
 
   sum / total

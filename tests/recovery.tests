@@ -286,3 +286,9 @@ test "with timings that are off by up to 30%, late batches average near the size
   run.send_unevenly(400, receiver, each(Unevenness.all), 30, seed: each(1, 2, 3, 4, 5))
   expect 100 <= run.mean_size_from(201) <= 750
 }
+
+test "a stall among single items isn't taken for overhead" {
+  slow = each(2..40)
+  run = with_slow_answer(slow_items, first_weight: 1, slow, by: each(5s, 60s))
+  expect run.sizes.all(size => size <= 2) and run.sizes.count(size => size == 2) <= 30
+}
