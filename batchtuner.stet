@@ -70,6 +70,7 @@ pub unique type Tuner<T: Owned> {
 
 pub fn Tuner.new(options: Options) -> Tuner<T> {
   claim result.waiting().size == 0 and result.size_ceiling() is none
+  claim result.options == options and result.cost() is none
   claim result.growth.factor == options.growth_factor and result.growth.saved_hundredths == 0
 
   Tuner {
@@ -87,7 +88,7 @@ pub fn Tuner.add(edit self, take item: T, weight: Size = 1) {
   claim identical(@waiting(), (old self).waiting() + [old item])
   claim @queue.items()[@queue.size - 1].weight == max(weight, 1)
   claim identical(@queue.items()[..@queue.size - 1], (old @queue).items())
-  claim @size_ceiling() == (old self).size_ceiling() and @growth == old @growth
+  claim @differs_only_in_queue(old self)
 
   entry = Entry { item, weight: max(weight, 1), max_count: Size.largest() }
   @waiting_weight += entry.weight
@@ -126,7 +127,8 @@ pub fn Tuner.size_ceiling(self) -> Size? { @ceiling.weight() }
 // Lets batches grow past the ceiling again, as when the receiver's limit has been raised. The items
 // of batches that were already refused still go in smaller ones.
 pub fn Tuner.forget_size_ceiling(edit self) {
-  claim @size_ceiling() is none and identical(@queue, old @queue) and @growth == old @growth
+  claim @size_ceiling() is none and @ceiling.limit() == Size.largest()
+  claim identical(self, Tuner { ..old self, ceiling: @ceiling })
 
   @ceiling = Ceiling.new()
 }
@@ -138,7 +140,10 @@ pub fn Tuner.next_batch(edit self) -> Batch<T>? {
 
   // A batch is the front of the queue, and the rest stays as it was.
   claim (result is none) == ((old self).waiting().size == 0)
-  claim if result is none { identical(@queue.items(), queued) and @growth == old @growth }
+  claim if result is none {
+    identical(@queue.items(), queued) and @differs_only_in_queue(old self)
+  }
+
   claim if result is some(batch) {
     batch.items.size > 0
       and identical(batch.items + @waiting(), (old self).waiting())
@@ -155,7 +160,7 @@ pub fn Tuner.next_batch(edit self) -> Batch<T>? {
       and batch.item_weights == queued[..batch.items.size].map(entry => entry.weight)
   }
 
-  claim @size_ceiling() == (old self).size_ceiling()
+  claim @ceiling == old @ceiling and @options == old @options
   claim if result is some(batch) and @size_ceiling() is some(highest) {
     batch.weight <= highest or batch.items.size == 1
   }
@@ -229,6 +234,23 @@ pub fn Tuner.report(edit self, take batch: Batch<T>, outcome: Outcome) -> Fate<T
   claim @growth.previous == old @growth.previous and @growth.factor == old @growth.factor
   claim @growth.saved_hundredths == old @growth.saved_hundredths
 
+  // Only an acceptance shows that batches which are taken together may be heavier.
+  claim @growth.heaviest_accepted
+    == if outcome is :accepted(_) {
+      some(max(old batch.weight, old @growth.heaviest_accepted else 1))
+    } else {
+      old @growth.heaviest_accepted
+    }
+
+  // A failure teaches nothing about time. Unless it's for size, it teaches nothing at all, so the
+  // weight that later batches are cut to stays as it was.
+  claim outcome is :accepted(_) or identical(@timings, old @timings)
+  claim if outcome is :bad_content | :try_again {
+    @differs_only_in_queue(old self) and @weight_limit() == (old self).weight_limit()
+  }
+
+  claim @options == old @options
+
   // Only a refusal for size moves the ceiling.
   claim if outcome is :too_large {
     @size_ceiling() is some(highest)
@@ -294,6 +316,11 @@ fn Tuner.requeue_in_halves(edit self, take items: List<T>, item_weights: [Weight
 
 // The items that are waiting, from the front of the queue to the back.
 pub spec fn Tuner.waiting(self) -> List<T> { @queue.items().map(entry => entry.item) }
+
+// Whether the options, and all that has been learned, are as they were.
+pub spec fn Tuner.differs_only_in_queue(self, before: Tuner<T>) -> Bool {
+  identical(self, Tuner { ..before, queue: @queue, waiting_weight: @waiting_weight })
+}
 
 // The most items that may be in a batch with the one at this position, or 0 if there's none there.
 pub spec fn Tuner.max_count_at(self, position: Int) -> Int {

@@ -137,6 +137,20 @@ test "bad content and outages leave the ceiling alone" {
   expect tuner.size_ceiling() == 7
 }
 
+test "bad content and outages don't restart the search for the size limit" {
+  var tuner = tuner_of([1; 1000], Options { target: 1s, first_weight: 1000, growth_factor: 1000 })
+  for _ in 0..3 { _ = answer_next(edit tuner, :too_large) }
+  _ = accept_all(edit tuner)
+  tuner.add(1000, 249)
+  _ = answer_next(edit tuner, untimed)
+
+  tuner.add(1001)
+  _ = answer_next(edit tuner, each(:bad_content, :try_again))
+  _ = accept_all(edit tuner)
+  for item in 0..300 { tuner.add(item) }
+  expect answer_next(edit tuner, untimed).size == 249
+}
+
 test "forgetting the ceiling frees later batches, but doesn't rejoin the refused one" {
   var tuner = tuner_of([1; 8], starting_at(4))
   _ = answer_next(edit tuner, :too_large)
@@ -161,6 +175,18 @@ test "the ceiling holds batches back even when there's time for more" {
   var tuner = tuner_of([10; 1000], starting_at(100))
   log = run(edit tuner, (_, weight) => if weight > 300 { :too_large } else { timed(weight) })
   expect log.offered[15..log.offered.size - 1].all(batch => 28 <= batch.size <= 30)
+}
+
+test "forgetting the ceiling keeps the timings" {
+  var tuner = tuner_of([10; 1000], starting_at(100))
+  _ = run(edit tuner, (_, weight) => if weight > 500 { :too_large } else { timed(weight) })
+  cost = tuner.cost()
+  tuner.forget_size_ceiling()
+  expect cost is not none and tuner.cost() == cost
+
+  for item in 0..1000 { tuner.add(item, 10) }
+  log = run(edit tuner, (_, weight) => timed(weight))
+  expect log.offered[4..log.offered.size - 1].all(batch => batch.size == 80)
 }
 
 // Returns the number of items in each batch, for a receiver that takes no time.
@@ -190,17 +216,30 @@ test "after a bad item, batches grow back step by step" {
   expect log.offered.map(batch => batch.size) == [8, 4, 4, 2, 2, 1, 1, 2, 4, 8, 1]
 }
 
+// Takes several batches before accepting any, and returns their weights.
+fn take_together(edit tuner: Tuner<Int>, count: Size) -> List<Size> {
+  var batches = List<Batch<Int>>(), weights = List<Size>()
+  for _ in 0..count {
+    batch = tuner.next_batch() else panic("items are waiting")
+    weights.push(batch.weight)
+    batches.push(batch)
+  }
+
+  for batch in take batches { _ = tuner.report(batch, :accepted(0s)) }
+  weights
+}
+
 test "batches that are taken together don't compound their growth" {
   var tuner = tuner_of([1; 1000], starting_at(10))
   _ = answer_next(edit tuner, :accepted(0s))
-  var batches = List<Batch<Int>>()
-  for _ in 0..4 {
-    batches.push(tuner.next_batch() else panic("items are waiting"))
-  }
+  expect take_together(edit tuner, 4) == [20, 21, 21, 21]
+}
 
-  weights = batches.map(batch => batch.weight)
-  for batch in take batches { _ = tuner.report(batch, :accepted(0s)) }
-  expect weights == [20, 21, 21, 21]
+test "a failed batch doesn't let batches that are taken together grow further" {
+  var tuner = tuner_of([1; 1000], starting_at(10))
+  _ = answer_next(edit tuner, :accepted(0s))
+  expect answer_next(edit tuner, each(:try_again, :bad_content)).size == 20
+  expect take_together(edit tuner, 5) == [10, 10, 20, 21, 21]
 }
 
 test "streaming gives the same batches as adding everything first" (
