@@ -4,7 +4,7 @@
 None.
 
 ## Rules that must always hold
-1. Every item that I add ends up accepted or reported as rejected, exactly once, unless I give up and take it back.
+1. Every item that I add ends up accepted or reported as rejected, exactly once, unless I give up and take it back. A tuner or a batch can't just be dropped.
 2. An item is only rejected if it was refused on its own, so no good item is lost with a bad one.
 3. Bad content never lowers the size ceiling.
 4. A batch that was refused as too large is never offered again whole.

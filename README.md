@@ -29,6 +29,9 @@ fn main() {
       :requeued => {}
     }
   }
+
+  // Every import ends with this call. It returns nothing unless you left the loop early.
+  for line in tuner.into_waiting() { Console.print("never sent {line}") }
 }
 ```
 
@@ -58,11 +61,14 @@ Anything but `:accepted` means that the receiver kept none of the batch. If it m
 | `next_batch()` | Returns a batch with `items` and `weight`, or none if nothing is waiting. Several may be out at once, so ask again after a report. |
 | `report(batch, outcome)` | Returns `:accepted(items)`, `:rejected(item, reason)` or `:requeued`. Dropping a batch, or reporting it twice, doesn't compile. |
 | `has_full_batch()` | To stream a large input, add items until this is true, and then send. Send the rest at the end. |
-| `waiting_count()`, `into_waiting()` | Count the items that are waiting, or give up and take them back. |
+| `waiting_count()` | Counts the items that are waiting. |
+| `into_waiting()` | Ends the import, and returns the items that are still waiting. Dropping a tuner without it doesn't compile, even on a path that fails. |
 | `cost()` | The fitted `overhead_seconds` and `seconds_per_unit`, or none at first. |
 | `size_ceiling()`, `forget_size_ceiling()` | Read the ceiling, or clear it. It never rises by itself. |
 
 Weigh items in the unit that the receiver limits, which is usually bytes. If you just count them, one huge item drags the ceiling down as it's isolated, so call `forget_size_ceiling()` when an item is rejected as `:too_large`.
+
+To share a tuner between tasks, keep it in a `shared type` that you lend to a port with `edit`, so that you still have it to finish. tests/overlapping.tests does that.
 
 ## Growth
 A batch weighs at most `growth_factor` times the one before it. Since items can't be divided, there are two exceptions:

@@ -57,7 +57,8 @@ pub type Reason = too_large | bad_content
 // its next batch may hold.
 type Entry<T: Owned> { item: T, weight: Weight, max_count: Count }
 
-// A tuner can't be copied, since both copies would then offer the items that were waiting.
+// A tuner can't be copied, since both copies would then offer the items that were waiting. Nor can
+// it be dropped, which would lose them, so every import ends with into_waiting.
 pub unique type Tuner<T: Owned> {
   options: Options,
   queue: Deque<Entry<T>>,
@@ -65,7 +66,7 @@ pub unique type Tuner<T: Owned> {
   ceiling: Ceiling,
   timings: Timings,
   growth: Growth,
-}
+} must finish
   claim @waiting_weight == @queue.items().sum(entry => entry.weight)
 
 pub fn Tuner.new(options: Options) -> Tuner<T> {
@@ -108,12 +109,14 @@ pub fn Tuner.has_full_batch(self) -> Bool {
   @waiting_weight > @weight_limit() or @growth.is_beyond_reach(@waiting_weight)
 }
 
-// Gives up on the items that are waiting, and returns them in order.
+// Ends the import, and returns the items that are still waiting, in order. There are none unless
+// the caller is giving up.
 pub fn Tuner.into_waiting(take self) -> List<T> {
   claim identical(result, (old self).waiting())
 
+  Tuner { queue, .. } = take self
   var items = List<T>()
-  for entry in take @queue.into_list() { items.push(take entry.item) }
+  for entry in take queue.into_list() { items.push(take entry.item) }
   items
 }
 

@@ -33,6 +33,11 @@ fn run(edit tuner: Tuner<Int>, send: fn([Int], Size) -> Outcome) -> Run {
   log
 }
 
+fn expect_finished(take tuner: Tuner<Int>) {
+  left = tuner.into_waiting()
+  expect left.is_empty()
+}
+
 fn accept_all(edit tuner: Tuner<Int>) -> List<List<Int>> {
   run(edit tuner, (_, _) => untimed).offered
 }
@@ -60,16 +65,19 @@ test "items are cut by weight, in the order they were added" {
   expect tuner.waiting_count() == 5
   expect accept_all(edit tuner) == [[0, 1], [2, 3], [4]]
   expect tuner.waiting_count() == 0
+  expect_finished(tuner)
 }
 
 test "an item that's heavier than any batch goes alone" {
   var tuner = tuner_of([1, Size.largest(), 1], starting_at(10))
   expect accept_all(edit tuner) == [[0], [1], [2]]
+  expect_finished(tuner)
 }
 
 test "weightless items count as 1" {
   var tuner = tuner_of([0, 0, 0], starting_at(2))
   expect accept_all(edit tuner) == [[0, 1], [2]]
+  expect_finished(tuner)
 }
 
 test "a batch with bad content is halved until the bad item is alone" {
@@ -79,12 +87,14 @@ test "a batch with bad content is halved until the bad item is alone" {
     == [[0, 1, 2, 3, 4, 5, 6, 7], [0, 1, 2, 3], [0, 1], [2, 3], [2], [3], [4, 5], [6, 7]]
   expect log.accepted == [0, 1, 3, 4, 5, 6, 7]
   expect log.rejected == [(2, :bad_content)]
+  expect_finished(tuner)
 }
 
 test "when every item is bad, each is rejected once" {
   var tuner = tuner_of([1; 5], starting_at(8))
   log = run(edit tuner, (_, _) => :bad_content)
   expect log.accepted.is_empty() and log.rejected.map(((item, _)) => item) == [0, 1, 2, 3, 4]
+  expect_finished(tuner)
 }
 
 test "items that are only bad together are all accepted" {
@@ -96,6 +106,7 @@ test "items that are only bad together are all accepted" {
   })
 
   expect log.accepted == [0, 1, 2, 3] and log.rejected.is_empty()
+  expect_finished(tuner)
 }
 
 test "an outage halves batches, but rejects nothing" {
@@ -103,6 +114,7 @@ test "an outage halves batches, but rejects nothing" {
   tries = List.filled_by(4, _ => answer_next(edit tuner, :try_again))
   expect tries == [[0, 1, 2, 3], [0, 1], [0], [0]]
   expect run(edit tuner, (_, _) => untimed).accepted == [0, 1, 2, 3]
+  expect_finished(tuner)
 }
 
 test "a batch that's too large is split, and the ceiling is remembered" {
@@ -113,18 +125,21 @@ test "a batch that's too large is split, and the ceiling is remembered" {
   expect log.offered.map(batch => batch.size) == [8, 4, 4, 6, 3, 3, 5, 3, 3]
   expect log.accepted == List.filled_by(20, index => index)
   expect tuner.size_ceiling() == 49
+  expect_finished(tuner)
 }
 
 test "an item that's too large on its own is rejected, and the rest get through" {
   var tuner = tuner_of([1, 1, 50, 1, 1], starting_at(100))
   log = run(edit tuner, (_, weight) => refuse_over(10, weight))
   expect log.accepted == [0, 1, 3, 4] and log.rejected == [(2, :too_large)]
+  expect_finished(tuner)
 }
 
 test "an item above the ceiling is still offered, since its weight may be a poor estimate" {
   var tuner = tuner_of([5, 5, 50], starting_at(10))
   expect answer_next(edit tuner, :too_large) == [0, 1]
   expect accept_all(edit tuner) == [[0], [1], [2]]
+  expect_finished(tuner)
 }
 
 test "bad content and outages leave the ceiling alone" {
@@ -135,6 +150,7 @@ test "bad content and outages leave the ceiling alone" {
   _ = answer_next(edit tuner, :too_large)
   for _ in 0..5 { _ = answer_next(edit tuner, outcome) }
   expect tuner.size_ceiling() == 7
+  _ = tuner.into_waiting()
 }
 
 test "bad content and outages don't restart the search for the size limit" {
@@ -149,6 +165,7 @@ test "bad content and outages don't restart the search for the size limit" {
   _ = accept_all(edit tuner)
   for item in 0..300 { tuner.add(item) }
   expect answer_next(edit tuner, untimed).size == 249
+  _ = tuner.into_waiting()
 }
 
 test "forgetting the ceiling frees later batches, but doesn't rejoin the refused one" {
@@ -156,6 +173,7 @@ test "forgetting the ceiling frees later batches, but doesn't rejoin the refused
   _ = answer_next(edit tuner, :too_large)
   tuner.forget_size_ceiling()
   expect accept_all(edit tuner) == [[0, 1], [2, 3], [4, 5, 6, 7]]
+  expect_finished(tuner)
 }
 
 // Answers as a receiver that takes 200ms, and 1ms for each unit of weight.
@@ -169,12 +187,14 @@ test "batches are cut to meet the target" {
 
   cost = tuner.cost() else panic("batches were timed")
   expect (cost.overhead_seconds - 0.2).abs() < 1e-9 and (cost.seconds_per_unit - 0.001).abs() < 1e-9
+  expect_finished(tuner)
 }
 
 test "the ceiling holds batches back even when there's time for more" {
   var tuner = tuner_of([10; 1000], starting_at(100))
   log = run(edit tuner, (_, weight) => if weight > 300 { :too_large } else { timed(weight) })
   expect log.offered[15..log.offered.size - 1].all(batch => 28 <= batch.size <= 30)
+  expect_finished(tuner)
 }
 
 test "forgetting the ceiling keeps the timings" {
@@ -187,12 +207,15 @@ test "forgetting the ceiling keeps the timings" {
   for item in 0..1000 { tuner.add(item, 10) }
   log = run(edit tuner, (_, weight) => timed(weight))
   expect log.offered[4..log.offered.size - 1].all(batch => batch.size == 80)
+  expect_finished(tuner)
 }
 
 // Returns the number of items in each batch, for a receiver that takes no time.
 fn ramp(weights: [Size], first_weight: Weight, growth_factor: Factor) -> List<Size> {
   var tuner = tuner_of(weights, Options { target: 1s, first_weight, growth_factor })
-  run(edit tuner, (_, _) => :accepted(0s)).offered.map(batch => batch.size)
+  log = run(edit tuner, (_, _) => :accepted(0s))
+  expect_finished(tuner)
+  log.offered.map(batch => batch.size)
 }
 
 test "batches grow by the chosen factor" {
@@ -214,6 +237,7 @@ test "after a bad item, batches grow back step by step" {
   var tuner = tuner_of([1; 23], starting_at(8))
   log = run(edit tuner, (items, _) => refuse_any([7], items))
   expect log.offered.map(batch => batch.size) == [8, 4, 4, 2, 2, 1, 1, 2, 4, 8, 1]
+  expect_finished(tuner)
 }
 
 // Takes several batches before accepting any, and returns their weights.
@@ -233,6 +257,7 @@ test "batches that are taken together don't compound their growth" {
   var tuner = tuner_of([1; 1000], starting_at(10))
   _ = answer_next(edit tuner, :accepted(0s))
   expect take_together(edit tuner, 4) == [20, 21, 21, 21]
+  _ = tuner.into_waiting()
 }
 
 test "a failed batch doesn't let batches that are taken together grow further" {
@@ -240,6 +265,7 @@ test "a failed batch doesn't let batches that are taken together grow further" {
   _ = answer_next(edit tuner, :accepted(0s))
   expect answer_next(edit tuner, each(:try_again, :bad_content)).size == 20
   expect take_together(edit tuner, 5) == [10, 10, 20, 21, 21]
+  _ = tuner.into_waiting()
 }
 
 test "streaming gives the same batches as adding everything first" (
@@ -254,6 +280,7 @@ test "streaming gives the same batches as adding everything first" (
 
   var loaded = tuner_of(weights.map(weight => Size(weight)), options)
   expected = run(edit loaded, (_, weight) => timed(weight)).offered
+  expect_finished(loaded)
 
   var tuner = Tuner<Int>.new(options), offered = List<List<Int>>()
   for index, weight in weights {
@@ -266,6 +293,7 @@ test "streaming gives the same batches as adding everything first" (
   }
 
   expect offered + run(edit tuner, (_, weight) => timed(weight)).offered == expected
+  expect_finished(tuner)
 }
 
 test "a batch is full once an item is waiting that it has no room for" {
@@ -280,6 +308,7 @@ test "a batch is full once an item is waiting that it has no room for" {
   expect not tuner.has_full_batch()
   tuner.add(4, 1)
   expect tuner.has_full_batch()
+  _ = tuner.into_waiting()
 }
 
 test "giving up returns the items that are left" {

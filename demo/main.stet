@@ -49,4 +49,6 @@ fn main() {
     byte_us = (cost.seconds_per_unit * 1_000_000.0).to_fixed(1)
     Console.print("A batch takes {overhead_ms}ms, and {byte_us}us for each byte.")
   }
+
+  for line in tuner.into_waiting() { Console.print("Never sent \"{line}\".") }
 }

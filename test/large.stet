@@ -34,6 +34,7 @@ fn main() {
   }
 
   Console.print("{next} items in {requests} requests")
+  if not tuner.into_waiting().is_empty() { panic("items were left waiting") }
   if next != item_count { panic("items were lost") }
 
   // It takes 200 full batches. Each of the 20 bad items adds about three requests for each of its

@@ -1,5 +1,6 @@
 #!/bin/sh
-# A program that loses a batch, reports one twice or uses a spent tuner mustn't compile.
+# A program that loses a batch or a tuner, reports a batch twice or uses a spent tuner mustn't
+# compile.
 set -e
 mkdir -p tmp
 
@@ -8,10 +9,14 @@ build() {
   cat > tmp/misuse.stet <<END
 import ../batchtuner { Options, Tuner }
 
+type Down {}
+
+fn check_in(count: Int) { if count > 0 { fail Down {} } }
+
 fn main() {
   var tuner = Tuner<Int>.new(Options { target: 1s, first_weight: 10 })
   tuner.add(7)
-  batch = tuner.next_batch() else return
+  batch = tuner.next_batch() else panic("an item is waiting")
   $1
 }
 END
@@ -27,7 +32,13 @@ refuse() {
   grep -q "$2" tmp/misuse.log || { cat tmp/misuse.log; exit 1; }
 }
 
-build '_ = tuner.report(batch, :too_large)'
-refuse 'Console.print("{batch.weight}")' not-finished
-refuse '_ = tuner.report(batch, :try_again); _ = tuner.report(batch, :try_again)' use-after-move
-refuse '_ = tuner.into_waiting(); _ = tuner.report(batch, :try_again)' use-after-move
+report='_ = tuner.report(batch, :try_again)'
+finish='_ = tuner.into_waiting()'
+
+build "$report; $finish"
+build "$report; check_in(tuner.waiting_count()) catch _ {}; $finish"
+refuse "Console.print(\"{batch.weight}\"); $finish" 'not-finished: `batch`'
+refuse "$report; $report; $finish" use-after-move
+refuse "$finish; $report" use-after-move
+refuse "$report" 'not-finished: `tuner`'
+refuse "$report; check_in(tuner.waiting_count()); $finish" 'not-finished: .*`tuner`'

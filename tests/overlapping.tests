@@ -98,17 +98,23 @@ test "the rules hold in whatever order batches are taken and reported" (
   }
 
   expect referee.settled.size == referee.weights.size
+  expect tuner.into_waiting().is_empty()
 }
 
-type Rows { tuner: Tuner<Int> }
-
-fn Rows.next_batch(edit self) -> Batch<Int>? { @tuner.next_batch() }
-
-fn Rows.report(edit self, take batch: Batch<Int>, outcome: Outcome) -> Fate<Int> {
-  @tuner.report(batch, outcome)
+port Import {
+  next_batch() -> Batch<Int>?
+  report(take batch: Batch<Int>, outcome: Outcome) -> Fate<Int>
 }
 
-shared port Import = Rows { next_batch, report }
+shared type Rows { tuner: Tuner<Int> }
+
+Rows is Import {
+  fn next_batch(edit self) -> Batch<Int>? { @tuner.next_batch() }
+
+  fn report(edit self, take batch: Batch<Int>, outcome: Outcome) -> Fate<Int> {
+    @tuner.report(batch, outcome)
+  }
+}
 
 fn is_bad(row: Int) -> Bool { row % 97 == 13 }
 
@@ -140,7 +146,9 @@ fn work() -> List<(Int, Bool)> {
 test "four tasks that share a tuner settle each row once, and reject just the bad ones" {
   var tuner = Tuner<Int>.new(Options { target: 1s, first_weight: 50 })
   for row in 0..2000 { tuner.add(row, 1 + row % 9) }
-  by_worker = with Import = Rows { tuner } { tasks.map_index(4, _ => work()) }
+  var rows = Rows { tuner }
+  by_worker = with Import = edit rows { tasks.map_index(4, _ => work()) }
+  expect take rows.tuner.into_waiting().is_empty()
   expect by_worker.all(settled => not settled.is_empty())
   expect by_worker.join([]).sorted() == List.filled_by(2000, row => (row, not is_bad(row)))
 }

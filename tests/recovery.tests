@@ -15,6 +15,8 @@ fn Import.new(first_weight: Weight, growth_factor: Factor = 2) -> Import {
   Import { tuner: Tuner<Int>.new(Options { target: 1s, first_weight, growth_factor }) }
 }
 
+fn Import.stop(take self) { _ = take @tuner.into_waiting() }
+
 // Timings that don't rise with size would double batches without end.
 const most_waiting = 4000
 
@@ -61,33 +63,39 @@ test "batches and the cost recover from a slow first answer" {
   run = with_slow_answer(receiver, first_weight: 10, slow: 1, by: 5s)
   expect run.sizes_from(61).all(size => 380 <= size <= 410)
   run.expect_cost_of(receiver)
+  run.stop()
 }
 
 test "batches recover when the first pair is a little slow" {
   run = with_slow_answer(Receiver { overhead: 800ms }, first_weight: 1, slow: 2, by: 300ms)
   expect run.sizes_from(62).all(size => 180 <= size <= 210)
+  run.stop()
 }
 
 test "batches recover when a slow answer has left them at a few items" {
   run = with_slow_answer(Receiver { overhead: 800ms }, first_weight: 100, slow: 1, by: 30s)
   expect run.sizes_from(61).all(size => 180 <= size <= 210)
+  run.stop()
 }
 
 test "batches recover from a slow answer when the overhead misses the target" {
   run = with_slow_answer(Receiver { overhead: 1500ms }, first_weight: 10, slow: 1, by: 5s)
   expect run.sizes_from(61).all(size => 200 <= size <= 400)
+  run.stop()
 }
 
 test "items that really are slow go alone, apart from a rare pair" {
   var run = Import.new(first_weight: 1)
   run.send_steadily(1000, Receiver { overhead: 0s, per_item: 600ms })
   expect run.sizes.all(size => size <= 2) and run.sizes.count(size => size == 1) >= 900
+  run.stop()
 }
 
 test "with no slow answer, batches settle on the target and stay there" {
   var run = Import.new(first_weight: 10)
   run.send_steadily(300, Receiver { overhead: 600ms })
   expect run.sizes_from(10).all(size => size == 400)
+  run.stop()
 }
 
 type OverheadMs = Int where 0 <= it <= 3000
@@ -143,6 +151,7 @@ test "whatever the past timings, 60 steady batches restore the size and the cost
 
   // At 1.5, the growth rule holds each of three trials of one item for a second batch.
   run.expect_to_suit(receiver, most_trial_batches: if growth_factor == 2 { 4 } else { 6 })
+  run.stop()
 }
 
 // Drawn timings seldom lie on a believable line, as those around one slow answer do.
@@ -156,6 +165,7 @@ test "one slow answer at any point is forgotten within 60 batches" {
   })
 
   run.expect_to_suit(receiver)
+  run.stop()
 }
 
 const slow_items = Receiver { overhead: 0s, per_item: 600ms }
@@ -175,6 +185,7 @@ test "trials stay rare with several batches out, and when each pair fails" {
 
   expect run.sizes.all(size => size <= 2) and run.sizes_from(380).has(2)
   expect every start in 0..390 { run.sizes[start..start + 10].count(size => size == 2) <= 1 }
+  run.stop()
 }
 
 test "a trial keeps under the size ceiling" {
@@ -183,6 +194,7 @@ test "a trial keeps under the size ceiling" {
   _ = run.tuner.report(pair, :too_large)
   run.send_steadily(100, slow_items)
   expect run.sizes_from(2).all(size => size == 1)
+  run.stop()
 }
 
 test "a trial waits for a low growth factor to pay for it, and isn't lost" {
@@ -191,6 +203,7 @@ test "a trial waits for a low growth factor to pay for it, and isn't lost" {
   expect run.sizes.find(2) == 10
   run.send_steadily(150, Receiver { overhead: 599ms })
   run.expect_to_suit(Receiver { overhead: 599ms })
+  run.stop()
 }
 
 test "smaller trials don't outpace a low growth factor" {
@@ -198,6 +211,7 @@ test "smaller trials don't outpace a low growth factor" {
   var run = Import.new(first_weight: 5, growth_factor: 1.01)
   run.send_steadily(600, receiver)
   expect run.sizes_from(300).all(size => 4 <= size <= 5)
+  run.stop()
 }
 
 test "a receiver is relearned even if its change doesn't show at the present size" {
@@ -211,6 +225,7 @@ test "a receiver is relearned even if its change doesn't show at the present siz
   run.send_steadily(100, before)
   run.send_steadily(60, after)
   run.expect_to_suit(after)
+  run.stop()
 }
 
 // Returns the mean size of this batch and the later ones.
@@ -228,6 +243,7 @@ test "batches don't collapse when timings alternate and the overhead misses the 
   })
 
   expect 100 <= run.mean_size_from(201) <= 750
+  run.stop()
 }
 
 type Unevenness = alternating | cycling | scattered | either_extreme
@@ -278,6 +294,7 @@ test "uneven timings neither collapse late batches nor blow them up" (
   // They leave nothing behind, either.
   run.send_steadily(60, receiver)
   run.expect_to_suit(receiver)
+  run.stop()
 }
 
 test "with timings that are off by up to 30%, late batches average near the size that suits" {
@@ -285,10 +302,12 @@ test "with timings that are off by up to 30%, late batches average near the size
   receiver = Receiver { overhead: 1500ms }
   run.send_unevenly(400, receiver, each(Unevenness.all), 30, seed: each(1, 2, 3, 4, 5))
   expect 100 <= run.mean_size_from(201) <= 750
+  run.stop()
 }
 
 test "a stall among single items isn't taken for overhead" {
   slow = each(2..40)
   run = with_slow_answer(slow_items, first_weight: 1, slow, by: each(5s, 60s))
   expect run.sizes.all(size => size <= 2) and run.sizes.count(size => size == 2) <= 30
+  run.stop()
 }
