@@ -18,6 +18,7 @@ None.
 ## Other rules that a user would notice
 - A batch that failed goes to the front of the queue. Halves are by count, rounded up, so the second half of an odd batch may be joined by the next item.
 - An item that's heavier than the ceiling or the target allows is still offered, alone.
+- One item is never a full batch by itself, however heavy it is. It becomes one when another is added.
 - After a refusal for size, batches try halfway between the heaviest that fit and the ceiling, until those are within 1/16. So a few more may be refused.
 - Only accepted batches are timed. A negative time is ignored, and its items are still accepted.
 - Batches of several items that meet the target get no trials, once the cost has predicted a batch of a new weight.

@@ -60,7 +60,7 @@ Anything but `:accepted` means that the receiver kept none of the batch. If it m
 | `add(item, weight)` | Queues an item, at any time. The weight is 1 by default, and 0 counts as 1. |
 | `next_batch()` | Returns a batch with `items` and `weight`, or none if nothing is waiting. Several may be out at once, so ask again after a report. |
 | `report(batch, outcome)` | Returns `:accepted(items)`, `:rejected(item, reason)` or `:requeued`. Dropping a batch, or reporting it twice, doesn't compile. |
-| `has_full_batch()` | To stream a large input, add items until this is true, and then send. Send the rest at the end. |
+| `has_full_batch()` | Says whether more is waiting than the next batch can hold. To stream a large input, add items until this is true, and then send. Send the rest at the end. |
 | `waiting_count()` | Counts the items that are waiting. |
 | `into_waiting()` | Ends the import, and returns the items that are still waiting. Dropping a tuner without it doesn't compile, even on a path that fails. |
 | `cost()` | The fitted `overhead_seconds` and `seconds_per_unit`, or none at first. |

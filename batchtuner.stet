@@ -55,7 +55,14 @@ pub type Reason = too_large | bad_content
 
 // An item that's waiting. Once it has been in a batch that failed, max_count is the most items that
 // its next batch may hold.
-type Entry<T: Owned> { item: T, weight: Weight, max_count: Count }
+type Entry<T: Owned> {
+  item: T,
+  weight: Weight,
+  max_count: Count,
+
+  // The least max_count from here to the back, which spares has_full_batch a search of the queue.
+  least_max_count: Count,
+}
 
 // A tuner can't be copied, since both copies would then offer the items that were waiting. Nor can
 // it be dropped, which would lose them, so every import ends with into_waiting.
@@ -91,7 +98,8 @@ pub fn Tuner.add(edit self, take item: T, weight: Size = 1) {
   claim identical(@queue.items()[..@queue.size - 1], (old @queue).items())
   claim @differs_only_in_queue(old self)
 
-  entry = Entry { item, weight: max(weight, 1), max_count: Size.largest() }
+  max_count = Size.largest()
+  entry = Entry { item, weight: max(weight, 1), max_count, least_max_count: max_count }
   @waiting_weight += entry.weight
   @queue.push_back(entry)
 }
@@ -106,7 +114,14 @@ pub fn Tuner.waiting_count(self) -> Size {
 // Says whether more is waiting than the next batch can hold. A caller that streams its items can
 // add them until this is true, and so neither holds them all nor sends batches that are part empty.
 pub fn Tuner.has_full_batch(self) -> Bool {
-  @waiting_weight > @weight_limit() or @growth.is_beyond_reach(@waiting_weight)
+  // A batch holds one item whatever it weighs.
+  if @queue.size <= 1 { return false }
+  if @queue.size > @queue[0].least_max_count or @waiting_weight > @weight_limit() { return true }
+
+  // If there's room to grow by the last item, there was for each one before it.
+  last_weight = @queue[@queue.size - 1].weight
+  others = Offer { count: @queue.size - 1, weight: Weight(@waiting_weight - last_weight) }
+  @growth.is_ahead_of_reports(others.weight) or not @growth.has_room(others, last_weight)
 }
 
 // Ends the import, and returns the items that are still waiting, in order. There are none unless
@@ -306,6 +321,7 @@ fn Tuner.requeue_in_halves(edit self, take items: List<T>, item_weights: [Weight
   }
 
   max_count = items.size.ceil_div(2)
+  least_max_count = min(max_count, @queue.first()?.least_max_count else max_count)
   while items.pop() is some(item) {
     invariant every i in 0..item_weights.size - items.size {
       @queue.items()[i].weight == item_weights[items.size + i]
@@ -313,7 +329,7 @@ fn Tuner.requeue_in_halves(edit self, take items: List<T>, item_weights: [Weight
     }
 
     @waiting_weight += item_weights[items.size]
-    @queue.push_front(Entry { item, weight: item_weights[items.size], max_count })
+    @queue.push_front(Entry { item, weight: item_weights[items.size], max_count, least_max_count })
   }
 }
 

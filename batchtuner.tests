@@ -268,10 +268,18 @@ test "a failed batch doesn't let batches that are taken together grow further" {
   _ = tuner.into_waiting()
 }
 
+// Answers as a receiver for which some items are invalid, and which has a size limit.
+fn timed_or_refused(bad: [u8], limit: Size, items: [Int], weight: Size) -> Outcome {
+  if weight > limit { return :too_large }
+  if bad.any(item => items.has(item)) { :bad_content } else { timed(weight) }
+}
+
 test "streaming gives the same batches as adding everything first" (
   weights: List<u8>,
+  bad: List<u8>,
   is_slow: Bool,
 ) {
+  limit = each(150, Size.largest())
   options = Options {
     target: 500ms,
     first_weight: 100,
@@ -279,7 +287,7 @@ test "streaming gives the same batches as adding everything first" (
   }
 
   var loaded = tuner_of(weights.map(weight => Size(weight)), options)
-  expected = run(edit loaded, (_, weight) => timed(weight)).offered
+  expected = run(edit loaded, (items, weight) => timed_or_refused(bad, limit, items, weight))
   expect_finished(loaded)
 
   var tuner = Tuner<Int>.new(options), offered = List<List<Int>>()
@@ -287,13 +295,65 @@ test "streaming gives the same batches as adding everything first" (
     tuner.add(index, weight)
     while tuner.has_full_batch() and tuner.next_batch() is some(batch) {
       offered.push(batch.items)
-      outcome = timed(batch.weight)
+      outcome = timed_or_refused(bad, limit, batch.items, batch.weight)
       _ = tuner.report(batch, outcome)
     }
   }
 
-  expect offered + run(edit tuner, (_, weight) => timed(weight)).offered == expected
+  rest = run(edit tuner, (items, weight) => timed_or_refused(bad, limit, items, weight))
+  expect offered + rest.offered == expected.offered
   expect_finished(tuner)
+}
+
+test "a batch is full after a split" {
+  var tuner = tuner_of([1; 8], starting_at(100))
+  expect not tuner.has_full_batch()
+  _ = answer_next(edit tuner, each(:bad_content, :too_large, :try_again))
+  expect tuner.has_full_batch()
+  expect answer_next(edit tuner, untimed) == [0, 1, 2, 3]
+
+  // The second half is full only once there's an item that can't join it.
+  expect not tuner.has_full_batch()
+  tuner.add(8)
+  expect tuner.has_full_batch()
+  expect tuner.into_waiting() == [4, 5, 6, 7, 8]
+}
+
+test "a batch is full when the split that ends it is further back in the queue" {
+  var tuner = tuner_of([1; 2], Options { target: 1s, first_weight: 100, growth_factor: 100 })
+  pair = tuner.next_batch() else panic("items are waiting")
+  for item in 2..12 {
+    tuner.add(item, if item == 11 { 50 } else { 1 })
+  }
+
+  ten = tuner.next_batch() else panic("items are waiting")
+  _ = tuner.report(pair, :try_again)
+  _ = tuner.report(ten, :too_large)
+  for _ in 0..2 { _ = answer_next(edit tuner, untimed) }
+  tuner.forget_size_ceiling()
+
+  // The item at the front could go in a batch of five, but the pair has to go one by one.
+  expect tuner.waiting_count() == 3 and tuner.has_full_batch()
+  expect accept_all(edit tuner) == [[11], [0], [1]]
+  expect_finished(tuner)
+}
+
+test "a batch is full when it's as far ahead of the reports as it may be" {
+  var tuner = tuner_of([1; 55], starting_at(10))
+  _ = answer_next(edit tuner, :accepted(0s))
+  out = tuner.next_batch() else panic("items are waiting")
+  expect tuner.waiting_count() == 25 and tuner.has_full_batch()
+  _ = tuner.report(out, :accepted(0s))
+  expect not tuner.has_full_batch()
+  _ = tuner.into_waiting()
+}
+
+test "one heavy item is a full batch once another is waiting behind it" {
+  var tuner = tuner_of([50], starting_at(10))
+  expect not tuner.has_full_batch()
+  tuner.add(1)
+  expect tuner.has_full_batch()
+  expect tuner.into_waiting() == [0, 1]
 }
 
 test "a batch is full once an item is waiting that it has no room for" {

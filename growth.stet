@@ -7,7 +7,7 @@
 
 must only panic explicitly
 
-import ./weights { Count, TotalWeight, Weight }
+import ./weights { Count, Weight }
 
 // A factor of 1 or less would never let batches recover from being split.
 pub type Factor = Decimal(2) where it > 1
@@ -36,11 +36,6 @@ pub fn Growth.has_room(self, batch: Offer, item_weight: Weight) -> Bool {
   batch.count <= previous.count
     and hundredths(batch.weight) <= allowed
     and wanted <= allowed + @saved_hundredths
-}
-
-// Says whether a weight is more than the next batch could have room for, even with its savings.
-pub fn Growth.is_beyond_reach(self, weight: TotalWeight) -> Bool {
-  @previous is some(previous) and weight > (@grown(previous.weight) + @saved_hundredths) / 100
 }
 
 // Says whether a batch has already outgrown what acceptances have shown to work. Without this,

@@ -39,6 +39,17 @@ fn Referee.see_batch(edit self, items: [Int], weight: Int) {
   @previous = (items.size, weight)
 }
 
+fn Referee.take_batch(edit self, edit tuner: Tuner<Int>) -> Batch<Int>? {
+  was_full = tuner.has_full_batch()
+  taken = tuner.next_batch()
+  expect was_full == (tuner.waiting_count() > 0)
+
+  batch = try take taken
+  @see_batch(batch.items, batch.weight)
+  expect batch.items.size == 1 or batch.weight <= (tuner.size_ceiling() else batch.weight)
+  batch
+}
+
 fn Referee.report(edit self, edit tuner: Tuner<Int>, take batch: Batch<Int>, outcome: Outcome) {
   sent = copy batch.items
   weight = batch.weight
@@ -78,11 +89,7 @@ test "the rules hold in whatever order batches are taken and reported" (
         tuner.add(referee.weights.size, weight)
         referee.weights.push(max(weight, 1))
       }
-      :take_batch => if tuner.next_batch() is some(batch) {
-        referee.see_batch(batch.items, batch.weight)
-        expect batch.items.size == 1 or batch.weight <= (tuner.size_ceiling() else batch.weight)
-        out.push(batch)
-      }
+      :take_batch => if referee.take_batch(edit tuner) is some(batch) { out.push(batch) }
       :report(pick, outcome) => if not out.is_empty() {
         batch = out.remove(Int(pick) % out.size)
         referee.report(edit tuner, batch, outcome)
@@ -92,8 +99,7 @@ test "the rules hold in whatever order batches are taken and reported" (
   }
 
   for batch in take out { referee.report(edit tuner, batch, :bad_content) }
-  while tuner.next_batch() is some(batch) {
-    referee.see_batch(batch.items, batch.weight)
+  while referee.take_batch(edit tuner) is some(batch) {
     referee.report(edit tuner, batch, :accepted(100ms))
   }
 
