@@ -91,12 +91,13 @@ The proofs are checked for items of type Int.
 - Bad content never changes the size ceiling. Of the outcomes, only `:too_large` does.
 - A batch that's refused as too large is never offered again whole. Its items next go in batches half as long (rounded up), and until you clear the ceiling no batch of several items is as heavy.
 - Growth keeps to the rule above.
+- A batch only stops where the next item would pass a limit, and `has_full_batch` is true exactly when the next batch would leave something waiting.
 
 ## What's only tested
 - The fitted costs, and that batches are as large as the target allows. The tests use simulated receivers, with noise, stalls and sudden changes.
 - That batches recover from past timings, that uneven ones don't collapse them, and that trials are rare. The tests draw the timings and the receivers.
 - That the search for a size limit ends near it after few refusals.
 - Whole imports with several batches out at once, or with the ceiling cleared. Each call in them is covered by the proofs.
-- `has_full_batch`, and an import of two million items.
+- An import of two million items.
 
 The ranges of options and weights are checked at run time, and one that's out of range panics.

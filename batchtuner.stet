@@ -75,6 +75,12 @@ pub unique type Tuner<T: Owned> {
   growth: Growth,
 } must finish
   claim @waiting_weight == @queue.items().sum(entry => entry.weight)
+  claim every i in 0..@queue.size {
+    @queue.items()[i].least_max_count == min(
+      @queue.items()[i].max_count,
+      if i + 1 < @queue.size { @queue.items()[i + 1].least_max_count } else { Size.largest() },
+    )
+  }
 
 pub fn Tuner.new(options: Options) -> Tuner<T> {
   claim result.waiting().size == 0 and result.size_ceiling() is none
@@ -114,6 +120,8 @@ pub fn Tuner.waiting_count(self) -> Size {
 // Says whether more is waiting than the next batch can hold. A caller that streams its items can
 // add them until this is true, and so neither holds them all nor sends batches that are part empty.
 pub fn Tuner.has_full_batch(self) -> Bool {
+  claim result == not @can_hold(@queue.size)
+
   // A batch holds one item whatever it weighs.
   if @queue.size <= 1 { return false }
   if @queue.size > @queue[0].least_max_count or @waiting_weight > @weight_limit() { return true }
@@ -178,6 +186,11 @@ pub fn Tuner.next_batch(edit self) -> Batch<T>? {
       and batch.item_weights == queued[..batch.items.size].map(entry => entry.weight)
   }
 
+  // A batch is as long as the limits allow.
+  claim if result is some(batch) {
+    (old self).can_hold(batch.items.size) and not (old self).can_hold(batch.items.size + 1)
+  }
+
   claim @ceiling == old @ceiling and @options == old @options
   claim if result is some(batch) and @size_ceiling() is some(highest) {
     batch.weight <= highest or batch.items.size == 1
@@ -199,6 +212,11 @@ pub fn Tuner.next_batch(edit self) -> Batch<T>? {
     invariant items.size <= max_count
       and every entry in queued[..items.size] { max_count <= entry.max_count }
 
+    invariant weight == queued[..items.size].sum(entry => entry.weight)
+    invariant any entry in queued[..items.size] { max_count == entry.max_count }
+    invariant (old self).can_hold(items.size)
+
+    prove queued[..items.size + 1].sum(entry => entry.weight) == weight + next.weight
     if items.size >= min(max_count, next.max_count) { break }
     if weight + next.weight > limit or @growth.is_ahead_of_reports(weight) { break }
     if not @growth.has_room(Offer { count: items.size, weight }, next.weight) {
@@ -213,6 +231,7 @@ pub fn Tuner.next_batch(edit self) -> Batch<T>? {
     items.push(take entry.item)
   }
 
+  prove not (old self).can_hold(items.size + 1)
   @waiting_weight -= weight
   @growth.record_offered(Offer { count: items.size, weight }, left_out)
   @timings.record_offered(items.size, weight, is_growing: left_out is not none)
@@ -221,6 +240,9 @@ pub fn Tuner.next_batch(edit self) -> Batch<T>? {
 
 // Returns the most that the time target and the size ceiling allow.
 fn Tuner.weight_limit(self) -> Size {
+  claim if @cost() is none and @size_ceiling() is none { result == @options.first_weight }
+  claim if @cost() is none { result <= @options.first_weight }
+
   min(@timings.limit() else @options.first_weight, @ceiling.limit())
 }
 
@@ -335,6 +357,26 @@ fn Tuner.requeue_in_halves(edit self, take items: List<T>, item_weights: [Weight
 
 // The items that are waiting, from the front of the queue to the back.
 pub spec fn Tuner.waiting(self) -> List<T> { @queue.items().map(entry => entry.item) }
+
+// Whether the limits allow a batch of this many items from the front of the queue.
+pub spec fn Tuner.can_hold(self, count: Int) -> Bool {
+  if count > @queue.size { return false }
+  if count <= 1 { return true }
+
+  entries = @queue.items()[..count]
+  weight = entries.sum(entry => entry.weight)
+  last_weight = entries[count - 1].weight
+  (every entry in entries { count <= entry.max_count })
+    and weight <= @weight_limit()
+    and @growth.permits(count, weight, last_weight)
+    and @growth.keeps_near_reports(weight, last_weight)
+}
+
+// If a batch can't hold some of the queue, it can't hold all of it.
+internal proof fn longer_is_no_easier(tuner: Tuner<Int>, count: Int) {
+  require 1 <= count < tuner.queue.size
+  claim if tuner.can_hold(tuner.queue.size) { tuner.can_hold(count + 1) }
+}
 
 // Whether the options, and all that has been learned, are as they were.
 pub spec fn Tuner.differs_only_in_queue(self, before: Tuner<T>) -> Bool {

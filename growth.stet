@@ -76,6 +76,12 @@ pub spec fn Growth.permits(self, count: Int, weight: Int, last_item_weight: Int)
   count == 1 or 100 * weight <= allowed or is_paid_from_savings
 }
 
+// Whether a batch stops at the item that takes it past the factor times the heaviest accepted.
+pub spec fn Growth.keeps_near_reports(self, weight: Int, last_item_weight: Int) -> Bool {
+  heaviest = @heaviest_accepted else return true
+  100 * (weight - last_item_weight) <= heaviest * @factor.units
+}
+
 // Whether this is what follows `before` once a batch has been offered. Only growth that the batch
 // left unused is saved.
 pub spec fn Growth.follows(self, before: Growth, count: Int, weight: Int) -> Bool {

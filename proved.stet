@@ -34,6 +34,19 @@ pub fn settle_all(edit tuner: Tuner<Int>) -> List<Int> {
   }
 }
 
+// Returns whether has_full_batch foretold that the next batch would leave something waiting.
+pub fn foretells_a_full_batch(edit tuner: Tuner<Int>, outcome: Outcome) -> Bool {
+  claim result
+
+  spec before = tuner
+  was_full = tuner.has_full_batch()
+  batch = tuner.next_batch() else return not was_full
+  is_any_left = tuner.waiting_count() > 0
+  prove if is_any_left { was_full } by { batchtuner.longer_is_no_easier(before, batch.items.size) }
+  _ = tuner.report(batch, outcome)
+  was_full == is_any_left
+}
+
 pub type Step = add(Int, Size) | send(Outcome)
 
 // Refuses a batch as too large, and then carries on in any way. Returns whether a later batch of

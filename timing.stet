@@ -97,6 +97,7 @@ pub type Timings {
   trial: Trial? = none,
   trial_wait: Size = 0,
 }
+  claim @cost is not none or @trial is none
 
 pub fn Timings.new(target: Duration) -> Timings { Timings { target } }
 
