@@ -21,6 +21,7 @@ None.
 - One item is never a full batch by itself, however heavy it is. It becomes one when another is added.
 - After a refusal for size, batches try halfway between the heaviest that fit and the ceiling, until those are within 1/16. So a few more may be refused.
 - Only accepted batches are timed. A negative time is ignored, and its items are still accepted.
+- An overhead that's within 0.05% of the target counts as missing it.
 - Batches of several items that meet the target get no trials, once the cost has predicted a batch of a new weight.
 - Where the overhead misses the target and timings are uneven, up to 64 batches are remembered, so a change in the receiver takes longer to follow.
 - A trial counts when it's offered, so one that fails isn't repeated any sooner.

@@ -9,7 +9,7 @@ must only panic explicitly
 
 import ./ceiling { Ceiling }
 import ./growth { Growth, Offer }
-import ./timing { Timings }
+import ./timing { Items, Timings }
 import ./weights { Count, TotalWeight }
 
 // What an item or a batch weighs, in any unit that the caller likes, such as bytes or rows.
@@ -302,7 +302,8 @@ pub fn Tuner.report(edit self, take batch: Batch<T>, outcome: Outcome) -> Fate<T
   Batch { items, weight, item_weights } = take batch
   match outcome {
     :accepted(elapsed) => {
-      @timings.record(items.size, weight, elapsed)
+      heaviest = item_weights.max() else never
+      @timings.record(Items { count: items.size, heaviest }, weight, elapsed)
       @ceiling.record_accepted(weight)
       @growth.record_accepted(weight)
       :accepted(items)

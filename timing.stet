@@ -68,15 +68,19 @@ fn Cost.weight_for(self, target: Duration) -> Size {
   (seconds / @seconds_per_unit * rounding_slack).to_int_clamped(0, Size.largest())
 }
 
-// Says whether an overhead alone leaves no time for items.
+// Says whether an overhead alone leaves no time for items. Timings are rounded, so one that equals
+// the target may be fitted a little under it.
 fn misses(overhead_seconds: F64, target: Duration) -> Bool {
-  overhead_seconds * rounding_slack >= target.float_seconds()
+  overhead_seconds * (1.0 + precision) >= target.float_seconds()
 }
 
 fn Cost.predicts(self, sample: Sample) -> Bool {
   expected = @overhead_seconds + @seconds_per_unit * sample.weight
   (sample.seconds - expected).abs() <= precision * sample.seconds
 }
+
+// How many items a batch held, and the weight of the heaviest.
+pub data Items { count: Count, heaviest: Weight }
 
 // Each case holds the most that the trial may weigh.
 type Trial = larger(Size) | smaller(Size)
@@ -130,7 +134,7 @@ pub fn Timings.record_offered(edit self, count: Count, weight: Weight, is_growin
   }
 }
 
-pub fn Timings.record(edit self, count: Count, weight: Weight, elapsed: Duration) {
+pub fn Timings.record(edit self, items: Items, weight: Weight, elapsed: Duration) {
   // A clock that was set back says nothing about the batch.
   if elapsed < 0s { return }
 
@@ -152,7 +156,7 @@ pub fn Timings.record(edit self, count: Count, weight: Weight, elapsed: Duration
 
   if is_trusted {
     @fitted_overhead = line.overhead
-  } else if is_uneven and (count == 1 or misses(@fitted_overhead, @target)) {
+  } else if is_uneven and (items.count == 1 or misses(@fitted_overhead, @target)) {
     // A rough overhead is better than an old one. If it's wrong, the size of batches changes, and
     // that improves the next line.
     @fitted_overhead = rough_overhead(@samples) else @fitted_overhead
@@ -167,7 +171,7 @@ pub fn Timings.record(edit self, count: Count, weight: Weight, elapsed: Duration
   }
 
   @cost = cost
-  @trial = if is_trusted { none } else { @choose_trial(cost, line, latest, count) }
+  @trial = if is_trusted { none } else { @choose_trial(cost, line, latest, items) }
 }
 
 fn Timings.recent(self) -> [Sample] { @samples.last_items(window) }
@@ -175,30 +179,35 @@ fn Timings.recent(self) -> [Sample] { @samples.last_items(window) }
 // Returns a batch that would show the overhead, if there's reason to doubt it and the plan would
 // otherwise repeat the latest batch. One item that takes 0.6s of a 1s target looks like all that
 // fits, though nearly all of that time may be overhead.
-fn Timings.choose_trial(self, cost: Cost, line: Line, latest: Sample, count: Count) -> Trial? {
+fn Timings.choose_trial(self, cost: Cost, line: Line, latest: Sample, items: Items) -> Trial? {
   planned = cost.weight_for(@target)
-  items = F64(count)
-  item_weight = latest.weight / items
   noise = line.noise_at_least(precision)
   share = min(trial_step * noise / line.mean_seconds, largest_step)
-  step = (items * share / rounding_slack).ceil()
+
+  // A batch is measured in its heaviest items, since it may take one of those to change it. If the
+  // weights come in a pattern, a step of an average item can make no difference every time.
+  heaviest = F64(items.heaviest)
+  count = latest.weight / heaviest
+  step = (count * share / rounding_slack).ceil()
 
   // Giving up on the target would confirm itself, since equal batches never show that the overhead
-  // has dropped. These batches are late already, so their trial is a smaller one.
-  if count > 1 and misses(cost.overhead_seconds, @target) {
-    return :smaller(min(room_for(items - step, item_weight), planned))
+  // has dropped. These batches are late already, so their trial is a smaller one if there's room.
+  is_late = misses(cost.overhead_seconds, @target)
+  if is_late and count >= 2.0 {
+    return :smaller(min(room_for(count - step, heaviest), planned))
   }
 
-  is_repeat = max((F64(planned) / item_weight).floor(), 1.0) == items
-  was_tried = @recent().any(sample => sample.weight > (items + step - 0.5) * item_weight)
+  spare = F64(planned) - latest.weight
+  is_repeat = spare < heaviest and (spare >= 0.0 or items.count == 1)
+  was_tried = @recent().any(sample => sample.weight > (count + step - 0.5) * heaviest)
   if not is_repeat or was_tried { return none }
 
   // Batches of several items that meet the target are the right size, whatever the overhead is.
   // Their trial only corrects the cost, so it waits until the smallest step will do.
   is_early = max(line.mean_seconds, latest.seconds) + noise < @target.float_seconds()
   is_exact = line.noise <= precision * line.mean_seconds
-  if count == 1 or is_early or (is_exact and not @is_confirmed) {
-    :larger(room_for(items + step, item_weight))
+  if items.count == 1 or is_late or is_early or (is_exact and not @is_confirmed) {
+    :larger(room_for(count + step, heaviest))
   } else {
     none
   }

@@ -28,7 +28,7 @@ fn Sender.send(edit self, receiver: Receiver, batches: Int, noise: F64 = 0.0) ->
     seconds = time.float_seconds() * (1.0 + noise * (2.0 * @rng.float() - 1.0))
     elapsed = Duration.from_float_seconds(seconds) else panic("it's a few seconds")
     @timings.record_offered(@count, @count * item_weight, is_growing: false)
-    @timings.record(@count, @count * item_weight, elapsed)
+    @timings.record(Items { count: @count, heaviest: item_weight }, @count * item_weight, elapsed)
     limit = @timings.limit() else panic("a batch was timed")
     @count = (limit / item_weight).clamp(1, 2 * @count)
   }
@@ -38,7 +38,10 @@ fn Sender.send(edit self, receiver: Receiver, batches: Int, noise: F64 = 0.0) ->
 
 fn timings_of(samples: [(Weight, Duration)]) -> Timings {
   var timings = Timings.new(1s)
-  for (weight, elapsed) in samples { timings.record(weight, weight, elapsed) }
+  for (weight, elapsed) in samples {
+    timings.record(Items { count: weight, heaviest: 1 }, weight, elapsed)
+  }
+
   timings
 }
 

@@ -1,0 +1,188 @@
+// How batches are sized when items differ in weight, as they do when they're weighed in bytes. It's
+// judged only by what a user of the package can see. The target is 1s.
+
+import batchtuner { Batch, Factor, Options, Tuner, Weight }
+import random
+
+type Bytes = Int where 1 <= it <= 1000
+type Pattern = List<Bytes> where 1 <= it.size <= 8
+
+// Weights that repeat are the hard case, since they can give the same batch again and again.
+type Mix =
+  | repeating(Pattern)
+  | scattered(u8)          // From 1 to 1000, mostly light. The number is a seed.
+  | rare_heavy(u8, Bytes)  // This many items of 1, and then one of this weight.
+
+fn Mix.weights(self) -> List<Weight> {
+  match self {
+    :repeating(pattern) => pattern.map(bytes => Weight(bytes))
+    :scattered(seed) => {
+      var rng = random.new(seed)
+      List.filled_by(1009, _ => Weight((1000.0).pow(rng.float()).to_int_clamped(1, 1000)))
+    }
+    :rare_heavy(gap, bytes) => List.filled(gap, Weight(1)) + [Weight(bytes)]
+  }
+}
+
+type OverheadMs = Int where 0 <= it <= 3000
+type ItemMs = Int where 3 <= it <= 1500
+type FirstWeight = Int where 1 <= it <= 100_000
+
+// Its times are in seconds.
+data Receiver { overhead: F64, per_unit: F64 }
+
+// per_item is what an item of the mean weight takes.
+fn Receiver.of(mix: Mix, overhead: OverheadMs, per_item: ItemMs) -> Receiver {
+  weights = mix.weights()
+  mean_weight = F64(weights.sum()) / F64(weights.size)
+  Receiver { overhead: F64(overhead) / 1000.0, per_unit: F64(per_item) / 1000.0 / mean_weight }
+}
+
+fn Receiver.time_for(self, weight: Weight) -> Duration {
+  Duration.from_float_seconds(@overhead + F64(weight) * @per_unit) else panic("it's finite")
+}
+
+// Returns the weight that the rules call for.
+fn Receiver.suitable_weight(self) -> F64 {
+  (if @overhead < 1.0 { 1.0 - @overhead } else { @overhead / 4.0 }) / @per_unit
+}
+
+// A batch that was taken, and the weight of the first item that it left waiting.
+data Taken { count: Size, weight: Weight, left_out: Weight }
+
+// An import that goes round its weights without end. An item is its own position.
+type Import {
+  tuner: Tuner<Int>,
+  factor: Factor,
+  weights: List<Weight>,
+  added: Size = 0,
+  taken: List<Taken> = [],
+}
+
+fn Import.new(mix: Mix, first_weight: Weight, factor: Factor = 2) -> Import {
+  options = Options { target: 1s, first_weight, growth_factor: factor }
+  Import { tuner: Tuner<Int>.new(options), factor, weights: mix.weights() }
+}
+
+fn Import.stop(take self) { _ = take @tuner.into_waiting() }
+
+fn Import.weight_of(self, item: Int) -> Weight { @weights[item % @weights.size] }
+
+// Timings that don't rise with size would double batches without end.
+const most_waiting = 4000
+
+fn Import.next_batch(edit self) -> Batch<Int> {
+  while not @tuner.has_full_batch() and @tuner.waiting_count() < most_waiting {
+    @tuner.add(@added, @weight_of(@added))
+    @added += 1
+  }
+
+  batch = @tuner.next_batch() else panic("items are waiting")
+  count = batch.items.size
+  @taken.push(Taken { count, weight: batch.weight, left_out: @weight_of(batch.items[0] + count) })
+  batch
+}
+
+// Sends batches one at a time. time_of gets the batch's number and its weight.
+fn Import.send(edit self, batches: Size, time_of: fn(Int, Weight) -> Duration) {
+  for _ in 0..batches {
+    batch = @next_batch()
+    elapsed = time_of(@taken.size, batch.weight)
+    _ = @tuner.report(batch, :accepted(elapsed))
+  }
+}
+
+fn Import.send_steadily(edit self, batches: Size, receiver: Receiver) {
+  @send(batches, (_, weight) => receiver.time_for(weight))
+}
+
+// Expects batches to stop within 5% of the suitable weight, as nearly as whole items and the growth
+// rule allow. One in ten may miss that for a trial, and by no more than a trial needs.
+fn Import.expect_to_suit(edit self, receiver: Receiver) {
+  first = @taken.size
+  @send_steadily(40, receiver)
+  suitable = receiver.suitable_weight()
+  heaviest_item = F64(@weights.max() else never)
+  var misses = 0
+  for at in first..@taken.size {
+    Taken { count, weight, left_out } = @taken[at]
+    grown = F64(@taken[at - 1].weight * @factor.units) / 100.0
+    is_short = F64(weight + left_out) <= min(0.95 * suitable, grown)
+    is_long = count > 1 and F64(weight) > 1.05 * suitable
+    if is_short or is_long { misses += 1 }
+    expect F64(weight) <= max(1.05 * suitable, heaviest_item) + 1.5 * heaviest_item
+  }
+
+  expect misses <= 4
+}
+
+// Expects the reported cost to be within 5%, or for a small overhead, within 10ms.
+fn Import.expect_cost_of(self, receiver: Receiver) {
+  cost = @tuner.cost() else panic("batches were timed")
+  expect (cost.overhead_seconds - receiver.overhead).abs() <= max(0.05 * receiver.overhead, 0.01)
+  expect 0.95 <= cost.seconds_per_unit / receiver.per_unit <= 1.05
+}
+
+test "batches that hold the same few weights every time still find the overhead" {
+  (pattern, overhead): (Pattern, OverheadMs) =
+    each(([881, 5], 680), ([578, 116, 12], 505), ([373, 23, 7, 535], 680))
+
+  receiver = Receiver.of(:repeating(pattern), overhead, 15)
+  var run = Import.new(:repeating(pattern), first_weight: each(1, 2) * pattern.sum())
+  run.send_steadily(60, receiver)
+  run.expect_to_suit(receiver)
+  run.expect_cost_of(receiver)
+  run.stop()
+}
+
+test "late batches that are nearly all one item still find the overhead" {
+  mix: Mix = :rare_heavy(2, 500)
+  receiver = Receiver.of(mix, 1173, 27)
+  var run = Import.new(mix, first_weight: 2008)
+  run.send_steadily(1, Receiver.of(mix, 0, 167))
+  run.send_steadily(60, receiver)
+  run.expect_to_suit(receiver)
+  run.stop()
+}
+
+test "an overhead that equals the target counts as missing it, however the timings round" {
+  mix: Mix = :rare_heavy(51, 50)
+  receiver = Receiver.of(mix, 1000, 3)
+  var run = Import.new(mix, first_weight: 1)
+  run.send_steadily(60, receiver)
+  run.expect_to_suit(receiver)
+  run.stop()
+}
+
+type Stretch = Int where 1 <= it <= 20
+
+type Episode =
+  | one_answer(u16)  // It takes this many milliseconds, whatever the batch.
+  | other_receiver(OverheadMs, ItemMs, Stretch)
+
+type Past = List<Episode> where it.size <= 6
+
+fn Import.go_through(edit self, past: Past, mix: Mix) {
+  for episode in past {
+    match episode {
+      :one_answer(ms) => @send(1, (_, _) => Int(ms) * 1ms)
+      :other_receiver(a, b, batches) => @send_steadily(batches, Receiver.of(mix, a, b))
+    }
+  }
+}
+
+test "whatever the weights and the past, 60 steady batches restore the size and the cost" (
+  mix: Mix,
+  past: Past,
+  first_weight: FirstWeight,
+  overhead: OverheadMs,
+  per_item: ItemMs,
+) {
+  var run = Import.new(mix, first_weight)
+  run.go_through(past, mix)
+  receiver = Receiver.of(mix, overhead, per_item)
+  run.send_steadily(60, receiver)
+  run.expect_to_suit(receiver)
+  run.expect_cost_of(receiver)
+  run.stop()
+}
