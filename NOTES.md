@@ -19,7 +19,7 @@ None.
 - A batch that failed goes to the front of the queue. Halves are by count, rounded up, so the second half of an odd batch may be joined by the next item.
 - An item that's heavier than the ceiling or the target allows is still offered, alone.
 - One item is never a full batch by itself, however heavy it is. It becomes one when another is added.
-- After a refusal for size, batches try halfway between the heaviest that fit and the ceiling, until those are within 1/16. So a few more may be refused.
+- After a refusal for size, batches try halfway between the heaviest that fit and the ceiling, until those are within 1/16. So a few more may be refused. The search also ends where no item fits in that half, so it may stop short of the limit by up to two items' weight.
 - Only accepted batches are timed. A negative time is ignored, and its items are still accepted.
 - An overhead that's within 0.05% of the target counts as missing it.
 - Batches of several items that meet the target get no trials, once the cost has predicted a batch of a new weight.

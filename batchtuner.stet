@@ -302,10 +302,11 @@ pub fn Tuner.report(edit self, take batch: Batch<T>, outcome: Outcome) -> Fate<T
   Batch { items, weight, item_weights } = take batch
   match outcome {
     :accepted(elapsed) => {
-      heaviest = item_weights.max() else never
-      @timings.record(Items { count: items.size, heaviest }, weight, elapsed)
       @ceiling.record_accepted(weight)
       @growth.record_accepted(weight)
+      heaviest = item_weights.max() else never
+      can_grow = weight + max(heaviest, @queue.first()?.weight else 1) <= @ceiling.limit()
+      @timings.record(Items { count: items.size, heaviest, can_grow }, weight, elapsed)
       :accepted(items)
     }
     :too_large => {

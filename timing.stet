@@ -79,8 +79,9 @@ fn Cost.predicts(self, sample: Sample) -> Bool {
   (sample.seconds - expected).abs() <= precision * sample.seconds
 }
 
-// How many items a batch held, and the weight of the heaviest.
-pub data Items { count: Count, heaviest: Weight }
+// How many items a batch held, the weight of the heaviest, and whether the size ceiling leaves room
+// for one more item.
+pub data Items { count: Count, heaviest: Weight, can_grow: Bool = true }
 
 // Each case holds the most that the trial may weigh.
 type Trial = larger(Size) | smaller(Size)
@@ -100,6 +101,9 @@ pub type Timings {
   // The trial that the latest timings call for, and how many batches have to be offered first.
   trial: Trial? = none,
   trial_wait: Size = 0,
+
+  // How many more batches a smaller trial may be kept for, while the items are too heavy for it.
+  trial_patience: Size = 0,
 }
   claim @cost is not none or @trial is none
 
@@ -122,7 +126,8 @@ pub fn Timings.record_offered(edit self, count: Count, weight: Weight, is_growin
   is_trial = match @due_trial() {
     // It stays due until the growth rule, the ceiling and the queue allow it.
     some(:larger(_)) => count > 1 and @planned() is some(planned) and weight > planned
-    some(:smaller(_)) => true
+    // An item that's too heavy for it goes alone, and isn't the trial.
+    some(:smaller(limit)) => weight <= limit
     none => false
   }
 
@@ -171,7 +176,18 @@ pub fn Timings.record(edit self, items: Items, weight: Weight, elapsed: Duration
   }
 
   @cost = cost
+
+  // An item that was too heavy for a smaller trial leaves it to the lighter ones behind.
+  if @due_trial() is some(:smaller(limit))
+      and weight > limit
+      and items.count == 1
+      and @trial_patience > 0 {
+    @trial_patience -= 1
+    return
+  }
+
   @trial = if is_trusted { none } else { @choose_trial(cost, line, latest, items) }
+  @trial_patience = if items.count > 1 { window / 2 } else { 0 }
 }
 
 fn Timings.recent(self) -> [Sample] { @samples.last_items(window) }
@@ -191,9 +207,10 @@ fn Timings.choose_trial(self, cost: Cost, line: Line, latest: Sample, items: Ite
   step = (count * share / rounding_slack).ceil()
 
   // Giving up on the target would confirm itself, since equal batches never show that the overhead
-  // has dropped. These batches are late already, so their trial is a smaller one if there's room.
+  // has dropped. These batches are late already, so their trial is a smaller one. But one that's
+  // mostly a single item can hardly shrink, so it grows if it can.
   is_late = misses(cost.overhead_seconds, @target)
-  if is_late and count >= 2.0 {
+  if is_late and (count >= 2.0 or not items.can_grow) {
     return :smaller(min(room_for(count - step, heaviest), planned))
   }
 

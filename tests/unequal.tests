@@ -1,7 +1,7 @@
 // How batches are sized when items differ in weight, as they do when they're weighed in bytes. It's
 // judged only by what a user of the package can see. The target is 1s.
 
-import batchtuner { Batch, Factor, Options, Tuner, Weight }
+import batchtuner { Batch, Factor, Options, Outcome, Tuner, Weight }
 import random
 
 type Bytes = Int where 1 <= it <= 1000
@@ -28,8 +28,8 @@ type OverheadMs = Int where 0 <= it <= 3000
 type ItemMs = Int where 3 <= it <= 1500
 type FirstWeight = Int where 1 <= it <= 100_000
 
-// Its times are in seconds.
-data Receiver { overhead: F64, per_unit: F64 }
+// Its times are in seconds. It refuses a batch that weighs more than the limit.
+data Receiver { overhead: F64, per_unit: F64, limit: Size = Size.largest() }
 
 // per_item is what an item of the mean weight takes.
 fn Receiver.of(mix: Mix, overhead: OverheadMs, per_item: ItemMs) -> Receiver {
@@ -42,7 +42,11 @@ fn Receiver.time_for(self, weight: Weight) -> Duration {
   Duration.from_float_seconds(@overhead + F64(weight) * @per_unit) else panic("it's finite")
 }
 
-// Returns the weight that the rules call for.
+fn Receiver.answer(self, weight: Weight) -> Outcome {
+  if weight > @limit { :too_large } else { :accepted(@time_for(weight)) }
+}
+
+// Returns the weight that the rules on time call for.
 fn Receiver.suitable_weight(self) -> F64 {
   (if @overhead < 1.0 { 1.0 - @overhead } else { @overhead / 4.0 }) / @per_unit
 }
@@ -83,17 +87,17 @@ fn Import.next_batch(edit self) -> Batch<Int> {
   batch
 }
 
-// Sends batches one at a time. time_of gets the batch's number and its weight.
-fn Import.send(edit self, batches: Size, time_of: fn(Int, Weight) -> Duration) {
+// Sends batches one at a time. answer gets the batch's number and its weight.
+fn Import.send(edit self, batches: Size, answer: fn(Int, Weight) -> Outcome) {
   for _ in 0..batches {
     batch = @next_batch()
-    elapsed = time_of(@taken.size, batch.weight)
-    _ = @tuner.report(batch, :accepted(elapsed))
+    outcome = answer(@taken.size, batch.weight)
+    _ = @tuner.report(batch, outcome)
   }
 }
 
 fn Import.send_steadily(edit self, batches: Size, receiver: Receiver) {
-  @send(batches, (_, weight) => receiver.time_for(weight))
+  @send(batches, (_, weight) => receiver.answer(weight))
 }
 
 // Expects batches to stop within 5% of the suitable weight, as nearly as whole items and the growth
@@ -107,7 +111,10 @@ fn Import.expect_to_suit(edit self, receiver: Receiver) {
   for at in first..@taken.size {
     Taken { count, weight, left_out } = @taken[at]
     grown = F64(@taken[at - 1].weight * @factor.units) / 100.0
-    is_short = F64(weight + left_out) <= min(0.95 * suitable, grown)
+
+    // The search for a size limit stops within 1/16 of it, or two items.
+    has_room = F64(weight) + 2.0 * heaviest_item <= 15.0 / 16.0 * F64(receiver.limit)
+    is_short = has_room and F64(weight + left_out) <= min(0.95 * suitable, grown)
     is_long = count > 1 and F64(weight) > 1.05 * suitable
     if is_short or is_long { misses += 1 }
     expect F64(weight) <= max(1.05 * suitable, heaviest_item) + 1.5 * heaviest_item
@@ -159,14 +166,25 @@ type Stretch = Int where 1 <= it <= 20
 type Episode =
   | one_answer(u16)  // It takes this many milliseconds, whatever the batch.
   | other_receiver(OverheadMs, ItemMs, Stretch)
+  | outage(Stretch)
+  | bad_content(Stretch)
+  | too_large(Stretch)  // The caller then forgets the ceiling.
 
 type Past = List<Episode> where it.size <= 6
 
-fn Import.go_through(edit self, past: Past, mix: Mix) {
+fn Import.go_through(edit self, past: Past, mix: Mix, limit: Size = Size.largest()) {
   for episode in past {
     match episode {
-      :one_answer(ms) => @send(1, (_, _) => Int(ms) * 1ms)
-      :other_receiver(a, b, batches) => @send_steadily(batches, Receiver.of(mix, a, b))
+      :one_answer(ms) => @send(1, (_, _) => :accepted(Int(ms) * 1ms))
+      :other_receiver(a, b, batches) => {
+        @send_steadily(batches, Receiver { ..Receiver.of(mix, a, b), limit })
+      }
+      :outage(batches) => @send(batches, (_, _) => :try_again)
+      :bad_content(batches) => @send(batches, (_, _) => :bad_content)
+      :too_large(batches) => {
+        @send(batches, (_, _) => :too_large)
+        @tuner.forget_size_ceiling()
+      }
     }
   }
 }
@@ -178,11 +196,61 @@ test "whatever the weights and the past, 60 steady batches restore the size and 
   overhead: OverheadMs,
   per_item: ItemMs,
 ) {
-  var run = Import.new(mix, first_weight)
+  var run = Import.new(mix, first_weight, factor: each(1.5, 2))
   run.go_through(past, mix)
   receiver = Receiver.of(mix, overhead, per_item)
   run.send_steadily(60, receiver)
   run.expect_to_suit(receiver)
   run.expect_cost_of(receiver)
+  run.stop()
+}
+
+type Limit = Int where 1 <= it <= 100_000
+
+// The cost isn't expected, since a limit may rule out every batch that would show it.
+test "under a size limit, 60 steady batches restore the size that suits the time and the limit" (
+  mix: Mix,
+  past: Past,
+  first_weight: FirstWeight,
+  overhead: OverheadMs,
+  per_item: ItemMs,
+  limit: Limit,
+) {
+  var run = Import.new(mix, first_weight)
+  run.go_through(past, mix, limit)
+  receiver = Receiver { ..Receiver.of(mix, overhead, per_item), limit }
+  run.send_steadily(60, receiver)
+  run.expect_to_suit(receiver)
+  run.stop()
+}
+
+test "late batches that the ceiling keeps from a larger trial get a smaller one" {
+  mix: Mix = :repeating([20, 1, 500])
+  receiver = Receiver { overhead: 0.04, per_unit: 0.006, limit: 700 }
+  var run = Import.new(mix, first_weight: 1042)
+  run.send_steadily(30, Receiver { overhead: 3.0, per_unit: 0.0001, limit: 700 })
+  run.send_steadily(60, receiver)
+  run.expect_to_suit(receiver)
+  run.stop()
+}
+
+test "an item that's too heavy for a trial neither uses it up nor holds it back" {
+  (pattern, per_item, limit): (Pattern, ItemMs, Limit) =
+    each(([3, 2, 5], 701, 5), ([22, 1, 7], 1313, 8))
+  receiver = Receiver { ..Receiver.of(:repeating(pattern), 0, per_item), limit }
+  var run = Import.new(:repeating(pattern), first_weight: each(1, 5))
+  run.send(each(1, 2), (_, _) => :accepted(0s))
+  run.send_steadily(60, receiver)
+  run.expect_to_suit(receiver)
+  run.stop()
+}
+
+test "a smaller trial waits for the light items, if the growth rule allows no larger one" {
+  mix: Mix = :rare_heavy(2, 2)
+  receiver = Receiver.of(mix, 0, 701)
+  var run = Import.new(mix, first_weight: 2, factor: 1.5)
+  run.go_through([:one_answer(0), :other_receiver(0, 763, 1), :other_receiver(1173, 7, 1)], mix)
+  run.send_steadily(60, receiver)
+  run.expect_to_suit(receiver)
   run.stop()
 }
