@@ -2,6 +2,8 @@
 
 must only panic explicitly
 
+import ./weights { Count }
+
 // A line is trusted if its overhead's standard error is within this share of a typical timing.
 const tolerated_error = 0.1
 
@@ -10,11 +12,16 @@ const stall_ratio = 2.5
 
 pub data Sample { weight: F64, seconds: F64 }
 
-fn Sample.averaged_with(self, other: Sample) -> Sample {
-  Sample { weight: (@weight + other.weight) / 2.0, seconds: (@seconds + other.seconds) / 2.0 }
+fn mean_of(samples: [Sample]) -> Sample {
+  count = F64(samples.size)
+  Sample {
+    weight: samples.sum(sample => sample.weight) / count,
+    seconds: samples.sum(sample => sample.seconds) / count,
+  }
 }
 
 pub data Line {
+  mean_weight: F64,
   mean_seconds: F64,
 
   // The time of a weightless batch.
@@ -30,8 +37,7 @@ pub data Line {
 
 pub fn Line.through(samples: [Sample]) -> Line {
   count = F64(samples.size)
-  mean_weight = samples.sum(sample => sample.weight) / count
-  mean_seconds = samples.sum(sample => sample.seconds) / count
+  Sample { weight: mean_weight, seconds: mean_seconds } = mean_of(samples)
   spread = samples.sum(sample => (sample.weight - mean_weight).powi(2))
   covariation =
     samples.sum(sample => (sample.weight - mean_weight) * (sample.seconds - mean_seconds))
@@ -41,6 +47,7 @@ pub fn Line.through(samples: [Sample]) -> Line {
     samples.sum(sample => (sample.seconds - overhead - slope * sample.weight).powi(2))
 
   Line {
+    mean_weight,
     mean_seconds,
     overhead: max(overhead, 0.0),
     noise: (squared_misses / max(count - 2.0, 1.0)).sqrt(),
@@ -58,7 +65,7 @@ pub fn Line.is_trusted(self, least_noise: F64) -> Bool {
 }
 
 // Returns the overhead by a line through uneven timings, which may be too scattered to trust.
-pub fn rough_overhead(samples: [Sample]) -> F64? {
+pub fn rough_overhead(samples: [Sample], group_size: Count) -> F64? {
   // A stall on a light batch would pass for overhead. Time grows no faster than weight does.
   median = try samples.sorted_by(sample => sample.seconds).get(samples.size / 2)
   usual = samples.filter(sample => {
@@ -67,11 +74,7 @@ pub fn rough_overhead(samples: [Sample]) -> F64? {
 
   // A slow answer makes the next batch smaller. If that one is then fast, the noise would pass for
   // a cost per unit, so neighbors are averaged first.
-  var pairs = List<Sample>()
-  for second in usual.size % 2 + 1..usual.size by 2 {
-    pairs.push(usual[second - 1].averaged_with(usual[second]))
-  }
-
-  line = Line.through(pairs)
+  groups = usual[usual.size % group_size..].chunks(group_size)
+  line = Line.through(groups.map(group => mean_of(group)))
   if line.leverage is none { none } else { line.overhead }
 }

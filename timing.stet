@@ -29,6 +29,16 @@ const long_window = 64
 // How many uneven timings give the cost per unit, if the overhead misses the target.
 const late_window = 8
 
+// How many neighboring timings are averaged for a rough line through late batches of few items.
+// That cancels a swing that repeats every two or three batches, and damps a slower one.
+const late_group = 6
+
+// A batch holds few items if it weighs no more than this many of its heaviest.
+const few_items = 64
+
+// An item is typical if it's at most this many times as heavy as the mean of recent batches.
+const typical_ratio = 3.5
+
 // How much a timing counts toward the cost per unit, compared with the one after it.
 const decay = 0.6
 
@@ -152,8 +162,16 @@ pub fn Timings.record(edit self, items: Items, weight: Weight, elapsed: Duration
   @samples.push(latest)
 
   line = Line.through(@recent())
-  is_trusted = line.is_trusted(if @samples.size < window { early_noise } else { precision })
   is_uneven = line.noise > uneven_noise * line.mean_seconds
+
+  // The weights of a few items can swing in step with the timings. A short line through them then
+  // looks right, and would keep late batches at those few items.
+  needs_long_view = is_uneven
+    and misses(@fitted_overhead, @target)
+    and @samples.size > window
+    and weight <= few_items * items.heaviest
+  is_trusted = not needs_long_view
+    and line.is_trusted(if @samples.size < window { early_noise } else { precision })
   if is_trusted or not is_uneven {
     // Older timings aren't needed, and may be from before the receiver changed.
     @samples.remove_range(0, max(@samples.size - window, 0))
@@ -164,7 +182,8 @@ pub fn Timings.record(edit self, items: Items, weight: Weight, elapsed: Duration
   } else if is_uneven and (items.count == 1 or misses(@fitted_overhead, @target)) {
     // A rough overhead is better than an old one. If it's wrong, the size of batches changes, and
     // that improves the next line.
-    @fitted_overhead = rough_overhead(@samples) else @fitted_overhead
+    group_size = if needs_long_view and @samples.size >= 4 * late_group { late_group } else { 2 }
+    @fitted_overhead = rough_overhead(@samples, group_size) else @fitted_overhead
   }
 
   // Items are only a fifth of a late batch's time, so its noise has five times the effect on their
@@ -186,7 +205,10 @@ pub fn Timings.record(edit self, items: Items, weight: Weight, elapsed: Duration
     return
   }
 
-  @trial = if is_trusted { none } else { @choose_trial(cost, line, latest, items) }
+  // Items that go alone set their own weights, so a line through them may only show timings that
+  // swing in step. A rare heavy item is no reason for a trial, which would be heavier still.
+  is_alone = items.count == 1 and latest.weight <= typical_ratio * line.mean_weight
+  @trial = if is_trusted and not is_alone { none } else { @choose_trial(cost, line, latest, items) }
   @trial_patience = if items.count > 1 { window / 2 } else { 0 }
 }
 

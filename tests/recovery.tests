@@ -3,6 +3,7 @@
 
 import batchtuner { Batch, Factor, Options, Outcome, Tuner, Weight }
 import random
+import ./unevenness { Percent, Unevenness }
 
 data Receiver { overhead: Duration, per_item: Duration = 1ms }
 
@@ -245,20 +246,6 @@ test "batches don't collapse when timings alternate and the overhead misses the 
   expect 100 <= run.mean_size_from(201) <= 750
   run.stop()
 }
-
-type Unevenness = alternating | cycling | scattered | either_extreme
-
-// Returns how far a batch's timing is off, from -1 to 1.
-fn Unevenness.swing(self, number: Int, chance: F64) -> F64 {
-  match self {
-    :alternating => F64(number % 2 * 2 - 1)
-    :cycling => F64(number % 3 - 1)
-    :scattered => 2.0 * chance - 1.0
-    :either_extreme => if chance < 0.5 { -1.0 } else { 1.0 }
-  }
-}
-
-type Percent = Int where 0 <= it <= 35
 
 fn Import.send_unevenly(
   edit self,

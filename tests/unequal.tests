@@ -3,6 +3,7 @@
 
 import batchtuner { Batch, Factor, Options, Outcome, Tuner, Weight }
 import random
+import ./unevenness { Percent, Unevenness }
 
 type Bytes = Int where 1 <= it <= 1000
 type Pattern = List<Bytes> where 1 <= it.size <= 8
@@ -252,5 +253,72 @@ test "a smaller trial waits for the light items, if the growth rule allows no la
   run.go_through([:one_answer(0), :other_receiver(0, 763, 1), :other_receiver(1173, 7, 1)], mix)
   run.send_steadily(60, receiver)
   run.expect_to_suit(receiver)
+  run.stop()
+}
+
+// Sends 600 batches, and expects the last 400 to average within reach of the size that suits.
+fn Import.expect_no_collapse(
+  edit self,
+  receiver: Receiver,
+  kind: Unevenness,
+  percent: Percent,
+  seed: u8 = 0,
+) {
+  var rng = random.new(seed)
+  @send(600, (number, weight) => {
+    share = 1.0 + F64(percent) / 100.0 * kind.swing(number, rng.float())
+    seconds = receiver.time_for(weight).float_seconds() * share
+    :accepted(Duration.from_float_seconds(seconds) else panic("it's a few seconds"))
+  })
+
+  mean_weight = F64(@taken.last_items(400).sum(batch => batch.weight)) / 400.0
+  expect 0.2 <= mean_weight / receiver.suitable_weight() <= 4.0
+}
+
+type LateOverheadMs = Int where 1200 <= it <= 3000
+
+test "whatever the weights and the past, uneven timings don't collapse late batches" (
+  mix: Mix,
+  past: Past,
+  first_weight: FirstWeight,
+  overhead: LateOverheadMs,
+  kind: Unevenness,
+  percent: Percent,
+  seed: u8,
+) {
+  receiver = Receiver.of(mix, overhead, 3)
+  var run = Import.new(mix, first_weight)
+  run.go_through(past, mix)
+  run.expect_no_collapse(receiver, kind, percent, seed)
+
+  // They leave nothing behind, either.
+  run.send_steadily(60, receiver)
+  run.expect_to_suit(receiver)
+  run.stop()
+}
+
+test "timings that swing in step with the weights aren't taken for a cost per unit" {
+  pattern: Pattern = each(
+    [51, 79],
+    [20, 20, 20, 20, 20, 1000],
+    [1000, 50, 100, 1000, 1000],
+    [101, 1000, 10, 50, 1000, 50, 1000],
+    [101, 20, 100, 200, 50, 50, 10, 101],
+  )
+
+  receiver = Receiver.of(:repeating(pattern), each(1600, 2500), 3)
+  var run = Import.new(:repeating(pattern), first_weight: each(1, 200, 1200))
+
+  // Failed batches shift the timings against the weights.
+  run.send(each(0, 1, 2), (_, _) => :try_again)
+  run.expect_no_collapse(receiver, each(:alternating, :cycling), each(10, 30))
+  run.stop()
+}
+
+test "a swing that's barely enough to count as uneven doesn't collapse late batches" {
+  mix: Mix = :repeating([391, 520, 1])
+  var run = Import.new(mix, first_weight: 9119)
+  run.go_through([:too_large(6), :other_receiver(0, 776, 7)], mix)
+  run.expect_no_collapse(Receiver.of(mix, 1900, 3), :alternating, each(1, 2, 3))
   run.stop()
 }
