@@ -91,6 +91,7 @@ The proofs are checked for items of type Int.
 - Bad content never changes the size ceiling. Of the outcomes, only `:too_large` does.
 - A batch that's refused as too large is never offered again whole. Its items next go in batches half as long (rounded up), and until you clear the ceiling no batch of several items is as heavy.
 - Growth keeps to the rule above.
+- Trials are rare: of any 17 batches in a row, at most one holds several items that weigh more than the fitted cost allows. That holds with any number of batches out, and whatever is reported. Whether the cost is right is only tested.
 - A batch only stops where the next item would pass a limit, and `has_full_batch` is true exactly when the next batch would leave something waiting.
 
 ## What's only tested

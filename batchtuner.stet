@@ -85,6 +85,7 @@ pub unique type Tuner<T: Owned> {
 pub fn Tuner.new(options: Options) -> Tuner<T> {
   claim result.waiting().size == 0 and result.size_ceiling() is none
   claim result.options == options and result.cost() is none
+  claim result.target() == options.target
   claim result.growth.factor == options.growth_factor and result.growth.saved_hundredths == 0
 
   Tuner {
@@ -202,6 +203,14 @@ pub fn Tuner.next_batch(edit self) -> Batch<T>? {
       and @growth.follows(old @growth, count, batch.weight)
   }
 
+  // Only a trial holds more than the cost allows, and each makes the next wait for 16 batches.
+  claim @target() == (old self).target() and @trial_wait() >= (old self).trial_wait() - 1
+  claim if result is some(batch) and (old self).cost() is some(cost) {
+    if batch.items.size > 1 and batch.weight > cost.weight_for(@target()) {
+      (old self).trial_wait() == 0 and @trial_wait() >= 16
+    }
+  }
+
   limit = @weight_limit()
   first = try @queue.pop_front()
   var weight: Weight = first.weight, max_count = first.max_count
@@ -291,6 +300,9 @@ pub fn Tuner.report(edit self, take batch: Batch<T>, outcome: Outcome) -> Fate<T
 
   claim @options == old @options
 
+  // No report brings the next trial any sooner.
+  claim @target() == (old self).target() and @trial_wait() == (old self).trial_wait()
+
   // Only a refusal for size moves the ceiling.
   claim if outcome is :too_large {
     @size_ceiling() is some(highest)
@@ -359,6 +371,12 @@ fn Tuner.requeue_in_halves(edit self, take items: List<T>, item_weights: [Weight
 
 // The items that are waiting, from the front of the queue to the back.
 pub spec fn Tuner.waiting(self) -> List<T> { @queue.items().map(entry => entry.item) }
+
+// The time that batches are cut to meet.
+pub spec fn Tuner.target(self) -> Duration { @timings.target }
+
+// The fewest batches that have to be offered before the next trial.
+pub spec fn Tuner.trial_wait(self) -> Int { @timings.trial_wait }
 
 // Whether the limits allow a batch of this many items from the front of the queue.
 pub spec fn Tuner.can_hold(self, count: Int) -> Bool {

@@ -1,6 +1,6 @@
 // Rules about whole imports. This file is only here for its proofs, and users can't import it.
 
-import ./batchtuner { Outcome, Tuner }
+import ./batchtuner { Batch, Options, Outcome, Tuner }
 
 pub type Verdict = accepted(Duration) | too_large | bad_content
 
@@ -72,4 +72,38 @@ pub fn offers_as_much_again(edit tuner: Tuner<Int>, steps: [Step]) -> Bool {
   }
 
   false
+}
+
+// The number picks one of the batches that are out.
+pub type Call = add(Int, Size) | take_batch | report(Size, Outcome) | forget_ceiling
+
+// Makes any calls, with any number of batches out. Returns whether two of any 17 batches in a row
+// each held several items that the cost said were too heavy for the target.
+pub fn offers_trials_close_together(options: Options, calls: [Call]) -> Bool {
+  claim not result
+
+  var tuner = Tuner<Int>.new(options), out = List<Batch<Int>>()
+  var since_trial = 16, is_close = false
+  for call in calls {
+    invariant not is_close and tuner.target() == options.target
+    invariant 0 <= since_trial <= 16 and since_trial + tuner.trial_wait() >= 16
+
+    match call {
+      :add(item, weight) => tuner.add(item, weight)
+      :take_batch => {
+        planned = tuner.cost().map(cost => cost.weight_for(options.target)) else Size.largest()
+        batch = tuner.next_batch() else continue
+        is_trial = batch.items.size > 1 and batch.weight > planned
+        if is_trial and since_trial < 16 { is_close = true }
+        since_trial = if is_trial { 0 } else { min(since_trial + 1, 16) }
+        out.push(batch)
+      }
+      :report(pick, outcome) => if pick < out.size { _ = tuner.report(out.remove(pick), outcome) }
+      :forget_ceiling => tuner.forget_size_ceiling()
+    }
+  }
+
+  for batch in take out { _ = tuner.report(batch, :try_again) }
+  _ = tuner.into_waiting()
+  is_close
 }

@@ -64,7 +64,7 @@ const rounding_slack = 1.000_000_001
 pub data Cost { overhead_seconds: F64, seconds_per_unit: F64 }
 
 // Returns the greatest weight that's expected to take no longer than the target.
-fn Cost.weight_for(self, target: Duration) -> Size {
+internal fn Cost.weight_for(self, target: Duration) -> Size {
   if @seconds_per_unit <= 0.0 { return Size.largest() }
 
   // If the overhead alone misses the target, tiny batches would pay it for every item and still be
@@ -97,7 +97,7 @@ pub data Items { count: Count, heaviest: Weight, can_grow: Bool = true }
 type Trial = larger(Size) | smaller(Size)
 
 pub type Timings {
-  target: Duration,
+  pub readonly target: Duration,
   samples: List<Sample> = [],  // The oldest is first.
   pub readonly cost: Cost? = none,
 
@@ -110,7 +110,7 @@ pub type Timings {
 
   // The trial that the latest timings call for, and how many batches have to be offered first.
   trial: Trial? = none,
-  trial_wait: Size = 0,
+  pub readonly trial_wait: Size = 0,
 
   // How many more batches a smaller trial may be kept for, while the items are too heavy for it.
   trial_patience: Size = 0,
