@@ -1,7 +1,7 @@
 # Notes
 
 ## Open questions
-None.
+- Should growth have a third exception, for items that differ in weight? Below a factor of 2, rule 5 can hold them to a few for good, which rule 8 excuses but can't have meant. At 1.5, items of 500, 200 and 101 go as 500, then 301, then 500 again, however fast the receiver is. Letting saved growth pay for an item beside a heavy one should free them, but rule 5 says "no others", so it stands, and README.md advises a factor of 2.
 
 ## Rules that must always hold
 1. Every item that I add ends up accepted or reported as rejected, exactly once, unless I give up and take it back. A tuner or a batch can't just be dropped.

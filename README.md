@@ -75,6 +75,8 @@ A batch weighs at most `growth_factor` times the one before it. Since items can'
 - An item that's heavier than that goes alone.
 - A batch that would otherwise gain no item may go over by one item, if earlier steps left that much growth unused. At 1.5, equal items go in batches of 1, 1, 2, 3, 4, 6. Without this they'd go one at a time forever.
 
+If your items differ much in weight, keep the factor at 2 or more. Below that, each heavy item can cut short the batch before it, and batches may never grow past a few items.
+
 ## Trials
 Batches that are all alike can't show how much of their time is overhead, so one slow answer could leave them small for good. To find out whether it has become too cautious, the tuner now and then tries a larger batch. Once the receiver is steady, batches return to the size that suits it within 60 batches, or later if a low growth factor holds them back.
 - A trial may be late. Items that really are slow are tried in a pair again and again, but no more than one batch in ten is late for that: trials are at least 17 batches apart.

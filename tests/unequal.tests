@@ -322,3 +322,21 @@ test "a swing that's barely enough to count as uneven doesn't collapse late batc
   run.expect_no_collapse(Receiver.of(mix, 1900, 3), :alternating, each(1, 2, 3))
   run.stop()
 }
+
+// The tests above excuse a batch that the growth rule held back, so they'd miss a rule that
+// stalled.
+test "at a factor of 2, no weights keep batches from growing" (mix: Mix) {
+  var run = Import.new(mix, first_weight: 1)
+  run.send(25, (_, _) => :accepted(0s))
+  expect run.taken[24].weight >= min(30 * (run.weights.max() else never), most_waiting)
+  run.stop()
+}
+
+// This is the open question in NOTES.md. The 500 is more than 1.5 times 301, so it goes alone, and
+// all three are more than 1.5 times 500.
+test "below a factor of 2, the growth rule can hold unequal items to a few" {
+  var run = Import.new(:repeating([500, 200, 101]), first_weight: 1, factor: 1.5)
+  run.send(100, (_, _) => :accepted(0s))
+  expect run.taken.chunks(2).all(two => two[0].weight == 500 and two[1].weight == 301)
+  run.stop()
+}
