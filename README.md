@@ -90,7 +90,7 @@ The proofs are checked for items of type Int.
 - No call loses or repeats an item. A batch is the front of the queue, and a report either hands each of its items back or queues it again.
 - If batches go one at a time, and each is accepted or refused, the import ends with every item settled exactly once, in order.
 - An item is rejected exactly when it's refused on its own.
-- Bad content never changes the size ceiling. Of the outcomes, only `:too_large` does.
+- Bad content never changes the size ceiling. Of the outcomes, only `:too_large` does. Bad content and `:try_again` change nothing that has been learned, and `forget_size_ceiling` changes only the ceiling.
 - A batch that's refused as too large is never offered again whole. Its items next go in batches half as long (rounded up), and until you clear the ceiling no batch of several items is as heavy.
 - Growth keeps to the rule above.
 - Trials are rare: of any 17 batches in a row, at most one holds several items that weigh more than the fitted cost allows. That holds with any number of batches out, and whatever is reported. Whether the cost is right is only tested.
@@ -98,9 +98,10 @@ The proofs are checked for items of type Int.
 
 ## What's only tested
 - The fitted costs, and that batches are as large as the target allows. The tests use simulated receivers, with noise, stalls and sudden changes.
-- That batches recover from past timings, that uneven ones don't collapse them, and that trials are rare. The tests draw the timings and the receivers.
+- That batches recover from past timings, refusals and outages, and that uneven timings don't collapse them. The tests draw the weights, the timings and the receivers. NOTES.md gives the two known cases where batches stay small.
 - That the search for a size limit ends near it after few refusals.
 - Whole imports with several batches out at once, or with the ceiling cleared. Each call in them is covered by the proofs.
+- That a program can't drop a tuner or a batch, or report a batch twice. The compiler refuses those, and a script checks that it does.
 - An import of two million items.
 
 The ranges of options and weights are checked at run time, and one that's out of range panics.
