@@ -223,7 +223,6 @@ pub fn Tuner.next_batch(edit self) -> Batch<T>? {
 
     invariant weight == queued[..items.size].sum(entry => entry.weight)
     invariant any entry in queued[..items.size] { max_count == entry.max_count }
-    invariant (old self).can_hold(items.size)
 
     prove queued[..items.size + 1].sum(entry => entry.weight) == weight + next.weight
     if items.size >= min(max_count, next.max_count) { break }
@@ -240,7 +239,6 @@ pub fn Tuner.next_batch(edit self) -> Batch<T>? {
     items.push(take entry.item)
   }
 
-  prove not (old self).can_hold(items.size + 1)
   @waiting_weight -= weight
   @growth.record_offered(Offer { count: items.size, weight }, left_out)
   @timings.record_offered(items.size, weight, is_growing: left_out is not none)

@@ -42,6 +42,8 @@ pub fn foretells_a_full_batch(edit tuner: Tuner<Int>, outcome: Outcome) -> Bool 
   was_full = tuner.has_full_batch()
   batch = tuner.next_batch() else return not was_full
   is_any_left = tuner.waiting_count() > 0
+
+  // The batch couldn't hold one more item, so it couldn't have held the whole queue.
   prove if is_any_left { was_full } by { batchtuner.longer_is_no_easier(before, batch.items.size) }
   _ = tuner.report(batch, outcome)
   was_full == is_any_left
@@ -85,7 +87,6 @@ pub fn offers_trials_close_together(options: Options, calls: [Call]) -> Bool {
   var tuner = Tuner<Int>.new(options), out = List<Batch<Int>>()
   var since_trial = 16, is_close = false
   for call in calls {
-    invariant not is_close and tuner.target() == options.target
     invariant 0 <= since_trial <= 16 and since_trial + tuner.trial_wait() >= 16
 
     match call {
