@@ -247,6 +247,11 @@ test "batches don't collapse when timings alternate and the overhead misses the 
   run.stop()
 }
 
+fn Receiver.uneven_time_for(self, count: Size, percent: Percent, swing: F64) -> Duration {
+  seconds = @time_for(count).float_seconds() * (1.0 + F64(percent) / 100.0 * swing)
+  Duration.from_float_seconds(seconds) else panic("it's a few seconds")
+}
+
 fn Import.send_unevenly(
   edit self,
   batches: Size,
@@ -257,9 +262,7 @@ fn Import.send_unevenly(
 ) {
   var rng = random.new(seed)
   @send(batches, (number, size) => {
-    share = 1.0 + F64(percent) / 100.0 * kind.swing(number, rng.float())
-    seconds = receiver.time_for(size).float_seconds() * share
-    Duration.from_float_seconds(seconds) else panic("it's a few seconds")
+    receiver.uneven_time_for(size, percent, kind.swing(number, rng.float()))
   })
 }
 
@@ -296,5 +299,36 @@ test "a stall among single items isn't taken for overhead" {
   slow = each(2..40)
   run = with_slow_answer(slow_items, first_weight: 1, slow, by: each(5s, 60s))
   expect run.sizes.all(size => size <= 2) and run.sizes.count(size => size == 2) <= 30
+  run.stop()
+}
+
+// Keeps this many batches out, as that many workers would, and accepts the oldest each time.
+fn Import.send_overlapping(
+  edit self,
+  batches: Size,
+  out_count: Size,
+  time_of: fn(Int, Size) -> Duration,
+) {
+  var out = List<Batch<Int>>()
+  for number in 1..batches + out_count {
+    if number <= batches { out.push(@next_batch()) }
+    if number >= out_count {
+      batch = out.remove(0)
+      elapsed = time_of(number, batch.items.size)
+      _ = @tuner.report(batch, :accepted(elapsed))
+    }
+  }
+
+  for batch in take out { _ = @tuner.report(batch, :try_again) }
+}
+
+test "with eight batches out, uneven timings don't make batches ever larger" {
+  receiver = Receiver { overhead: 900ms, per_item: 20ms }
+  var run = Import.new(first_weight: 1), rng = random.new(1)
+  run.send_overlapping(3000, out_count: 8, (_, size) => {
+    receiver.uneven_time_for(size, 20, Unevenness.scattered.swing(0, rng.float()))
+  })
+
+  expect receiver.time_for(run.sizes.max() else never) <= 3s
   run.stop()
 }
