@@ -332,3 +332,25 @@ test "with eight batches out, uneven timings don't make batches ever larger" {
   expect receiver.time_for(run.sizes.max() else never) <= 3s
   run.stop()
 }
+
+type OutCount = Int where 2 <= it <= 16
+
+test "however many batches are out, uneven timings don't make them run away" (
+  out_count: OutCount,
+  overhead: OverheadMs,
+  per_item: ItemMs,
+  kind: Unevenness,
+  percent: Percent,
+  seed: u8,
+) {
+  receiver = receiver_of(overhead, per_item)
+  var run = Import.new(first_weight: 1), rng = random.new(seed)
+  run.send_overlapping(1000, out_count, (number, size) => {
+    receiver.uneven_time_for(size, percent, kind.swing(number, rng.float()))
+  })
+
+  // The extra item is for a trial.
+  longest_needed = receiver.time_for(receiver.suitable_size() + 1)
+  expect receiver.time_for(run.sizes.max() else never) <= 10 * longest_needed
+  run.stop()
+}
