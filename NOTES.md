@@ -27,4 +27,4 @@
 - Batches of several items that meet the target get no trials, once the cost has predicted a batch of a new weight.
 - Where the overhead misses the target and timings are uneven, up to 64 batches are remembered, so a change in the receiver takes longer to follow.
 - A trial counts when it's offered, so one that fails isn't repeated any sooner.
-- Batches that are taken together don't compound their growth. Once one has been accepted, a batch stops at the item that takes it past the factor times the heaviest accepted.
+- Batches that are taken together don't compound their growth past what has worked. Once one has been accepted, a batch stops at the item that takes it past the factor times the heaviest accepted. Only the last 16 count for that, unless their timings clearly show the cost per unit.

@@ -130,7 +130,8 @@ pub fn Tuner.has_full_batch(self) -> Bool {
   // If there's room to grow by the last item, there was for each one before it.
   last_weight = @queue[@queue.size - 1].weight
   others = Offer { count: @queue.size - 1, weight: Weight(@waiting_weight - last_weight) }
-  @growth.is_ahead_of_reports(others.weight) or not @growth.has_room(others, last_weight)
+  @growth.is_ahead_of_reports(others.weight, @timings.reach)
+    or not @growth.has_room(others, last_weight)
 }
 
 // Ends the import, and returns the items that are still waiting, in order. There are none unless
@@ -226,7 +227,7 @@ pub fn Tuner.next_batch(edit self) -> Batch<T>? {
 
     prove queued[..items.size + 1].sum(entry => entry.weight) == weight + next.weight
     if items.size >= min(max_count, next.max_count) { break }
-    if weight + next.weight > limit or @growth.is_ahead_of_reports(weight) { break }
+    if weight + next.weight > limit or @growth.is_ahead_of_reports(weight, @timings.reach) { break }
     if not @growth.has_room(Offer { count: items.size, weight }, next.weight) {
       left_out = next.weight
       break
@@ -387,7 +388,7 @@ pub spec fn Tuner.can_hold(self, count: Int) -> Bool {
   (every entry in entries { count <= entry.max_count })
     and weight <= @weight_limit()
     and @growth.permits(count, weight, last_weight)
-    and @growth.keeps_near_reports(weight, last_weight)
+    and @growth.keeps_near_reports(weight, last_weight, @timings.reach)
 }
 
 // If a batch can't hold some of the queue, it can't hold all of it.

@@ -39,9 +39,10 @@ pub fn Growth.has_room(self, batch: Offer, item_weight: Weight) -> Bool {
 }
 
 // Says whether a batch has already outgrown what acceptances have shown to work. Without this,
-// taking ten batches at once could double the weight ten times before any was reported.
-pub fn Growth.is_ahead_of_reports(self, weight: Weight) -> Bool {
-  @heaviest_accepted is some(heaviest) and hundredths(weight) > @grown(heaviest)
+// taking ten batches at once could double the weight ten times before any was reported. An
+// acceptance only counts up to the reach of the timings.
+pub fn Growth.is_ahead_of_reports(self, weight: Weight, reach: Weight) -> Bool {
+  @heaviest_accepted is some(heaviest) and hundredths(weight) > @grown(min(heaviest, reach))
 }
 
 // left_out is the weight of the next item, if it was only left out for lack of room to grow.
@@ -76,10 +77,16 @@ pub spec fn Growth.permits(self, count: Int, weight: Int, last_item_weight: Int)
   count == 1 or 100 * weight <= allowed or is_paid_from_savings
 }
 
-// Whether a batch stops at the item that takes it past the factor times the heaviest accepted.
-pub spec fn Growth.keeps_near_reports(self, weight: Int, last_item_weight: Int) -> Bool {
+// Whether a batch stops at the item that takes it past the factor times the heaviest accepted, or
+// times the reach of the timings.
+pub spec fn Growth.keeps_near_reports(
+  self,
+  weight: Int,
+  last_item_weight: Int,
+  reach: Int,
+) -> Bool {
   heaviest = @heaviest_accepted else return true
-  100 * (weight - last_item_weight) <= heaviest * @factor.units
+  100 * (weight - last_item_weight) <= min(heaviest, reach) * @factor.units
 }
 
 // Whether this is what follows `before` once a batch has been offered. Only growth that the batch

@@ -7,6 +7,9 @@ import ./weights { Count }
 // A line is trusted if its overhead's standard error is within this share of a typical timing.
 const tolerated_error = 0.1
 
+// A slope shows if it accounts for this many times as much of a timing as noise could.
+const clear_ratio = 8.0
+
 // A rough line leaves out a timing that's this many times what the median one could account for.
 const stall_ratio = 2.5
 
@@ -62,6 +65,12 @@ pub fn Line.noise_at_least(self, share: F64) -> F64 { max(@noise, share * @mean_
 pub fn Line.is_trusted(self, least_noise: F64) -> Bool {
   @leverage is some(leverage)
     and @noise_at_least(least_noise) * leverage <= tolerated_error * @mean_seconds
+}
+
+// Returns false if noise could account for the time that the line puts down to weight.
+pub fn Line.shows_slope(self) -> Bool {
+  @leverage is some(leverage)
+    and @mean_seconds - @overhead > clear_ratio * @noise * max(leverage, 1.0)
 }
 
 // Returns the overhead by a line through uneven timings, which may be too scattered to trust.

@@ -105,6 +105,10 @@ pub type Timings {
   // first all of the time is put down to weight, which errs toward small batches.
   fitted_overhead: F64 = 0.0,
 
+  // The most weight that the timings vouch for. Noise can hide the whole cost of light batches, so
+  // unless the line is clear, that's the heaviest batch on it.
+  pub readonly reach: Weight = Size.largest(),
+
   // Whether the cost has predicted a batch of a new weight, and every batch since.
   is_confirmed: Bool = false,
 
@@ -195,6 +199,7 @@ pub fn Timings.record(edit self, items: Items, weight: Weight, elapsed: Duration
   }
 
   @cost = cost
+  @reach = if line.shows_slope() { Size.largest() } else { heaviest_of(@recent()) }
 
   // An item that was too heavy for a smaller trial leaves it to the lighter ones behind.
   if @due_trial() is some(:smaller(limit))
@@ -255,6 +260,11 @@ fn Timings.choose_trial(self, cost: Cost, line: Line, latest: Sample, items: Ite
 // The extra half is for items that are a little heavier than the last ones.
 fn room_for(items: F64, item_weight: F64) -> Size {
   ((items + 0.5) * item_weight).to_int_clamped(0, Size.largest())
+}
+
+fn heaviest_of(samples: [Sample]) -> Weight {
+  heaviest = samples.max_by(sample => sample.weight) else panic("a batch was timed")
+  heaviest.weight.to_int_clamped(1, Size.largest())
 }
 
 // Says whether a weight is at least the smallest trial's step from that of every sample.

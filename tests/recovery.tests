@@ -354,3 +354,14 @@ test "however many batches are out, uneven timings don't make them run away" (
   expect receiver.time_for(run.sizes.max() else never) <= 10 * longest_needed
   run.stop()
 }
+
+test "with eight batches out, steady timings bring them straight back after a slow spell" {
+  receiver = Receiver { overhead: 600ms }
+  var run = Import.new(first_weight: 10)
+  run.send_overlapping(360, out_count: 8, (number, size) => {
+    receiver.time_for(size) + if 200 <= number < 300 { size * 200ms } else { 0s }
+  })
+
+  expect run.sizes[280] <= 2 and run.sizes_from(330).all(size => 380 <= size <= 410)
+  run.stop()
+}
