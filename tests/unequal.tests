@@ -340,3 +340,12 @@ test "below a factor of 2, the growth rule can hold unequal items to a few" {
   expect run.taken.chunks(2).all(two => two[0].weight == 500 and two[1].weight == 301)
   run.stop()
 }
+
+test "a huge first item doesn't make a huge batch of the light ones behind it" {
+  receiver = Receiver { overhead: 0.05, per_unit: 0.01 }
+  var run = Import.new(:repeating([1]), first_weight: 10)
+  run.weights = [Weight(3000)] + List.filled(5000, Weight(1))
+  run.send_steadily(20, receiver)
+  expect run.taken[1..].all(batch => receiver.time_for(batch.weight) <= 1050ms)
+  run.stop()
+}
