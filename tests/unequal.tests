@@ -52,8 +52,9 @@ fn Receiver.suitable_weight(self) -> F64 {
   (if @overhead < 1.0 { 1.0 - @overhead } else { @overhead / 4.0 }) / @per_unit
 }
 
-// A batch that was taken, and the weight of the first item that it left waiting.
-data Taken { count: Size, weight: Weight, left_out: Weight }
+// A batch that was taken, with the weights of its heaviest item and of the first that it left
+// waiting.
+data Taken { count: Size, weight: Weight, heaviest: Weight, left_out: Weight }
 
 // An import that goes round its weights without end. An item is its own position.
 type Import {
@@ -84,7 +85,9 @@ fn Import.next_batch(edit self) -> Batch<Int> {
 
   batch = @tuner.next_batch() else panic("items are waiting")
   count = batch.items.size
-  @taken.push(Taken { count, weight: batch.weight, left_out: @weight_of(batch.items[0] + count) })
+  heaviest = batch.items.map(item => @weight_of(item)).max() else never
+  left_out = @weight_of(batch.items[0] + count)
+  @taken.push(Taken { count, weight: batch.weight, heaviest, left_out })
   batch
 }
 
@@ -110,7 +113,7 @@ fn Import.expect_to_suit(edit self, receiver: Receiver) {
   heaviest_item = F64(@weights.max() else never)
   var misses = 0
   for at in first..@taken.size {
-    Taken { count, weight, left_out } = @taken[at]
+    Taken { count, weight, left_out, .. } = @taken[at]
     grown = F64(@taken[at - 1].weight * @factor.units) / 100.0
 
     // The search for a size limit stops within 1/16 of it, or two items.
@@ -347,5 +350,31 @@ test "a huge first item doesn't make a huge batch of the light ones behind it" {
   run.weights = [Weight(3000)] + List.filled(5000, Weight(1))
   run.send_steadily(20, receiver)
   expect run.taken[1..].all(batch => receiver.time_for(batch.weight) <= 1050ms)
+  run.stop()
+}
+
+// Some heavy items and then many that weigh 1, as when videos are followed by notes.
+data Folder { heavy_count: Stretch, heavy_weight: Bytes, light_count: u8 }
+
+type Folders = List<Folder> where 1 <= it.size <= 4
+
+fn Folder.weights(self) -> List<Weight> {
+  List.filled(@heavy_count, Weight(@heavy_weight)) + List.filled(@light_count, Weight(1))
+}
+
+test "only heavy items of its own make a batch very late" (
+  folders: Folders,
+  first_weight: FirstWeight,
+  overhead: OverheadMs,
+  per_unit: ItemMs,
+) {
+  receiver = Receiver.of(:repeating([1]), overhead, per_unit)
+  var run = Import.new(:repeating([1]), first_weight)
+  run.weights = folders.flat_map(folder => folder.weights())
+  run.send_steadily(100, receiver)
+  for batch in run.taken[1..] {
+    expect F64(batch.weight) * receiver.per_unit <= 3.0 or batch.weight <= 8 * batch.heaviest
+  }
+
   run.stop()
 }
