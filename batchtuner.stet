@@ -125,7 +125,9 @@ pub fn Tuner.has_full_batch(self) -> Bool {
 
   // A batch holds one item whatever it weighs.
   if @queue.size <= 1 { return false }
-  if @queue.size > @queue[0].least_max_count or @waiting_weight > @weight_limit() { return true }
+  if @queue.size > @queue[0].least_max_count or @waiting_weight > @weight_limit(@queue.size) {
+    return true
+  }
 
   // If there's room to grow by the last item, there was for each one before it.
   last_weight = @queue[@queue.size - 1].weight
@@ -212,8 +214,8 @@ pub fn Tuner.next_batch(edit self) -> Batch<T>? {
     }
   }
 
-  limit = @weight_limit()
   first = try @queue.pop_front()
+  @waiting_weight -= first.weight
   var weight: Weight = first.weight, max_count = first.max_count
   var item_weights: List<Weight> = [first.weight], items: List<T> = [take first.item]
   var left_out: Weight? = none
@@ -227,31 +229,33 @@ pub fn Tuner.next_batch(edit self) -> Batch<T>? {
 
     prove queued[..items.size + 1].sum(entry => entry.weight) == weight + next.weight
     if items.size >= min(max_count, next.max_count) { break }
-    if weight + next.weight > limit or @growth.is_ahead_of_reports(weight, @timings.reach) { break }
+    if weight + next.weight > @weight_limit(items.size + 1) { break }
+    if @growth.is_ahead_of_reports(weight, @timings.reach) { break }
     if not @growth.has_room(Offer { count: items.size, weight }, next.weight) {
       left_out = next.weight
       break
     }
 
     entry = @queue.pop_front() else never
+    @waiting_weight -= entry.weight
     weight += entry.weight
     max_count = min(max_count, entry.max_count)
     item_weights.push(entry.weight)
     items.push(take entry.item)
   }
 
-  @waiting_weight -= weight
   @growth.record_offered(Offer { count: items.size, weight }, left_out)
   @timings.record_offered(items.size, weight, is_growing: left_out is not none)
   Batch { items, weight, item_weights }
 }
 
-// Returns the most that the time target and the size ceiling allow.
-fn Tuner.weight_limit(self) -> Size {
+// Returns the most that the time target and the size ceiling allow a batch of this many items to
+// weigh.
+fn Tuner.weight_limit(self, count: Int) -> Size {
   claim if @cost() is none and @size_ceiling() is none { result == @options.first_weight }
   claim if @cost() is none { result <= @options.first_weight }
 
-  min(@timings.limit() else @options.first_weight, @ceiling.limit())
+  min(@timings.limit(count) else @options.first_weight, @ceiling.limit())
 }
 
 // Says how a batch went, and returns what became of its items. A batch that failed goes back to the
@@ -294,7 +298,8 @@ pub fn Tuner.report(edit self, take batch: Batch<T>, outcome: Outcome) -> Fate<T
   // weight that later batches are cut to stays as it was.
   claim outcome is :accepted(_) or identical(@timings, old @timings)
   claim if outcome is :bad_content | :try_again {
-    @differs_only_in_queue(old self) and @weight_limit() == (old self).weight_limit()
+    @differs_only_in_queue(old self)
+      and every count: Count { @weight_limit(count) == (old self).weight_limit(count) }
   }
 
   claim @options == old @options
@@ -386,7 +391,7 @@ pub spec fn Tuner.can_hold(self, count: Int) -> Bool {
   weight = entries.sum(entry => entry.weight)
   last_weight = entries[count - 1].weight
   (every entry in entries { count <= entry.max_count })
-    and weight <= @weight_limit()
+    and weight <= @weight_limit(count)
     and @growth.permits(count, weight, last_weight)
     and @growth.keeps_near_reports(weight, last_weight, @timings.reach)
 }

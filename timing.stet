@@ -56,6 +56,10 @@ const trial_step = 20.0
 // The most that a trial differs by, as a share of the items, before it's rounded up to a whole one.
 const largest_step = 0.5
 
+// The most items in a trial that follows a single one. The items behind it may be far lighter, and
+// a batch of those shows the overhead without being made as heavy.
+const lone_trial_items = 8
+
 // Keeps a float's rounding error from changing a batch by a whole unit of weight.
 const rounding_slack = 1.000_000_001
 
@@ -93,8 +97,8 @@ fn Cost.predicts(self, sample: Sample) -> Bool {
 // for one more item.
 pub data Items { count: Count, heaviest: Weight, can_grow: Bool = true }
 
-// Each case holds the most that the trial may weigh.
-type Trial = larger(Size) | smaller(Size)
+// Each case holds the most that the trial may weigh, and a larger one the most items too.
+type Trial = larger(Size, Count) | smaller(Size)
 
 pub type Timings {
   pub readonly target: Duration,
@@ -123,9 +127,19 @@ pub type Timings {
 
 pub fn Timings.new(target: Duration) -> Timings { Timings { target } }
 
-// Returns the most that the next batch should weigh, or none before the first timing.
-pub fn Timings.limit(self) -> Size? {
-  if @due_trial() is some(:larger(weight) | :smaller(weight)) { weight } else { @planned() }
+// Returns the most that the next batch should weigh if it holds this many items, or none before the
+// first timing.
+pub fn Timings.limit(self, count: Int = 1) -> Size? {
+  planned = try @planned()
+  match @due_trial() {
+    some(:larger(weight, max_count)) => if count <= max_count {
+      max(weight, planned)
+    } else {
+      planned
+    }
+    some(:smaller(weight)) => weight
+    none => planned
+  }
 }
 
 fn Timings.planned(self) -> Size? { (try @cost).weight_for(@target) }
@@ -139,7 +153,7 @@ fn Timings.due_trial(self) -> Trial? {
 pub fn Timings.record_offered(edit self, count: Count, weight: Weight, is_growing: Bool) {
   is_trial = match @due_trial() {
     // It stays due until the growth rule, the ceiling and the queue allow it.
-    some(:larger(_)) => count > 1 and @planned() is some(planned) and weight > planned
+    some(:larger(_, _)) => count > 1 and @planned() is some(planned) and weight > planned
     // An item that's too heavy for it goes alone, and isn't the trial.
     some(:smaller(limit)) => weight <= limit
     none => false
@@ -251,7 +265,8 @@ fn Timings.choose_trial(self, cost: Cost, line: Line, latest: Sample, items: Ite
   is_early = max(line.mean_seconds, latest.seconds) + noise < @target.float_seconds()
   is_exact = line.noise <= precision * line.mean_seconds
   if items.count == 1 or is_late or is_early or (is_exact and not @is_confirmed) {
-    :larger(room_for(count + step, heaviest))
+    max_count = if items.count == 1 { lone_trial_items } else { Size.largest() }
+    :larger(room_for(count + step, heaviest), max_count)
   } else {
     none
   }
