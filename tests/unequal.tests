@@ -318,6 +318,14 @@ test "timings that swing in step with the weights aren't taken for a cost per un
   run.stop()
 }
 
+test "a swing in step with the weights doesn't hide an overhead that misses the target" {
+  mix: Mix = :repeating([34, 8])
+  var run = Import.new(mix, first_weight: 1)
+  run.go_through([:one_answer(1370), :one_answer(2030)], mix)
+  run.expect_no_collapse(Receiver.of(mix, 1200, 3), :alternating, 14)
+  run.stop()
+}
+
 test "a swing that's barely enough to count as uneven doesn't collapse late batches" {
   mix: Mix = :repeating([391, 520, 1])
   var run = Import.new(mix, first_weight: 9119)
