@@ -326,6 +326,22 @@ test "a swing in step with the weights doesn't hide an overhead that misses the 
   run.stop()
 }
 
+// Drawn weights seldom keep step with a swing, so this tries short patterns in every phase.
+test "no short pattern of weights collapses batches by keeping step with the timings" {
+  weights: List<Bytes> = [1, 13, 84, 98]
+  (pattern, kind): (Pattern, Unevenness) = if each(true, false) {
+    ([each(weights), each(weights)], :alternating)
+  } else {
+    ([each(weights), each(weights), 51], each(:alternating, :cycling))
+  }
+
+  mix: Mix = :repeating(pattern)
+  var run = Import.new(mix, first_weight: 1)
+  run.send(each(1, 2, 3), (_, _) => :accepted(2s))
+  run.expect_no_collapse(Receiver.of(mix, each(700, 1200), 10), kind, each(14, 34))
+  run.stop()
+}
+
 test "a swing that's barely enough to count as uneven doesn't collapse late batches" {
   mix: Mix = :repeating([391, 520, 1])
   var run = Import.new(mix, first_weight: 9119)
