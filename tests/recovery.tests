@@ -288,7 +288,7 @@ test "uneven timings neither collapse late batches nor blow them up" (
 }
 
 test "with timings that are off by up to 30%, late batches average near the size that suits" {
-  var run = Import.new(first_weight: each(1, 100))
+  var run = Import.new(first_weight: each(1, 3, 8, 20, 100, 375, 1000))
   receiver = Receiver { overhead: 1500ms }
   run.send_unevenly(400, receiver, each(Unevenness.all), 30, seed: each(1, 2, 3, 4, 5))
   expect 100 <= run.mean_size_from(201) <= 750
