@@ -26,9 +26,6 @@ const uneven_noise = 0.02
 // How many uneven timings are kept for a rough line.
 const long_window = 64
 
-// How many uneven timings give the cost per unit, if the overhead misses the target.
-const late_window = 8
-
 // How many neighboring timings are averaged for a rough line through late batches of few items.
 // That cancels a swing that repeats every two or three batches, and damps a slower one.
 const late_group = 6
@@ -206,12 +203,8 @@ pub fn Timings.record(edit self, items: Items, weight: Weight, elapsed: Duration
 
   // Items are only a fifth of a late batch's time, so its noise has five times the effect on their
   // cost. An even average keeps the next batch's size from following each swing.
-  cost = if is_uneven and misses(@fitted_overhead, @target) {
-    cost_of(@samples.last_items(late_window), @fitted_overhead, kept: 1.0)
-  } else {
-    cost_of(@recent(), @fitted_overhead, kept: decay)
-  }
-
+  kept = if is_uneven and misses(@fitted_overhead, @target) { 1.0 } else { decay }
+  cost = cost_of(@recent(), @fitted_overhead, kept)
   @cost = cost
   @reach = if line.shows_slope() { Size.largest() } else { heaviest_of(@recent()) }
 
