@@ -2,7 +2,6 @@
 
 ## Open questions
 - Should growth have a third exception, for items that differ in weight? Below a factor of 2, rule 5 can hold them to a few for good, which rule 8 excuses but can't have meant. At 1.5, items of 500, 200 and 101 go as 500, then 301, then 500 again, however fast the receiver is. Letting saved growth pay for an item beside a heavy one should free them, but rule 5 says "no others", so it stands, and README.md advises a factor of 2.
-- Does rule 10 have to hold when timings swing exactly in step with the weights? One such case still breaks it: items of 34 and 8 in turn, an overhead of 1.2s, and timings that alternate by 14%. The overhead is fitted just under the target, and items go alone. Counting an overhead within the noise of the target as late mends it, but takes other batches past the tests' upper bound.
 
 ## Rules that must always hold
 1. Every item that I add ends up accepted or reported as rejected, exactly once, unless I give up and take it back. A tuner or a batch can't just be dropped.
@@ -23,8 +22,8 @@
 - After a refusal for size, batches try halfway between the heaviest that fit and the ceiling, until those are within 1/16. So a few more may be refused. The search also ends where no item fits in that half, so it may stop short of the limit by up to two items' weight.
 - Only accepted batches are timed. A negative time is ignored, and its items are still accepted.
 - An overhead that's within 0.05% of the target counts as missing it.
-- Items that go alone get trials even when their timings fit a line, unless one is over 3.5 times as heavy as recent batches.
-- Batches of several items that meet the target get no trials, once the cost has predicted a batch of a new weight.
-- Where the overhead misses the target and timings are uneven, up to 64 batches are remembered, so a change in the receiver takes longer to follow.
+- A batch that's mostly one item gets trials even when its timings fit a line, unless it's over 3.5 times as heavy as recent batches.
+- Other batches that meet the target get no trials, once the cost has predicted a batch of a new weight.
+- Where timings are uneven, and the overhead misses the target or batches hold about 8 items or fewer, up to 64 batches are remembered, so a change in the receiver takes longer to follow.
 - A trial counts when it's offered, so one that fails isn't repeated any sooner.
 - Batches that are taken together don't compound their growth past what has worked. Once one has been accepted, a batch stops at the item that takes it past the factor times the heaviest accepted. Only the last 16 count for that, unless their timings clearly show the cost per unit.

@@ -9,8 +9,7 @@
 // then the tuner offers a trial: one batch that's different enough to show the overhead again.
 //
 // Uneven timings may never give a line that can be trusted. That does no harm while batches meet
-// the target, but late batches and single items are sized by the overhead, so they take a longer
-// view.
+// the target, but late batches and tiny ones are sized by the overhead, so they take a longer view.
 
 must only panic explicitly
 
@@ -26,12 +25,15 @@ const uneven_noise = 0.02
 // How many uneven timings are kept for a rough line.
 const long_window = 64
 
-// How many neighboring timings are averaged for a rough line through late batches of few items.
-// That cancels a swing that repeats every two or three batches, and damps a slower one.
-const late_group = 6
+// How many neighboring timings are averaged for a rough line through batches of few items. That
+// cancels a swing that repeats every two or three batches, and damps a slower one.
+const long_group = 6
 
 // A batch holds few items if it weighs no more than this many of its heaviest.
 const few_items = 64
+
+// A batch is tiny if it weighs no more than this many of its heaviest item.
+const tiny_items = 8
 
 // An item is typical if it's at most this many times as heavy as the mean of recent batches.
 const typical_ratio = 3.5
@@ -53,8 +55,8 @@ const trial_step = 20.0
 // The most that a trial differs by, as a share of the items, before it's rounded up to a whole one.
 const largest_step = 0.5
 
-// The most items in a trial that follows a single one. The items behind it may be far lighter, and
-// a batch of those shows the overhead without being made as heavy.
+// The most items in a trial that follows an item too heavy for the target. Those behind it may be
+// far lighter, and a batch of them shows the overhead without being made as heavy.
 const lone_trial_items = 8
 
 // Keeps a float's rounding error from changing a batch by a whole unit of weight.
@@ -179,12 +181,12 @@ pub fn Timings.record(edit self, items: Items, weight: Weight, elapsed: Duration
   line = Line.through(@recent())
   is_uneven = line.noise > uneven_noise * line.mean_seconds
 
+  needs_overhead = misses(@fitted_overhead, @target) or weight <= tiny_items * items.heaviest
+
   // The weights of a few items can swing in step with the timings. A short line through them then
-  // looks right, and would keep late batches at those few items.
-  needs_long_view = is_uneven
-    and misses(@fitted_overhead, @target)
-    and @samples.size > window
-    and weight <= few_items * items.heaviest
+  // looks right, and would keep batches at those few items.
+  needs_long_view =
+    is_uneven and needs_overhead and @samples.size > window and weight <= few_items * items.heaviest
   is_trusted = not needs_long_view
     and line.is_trusted(if @samples.size < window { early_noise } else { precision })
   if is_trusted or not is_uneven {
@@ -194,10 +196,10 @@ pub fn Timings.record(edit self, items: Items, weight: Weight, elapsed: Duration
 
   if is_trusted {
     @fitted_overhead = line.overhead
-  } else if is_uneven and (items.count == 1 or misses(@fitted_overhead, @target)) {
+  } else if is_uneven and needs_overhead {
     // A rough overhead is better than an old one. If it's wrong, the size of batches changes, and
     // that improves the next line.
-    group_size = if needs_long_view and @samples.size >= 4 * late_group { late_group } else { 2 }
+    group_size = if needs_long_view and @samples.size >= 4 * long_group { long_group } else { 2 }
     @fitted_overhead = rough_overhead(@samples, group_size) else @fitted_overhead
   }
 
@@ -217,9 +219,10 @@ pub fn Timings.record(edit self, items: Items, weight: Weight, elapsed: Duration
     return
   }
 
-  // Items that go alone set their own weights, so a line through them may only show timings that
-  // swing in step. A rare heavy item is no reason for a trial, which would be heavier still.
-  is_alone = items.count == 1 and latest.weight <= typical_ratio * line.mean_weight
+  // Items that go alone, or nearly, set their own weights, so a line through them may only show
+  // timings that swing in step. A rare heavy item is no reason for a trial, which would be heavier
+  // still.
+  is_alone = weight < 2 * items.heaviest and latest.weight <= typical_ratio * line.mean_weight
   @trial = if is_trusted and not is_alone { none } else { @choose_trial(cost, line, latest, items) }
   @trial_patience = if items.count > 1 { window / 2 } else { 0 }
 }
@@ -238,18 +241,19 @@ fn Timings.choose_trial(self, cost: Cost, line: Line, latest: Sample, items: Ite
   // weights come in a pattern, a step of an average item can make no difference every time.
   heaviest = F64(items.heaviest)
   count = latest.weight / heaviest
+  is_mostly_one = count < 2.0
   step = (count * share / rounding_slack).ceil()
 
   // Giving up on the target would confirm itself, since equal batches never show that the overhead
   // has dropped. These batches are late already, so their trial is a smaller one. But one that's
   // mostly a single item can hardly shrink, so it grows if it can.
   is_late = misses(cost.overhead_seconds, @target)
-  if is_late and (count >= 2.0 or not items.can_grow) {
+  if is_late and (not is_mostly_one or not items.can_grow) {
     return :smaller(min(room_for(count - step, heaviest), planned))
   }
 
   spare = F64(planned) - latest.weight
-  is_repeat = spare < heaviest and (spare >= 0.0 or items.count == 1)
+  is_repeat = spare < heaviest and (spare >= 0.0 or is_mostly_one)
   was_tried = @recent().any(sample => sample.weight > (count + step - 0.5) * heaviest)
   if not is_repeat or was_tried { return none }
 
@@ -257,8 +261,8 @@ fn Timings.choose_trial(self, cost: Cost, line: Line, latest: Sample, items: Ite
   // Their trial only corrects the cost, so it waits until the smallest step will do.
   is_early = max(line.mean_seconds, latest.seconds) + noise < @target.float_seconds()
   is_exact = line.noise <= precision * line.mean_seconds
-  if items.count == 1 or is_late or is_early or (is_exact and not @is_confirmed) {
-    max_count = if items.count == 1 { lone_trial_items } else { Size.largest() }
+  if is_mostly_one or is_late or is_early or (is_exact and not @is_confirmed) {
+    max_count = if spare < 0.0 { lone_trial_items } else { Size.largest() }
     :larger(room_for(count + step, heaviest), max_count)
   } else {
     none
