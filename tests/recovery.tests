@@ -247,6 +247,13 @@ test "batches don't collapse when timings alternate and the overhead misses the 
   run.stop()
 }
 
+test "batches don't collapse when the overhead only just misses the target" {
+  var run = Import.new(first_weight: 100)
+  run.send_unevenly(400, Receiver { overhead: 1010ms }, :cycling, 20, seed: 0)
+  expect 100 <= run.mean_size_from(201) <= 500
+  run.stop()
+}
+
 fn Receiver.uneven_time_for(self, count: Size, percent: Percent, swing: F64) -> Duration {
   seconds = @time_for(count).float_seconds() * (1.0 + F64(percent) / 100.0 * swing)
   Duration.from_float_seconds(seconds) else panic("it's a few seconds")
