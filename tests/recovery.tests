@@ -273,7 +273,7 @@ fn Import.send_unevenly(
   })
 }
 
-type LateOverheadMs = Int where 1200 <= it <= 3000
+type LateOverheadMs = Int where 1000 <= it <= 3000
 
 test "uneven timings neither collapse late batches nor blow them up" (
   overhead: LateOverheadMs,

@@ -278,7 +278,7 @@ fn Import.expect_no_collapse(
   expect 0.2 <= mean_weight / receiver.suitable_weight() <= 4.0
 }
 
-type LateOverheadMs = Int where 1200 <= it <= 3000
+type LateOverheadMs = Int where 1000 <= it <= 3000
 
 test "whatever the weights and the past, uneven timings don't collapse late batches" (
   mix: Mix,
