@@ -21,7 +21,7 @@
 - One item is never a full batch by itself, however heavy it is. It becomes one when another is added.
 - After a refusal for size, batches try halfway between the heaviest that fit and the ceiling, until those are within 1/16. So a few more may be refused. The search also ends where no item fits in that half, so it may stop short of the limit by up to two items' weight.
 - Only accepted batches are timed. A negative time is ignored, and its items are still accepted.
-- An overhead that's within 0.05% of the target counts as missing it.
+- An overhead that's within 0.05% of the target counts as missing it. Once batches are late, or hold about 8 items or fewer, so does one that's within twice the noise of the timings, up to 4%. `cost()` may then give the target as the overhead.
 - A batch that's mostly one item gets trials even when its timings fit a line, unless it's over 3.5 times as heavy as recent batches.
 - Other batches that meet the target get no trials, once the cost has predicted a batch of a new weight.
 - Where timings are uneven, and the overhead misses the target or batches hold about 8 items or fewer, up to 64 batches are remembered, so a change in the receiver takes longer to follow.

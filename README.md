@@ -83,7 +83,7 @@ Batches that are all alike can't show how much of their time is overhead, so one
 - With steady timings, a trial is 1% larger, rounded up to the weight of the last batch's heaviest item. With uneven ones it's up to half as large again. After an item that's too heavy for the target, it holds at most 8 items.
 - It obeys the growth rule and the size ceiling like any other batch.
 
-Where the overhead alone misses the target, batches aim to take a quarter longer than the overhead. Their trials are smaller instead of larger, unless one item is most of their weight and the ceiling has room for another. With uneven timings these batches wander, and if the overhead is near the target they dip at times to a few items.
+Where the overhead alone misses the target, batches aim to take a quarter longer than the overhead. Their trials are smaller instead of larger, unless one item is most of their weight and the ceiling has room for another. With uneven timings these batches wander, and an overhead that's up to 4% under the target may be taken to miss it.
 
 ## What's proved
 The proofs are checked for items of type Int.

@@ -48,6 +48,12 @@ const early_noise = 0.02
 // Timings that are within this share of each other count as equal.
 const precision = 0.0005
 
+// An overhead that's short of the target by this many times the noise may really miss it.
+const doubtful_noises = 2.0
+
+// The most that it may be short by, as a share of the target.
+const doubtful_share = 0.04
+
 // A trial differs from the batch before it by this many times the noise, as a share of each. That's
 // about twice what a line needs in order to be trusted.
 const trial_step = 20.0
@@ -104,8 +110,8 @@ pub type Timings {
   samples: List<Sample> = [],  // The oldest is first.
   pub readonly cost: Cost? = none,
 
-  // A few fast answers can put the cost's overhead below this one, but only a line changes it. At
-  // first all of the time is put down to weight, which errs toward small batches.
+  // A few fast answers can put the cost's overhead below this one, but don't change it. At first
+  // all of the time is put down to weight, which errs toward small batches.
   fitted_overhead: F64 = 0.0,
 
   // The most weight that the timings vouch for. Noise can hide the whole cost of light batches, so
@@ -201,6 +207,15 @@ pub fn Timings.record(edit self, items: Items, weight: Weight, elapsed: Duration
     // that improves the next line.
     group_size = if needs_long_view and @samples.size >= 4 * long_group { long_group } else { 2 }
     @fitted_overhead = rough_overhead(@samples, group_size) else @fitted_overhead
+  }
+
+  // An overhead that's fitted just under the target leaves next to no time for items. If noise put
+  // it there, those tiny batches would be late too. So batches that are already late or tiny take
+  // it to miss.
+  target_seconds = @target.float_seconds()
+  doubt = min(doubtful_noises * line.noise, doubtful_share * target_seconds)
+  if needs_overhead and @fitted_overhead + doubt >= target_seconds {
+    @fitted_overhead = max(@fitted_overhead, target_seconds)
   }
 
   // Items are only a fifth of a late batch's time, so its noise has five times the effect on their
