@@ -372,3 +372,14 @@ test "with eight batches out, steady timings bring them straight back after a sl
   expect run.sizes[280] <= 2 and run.sizes_from(330).all(size => 380 <= size <= 410)
   run.stop()
 }
+
+test "batches don't run away when the long view of the timings disagrees with the short one" {
+  receiver = Receiver { overhead: 510ms, per_item: 80ms }
+  var run = Import.new(first_weight: 1)
+  run.send_overlapping(1000, out_count: 10, (number, size) => {
+    receiver.uneven_time_for(size, 5, Unevenness.cycling.swing(number, 0.0))
+  })
+
+  expect receiver.time_for(run.sizes.max() else never) <= 3s
+  run.stop()
+}
