@@ -115,7 +115,7 @@ pub type Timings {
   fitted_overhead: F64 = 0.0,
 
   // The most weight that the timings vouch for. Noise can hide the whole cost of light batches, so
-  // unless the line is clear, that's the heaviest batch on it.
+  // unless the cost comes from a clear line, that's the heaviest recent batch.
   pub readonly reach: Weight = Size.largest(),
 
   // Whether the cost has predicted a batch of a new weight, and every batch since.
@@ -223,7 +223,7 @@ pub fn Timings.record(edit self, items: Items, weight: Weight, elapsed: Duration
   kept = if is_uneven and misses(@fitted_overhead, @target) { 1.0 } else { decay }
   cost = cost_of(@recent(), @fitted_overhead, kept)
   @cost = cost
-  @reach = if line.shows_slope() { Size.largest() } else { heaviest_of(@recent()) }
+  @reach = if is_trusted and line.shows_slope() { Size.largest() } else { heaviest_of(@recent()) }
 
   // An item that was too heavy for a smaller trial leaves it to the lighter ones behind.
   if @due_trial() is some(:smaller(limit))
