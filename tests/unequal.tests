@@ -402,3 +402,11 @@ test "only heavy items of its own make a batch very late" (
 
   run.stop()
 }
+
+test "eight light items between heavy ones don't keep batches collapsed" {
+  mix: Mix = :rare_heavy(8, 14)
+  var run = Import.new(mix, first_weight: 1)
+  run.go_through([:one_answer(0), :one_answer(0)], mix)
+  run.expect_no_collapse(Receiver.of(mix, 1000, 3), :alternating, 1)
+  run.stop()
+}
