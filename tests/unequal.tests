@@ -410,3 +410,13 @@ test "eight light items between heavy ones don't keep batches collapsed" {
   run.expect_no_collapse(Receiver.of(mix, 1000, 3), :alternating, 1)
   run.stop()
 }
+
+// Timings that are all put down to weight leave each heavy item alone, and the light ones together.
+// Only a trial can join them.
+test "batches recover however many light items come between the heavy ones" {
+  mix: Mix = :rare_heavy(each(1, 7, 8, 9, 20, 50), each(100, 1000))
+  var run = Import.new(mix, first_weight: 1)
+  run.send_steadily(30, Receiver { overhead: 0.0, per_unit: 1.5 / F64(run.weights.sum()) })
+  run.expect_no_collapse(Receiver.of(mix, each(1300, 2200), 3), each(Unevenness.all), 32)
+  run.stop()
+}
