@@ -125,14 +125,13 @@ pub fn Tuner.has_full_batch(self) -> Bool {
 
   // A batch holds one item whatever it weighs.
   if @queue.size <= 1 { return false }
-  if @queue.size > @queue[0].least_max_count or @waiting_weight > @weight_limit(@queue.size) {
-    return true
-  }
+  if @queue.size > @queue[0].least_max_count or @waiting_weight > Size.largest() { return true }
 
-  // If there's room to grow by the last item, there was for each one before it.
+  // If there's room for the last item, there was for each one before it.
   last_weight = @queue[@queue.size - 1].weight
   others = Offer { count: @queue.size - 1, weight: Weight(@waiting_weight - last_weight) }
-  @growth.is_ahead_of_reports(others.weight, @timings.reach)
+  @waiting_weight > @weight_limit(others.count, others.weight)
+    or @growth.is_ahead_of_reports(others.weight, @timings.reach)
     or not @growth.has_room(others, last_weight)
 }
 
@@ -229,7 +228,7 @@ pub fn Tuner.next_batch(edit self) -> Batch<T>? {
 
     prove queued[..items.size + 1].sum(entry => entry.weight) == weight + next.weight
     if items.size >= min(max_count, next.max_count) { break }
-    if weight + next.weight > @weight_limit(items.size + 1) { break }
+    if weight + next.weight > @weight_limit(items.size, weight) { break }
     if @growth.is_ahead_of_reports(weight, @timings.reach) { break }
     if not @growth.has_room(Offer { count: items.size, weight }, next.weight) {
       left_out = next.weight
@@ -249,13 +248,13 @@ pub fn Tuner.next_batch(edit self) -> Batch<T>? {
   Batch { items, weight, item_weights }
 }
 
-// Returns the most that the time target and the size ceiling allow a batch of this many items to
-// weigh.
-fn Tuner.weight_limit(self, count: Int) -> Size {
+// Returns the most that the time target and the size ceiling allow a batch to weigh with one more
+// item, given the count and the weight of those that it holds so far.
+fn Tuner.weight_limit(self, count: Int, held: Size) -> Size {
   claim if @cost() is none and @size_ceiling() is none { result == @options.first_weight }
   claim if @cost() is none { result <= @options.first_weight }
 
-  min(@timings.limit(count) else @options.first_weight, @ceiling.limit())
+  min(@timings.limit(count, held) else @options.first_weight, @ceiling.limit())
 }
 
 // Says how a batch went, and returns what became of its items. A batch that failed goes back to the
@@ -298,8 +297,9 @@ pub fn Tuner.report(edit self, take batch: Batch<T>, outcome: Outcome) -> Fate<T
   // weight that later batches are cut to stays as it was.
   claim outcome is :accepted(_) or identical(@timings, old @timings)
   claim if outcome is :bad_content | :try_again {
-    @differs_only_in_queue(old self)
-      and every count: Count { @weight_limit(count) == (old self).weight_limit(count) }
+    @differs_only_in_queue(old self) and every count: Size, held: Size {
+      @weight_limit(count, held) == (old self).weight_limit(count, held)
+    }
   }
 
   claim @options == old @options
@@ -391,7 +391,8 @@ pub spec fn Tuner.can_hold(self, count: Int) -> Bool {
   weight = entries.sum(entry => entry.weight)
   last_weight = entries[count - 1].weight
   (every entry in entries { count <= entry.max_count })
-    and weight <= @weight_limit(count)
+    and last_weight <= weight <= Size.largest()
+    and weight <= @weight_limit(count - 1, weight - last_weight)
     and @growth.permits(count, weight, last_weight)
     and @growth.keeps_near_reports(weight, last_weight, @timings.reach)
 }

@@ -62,7 +62,8 @@ const trial_step = 20.0
 const largest_step = 0.5
 
 // The most items in a trial that follows an item too heavy for the target. Those behind it may be
-// far lighter, and a batch of them shows the overhead without being made as heavy.
+// far lighter, and a batch of them shows the overhead without being made as heavy. It may always go
+// on to the item that takes it past the plan, since it would be no trial without that one.
 const lone_trial_items = 8
 
 // Keeps a float's rounding error from changing a batch by a whole unit of weight.
@@ -132,12 +133,12 @@ pub type Timings {
 
 pub fn Timings.new(target: Duration) -> Timings { Timings { target } }
 
-// Returns the most that the next batch should weigh if it holds this many items, or none before the
-// first timing.
-pub fn Timings.limit(self, count: Int = 1) -> Size? {
+// Returns the most that a batch should weigh with one more item, given the count and the weight of
+// those that it holds so far. It's none before the first timing.
+pub fn Timings.limit(self, count: Int = 0, held: Size = 0) -> Size? {
   planned = try @planned()
   match @due_trial() {
-    some(:larger(weight, max_count)) => if count <= max_count {
+    some(:larger(weight, max_count)) => if count < max_count or held <= planned {
       max(weight, planned)
     } else {
       planned
