@@ -56,18 +56,22 @@ fn Receiver.suitable_weight(self) -> F64 {
 // waiting.
 data Taken { count: Size, weight: Weight, heaviest: Weight, left_out: Weight }
 
+// How many batches are out at once.
+type Workers = Int where 1 <= it <= 16
+
 // An import that goes round its weights without end. An item is its own position.
 type Import {
   tuner: Tuner<Int>,
   factor: Factor,
   weights: List<Weight>,
+  workers: Workers,
   added: Size = 0,
   taken: List<Taken> = [],
 }
 
-fn Import.new(mix: Mix, first_weight: Weight, factor: Factor = 2) -> Import {
+fn Import.new(mix: Mix, first_weight: Weight, factor: Factor = 2, workers: Workers = 1) -> Import {
   options = Options { target: 1s, first_weight, growth_factor: factor }
-  Import { tuner: Tuner<Int>.new(options), factor, weights: mix.weights() }
+  Import { tuner: Tuner<Int>.new(options), factor, weights: mix.weights(), workers }
 }
 
 fn Import.stop(take self) { _ = take @tuner.into_waiting() }
@@ -91,13 +95,20 @@ fn Import.next_batch(edit self) -> Batch<Int> {
   batch
 }
 
-// Sends batches one at a time. answer gets the batch's number and its weight.
+// Keeps a batch out for each worker, and reports the oldest. answer gets the batch's number and its
+// weight.
 fn Import.send(edit self, batches: Size, answer: fn(Int, Weight) -> Outcome) {
+  last = @taken.size + batches
+  var out = List<Batch<Int>>()
   for _ in 0..batches {
-    batch = @next_batch()
-    outcome = answer(@taken.size, batch.weight)
+    while out.size < @workers and @taken.size < last { out.push(@next_batch()) }
+    batch = out.remove(0)
+    outcome = answer(@taken.size - out.size, batch.weight)
     _ = @tuner.report(batch, outcome)
   }
+
+  // None is left, but the compiler can't see that.
+  for batch in take out { _ = @tuner.report(batch, :try_again) }
 }
 
 fn Import.send_steadily(edit self, batches: Size, receiver: Receiver) {
@@ -418,5 +429,12 @@ test "batches recover however many light items come between the heavy ones" {
   var run = Import.new(mix, first_weight: 1)
   run.send_steadily(30, Receiver { overhead: 0.0, per_unit: 1.5 / F64(run.weights.sum()) })
   run.expect_no_collapse(Receiver.of(mix, each(1300, 2200), 3), each(Unevenness.all), 32)
+  run.stop()
+}
+
+test "with two workers, heavy and light items in turn don't go alone for good" {
+  mix: Mix = :repeating([167, 60])
+  var run = Import.new(mix, first_weight: 1, workers: 2)
+  run.expect_no_collapse(Receiver.of(mix, 1292, 12), :alternating, 31)
   run.stop()
 }
