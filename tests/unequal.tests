@@ -438,3 +438,20 @@ test "with two workers, heavy and light items in turn don't go alone for good" {
   run.expect_no_collapse(Receiver.of(mix, 1292, 12), :alternating, 31)
   run.stop()
 }
+
+// NOTES.md has an open question on overheads that are nearer the target.
+type ClearlyLateMs = Int where 1100 <= it <= 3000
+
+test "whatever the weights and the number of workers, late batches recover from a collapse" (
+  mix: Mix,
+  workers: Workers,
+  overhead: ClearlyLateMs,
+  kind: Unevenness,
+  percent: Percent,
+  seed: u8,
+) {
+  var run = Import.new(mix, first_weight: 1, workers: workers)
+  run.send_steadily(30, Receiver.of(mix, 0, 1500))
+  run.expect_no_collapse(Receiver.of(mix, overhead, 3), kind, percent, seed)
+  run.stop()
+}
