@@ -103,8 +103,9 @@ fn Cost.predicts(self, sample: Sample) -> Bool {
 // for one more item.
 pub data Items { count: Count, heaviest: Weight, can_grow: Bool = true }
 
-// Each case holds the most that the trial may weigh, and a larger one the most items too.
-type Trial = larger(Size, Count) | smaller(Size)
+// Each case holds the most that the trial may weigh. A pair is the larger trial that follows an
+// item too heavy for the target.
+type Trial = larger(Size) | pair(Size) | smaller(Size)
 
 pub type Timings {
   pub readonly target: Duration,
@@ -138,7 +139,8 @@ pub fn Timings.new(target: Duration) -> Timings { Timings { target } }
 pub fn Timings.limit(self, count: Int = 0, held: Size = 0) -> Size? {
   planned = try @planned()
   match @due_trial() {
-    some(:larger(weight, max_count)) => if count < max_count or held <= planned {
+    some(:larger(weight)) => max(weight, planned)
+    some(:pair(weight)) => if count < lone_trial_items or held <= planned {
       max(weight, planned)
     } else {
       planned
@@ -159,7 +161,7 @@ fn Timings.due_trial(self) -> Trial? {
 pub fn Timings.record_offered(edit self, count: Count, weight: Weight, is_growing: Bool) {
   is_trial = match @due_trial() {
     // It stays due until the growth rule, the ceiling and the queue allow it.
-    some(:larger(_, _)) => count > 1 and @planned() is some(planned) and weight > planned
+    some(:larger(_) | :pair(_)) => count > 1 and @planned() is some(planned) and weight > planned
     // An item that's too heavy for it goes alone, and isn't the trial.
     some(:smaller(limit)) => weight <= limit
     none => false
@@ -239,8 +241,22 @@ pub fn Timings.record(edit self, items: Items, weight: Weight, elapsed: Duration
   // timings that swing in step. A rare heavy item is no reason for a trial, which would be heavier
   // still.
   is_alone = weight < 2 * items.heaviest and latest.weight <= typical_ratio * line.mean_weight
-  @trial = if is_trusted and not is_alone { none } else { @choose_trial(cost, line, latest, items) }
+  trial = if is_trusted and not is_alone { none } else { @choose_trial(cost, line, latest, items) }
+  if @keeps_pair_over(trial, cost.weight_for(@target)) { return }
+  @trial = trial
   @trial_patience = if items.count > 1 { window / 2 } else { 0 }
+}
+
+// Says whether a pair that's due should stay in place of this trial. The growth rule may only allow
+// it just after a heavy item. With several batches out, a light one can be reported at that point
+// every time, and mustn't call it off.
+fn Timings.keeps_pair_over(self, trial: Trial?, planned: Size) -> Bool {
+  some(:pair(due)) = @due_trial() else return false
+  match trial {
+    some(:pair(weight) | :larger(weight)) => due > max(weight, planned)
+    some(:smaller(_)) => false
+    none => due > planned
+  }
 }
 
 fn Timings.recent(self) -> [Sample] { @samples.last_items(window) }
@@ -278,8 +294,8 @@ fn Timings.choose_trial(self, cost: Cost, line: Line, latest: Sample, items: Ite
   is_early = max(line.mean_seconds, latest.seconds) + noise < @target.float_seconds()
   is_exact = line.noise <= precision * line.mean_seconds
   if is_mostly_one or is_late or is_early or (is_exact and not @is_confirmed) {
-    max_count = if spare < 0.0 { lone_trial_items } else { Size.largest() }
-    :larger(room_for(count + step, heaviest), max_count)
+    room = room_for(count + step, heaviest)
+    if spare < 0.0 { :pair(room) } else { :larger(room) }
   } else {
     none
   }
