@@ -439,6 +439,14 @@ test "with two workers, heavy and light items in turn don't go alone for good" {
   run.stop()
 }
 
+test "with two workers, items that each meet the target alone don't go alone for good" {
+  mix: Mix = :repeating([669, 1])
+  var run = Import.new(mix, first_weight: 1, workers: 2)
+  run.send_steadily(32, Receiver.of(mix, 0, 600))
+  run.expect_no_collapse(Receiver.of(mix, 430, 3), :scattered, 10)
+  run.stop()
+}
+
 // NOTES.md has an open question on overheads that are nearer the target.
 type ClearlyLateMs = Int where 1100 <= it <= 3000
 
