@@ -463,3 +463,15 @@ test "whatever the weights and the number of workers, late batches recover from 
   run.expect_no_collapse(Receiver.of(mix, overhead, 3), kind, percent, seed)
   run.stop()
 }
+
+// A report that always comes at the same point in the weights can undo what the others call for.
+// Drawn imports seldom line up like that, so this tries each phase, after slow spells that leave
+// the heavy item over the target and under it.
+test "no number of workers keeps batches collapsed by keeping step with the weights" {
+  pattern: Pattern = each([4, 1], [617, 357], [470, 1, 1])
+  mix: Mix = :repeating(pattern)
+  var run = Import.new(mix, first_weight: 1, workers: each(2, 3, 4, 6))
+  run.send_steadily(each(30, 31), Receiver.of(mix, 0, each(600, 1500)))
+  run.expect_no_collapse(Receiver.of(mix, each(450, 2600), 10), each(:alternating, :scattered), 8)
+  run.stop()
+}
