@@ -25,5 +25,5 @@
 - A batch that's mostly one item gets trials even when its timings fit a line, unless it's over 3.5 times as heavy as recent batches.
 - Other batches that meet the target get no trials, once the cost has predicted a batch of a new weight.
 - Where timings are uneven, and the overhead misses the target or batches hold about 8 items or fewer, up to 64 batches are remembered, so a change in the receiver takes longer to follow.
-- A trial counts when it's offered, so one that fails isn't repeated any sooner. One that's due after an item too heavy for the target stays due, even if lighter batches are reported first.
+- A trial counts when it's offered, so one that fails isn't repeated any sooner. A larger one that's due after a batch that's mostly one item stays due, even if lighter batches are reported first.
 - Batches that are taken together don't compound their growth past what has worked. Once one has been accepted, a batch stops at the item that takes it past the factor times the heaviest accepted. Only the last 16 count for that, unless their timings clearly show the cost per unit.

@@ -80,7 +80,7 @@ If your items differ much in weight, keep the factor at 2 or more. Below that, e
 ## Trials
 Batches that are all alike can't show how much of their time is overhead, so one slow answer could leave them small for good. To find out whether it has become too cautious, the tuner now and then tries a larger batch. Once the receiver is steady, batches return to the size that suits it within 60 batches, or later if a low growth factor holds them back.
 - A trial may be late. Items that really are slow are tried in a pair again and again, but no more than one batch in ten is late for that: trials are at least 17 batches apart.
-- With steady timings, a trial is 1% larger, rounded up to the weight of the last batch's heaviest item. With uneven ones it's up to half as large again. After an item that's too heavy for the target, it holds at most 8 items, or one more than the cost allows.
+- With steady timings, a trial is 1% larger, rounded up to the weight of the last batch's heaviest item. With uneven ones it's up to half as large again. After a batch that's mostly one item, it holds at most 8 items, or one more than the cost allows.
 - It obeys the growth rule and the size ceiling like any other batch.
 
 Where the overhead alone misses the target, batches aim to take a quarter longer than the overhead. Their trials are smaller instead of larger, unless one item is most of their weight and the ceiling has room for another. With uneven timings these batches wander, and an overhead that's up to 4% under the target may be taken to miss it.

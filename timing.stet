@@ -61,9 +61,9 @@ const trial_step = 20.0
 // The most that a trial differs by, as a share of the items, before it's rounded up to a whole one.
 const largest_step = 0.5
 
-// The most items in a trial that follows an item too heavy for the target. Those behind it may be
-// far lighter, and a batch of them shows the overhead without being made as heavy. It may always go
-// on to the item that takes it past the plan, since it would be no trial without that one.
+// The most items in a trial that follows a batch that's mostly one item. Those behind it may be far
+// lighter, and a batch of them shows the overhead without being made as heavy. It may always go on
+// to the item that takes it past the plan, since it would be no trial without that one.
 const lone_trial_items = 8
 
 // Keeps a float's rounding error from changing a batch by a whole unit of weight.
@@ -103,8 +103,8 @@ fn Cost.predicts(self, sample: Sample) -> Bool {
 // for one more item.
 pub data Items { count: Count, heaviest: Weight, can_grow: Bool = true }
 
-// Each case holds the most that the trial may weigh. A pair is the larger trial that follows an
-// item too heavy for the target.
+// Each case holds the most that the trial may weigh. A pair is the larger trial that follows a
+// batch that's mostly one item.
 type Trial = larger(Size) | pair(Size) | smaller(Size)
 
 pub type Timings {
@@ -295,7 +295,7 @@ fn Timings.choose_trial(self, cost: Cost, line: Line, latest: Sample, items: Ite
   is_exact = line.noise <= precision * line.mean_seconds
   if is_mostly_one or is_late or is_early or (is_exact and not @is_confirmed) {
     room = room_for(count + step, heaviest)
-    if spare < 0.0 { :pair(room) } else { :larger(room) }
+    if is_mostly_one { :pair(room) } else { :larger(room) }
   } else {
     none
   }
