@@ -116,3 +116,20 @@ test "the cost is finite and never negative, whatever the timings" (samples: [(W
   expect cost.overhead_seconds.is_finite() and cost.overhead_seconds >= 0.0
   expect cost.seconds_per_unit.is_finite() and cost.seconds_per_unit >= 0.0
 }
+
+// Returns timings of 2s, give or take a share, for batches of these weights.
+fn late_timings_of(weights: [Weight], heaviest: Weight, noise: F64) -> Timings {
+  var timings = Timings.new(1s)
+  for at, weight in weights {
+    seconds = if at % 2 == 0 { 2.0 + 2.0 * noise } else { 2.0 - 2.0 * noise }
+    elapsed = Duration.from_float_seconds(seconds) else panic("it's a few seconds")
+    timings.record(Items { count: weight.ceil_div(heaviest), heaviest }, weight, elapsed)
+  }
+
+  timings
+}
+
+test "a smaller trial after two heavy items and a few light ones has room for one" {
+  timings = late_timings_of([476, 476, 958, 958, 476, 476, 958, 958], heaviest: 476, noise: 0.1)
+  expect timings.trial is some(:smaller(limit)) and 476 <= limit < 958
+}
