@@ -133,3 +133,14 @@ test "a smaller trial after two heavy items and a few light ones has room for on
   timings = late_timings_of([476, 476, 958, 958, 476, 476, 958, 958], heaviest: 476, noise: 0.1)
   expect timings.trial is some(:smaller(limit)) and 476 <= limit < 958
 }
+
+type SeveralHeavy = Int where 200 <= it <= 1000
+
+test "a smaller trial keeps room for a heavy item, and for about half of the batch" (
+  weight: SeveralHeavy,
+) {
+  noise = each(0.0, 0.01, 0.1, 0.3)
+  weights: List<Weight> = [100, 100, weight, weight]
+  timings = late_timings_of(weights + weights, heaviest: 100, noise)
+  expect timings.limit() is some(limit) and limit >= max(weight / 2 - 100, 100)
+}
