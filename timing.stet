@@ -281,7 +281,8 @@ fn Timings.choose_trial(self, cost: Cost, line: Line, latest: Sample, items: Ite
   // mostly a single item can hardly shrink, so it grows if it can.
   is_late = misses(cost.overhead_seconds, @target)
   if is_late and (not is_mostly_one or not items.can_grow) {
-    return :smaller(min(room_for(count - step, heaviest), planned))
+    fewer = if is_mostly_one { count - step } else { max(count - step, 1.0) }
+    return :smaller(min(room_for(fewer, heaviest), planned))
   }
 
   spare = F64(planned) - latest.weight
