@@ -447,6 +447,14 @@ test "with two workers, items that each meet the target alone don't go alone for
   run.stop()
 }
 
+test "with three workers, an overhead that only just misses the target doesn't collapse batches" {
+  mix: Mix = :repeating([1])
+  var run = Import.new(mix, first_weight: 1, workers: 3)
+  run.send_steadily(30, Receiver.of(mix, 0, 1500))
+  run.expect_no_collapse(Receiver.of(mix, 1000, 3), :creeping, 20)
+  run.stop()
+}
+
 // NOTES.md has an open question on overheads that are nearer the target.
 type ClearlyLateMs = Int where 1100 <= it <= 3000
 
