@@ -455,13 +455,10 @@ test "with three workers, an overhead that only just misses the target doesn't c
   run.stop()
 }
 
-// NOTES.md has an open question on overheads that are nearer the target.
-type ClearlyLateMs = Int where 1100 <= it <= 3000
-
 test "whatever the weights and the number of workers, late batches recover from a collapse" (
   mix: Mix,
   workers: Workers,
-  overhead: ClearlyLateMs,
+  overhead: LateOverheadMs,
   kind: Unevenness,
   percent: Percent,
   seed: u8,
