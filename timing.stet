@@ -222,8 +222,10 @@ pub fn Timings.record(edit self, items: Items, weight: Weight, elapsed: Duration
   }
 
   // Items are only a fifth of a late batch's time, so its noise has five times the effect on their
-  // cost. An even average keeps the next batch's size from following each swing.
-  kept = if is_uneven and misses(@fitted_overhead, @target) { 1.0 } else { decay }
+  // cost, and a tiny batch's has more. An even average keeps the next batch's size from following
+  // each swing, which would mislead the line.
+  is_swayed = needs_long_view or (is_uneven and misses(@fitted_overhead, @target))
+  kept = if is_swayed { 1.0 } else { decay }
   cost = cost_of(@recent(), @fitted_overhead, kept)
   @cost = cost
   @reach = if is_trusted and line.shows_slope() { Size.largest() } else { heaviest_of(@recent()) }
