@@ -383,3 +383,13 @@ test "batches don't run away when the long view of the timings disagrees with th
   expect receiver.time_for(run.sizes.max() else never) <= 3s
   run.stop()
 }
+
+test "late batches don't grow when their items get far slower" {
+  var run = Import.new(first_weight: 1)
+
+  // The second count lets the slowdown begin with a trial.
+  run.send_steadily(each(100, 109), Receiver { overhead: 1500ms, per_item: 2ms })
+  run.send_steadily(60, Receiver { overhead: 1500ms, per_item: 60ms })
+  expect run.sizes_from(100).all(size => size <= 187)
+  run.stop()
+}
