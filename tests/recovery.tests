@@ -393,3 +393,26 @@ test "late batches don't grow when their items get far slower" {
   expect run.sizes_from(100).all(size => size <= 187)
   run.stop()
 }
+
+type QuickItemMs = Int where 1 <= it <= 10
+type Slowdown = Int where 2 <= it <= 100
+
+test "a slowdown doesn't lead to batches that take far longer than the first one it hit" (
+  overhead: OverheadMs,
+  per_item: QuickItemMs,
+  slowdown: Slowdown,
+  extra_batches: Stretch,
+) {
+  before = Receiver { overhead: overhead * 1ms, per_item: per_item * 1ms }
+  after = Receiver { ..before, per_item: slowdown * before.per_item }
+  change = 100 + extra_batches
+  var run = Import.new(first_weight: 1)
+  run.send_overlapping(change + 60, out_count: each(1, 4), (number, size) => {
+    if number < change { before.time_for(size) } else { after.time_for(size) }
+  })
+
+  // The extra item is for a trial.
+  longest = after.time_for(run.sizes_from(change).max() else never)
+  expect longest <= 2 * after.time_for(before.suitable_size() + 1)
+  run.stop()
+}
