@@ -10,6 +10,9 @@ const tolerated_error = 0.1
 // A slope shows if it accounts for this many times as much of a timing as noise could.
 const clear_ratio = 8.0
 
+// How many times the noise a timing may lie above the line, and still be put down to it.
+const usual_noises = 2.0
+
 // A rough line leaves out a timing that's this many times what the median one could account for.
 const stall_ratio = 2.5
 
@@ -44,7 +47,9 @@ pub fn Line.through(samples: [Sample]) -> Line {
   spread = samples.sum(sample => (sample.weight - mean_weight).powi(2))
   covariation =
     samples.sum(sample => (sample.weight - mean_weight) * (sample.seconds - mean_seconds))
-  slope = if spread > 0.0 { covariation / spread } else { 0.0 }
+
+  // Weight never saves time, so a line that falls explains nothing, however well it fits.
+  slope = if spread > 0.0 { max(covariation / spread, 0.0) } else { 0.0 }
   overhead = mean_seconds - slope * mean_weight
   squared_misses =
     samples.sum(sample => (sample.seconds - overhead - slope * sample.weight).powi(2))
@@ -71,6 +76,12 @@ pub fn Line.is_trusted(self, least_noise: F64) -> Bool {
 pub fn Line.shows_slope(self) -> Bool {
   @leverage is some(leverage)
     and @mean_seconds - @overhead > clear_ratio * @noise * max(leverage, 1.0)
+}
+
+// Returns false if a timing is too slow for this line, however much of its time is overhead.
+pub fn Line.allows(self, sample: Sample, least_noise: F64) -> Bool {
+  slowest = @mean_seconds + usual_noises * @noise_at_least(least_noise)
+  sample.seconds <= slowest * max(sample.weight / @mean_weight, 1.0)
 }
 
 // Returns the overhead by a line through uneven timings, which may be too scattered to trust.

@@ -29,6 +29,9 @@ const long_window = 64
 // cancels a swing that repeats every two or three batches, and damps a slower one.
 const long_group = 6
 
+// How many slow timings in a row show that the receiver has slowed down. Fewer may be stalls.
+const slow_run = 3
+
 // A batch holds few items if it weighs no more than this many of its heaviest.
 const few_items = 64
 
@@ -187,6 +190,10 @@ pub fn Timings.record(edit self, items: Items, weight: Weight, elapsed: Duration
   if @samples.size >= long_window { @samples.remove(0) }
   @samples.push(latest)
 
+  // A slow answer makes the next batches lighter. Beside the old ones, which were heavy and fast,
+  // their time would all look like overhead, and batches would grow just when they should shrink.
+  if has_slowed(@recent()) { @samples.remove_range(0, @samples.size - slow_run) }
+
   line = Line.through(@recent())
   is_uneven = line.noise > uneven_noise * line.mean_seconds
 
@@ -307,6 +314,13 @@ fn Timings.choose_trial(self, cost: Cost, line: Line, latest: Sample, items: Ite
 // The extra half is for items that are a little heavier than the last ones.
 fn room_for(items: F64, item_weight: F64) -> Size {
   ((items + 0.5) * item_weight).to_int_clamped(0, Size.largest())
+}
+
+// Says whether the latest timings are all slower than those before them allow.
+fn has_slowed(samples: [Sample]) -> Bool {
+  if samples.size <= 2 * slow_run { return false }
+  before = Line.through(samples[..samples.size - slow_run])
+  samples.last_items(slow_run).all(sample => not before.allows(sample, early_noise))
 }
 
 fn heaviest_of(samples: [Sample]) -> Weight {
