@@ -416,3 +416,27 @@ test "a slowdown doesn't lead to batches that take far longer than the first one
   expect longest <= 2 * after.time_for(before.suitable_size() + 1)
   run.stop()
 }
+
+// Sends 600 batches whose timings are scattered. One in every gap stalls for longer besides.
+fn with_stalls(
+  receiver: Receiver,
+  percent: Percent,
+  gap: Int,
+  stall: Duration,
+  out_count: Size = 1,
+  seed: u8 = 0,
+) -> Import {
+  var run = Import.new(first_weight: 1), rng = random.new(seed)
+  run.send_overlapping(600, out_count, (number, size) => {
+    usual = receiver.uneven_time_for(size, percent, Unevenness.scattered.swing(0, rng.float()))
+    if number % gap == 0 { usual + stall } else { usual }
+  })
+
+  run
+}
+
+test "a stall in every 20 batches doesn't collapse late ones" {
+  run = with_stalls(Receiver { overhead: 1500ms }, percent: 10, gap: 20, stall: 30s)
+  expect 100 <= run.mean_size_from(201) <= 750
+  run.stop()
+}
