@@ -440,3 +440,20 @@ test "a stall in every 20 batches doesn't collapse late ones" {
   expect 100 <= run.mean_size_from(201) <= 750
   run.stop()
 }
+
+type StallGap = Int where 15 <= it <= 60
+type StallSeconds = Int where 1 <= it <= 120
+
+test "stalls don't collapse late batches, however long they are" (
+  overhead: LateOverheadMs,
+  percent: Percent,
+  gap: StallGap,
+  stall: StallSeconds,
+  seed: u8,
+) {
+  receiver = receiver_of(overhead, 3)
+  run = with_stalls(receiver, percent, gap, stall * 1s, out_count: each(1, 4), seed)
+  suitable = receiver.suitable_size()
+  expect suitable / 5 <= run.mean_size_from(201) <= suitable * 4
+  run.stop()
+}
