@@ -13,8 +13,10 @@ const clear_ratio = 8.0
 // How many times the noise a timing may lie above the line, and still be put down to it.
 const usual_noises = 2.0
 
-// A rough line leaves out a timing that's this many times what the median one could account for.
-const stall_ratio = 2.5
+// A stall takes this many times as long as most timings, and as its weight could account for. The
+// steadier they are, the less it takes.
+const least_stall_ratio = 1.25
+const most_stall_ratio = 1.75
 
 pub data Sample { weight: F64, seconds: F64 }
 
@@ -84,13 +86,30 @@ pub fn Line.allows(self, sample: Sample, least_noise: F64) -> Bool {
   sample.seconds <= slowest * max(sample.weight / @mean_weight, 1.0)
 }
 
+// Returns the timings that aren't stalls.
+pub fn without_stalls(samples: [Sample]) -> List<Sample> {
+  // Two timings in three lie between these, which shows how far ordinary jitter goes.
+  sorted = samples.map(sample => sample.seconds).sorted()
+  fast = sorted.get(samples.size / 6) else return []
+  slow = sorted.get((samples.size - 1) * 5 / 6) else return []
+  ratio = if slow < most_stall_ratio * fast {
+    max(slow / fast, least_stall_ratio)
+  } else {
+    most_stall_ratio
+  }
+
+  // Time grows no faster than weight does, so any other batch can show that a timing is too long.
+  samples.filter(sample => {
+    sample.seconds <= ratio * slow or samples.all(other => {
+      sample.seconds <= ratio * other.seconds * max(sample.weight / other.weight, 1.0)
+    })
+  })
+}
+
 // Returns the overhead by a line through uneven timings, which may be too scattered to trust.
 pub fn rough_overhead(samples: [Sample], group_size: Count) -> F64? {
-  // A stall on a light batch would pass for overhead. Time grows no faster than weight does.
-  median = try samples.sorted_by(sample => sample.seconds).get(samples.size / 2)
-  usual = samples.filter(sample => {
-    sample.seconds <= stall_ratio * median.seconds * max(sample.weight / median.weight, 1.0)
-  })
+  // A stall on a light batch would pass for overhead, and on a heavy one it would hide it.
+  usual = without_stalls(samples)
 
   // A slow answer makes the next batch smaller. If that one is then fast, the noise would pass for
   // a cost per unit, so neighbors are averaged first.

@@ -13,7 +13,7 @@
 
 must only panic explicitly
 
-import ./line { Line, Sample, rough_overhead }
+import ./line { Line, Sample, rough_overhead, without_stalls }
 import ./weights { Count, Weight }
 
 // How many of the latest batches the line is fitted to, and the fewest that come between trials.
@@ -231,9 +231,12 @@ pub fn Timings.record(edit self, items: Items, weight: Weight, elapsed: Duration
   // Items are only a fifth of a late batch's time, so its noise has five times the effect on their
   // cost, and a tiny batch's has more. An even average keeps the next batch's size from following
   // each swing, which would mislead the line.
-  is_swayed = needs_long_view or (is_uneven and misses(@fitted_overhead, @target))
-  kept = if is_swayed { 1.0 } else { decay }
-  cost = cost_of(@recent(), @fitted_overhead, kept)
+  cost = if needs_long_view or (is_uneven and misses(@fitted_overhead, @target)) {
+    cost_of(without_past_stalls(@recent()), @fitted_overhead, kept: 1.0)
+  } else {
+    cost_of(@recent(), @fitted_overhead, kept: decay)
+  }
+
   @cost = cost
   @reach = if is_trusted and line.shows_slope() { Size.largest() } else { heaviest_of(@recent()) }
 
@@ -321,6 +324,12 @@ fn has_slowed(samples: [Sample]) -> Bool {
   if samples.size <= 2 * slow_run { return false }
   before = Line.through(samples[..samples.size - slow_run])
   samples.last_items(slow_run).all(sample => not before.allows(sample, early_noise))
+}
+
+// In an even average, a stall would go on shrinking batches for the whole window. But the latest
+// timing always counts, since it may be the start of a slowdown.
+fn without_past_stalls(samples: [Sample]) -> List<Sample> {
+  without_stalls(samples[..samples.size - 1]) + samples.last_items(1)
 }
 
 fn heaviest_of(samples: [Sample]) -> Weight {
