@@ -457,3 +457,11 @@ test "stalls don't collapse late batches, however long they are" (
   expect suitable / 5 <= run.mean_size_from(201) <= suitable * 4
   run.stop()
 }
+
+test "with a high growth factor, one quick answer doesn't make a huge batch" {
+  receiver = Receiver { overhead: 850ms, per_item: 10ms }
+  var run = Import.new(first_weight: 1, growth_factor: 100)
+  run.send_unevenly(600, receiver, :scattered, 10, seed: 1)
+  expect receiver.time_for(run.sizes.max() else never) <= 3s
+  run.stop()
+}
