@@ -340,9 +340,9 @@ test "with eight batches out, uneven timings don't make batches ever larger" {
   run.stop()
 }
 
-type OutCount = Int where 2 <= it <= 16
+type OutCount = Int where 1 <= it <= 16
 
-test "however many batches are out, uneven timings don't make them run away" (
+test "whatever the factor and the number of batches out, uneven timings don't make them run away" (
   out_count: OutCount,
   overhead: OverheadMs,
   per_item: ItemMs,
@@ -351,7 +351,7 @@ test "however many batches are out, uneven timings don't make them run away" (
   seed: u8,
 ) {
   receiver = receiver_of(overhead, per_item)
-  var run = Import.new(first_weight: 1), rng = random.new(seed)
+  var run = Import.new(first_weight: 1, growth_factor: each(2, 100)), rng = random.new(seed)
   run.send_overlapping(1000, out_count, (number, size) => {
     receiver.uneven_time_for(size, percent, kind.swing(number, rng.float()))
   })
