@@ -123,6 +123,9 @@ pub type Timings {
   // unless the cost comes from a clear line, that's the heaviest recent batch.
   pub readonly reach: Weight = Size.largest(),
 
+  // The weight that would meet the target even if none of the time were overhead.
+  safe_weight: Size = 0,
+
   // Whether the cost has predicted a batch of a new weight, and every batch since.
   is_confirmed: Bool = false,
 
@@ -153,7 +156,11 @@ pub fn Timings.limit(self, count: Int = 0, held: Size = 0) -> Size? {
   }
 }
 
-fn Timings.planned(self) -> Size? { (try @cost).weight_for(@target) }
+// One quick answer can make items look free. So however fast the caller lets batches grow, they at
+// most double the weight that the timings vouch for, unless more is safe.
+fn Timings.planned(self) -> Size? {
+  min((try @cost).weight_for(@target), max(2 * @reach, @safe_weight))
+}
 
 fn Timings.due_trial(self) -> Trial? {
   if @trial_wait == 0 { @trial } else { none }
@@ -239,6 +246,7 @@ pub fn Timings.record(edit self, items: Items, weight: Weight, elapsed: Duration
 
   @cost = cost
   @reach = if is_trusted and line.shows_slope() { Size.largest() } else { heaviest_of(@recent()) }
+  @safe_weight = cost_of(@recent(), overhead: 0.0, kept: decay).weight_for(@target)
 
   // An item that was too heavy for a smaller trial leaves it to the lighter ones behind.
   if @due_trial() is some(:smaller(limit))
