@@ -337,6 +337,7 @@ fn has_slowed(samples: [Sample]) -> Bool {
 // In an even average, a stall would go on shrinking batches for the whole window. But the latest
 // timing always counts, since it may be the start of a slowdown.
 fn without_past_stalls(samples: [Sample]) -> List<Sample> {
+  if samples.is_empty() { return [] }
   without_stalls(samples[..samples.size - 1]) + samples.last_items(1)
 }
 
