@@ -480,3 +480,11 @@ test "no number of workers keeps batches collapsed by keeping step with the weig
   run.expect_no_collapse(Receiver.of(mix, each(450, 2600), 10), each(:alternating, :scattered), 8)
   run.stop()
 }
+
+test "a smaller trial that the next item is too heavy for doesn't keep batches from growing" {
+  mix: Mix = :repeating([600, 373, 249, 193, 884, 556])
+  var run = Import.new(mix, first_weight: 1, workers: 2)
+  run.send_steadily(each(30, 31), Receiver.of(mix, 0, 1500))
+  run.expect_no_collapse(Receiver.of(mix, 2729, 3), :alternating, 20)
+  run.stop()
+}
