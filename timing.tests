@@ -144,3 +144,12 @@ test "a smaller trial keeps room for a heavy item, and for about half of the bat
   timings = late_timings_of(weights + weights, heaviest: 100, noise)
   expect timings.limit() is some(limit) and limit >= max(weight / 2 - 100, 100)
 }
+
+test "a batch that a smaller trial cut far short of the plan is followed by the plan" (item: u16) {
+  var timings = late_timings_of([476, 476, 958, 958, 476, 476, 958, 958], heaviest: 476, noise: 0.1)
+  planned = timings.planned() else panic("batches were timed")
+  expect timings.limit() != planned
+
+  timings.record_offered(1, 1 + Int(item) % (planned / 2), is_growing: false)
+  expect timings.limit() == planned
+}
