@@ -172,8 +172,10 @@ pub fn Timings.record_offered(edit self, count: Count, weight: Weight, is_growin
   is_trial = match @due_trial() {
     // It stays due until the growth rule, the ceiling and the queue allow it.
     some(:larger(_) | :pair(_)) => count > 1 and @planned() is some(planned) and weight > planned
-    // An item that's too heavy for it goes alone, and isn't the trial.
-    some(:smaller(limit)) => weight <= limit
+    // An item that's too heavy for it goes alone. That's only the trial if the plan had room for
+    // another, since repeating it would then keep batches from growing.
+    some(:smaller(limit)) =>
+      weight <= limit or (@planned() is some(planned) and 2 * weight <= planned)
     none => false
   }
 
