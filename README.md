@@ -59,14 +59,14 @@ Anything but `:accepted` means that the receiver kept none of the batch. If it m
 |-|-|
 | `add(item, weight)` | Queues an item, at any time. The weight is 1 by default, and 0 counts as 1. |
 | `next_batch()` | Returns a batch with `items` and `weight`, or none if nothing is waiting. Several may be out at once, so ask again after a report. |
-| `report(batch, outcome)` | Returns `:accepted(items)`, `:rejected(item, reason)` or `:requeued`. Dropping a batch, or reporting it twice, doesn't compile. |
+| `report(batch, outcome)` | Returns `:accepted(items)`, `:rejected(item, reason)` or `:requeued`. Dropping a batch, or reporting it twice, doesn't compile. Report it to the tuner that it came from, since nothing checks that. |
 | `has_full_batch()` | Says whether more is waiting than the next batch can hold. To stream a large input, add items until this is true, and then send. Send the rest at the end. |
 | `waiting_count()` | Counts the items that are waiting. |
 | `into_waiting()` | Ends the import, and returns the items that are still waiting. Dropping a tuner without it doesn't compile, even on a path that fails. |
 | `cost()` | The fitted `overhead_seconds` and `seconds_per_unit`, or none at first. |
 | `size_ceiling()`, `forget_size_ceiling()` | Read the ceiling, or clear it. It never rises by itself. |
 
-Weigh items in the unit that the receiver limits, which is usually bytes. If you just count them, one huge item drags the ceiling down as it's isolated, so call `forget_size_ceiling()` when an item is rejected as `:too_large`.
+Weigh items in the unit that the receiver limits, which is usually bytes. If you just count them, one huge item drags the ceiling down as it's isolated, so call `forget_size_ceiling()` when an item is rejected as `:too_large`. Do the same if the receiver has a lower limit for each item than for a batch.
 
 To share a tuner between tasks, keep it in a `shared type` that you lend to a port with `edit`, so that you still have it to finish. tests/overlapping.tests does that.
 
@@ -77,8 +77,10 @@ A batch weighs at most `growth_factor` times the one before it. Since items can'
 
 If your items differ much in weight, keep the factor at 2 or more. Below that, each heavy item can cut short the batch before it, and batches may never grow past a few items.
 
+A factor above 2 speeds up growth while batches are quick, or their timings clearly show what an item costs. Otherwise they at most double. With very uneven timings, a high factor can still make a rare batch very late.
+
 ## Trials
-Batches that are all alike can't show how much of their time is overhead, so one slow answer could leave them small for good. To find out whether it has become too cautious, the tuner now and then tries a larger batch. Once the receiver is steady, batches return to the size that suits it within 60 batches, or later if a low growth factor holds them back.
+Batches that are all alike can't show how much of their time is overhead, so one slow answer could leave them small for good. To find out whether it has become too cautious, the tuner now and then tries a larger batch. Once the receiver is steady, batches return to the size that suits it within 60 batches, or later if a low growth factor holds them back, or many batches are out at once.
 - A trial may be late. Items that really are slow are tried in a pair again and again, but no more than one batch in ten is late for that: trials are at least 17 batches apart.
 - With steady timings, a trial is 1% larger, rounded up to the weight of the last batch's heaviest item. With uneven ones it's up to half as large again. After a batch that's mostly one item, it holds at most 8 items, or one more than the cost allows.
 - It obeys the growth rule and the size ceiling like any other batch.
@@ -94,11 +96,11 @@ The proofs are checked for items of type Int.
 - A batch that's refused as too large is never offered again whole. Its items next go in batches half as long (rounded up), and until you clear the ceiling no batch of several items is as heavy.
 - Growth keeps to the rule above.
 - Trials are rare: of any 17 batches in a row, at most one holds several items that weigh more than the fitted cost allows. That holds with any number of batches out, and whatever is reported. Whether the cost is right is only tested.
-- A batch only stops where the next item would pass a limit, and `has_full_batch` is true exactly when the next batch would leave something waiting.
+- A batch only stops where the next item would pass a limit, and `has_full_batch` is true exactly when the next batch would leave something waiting. That the limits aren't needlessly low is only tested.
 
 ## What's only tested
 - The fitted costs, and that batches are as large as the target allows. The tests use simulated receivers, with noise, stalls and sudden changes.
-- That batches recover from past timings, refusals and outages, and that uneven timings don't collapse them. The tests draw the weights, the timings and the receivers. NOTES.md gives the two known cases where batches stay small.
+- That batches recover from past timings, refusals and outages, that uneven timings and stalls don't collapse them, and that neither jitter nor a slowdown makes them run away. The tests draw the weights, the timings and the receivers. NOTES.md gives the known cases where batches stay small.
 - That the search for a size limit ends near it after few refusals.
 - Whole imports with several batches out at once, or with the ceiling cleared. Each call in them is covered by the proofs.
 - That a program can't drop a tuner or a batch, or report a batch twice. The compiler refuses those, and a script checks that it does.
