@@ -3,7 +3,7 @@
 ## Open questions
 - Should growth have a third exception, for items that differ in weight? Below a factor of 2, rule 5 can hold them to a few for good, which rule 8 excuses but can't have meant. At 1.5, items of 500, 200 and 101 go as 500, then 301, then 500 again, however fast the receiver is. Letting saved growth pay for an item beside a heavy one should free them, but rule 5 says "no others", so it stands, and README.md advises a factor of 2.
 - Should rule 8's 60 batches hold with many workers? Batches that are taken together don't compound their growth, so they double about once for each round of workers. With 16 workers, growing from one item to 270 takes about 120 batches. Letting them compound would meet the rule, but would send batches far larger than any that has been timed.
-- Is rule 10 near enough? Simulated imports still break it in three rare ways, all with timings that are hard to tell from another receiver's. A sure cure would take larger or more frequent trials, and so more late batches than rule 9 allows.
+- Is rule 10 near enough? Simulated imports still break it in three rare ways, all with timings that are hard to tell from another receiver's. Larger or more frequent trials would probably help, at the price of more late batches.
   - With an overhead up to 3% over the target and jitter of 30% or more, about one import in 5,000 averages only a tenth to a fifth of the size that suits. Just under the target, that small size would be right, and a gradual change between rule 7's two aims would remove the jump.
   - Timings that repeat exactly in step with the weights can pass for a cost per unit. Items of 475, 771, 9, 13, 207 and 3, with 8 workers, an overhead of 1.037s and timings that cycle by 30%, stay at 2% of the size that suits.
   - A slight stall on exactly every 17th batch can fall on each trial, and leave batches at an eighth of that size.
