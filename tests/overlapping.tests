@@ -1,6 +1,7 @@
 // Imports with several batches out at once, judged only by what a user of the package can see.
 
 import batchtuner { Batch, Factor, Fate, Options, Outcome, Tuner }
+import random
 import tasks
 
 type Step =
@@ -16,8 +17,28 @@ type Referee {
   weights: List<Int> = [],
   settled: Set<Int> = Set(),
   refused: List<List<Int>> = [],
+  too_large: List<List<Int>> = [],  // The batches refused for size since the ceiling was cleared.
+  oversized: Set<Int> = Set(),  // The items that were rejected as too large.
   previous: (Int, Int)? = none,  // The last batch's count and weight.
   unused: Int = 0,  // Growth that earlier batches were allowed but didn't use, in hundredths.
+}
+
+// A refusal for size counts unless it held an item that has been rejected as too large.
+fn Referee.ceiling(self) -> Int? {
+  counting = @too_large.filter(batch => not batch.any(item => @oversized.has(item)))
+  lightest = try counting.map(batch => batch.sum(item => @weights[item])).min()
+  lightest - 1
+}
+
+fn Referee.add(edit self, edit tuner: Tuner<Int>, weight: Size) {
+  tuner.add(@weights.size, weight)
+  @weights.push(max(weight, 1))
+}
+
+fn Referee.forget_ceiling(edit self, edit tuner: Tuner<Int>) {
+  tuner.forget_size_ceiling()
+  @too_large.clear()
+  expect tuner.size_ceiling() is none
 }
 
 fn Referee.see_batch(edit self, items: [Int], weight: Int) {
@@ -46,14 +67,13 @@ fn Referee.take_batch(edit self, edit tuner: Tuner<Int>) -> Batch<Int>? {
 
   batch = try take taken
   @see_batch(batch.items, batch.weight)
-  expect batch.items.size == 1 or batch.weight <= (tuner.size_ceiling() else batch.weight)
+  expect batch.items.size == 1 or batch.weight <= (@ceiling() else batch.weight)
   batch
 }
 
 fn Referee.report(edit self, edit tuner: Tuner<Int>, take batch: Batch<Int>, outcome: Outcome) {
   sent = copy batch.items
-  weight = batch.weight
-  ceiling = tuner.size_ceiling()
+  if outcome is :too_large { @too_large.push(sent) }
   match tuner.report(batch, outcome) {
     :accepted(items) => {
       expect outcome is :accepted(_) and items == sent
@@ -62,6 +82,7 @@ fn Referee.report(edit self, edit tuner: Tuner<Int>, take batch: Batch<Int>, out
     :rejected(item, reason) => {
       expect sent == [item] and @settled.add(item)
       expect (outcome, reason) is (:too_large, :too_large) | (:bad_content, :bad_content)
+      if reason is :too_large { @oversized.add(item) }
     }
     :requeued => {
       expect outcome is not :accepted(_)
@@ -69,11 +90,7 @@ fn Referee.report(edit self, edit tuner: Tuner<Int>, take batch: Batch<Int>, out
     }
   }
 
-  if outcome is :too_large {
-    expect tuner.size_ceiling() == min(weight - 1, ceiling else weight)
-  } else {
-    expect tuner.size_ceiling() == ceiling
-  }
+  expect tuner.size_ceiling() == @ceiling()
 }
 
 test "the rules hold in whatever order batches are taken and reported" (
@@ -85,16 +102,13 @@ test "the rules hold in whatever order batches are taken and reported" (
   var referee = Referee { factor: growth_factor }, out = List<Batch<Int>>()
   for step in steps {
     match step {
-      :add(weights) => for weight in weights {
-        tuner.add(referee.weights.size, weight)
-        referee.weights.push(max(weight, 1))
-      }
+      :add(weights) => for weight in weights { referee.add(edit tuner, weight) }
       :take_batch => if referee.take_batch(edit tuner) is some(batch) { out.push(batch) }
       :report(pick, outcome) => if not out.is_empty() {
         batch = out.remove(Int(pick) % out.size)
         referee.report(edit tuner, batch, outcome)
       }
-      :forget_ceiling => tuner.forget_size_ceiling()
+      :forget_ceiling => referee.forget_ceiling(edit tuner)
     }
   }
 
@@ -104,6 +118,53 @@ test "the rules hold in whatever order batches are taken and reported" (
   }
 
   expect referee.settled.size == referee.weights.size
+  expect tuner.into_waiting().is_empty()
+}
+
+type Row = good | bad | oversized
+type OutCount = Int where 1 <= it <= 8
+
+// Drawn steps seldom follow a refusal all the way down to one item, as a real receiver does. Halves
+// from different batches also join here, so refusals overlap without one holding the other.
+test "oversized items leave no ceiling below the receiver's limit, in any order of reports" (
+  rows: List<(Row, u8)>,
+  out_count: OutCount,
+  seed: u8,
+) {
+  limit = each(300, Size.largest())
+  is_ever_cleared = each(false, true)
+  var tuner = Tuner<Int>.new(Options { target: 1s, first_weight: 1000 })
+  var referee = Referee { factor: 2 }, kinds = List<Row>(), rng = random.new(seed)
+  for (kind, weight) in rows {
+    kinds.append([kind] + List.filled(rng.below(8), Row.good))
+    referee.add(edit tuner, weight)
+    while referee.weights.size < kinds.size { referee.add(edit tuner, Size(rng.below(100))) }
+  }
+
+  var out = List<Batch<Int>>()
+  while not out.is_empty() or tuner.waiting_count() > 0 {
+    while out.size < out_count and referee.take_batch(edit tuner) is some(batch) { out.push(batch) }
+    if is_ever_cleared and rng.below(10) == 0 { referee.forget_ceiling(edit tuner) }
+
+    batch = out.remove(rng.below(out.size))
+    outcome: Outcome = if rng.below(10) == 0 {
+      :try_again
+    } else if batch.weight > limit or batch.items.any(item => kinds[item] is :oversized) {
+      :too_large
+    } else if batch.items.any(item => kinds[item] is :bad) {
+      :bad_content
+    } else {
+      :accepted(10ms)
+    }
+
+    referee.report(edit tuner, batch, outcome)
+  }
+
+  // None is left, but the compiler can't see that.
+  for batch in take out { referee.report(edit tuner, batch, :try_again) }
+  expect (tuner.size_ceiling() else Size.largest()) >= limit
+  expect referee.settled.size == kinds.size
+    and referee.oversized.size == kinds.count(kind => kind is :oversized)
   expect tuner.into_waiting().is_empty()
 }
 
