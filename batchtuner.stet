@@ -9,6 +9,7 @@ must only panic explicitly
 
 import ./ceiling { Ceiling }
 import ./growth { Growth, Offer }
+import ./refusals { ItemId }
 import ./timing { Items, Timings }
 import ./weights { Count, TotalWeight }
 
@@ -38,7 +39,8 @@ pub unique type Batch<T: Owned> {
   pub readonly items: List<T>,
   pub readonly weight: Weight,
   item_weights: List<Weight>,
-} where 1 <= items.size == item_weights.size must finish
+  item_ids: List<ItemId>,
+} where 1 <= items.size == item_weights.size and item_ids.size == items.size must finish
 
 // How a batch went. Every case but the first means that none of its items was kept.
 pub type Outcome =
@@ -57,6 +59,7 @@ pub type Reason = too_large | bad_content
 // its next batch may hold.
 type Entry<T: Owned> {
   item: T,
+  id: ItemId,
   weight: Weight,
   max_count: Count,
 
@@ -70,6 +73,7 @@ pub unique type Tuner<T: Owned> {
   options: Options,
   queue: Deque<Entry<T>>,
   waiting_weight: TotalWeight = 0,
+  next_id: ItemId = 0,
   ceiling: Ceiling,
   timings: Timings,
   growth: Growth,
@@ -103,10 +107,19 @@ pub fn Tuner.add(edit self, take item: T, weight: Size = 1) {
   claim identical(@waiting(), (old self).waiting() + [old item])
   claim @queue.items()[@queue.size - 1].weight == max(weight, 1)
   claim identical(@queue.items()[..@queue.size - 1], (old @queue).items())
+  claim @queue.items()[@queue.size - 1].id == old @next_id and @next_id == old @next_id + 1
   claim @differs_only_in_queue(old self)
 
   max_count = Size.largest()
-  entry = Entry { item, weight: max(weight, 1), max_count, least_max_count: max_count }
+  entry = Entry {
+    item,
+    id: @next_id,
+    weight: max(weight, 1),
+    max_count,
+    least_max_count: max_count,
+  }
+
+  @next_id += 1
   @waiting_weight += entry.weight
   @queue.push_back(entry)
 }
@@ -149,8 +162,9 @@ pub fn Tuner.into_waiting(take self) -> List<T> {
 // Returns the fitted overhead and cost per unit of weight, or none until a batch has been accepted.
 pub fn Tuner.cost(self) -> Cost? { @timings.cost }
 
-// Returns the greatest weight that's below every batch that was refused as too large, or none if
-// there hasn't been one. Only an item that's on its own is ever offered above it.
+// Returns the greatest weight that's below every refusal for size that still counts, or none if
+// none does. A refusal counts until an item that it held is rejected as too large, or the ceiling
+// is cleared. Only an item that's on its own is ever offered above it.
 pub fn Tuner.size_ceiling(self) -> Size? { @ceiling.weight() }
 
 // Lets batches grow past the ceiling again, as when the receiver's limit has been raised. The items
@@ -187,6 +201,7 @@ pub fn Tuner.next_batch(edit self) -> Batch<T>? {
   claim if result is some(batch) {
     batch.weight == queued[..batch.items.size].sum(entry => entry.weight)
       and batch.item_weights == queued[..batch.items.size].map(entry => entry.weight)
+      and batch.item_ids == queued[..batch.items.size].map(entry => entry.id)
   }
 
   // A batch is as long as the limits allow.
@@ -194,7 +209,7 @@ pub fn Tuner.next_batch(edit self) -> Batch<T>? {
     (old self).can_hold(batch.items.size) and not (old self).can_hold(batch.items.size + 1)
   }
 
-  claim @ceiling == old @ceiling and @options == old @options
+  claim identical(@ceiling, old @ceiling) and @options == old @options
   claim if result is some(batch) and @size_ceiling() is some(highest) {
     batch.weight <= highest or batch.items.size == 1
   }
@@ -216,7 +231,8 @@ pub fn Tuner.next_batch(edit self) -> Batch<T>? {
   first = try @queue.pop_front()
   @waiting_weight -= first.weight
   var weight: Weight = first.weight, max_count = first.max_count
-  var item_weights: List<Weight> = [first.weight], items: List<T> = [take first.item]
+  var item_weights: List<Weight> = [first.weight], item_ids: List<ItemId> = [first.id]
+  var items: List<T> = [take first.item]
   var left_out: Weight? = none
   while @queue.first() is some(next) {
     invariant identical(@queue.items(), queued[items.size..])
@@ -240,12 +256,13 @@ pub fn Tuner.next_batch(edit self) -> Batch<T>? {
     weight += entry.weight
     max_count = min(max_count, entry.max_count)
     item_weights.push(entry.weight)
+    item_ids.push(entry.id)
     items.push(take entry.item)
   }
 
   @growth.record_offered(Offer { count: items.size, weight }, left_out)
   @timings.record_offered(items.size, weight, is_growing: left_out is not none)
-  Batch { items, weight, item_weights }
+  Batch { items, weight, item_weights, item_ids }
 }
 
 // Returns the most that the time target and the size ceiling allow a batch to weigh with one more
@@ -315,10 +332,10 @@ pub fn Tuner.report(edit self, take batch: Batch<T>, outcome: Outcome) -> Fate<T
     @size_ceiling() == (old self).size_ceiling()
   }
 
-  Batch { items, weight, item_weights } = take batch
+  Batch { items, weight, item_weights, item_ids } = take batch
   match outcome {
     :accepted(elapsed) => {
-      @ceiling.record_accepted(weight)
+      @ceiling.record_accepted(weight, item_ids)
       @growth.record_accepted(weight)
       heaviest = item_weights.max() else never
       can_grow = weight + max(heaviest, @queue.first()?.weight else 1) <= @ceiling.limit()
@@ -326,12 +343,13 @@ pub fn Tuner.report(edit self, take batch: Batch<T>, outcome: Outcome) -> Fate<T
       :accepted(items)
     }
     :too_large => {
-      @ceiling.record_too_large(weight)
-      @reject_or_split(items, item_weights, :too_large)
+      // One item's own refusal would be lifted at once.
+      if items.size > 1 { @ceiling.record_too_large(weight, item_ids) }
+      @reject_or_split(items, item_weights, item_ids, :too_large)
     }
-    :bad_content => @reject_or_split(items, item_weights, :bad_content)
+    :bad_content => @reject_or_split(items, item_weights, item_ids, :bad_content)
     :try_again => {
-      @requeue_in_halves(items, item_weights)
+      @requeue_in_halves(items, item_weights, item_ids)
       :requeued
     }
   }
@@ -341,18 +359,32 @@ fn Tuner.reject_or_split(
   edit self,
   take items: List<T>,
   item_weights: [Weight],
+  item_ids: [ItemId],
   reason: Reason,
 ) -> Fate<T> {
-  require 1 <= items.size == item_weights.size
+  require 1 <= items.size == item_weights.size and item_ids.size == items.size
 
-  if items.size == 1 { return :rejected(items.remove(0), reason) }
-  @requeue_in_halves(items, item_weights)
-  :requeued
+  if items.size > 1 {
+    @requeue_in_halves(items, item_weights, item_ids)
+    return :requeued
+  }
+
+  match reason {
+    :too_large => @ceiling.record_oversized_item(item_ids[0])
+    :bad_content => @ceiling.record_bad_item(item_ids[0])
+  }
+
+  :rejected(items.remove(0), reason)
 }
 
 // The limit is kept with each item, so it holds however many other batches come back in between.
-fn Tuner.requeue_in_halves(edit self, take items: List<T>, item_weights: [Weight]) {
-  require 1 <= items.size == item_weights.size
+fn Tuner.requeue_in_halves(
+  edit self,
+  take items: List<T>,
+  item_weights: [Weight],
+  item_ids: [ItemId],
+) {
+  require 1 <= items.size == item_weights.size and item_ids.size == items.size
   claim identical(@waiting(), old items + (old self).waiting())
   claim identical(@queue.items()[item_weights.size..], (old @queue).items())
   claim every i in 0..item_weights.size {
@@ -368,8 +400,10 @@ fn Tuner.requeue_in_halves(edit self, take items: List<T>, item_weights: [Weight
         and @queue.items()[i].max_count == max_count
     }
 
-    @waiting_weight += item_weights[items.size]
-    @queue.push_front(Entry { item, weight: item_weights[items.size], max_count, least_max_count })
+    id = item_ids[items.size]
+    weight = item_weights[items.size]
+    @waiting_weight += weight
+    @queue.push_front(Entry { item, id, weight, max_count, least_max_count })
   }
 }
 
@@ -405,7 +439,12 @@ internal proof fn longer_is_no_easier(tuner: Tuner<Int>, count: Int) {
 
 // Whether the options, and all that has been learned, are as they were.
 pub spec fn Tuner.differs_only_in_queue(self, before: Tuner<T>) -> Bool {
-  identical(self, Tuner { ..before, queue: @queue, waiting_weight: @waiting_weight })
+  identical(self, Tuner {
+    ..before,
+    queue: @queue,
+    waiting_weight: @waiting_weight,
+    next_id: @next_id,
+  })
 }
 
 // The most items that may be in a batch with the one at this position, or 0 if there's none there.

@@ -1,19 +1,26 @@
 // Searches for the receiver's size limit, which lies between the heaviest batch that it accepted
-// and the lightest that it refused as too large.
+// and the lightest refusal that still counts.
 
 must only panic explicitly
 
+import ./refusals { ItemId, Refusals }
 import ./weights { Weight }
 
 // Each probe that fails wastes an upload, so the search stops within 1/16 of the limit.
 const precision = 16
 
-pub type Ceiling { highest: Size? = none, known_to_fit: Size = 0 }
-  where highest is none or highest is some(weight) and known_to_fit <= weight
+pub type Ceiling {
+  pub readonly refusals: Refusals = Refusals.new(),
+
+  // One less than the lightest refusal. It's kept here, since it's read for every item.
+  highest: Size? = none,
+
+  known_to_fit: Size = 0,
+} where highest is none or highest is some(weight) and known_to_fit <= weight
 
 pub fn Ceiling.new() -> Ceiling { Ceiling {} }
 
-// Returns the greatest weight that no refusal has ruled out, or none before the first refusal.
+// Returns the greatest weight that no refusal rules out, or none if no refusal counts.
 pub fn Ceiling.weight(self) -> Size? { @highest }
 
 // Returns the most that the next batch should weigh.
@@ -25,14 +32,29 @@ pub fn Ceiling.limit(self) -> Size {
   if untried <= highest / precision { @known_to_fit } else { @known_to_fit + untried.ceil_div(2) }
 }
 
-pub fn Ceiling.record_accepted(edit self, weight: Weight) {
+pub fn Ceiling.record_accepted(edit self, weight: Weight, items: [ItemId]) {
+  for item in items { @refusals.settle(item) }
+
   // A batch can get through above the ceiling, if weights are only estimates. The refusal stands.
   if @highest is some(highest) and weight > highest { return }
   @known_to_fit = max(@known_to_fit, weight)
 }
 
-pub fn Ceiling.record_too_large(edit self, weight: Weight) {
+pub fn Ceiling.record_too_large(edit self, weight: Weight, items: [ItemId]) {
+  require items.size >= 1
+
+  @refusals.record(weight, items)
+
   // If a weight that used to fit no longer does, the limit has moved, and may be anywhere below.
   if weight <= @known_to_fit { @known_to_fit = 0 }
   @highest = min(@highest else Size.largest(), weight - 1)
+}
+
+// Records that an item was rejected for bad content, which leaves the ceiling where it is.
+pub fn Ceiling.record_bad_item(edit self, item: ItemId) { @refusals.settle(item) }
+
+// Records that an item was rejected as too large, which lifts every refusal that held it.
+pub fn Ceiling.record_oversized_item(edit self, item: ItemId) {
+  @refusals.lift(item)
+  @highest = @refusals.lightest().map(((weight, _)) => weight - 1)
 }

@@ -5,13 +5,13 @@ test "the search for a limit ends just under it, after few refusals" (
   if first <= limit { return }
 
   var ceiling = Ceiling.new(), refusals = 0
-  ceiling.record_too_large(first)
-  for _ in 0..70 {
+  ceiling.record_too_large(first, [0])
+  for item in 1..=70 {
     weight = ceiling.limit()
     if weight <= limit {
-      ceiling.record_accepted(weight)
+      ceiling.record_accepted(weight, [item])
     } else {
-      ceiling.record_too_large(weight)
+      ceiling.record_too_large(weight, [item])
       refusals += 1
     }
   }
@@ -24,17 +24,17 @@ test "the search for a limit ends just under it, after few refusals" (
 
 test "a limit that has dropped is searched for again" {
   var ceiling = Ceiling.new()
-  ceiling.record_accepted(1000)
-  ceiling.record_too_large(1001)
+  ceiling.record_accepted(1000, [0])
+  ceiling.record_too_large(1001, [1])
   expect ceiling.limit() == 1000
-  ceiling.record_too_large(1000)
+  ceiling.record_too_large(1000, [2])
   expect ceiling.weight() == 999 and ceiling.limit() == 500
 }
 
 test "late news of a heavier batch doesn't raise the ceiling" {
   var ceiling = Ceiling.new()
-  ceiling.record_too_large(100)
-  ceiling.record_too_large(400)
-  ceiling.record_accepted(200)
+  ceiling.record_too_large(100, [0])
+  ceiling.record_too_large(400, [1])
+  ceiling.record_accepted(200, [2])
   expect ceiling.weight() == 99 and ceiling.limit() == 50
 }

@@ -124,7 +124,11 @@ fn Import.expect_to_suit(edit self, receiver: Receiver) {
   heaviest_item = F64(@weights.max() else never)
   var misses = 0
   for at in first..@taken.size {
-    Taken { count, weight, left_out, .. } = @taken[at]
+    Taken { count, weight, heaviest, left_out } = @taken[at]
+
+    // An oversized item sets no ceiling, and its batch is never timed, so it teaches nothing.
+    if heaviest > receiver.limit { continue }
+
     grown = F64(@taken[at - 1].weight * @factor.units) / 100.0
 
     // The search for a size limit stops within 1/16 of it, or two items.
