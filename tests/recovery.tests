@@ -465,3 +465,11 @@ test "with a high growth factor, one quick answer doesn't make a huge batch" {
   expect receiver.time_for(run.sizes.max() else never) <= 3s
   run.stop()
 }
+
+test "with a high growth factor, late batches that pass for stalls don't keep doubling" {
+  receiver = Receiver { overhead: 2ms, per_item: 89ms }
+  var run = Import.new(first_weight: 1, growth_factor: 100)
+  run.send_unevenly(200, receiver, :either_extreme, 33, seed: 2)
+  expect receiver.time_for(run.sizes.max() else never) <= 5s
+  run.stop()
+}
