@@ -120,7 +120,7 @@ pub type Timings {
   fitted_overhead: F64 = 0.0,
 
   // The most weight that the timings vouch for. Noise can hide the whole cost of light batches, so
-  // unless the cost comes from a clear line, that's the heaviest recent batch.
+  // unless the cost comes from a clear line, that's the heaviest batch that the cost counts.
   pub readonly reach: Weight = Size.largest(),
 
   // The weight that would meet the target even if none of the time were overhead.
@@ -240,14 +240,12 @@ pub fn Timings.record(edit self, items: Items, weight: Weight, elapsed: Duration
   // Items are only a fifth of a late batch's time, so its noise has five times the effect on their
   // cost, and a tiny batch's has more. An even average keeps the next batch's size from following
   // each swing, which would mislead the line.
-  cost = if needs_long_view or (is_uneven and misses(@fitted_overhead, @target)) {
-    cost_of(without_past_stalls(@recent()), @fitted_overhead, kept: 1.0)
-  } else {
-    cost_of(@recent(), @fitted_overhead, kept: decay)
-  }
+  is_even_average = needs_long_view or (is_uneven and misses(@fitted_overhead, @target))
+  counted = if is_even_average { without_past_stalls(@recent()) } else { copy @recent() }
+  cost = cost_of(counted, @fitted_overhead, kept: if is_even_average { 1.0 } else { decay })
 
   @cost = cost
-  @reach = if is_trusted and line.shows_slope() { Size.largest() } else { heaviest_of(@recent()) }
+  @reach = if is_trusted and line.shows_slope() { Size.largest() } else { heaviest_of(counted) }
   @safe_weight = cost_of(@recent(), overhead: 0.0, kept: decay).weight_for(@target)
 
   // An item that was too heavy for a smaller trial leaves it to the lighter ones behind.

@@ -469,7 +469,7 @@ test "with a high growth factor, one quick answer doesn't make a huge batch" {
 test "with a high growth factor, late batches that pass for stalls don't keep doubling" {
   receiver = Receiver { overhead: 2ms, per_item: 89ms }
   var run = Import.new(first_weight: 1, growth_factor: 100)
-  run.send_unevenly(200, receiver, :either_extreme, 33, seed: 2)
-  expect receiver.time_for(run.sizes.max() else never) <= 5s
+  run.send_unevenly(1000, receiver, :either_extreme, 33, seed: 2)
+  expect receiver.time_for(run.sizes.max() else never) <= 10s
   run.stop()
 }
