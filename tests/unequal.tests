@@ -264,6 +264,16 @@ test "an item that's too heavy for a trial neither uses it up nor holds it back"
   run.stop()
 }
 
+test "a heavy item doesn't use up a smaller trial if the ceiling has no room for two" {
+  mix: Mix = :repeating([400, 399, 1])
+  receiver = Receiver { ..Receiver.of(mix, 0, 732), limit: 401 }
+  var run = Import.new(mix, first_weight: 2800)
+  run.go_through([:one_answer(0)], mix)
+  run.send_steadily(60, receiver)
+  run.expect_to_suit(receiver)
+  run.stop()
+}
+
 test "a smaller trial waits for the light items, if the growth rule allows no larger one" {
   mix: Mix = :rare_heavy(2, 2)
   receiver = Receiver.of(mix, 0, 701)
