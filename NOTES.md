@@ -34,6 +34,6 @@
 - Where timings are uneven, and the overhead misses the target or batches hold about 8 items or fewer, up to 64 batches are remembered, so a change in the receiver takes longer to follow.
 - In those same cases, a stall only shrinks the next batch. That's a timing which its weight can't account for, and which is 1.25 to 1.75 times as long as five in six recent ones, depending on their jitter.
 - Three timings in a row that are clearly slower than the recent ones mean that the receiver has slowed down, and the older ones are forgotten. A slowdown that isn't so clear can pass for overhead, and make a few batches larger before they shrink.
-- A trial counts when it's offered, so one that fails isn't repeated any sooner. An item that's too heavy for a smaller trial goes alone, and counts as that trial if the cost had room for two of it. A larger one that's due after a batch that's mostly one item stays due, even if lighter batches are reported first.
+- A trial counts when it's offered, so one that fails isn't repeated any sooner. An item that's too heavy for a smaller trial goes alone, and counts as that trial if the cost and the ceiling had room for two of it. A larger one that's due after a batch that's mostly one item stays due, even if lighter batches are reported first.
 - Unless the timings clearly show the cost per unit, a batch of several items weighs at most twice the heaviest of the last 16, whatever the factor. A stall that the cost leaves out doesn't count. It may weigh more if it's a trial, or would meet the target even if all of their time were put down to weight.
 - Batches that are taken together don't compound their growth past what has worked. Once one has been accepted, a batch stops at the item that takes it past the factor times the heaviest accepted. Only the last 16 count for that, unless their timings clearly show the cost per unit.

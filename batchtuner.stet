@@ -261,7 +261,12 @@ pub fn Tuner.next_batch(edit self) -> Batch<T>? {
   }
 
   @growth.record_offered(Offer { count: items.size, weight }, left_out)
-  @timings.record_offered(items.size, weight, is_growing: left_out is not none)
+  @timings.record_offered(
+    items.size,
+    weight,
+    is_growing: left_out is not none,
+    size_limit: @ceiling.limit(),
+  )
   Batch { items, weight, item_weights, item_ids }
 }
 

@@ -167,15 +167,21 @@ fn Timings.due_trial(self) -> Trial? {
 }
 
 // Trials are spaced as they're offered and not as they're timed, or one would be repeated while it
-// was out, and after each time that it failed.
-pub fn Timings.record_offered(edit self, count: Count, weight: Weight, is_growing: Bool) {
+// was out, and after each time that it failed. size_limit is the most that the ceiling allows.
+pub fn Timings.record_offered(
+  edit self,
+  count: Count,
+  weight: Weight,
+  is_growing: Bool,
+  size_limit: Size = Size.largest(),
+) {
   is_trial = match @due_trial() {
     // It stays due until the growth rule, the ceiling and the queue allow it.
     some(:larger(_) | :pair(_)) => count > 1 and @planned() is some(planned) and weight > planned
-    // An item that's too heavy for it goes alone. That's only the trial if the plan had room for
+    // An item that's too heavy for it goes alone. That's only the trial if there was room for
     // another, since repeating it would then keep batches from growing.
     some(:smaller(limit)) =>
-      weight <= limit or (@planned() is some(planned) and 2 * weight <= planned)
+      weight <= limit or (@planned() is some(planned) and 2 * weight <= min(planned, size_limit))
     none => false
   }
 
