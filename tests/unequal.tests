@@ -274,6 +274,16 @@ test "a heavy item doesn't use up a smaller trial if the ceiling has no room for
   run.stop()
 }
 
+test "late batches that oversized items keep from a larger trial get a smaller one" {
+  mix: Mix = :repeating([7, 2, 1])
+  receiver = Receiver { ..Receiver.of(mix, 0, 1195), limit: 3 }
+  var run = Import.new(mix, first_weight: 1)
+  run.go_through([:other_receiver(1000, 84, 3)], mix, receiver.limit)
+  run.send_steadily(60, receiver)
+  run.expect_to_suit(receiver)
+  run.stop()
+}
+
 test "a smaller trial waits for the light items, if the growth rule allows no larger one" {
   mix: Mix = :rare_heavy(2, 2)
   receiver = Receiver.of(mix, 0, 701)
