@@ -77,6 +77,9 @@ pub unique type Tuner<T: Owned> {
   ceiling: Ceiling,
   timings: Timings,
   growth: Growth,
+
+  // Whether an item has been rejected as too large since the last acceptance.
+  is_after_oversized: Bool = false,
 } must finish
   claim @waiting_weight == @queue.items().sum(entry => entry.weight)
   claim every i in 0..@queue.size {
@@ -343,7 +346,12 @@ pub fn Tuner.report(edit self, take batch: Batch<T>, outcome: Outcome) -> Fate<T
       @ceiling.record_accepted(weight, item_ids)
       @growth.record_accepted(weight)
       heaviest = item_weights.max() else never
-      can_grow = weight + max(heaviest, @queue.first()?.weight else 1) <= @ceiling.limit()
+
+      // Batches that each follow an oversized item can't grow, though they leave no ceiling.
+      can_grow = not @is_after_oversized
+        and weight + max(heaviest, @queue.first()?.weight else 1) <= @ceiling.limit()
+
+      @is_after_oversized = false
       @timings.record(Items { count: items.size, heaviest, can_grow }, weight, elapsed)
       :accepted(items)
     }
@@ -375,7 +383,10 @@ fn Tuner.reject_or_split(
   }
 
   match reason {
-    :too_large => @ceiling.record_oversized_item(item_ids[0])
+    :too_large => {
+      @ceiling.record_oversized_item(item_ids[0])
+      @is_after_oversized = true
+    }
     :bad_content => @ceiling.record_bad_item(item_ids[0])
   }
 

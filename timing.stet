@@ -102,8 +102,8 @@ fn Cost.predicts(self, sample: Sample) -> Bool {
   (sample.seconds - expected).abs() <= precision * sample.seconds
 }
 
-// How many items a batch held, the weight of the heaviest, and whether the size ceiling leaves room
-// for one more item.
+// How many items a batch held, the weight of the heaviest, and whether the receiver's size limits
+// leave room for one more item.
 pub data Items { count: Count, heaviest: Weight, can_grow: Bool = true }
 
 // Each case holds the most that the trial may weigh. A pair is the larger trial that follows a
