@@ -16,6 +16,9 @@ pub type Ceiling {
   highest: Size? = none,
 
   known_to_fit: Size = 0,
+
+  // What was known to fit before the refusals that could still be lifted.
+  used_to_fit: Size = 0,
 } where highest is none or highest is some(weight) and known_to_fit <= weight
 
 pub fn Ceiling.new() -> Ceiling { Ceiling {} }
@@ -43,6 +46,12 @@ pub fn Ceiling.record_accepted(edit self, weight: Weight, items: [ItemId]) {
 pub fn Ceiling.record_too_large(edit self, weight: Weight, items: [ItemId]) {
   require items.size >= 1
 
+  @used_to_fit = if @refusals.is_any_open() {
+    max(@used_to_fit, @known_to_fit)
+  } else {
+    @known_to_fit
+  }
+
   @refusals.record(weight, items)
 
   // If a weight that used to fit no longer does, the limit has moved, and may be anywhere below.
@@ -57,4 +66,9 @@ pub fn Ceiling.record_bad_item(edit self, item: ItemId) { @refusals.settle(item)
 pub fn Ceiling.record_oversized_item(edit self, item: ItemId) {
   @refusals.lift(item)
   @highest = @refusals.lightest().map(((weight, _)) => weight - 1)
+
+  // The limit hadn't moved after all, so it needn't be searched for again.
+  if @used_to_fit <= (@highest else Size.largest()) {
+    @known_to_fit = max(@known_to_fit, @used_to_fit)
+  }
 }

@@ -38,3 +38,15 @@ test "late news of a heavier batch doesn't raise the ceiling" {
   ceiling.record_accepted(200, [2])
   expect ceiling.weight() == 99 and ceiling.limit() == 50
 }
+
+test "what used to fit comes back only once every refusal below it is lifted" {
+  var ceiling = Ceiling.new()
+  ceiling.record_too_large(1001, [0])
+  ceiling.record_accepted(1000, [0])
+  ceiling.record_too_large(800, [1, 2])
+  ceiling.record_too_large(600, [3, 4])
+  ceiling.record_oversized_item(3)
+  expect ceiling.weight() == 799 and ceiling.limit() == 400
+  ceiling.record_oversized_item(1)
+  expect ceiling.weight() == 1000 and ceiling.limit() == 1000
+}

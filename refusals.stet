@@ -38,6 +38,9 @@ pub fn Refusals.lightest(self) -> Refusal? {
   min(first.key, @lasting else first.key)
 }
 
+// Says whether any refusal could still be lifted.
+pub fn Refusals.is_any_open(self) -> Bool { not @open.is_empty() }
+
 // Records that a batch of these items was refused as too large.
 pub fn Refusals.record(edit self, weight: Weight, items: [ItemId]) {
   require items.size >= 1

@@ -135,3 +135,35 @@ test "an item's own refusal sets no ceiling" {
   expect answer(edit tuner, "a", :too_large) is none
   expect tuner.into_waiting().is_empty()
 }
+
+type Limit = Int where 20 <= it <= 2000
+
+// Sends this many batches of items that weigh 1, to a receiver that refuses any item that's true.
+// Returns the weight of each.
+fn send(edit tuner: Tuner<Bool>, batches: Size, limit: Limit) -> List<Size> {
+  List.filled_by(batches, _ => {
+    while not tuner.has_full_batch() { tuner.add(false) }
+    batch = tuner.next_batch() else panic("items are waiting")
+    weight = Size(batch.weight)
+    outcome: Outcome = if weight > limit or batch.items.has(true) { :too_large } else { accepted }
+    _ = tuner.report(batch, outcome)
+    weight
+  })
+}
+
+test "after an oversized item, batches grow straight back to the limit that they had found" (
+  limit: Limit,
+  offset: u8,
+) {
+  var tuner = Tuner<Bool>.new(Options { target: 1s, first_weight: 10 })
+  found = send(edit tuner, 60, limit)[59]
+  ceiling = tuner.size_ceiling()
+  for _ in 0..offset { tuner.add(false) }
+  tuner.add(true)
+
+  // No batch tries the limit again, or stops short of it.
+  weights = send(edit tuner, 80, limit)
+  expect weights.max() == found and weights[79] == found
+  expect tuner.size_ceiling() == ceiling
+  _ = tuner.into_waiting()
+}
