@@ -9,7 +9,7 @@ must only panic explicitly
 
 import ./ceiling { Ceiling }
 import ./growth { Growth, Offer }
-import ./refusals { ItemId }
+import ./refusals { ItemId, Refusal, Refusals }
 import ./timing { Items, Timings }
 import ./weights { Count, TotalWeight }
 
@@ -91,6 +91,7 @@ pub unique type Tuner<T: Owned> {
 
 pub fn Tuner.new(options: Options) -> Tuner<T> {
   claim result.waiting().size == 0 and result.size_ceiling() is none
+  claim result.refusals().is_new() and result.next_id == 0
   claim result.options == options and result.cost() is none
   claim result.target() == options.target
   claim result.growth.factor == options.growth_factor and result.growth.saved_hundredths == 0
@@ -168,12 +169,16 @@ pub fn Tuner.cost(self) -> Cost? { @timings.cost }
 // Returns the greatest weight that's below every refusal for size that still counts, or none if
 // none does. A refusal counts until an item that it held is rejected as too large, or the ceiling
 // is cleared. Only an item that's on its own is ever offered above it.
-pub fn Tuner.size_ceiling(self) -> Size? { @ceiling.weight() }
+pub fn Tuner.size_ceiling(self) -> Size? {
+  claim result == if @refusals().lightest() is some(lightest) { some(lightest.0 - 1) } else { none }
+
+  @ceiling.weight()
+}
 
 // Lets batches grow past the ceiling again, as when the receiver's limit has been raised. The items
 // of batches that were already refused still go in smaller ones.
 pub fn Tuner.forget_size_ceiling(edit self) {
-  claim @size_ceiling() is none and @ceiling.limit() == Size.largest()
+  claim @size_ceiling() is none and @ceiling.limit() == Size.largest() and @refusals().is_new()
   claim identical(self, Tuner { ..old self, ceiling: @ceiling })
 
   @ceiling = Ceiling.new()
@@ -213,6 +218,7 @@ pub fn Tuner.next_batch(edit self) -> Batch<T>? {
   }
 
   claim identical(@ceiling, old @ceiling) and @options == old @options
+  claim @next_id == old @next_id
   claim if result is some(batch) and @size_ceiling() is some(highest) {
     batch.weight <= highest or batch.items.size == 1
   }
@@ -302,6 +308,7 @@ pub fn Tuner.report(edit self, take batch: Batch<T>, outcome: Outcome) -> Fate<T
   claim if result is :requeued {
     every i in 0..sent.size {
       @queue.items()[i].weight == (old batch.item_weights)[i]
+        and @queue.items()[i].id == (old batch.item_ids)[i]
         and @max_count_at(i) == (sent.size + 1) / 2
     }
   }
@@ -322,22 +329,44 @@ pub fn Tuner.report(edit self, take batch: Batch<T>, outcome: Outcome) -> Fate<T
   // weight that later batches are cut to stays as it was.
   claim outcome is :accepted(_) or identical(@timings, old @timings)
   claim if outcome is :bad_content | :try_again {
-    @differs_only_in_queue(old self) and every count: Size, held: Size {
+    if result is :requeued {
+      @differs_only_in_queue(old self)
+    } else {
+      identical(self, Tuner { ..old self, ceiling: @ceiling })
+        and @ceiling.differs_only_in_refusals(old @ceiling)
+    }
+  }
+
+  claim if outcome is :bad_content | :try_again {
+    every count: Size, held: Size {
       @weight_limit(count, held) == (old self).weight_limit(count, held)
     }
   }
 
-  claim @options == old @options
+  claim @options == old @options and @next_id == old @next_id
 
   // No report brings the next trial any sooner.
   claim @target() == (old self).target() and @trial_wait() == (old self).trial_wait()
 
-  // Only a refusal for size moves the ceiling.
-  claim if outcome is :too_large {
+  // Only a refusal for size moves the ceiling. It lowers it at once, unless it rejects an item.
+  claim outcome is :too_large or @size_ceiling() == (old self).size_ceiling()
+  claim if outcome is :too_large and sent.size > 1 {
     @size_ceiling() is some(highest)
       and highest == min(old batch.weight - 1, (old self).size_ceiling() else Size.largest())
-  } else {
-    @size_ceiling() == (old self).size_ceiling()
+  }
+
+  // That rejection lifts the refusals that held the item, and nothing else lifts any.
+  spec before = (old self).refusals()
+  spec ids = old batch.item_ids
+  claim if result is :rejected(_, reason) { (reason is :too_large) == (outcome is :too_large) }
+  claim match result {
+    :rejected(_, :too_large) => @refusals().follows_lifting(before, ids[0])
+    :rejected(_, :bad_content) | :accepted(_) => @refusals().follows_settling(before, ids)
+    :requeued => if outcome is :too_large {
+      @refusals().follows_refusal(before, old batch.weight, ids)
+    } else {
+      identical(@refusals(), before)
+    }
   }
 
   Batch { items, weight, item_weights, item_ids } = take batch
@@ -405,6 +434,7 @@ fn Tuner.requeue_in_halves(
   claim identical(@queue.items()[item_weights.size..], (old @queue).items())
   claim every i in 0..item_weights.size {
     @queue.items()[i].weight == item_weights[i]
+      and @queue.items()[i].id == item_ids[i]
       and @queue.items()[i].max_count == (item_weights.size + 1) / 2
   }
 
@@ -413,6 +443,7 @@ fn Tuner.requeue_in_halves(
   while items.pop() is some(item) {
     invariant every i in 0..item_weights.size - items.size {
       @queue.items()[i].weight == item_weights[items.size + i]
+        and @queue.items()[i].id == item_ids[items.size + i]
         and @queue.items()[i].max_count == max_count
     }
 
@@ -425,6 +456,17 @@ fn Tuner.requeue_in_halves(
 
 // The items that are waiting, from the front of the queue to the back.
 pub spec fn Tuner.waiting(self) -> List<T> { @queue.items().map(entry => entry.item) }
+
+// The refusals for size that set the ceiling.
+internal spec fn Tuner.refusals(self) -> Refusals { @ceiling.refusals }
+
+// The ids of a batch's items.
+internal spec fn Batch.ids(self) -> List<ItemId> { @item_ids }
+
+// Whether each waiting item is its own id, and this is the next one.
+internal spec fn has_ids_for_items(tuner: Tuner<Int>, next: ItemId) -> Bool {
+  tuner.next_id == next and every entry in tuner.queue.items() { entry.item == entry.id }
+}
 
 // The time that batches are cut to meet.
 pub spec fn Tuner.target(self) -> Duration { @timings.target }

@@ -20,6 +20,7 @@ pub type Ceiling {
   // What was known to fit before the refusals that could still be lifted.
   used_to_fit: Size = 0,
 } where highest is none or highest is some(weight) and known_to_fit <= weight
+  claim @highest == if @refusals.lightest() is some(lightest) { some(lightest.0 - 1) } else { none }
 
 pub fn Ceiling.new() -> Ceiling { Ceiling {} }
 
@@ -36,7 +37,13 @@ pub fn Ceiling.limit(self) -> Size {
 }
 
 pub fn Ceiling.record_accepted(edit self, weight: Weight, items: [ItemId]) {
-  for item in items { @refusals.settle(item) }
+  claim @refusals.follows_settling(old @refusals, items) and @weight() == (old self).weight()
+
+  for at, item in items {
+    invariant @refusals.follows_settling(old @refusals, items[..at])
+
+    @refusals.settle(item)
+  }
 
   // A batch can get through above the ceiling, if weights are only estimates. The refusal stands.
   if @highest is some(highest) and weight > highest { return }
@@ -45,6 +52,8 @@ pub fn Ceiling.record_accepted(edit self, weight: Weight, items: [ItemId]) {
 
 pub fn Ceiling.record_too_large(edit self, weight: Weight, items: [ItemId]) {
   require items.size >= 1
+  claim @refusals.follows_refusal(old @refusals, weight, items)
+  claim @weight() == min(weight - 1, (old self).weight() else Size.largest())
 
   @used_to_fit = if @refusals.is_any_open() {
     max(@used_to_fit, @known_to_fit)
@@ -60,10 +69,17 @@ pub fn Ceiling.record_too_large(edit self, weight: Weight, items: [ItemId]) {
 }
 
 // Records that an item was rejected for bad content, which leaves the ceiling where it is.
-pub fn Ceiling.record_bad_item(edit self, item: ItemId) { @refusals.settle(item) }
+pub fn Ceiling.record_bad_item(edit self, item: ItemId) {
+  claim @refusals.follows_settling(old @refusals, [item])
+  claim @differs_only_in_refusals(old self)
+
+  @refusals.settle(item)
+}
 
 // Records that an item was rejected as too large, which lifts every refusal that held it.
 pub fn Ceiling.record_oversized_item(edit self, item: ItemId) {
+  claim @refusals.follows_lifting(old @refusals, item)
+
   @refusals.lift(item)
   @highest = @refusals.lightest().map(((weight, _)) => weight - 1)
 
@@ -71,4 +87,11 @@ pub fn Ceiling.record_oversized_item(edit self, item: ItemId) {
   if @used_to_fit <= (@highest else Size.largest()) {
     @known_to_fit = max(@known_to_fit, @used_to_fit)
   }
+}
+
+// Whether the ceiling, and all that the search for the limit has found, are as they were.
+pub spec fn Ceiling.differs_only_in_refusals(self, before: Ceiling) -> Bool {
+  @highest == before.highest
+    and @known_to_fit == before.known_to_fit
+    and @used_to_fit == before.used_to_fit
 }

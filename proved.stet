@@ -1,6 +1,8 @@
 // Rules about whole imports. This file is only here for its proofs, and users can't import it.
 
 import ./batchtuner { Batch, Options, Outcome, Tuner }
+import ./refusals { ItemId, Refusal, Refusals }
+import ./weights { Weight }
 
 pub type Verdict = accepted(Duration) | too_large | bad_content
 
@@ -49,33 +51,6 @@ pub fn foretells_a_full_batch(edit tuner: Tuner<Int>, outcome: Outcome) -> Bool 
   was_full == is_any_left
 }
 
-pub type Step = add(Int, Size) | send(Outcome)
-
-// Refuses a batch as too large, and then carries on in any way. Returns whether a later batch of
-// several items was as heavy, as it would be if it held all of the refused one.
-pub fn offers_as_much_again(edit tuner: Tuner<Int>, steps: [Step]) -> Bool {
-  claim not result
-
-  refused = tuner.next_batch() else return false
-  refused_weight = refused.weight
-  _ = tuner.report(refused, :too_large)
-  for step in steps {
-    invariant tuner.size_ceiling() is some(highest) and highest < refused_weight
-
-    match step {
-      :add(item, weight) => tuner.add(item, weight)
-      :send(outcome) => {
-        batch = tuner.next_batch() else continue
-        is_as_heavy = batch.items.size > 1 and batch.weight >= refused_weight
-        _ = tuner.report(batch, outcome)
-        if is_as_heavy { return true }
-      }
-    }
-  }
-
-  false
-}
-
 // The number picks one of the batches that are out.
 pub type Call = add(Int, Size) | take_batch | report(Size, Outcome) | forget_ceiling
 
@@ -107,4 +82,157 @@ pub fn offers_trials_close_together(options: Options, calls: [Call]) -> Bool {
   for batch in take out { _ = tuner.report(batch, :try_again) }
   _ = tuner.into_waiting()
   is_close
+}
+
+pub data Refused { weight: Weight, items: List<Int> }
+
+// What a caller has seen of an import, whose items are numbered from 0 as they're added.
+pub data History {
+  added: Int = 0,
+  settled: Set<Int> = Set(),
+  oversized: Set<Int> = Set(),  // The items that were rejected as too large.
+
+  // The batches that were refused as too large and split, since the ceiling was last cleared.
+  refused: List<Refused> = [],
+}
+
+// A refusal counts unless it held an item that has been rejected as too large.
+pub spec fn History.counts(self, refused: Refused) -> Bool {
+  every item in refused.items { not @oversized.has(item) }
+}
+
+// Makes any calls, with any number of batches out. Returns what it saw, and the ceiling at the end.
+pub fn ceiling_after(options: Options, calls: [Call]) -> (History, Size?) {
+  spec history = result.0
+
+  // The ceiling is one less than the lightest refusal that counts, or none if none does.
+  claim every refused in history.refused {
+    if history.counts(refused) { result.1 is some(highest) and highest < refused.weight }
+  }
+
+  claim if result.1 is some(highest) {
+    any refused in history.refused { history.counts(refused) and highest == refused.weight - 1 }
+  }
+
+  var tuner = Tuner<Int>.new(options), out = List<Batch<Int>>(), seen = History {}
+  for call in calls {
+    invariant is_tracked(tuner, out, seen) and agrees(tuner.refusals(), seen)
+
+    match call {
+      :add(_, weight) => add_next(edit tuner, out, edit seen, weight)
+      :take_batch => take_next(edit tuner, edit out, seen)
+      :report(pick, outcome) => if pick < out.size {
+        report_one(edit tuner, edit out, edit seen, pick, outcome)
+      }
+      :forget_ceiling => {
+        tuner.forget_size_ceiling()
+        seen.refused.clear()
+      }
+    }
+  }
+
+  ceiling = tuner.size_ceiling()
+  proof ceiling_agrees(tuner.refusals(), seen)
+  for batch in take out { _ = tuner.report(batch, :try_again) }
+  _ = tuner.into_waiting()
+  (seen, ceiling)
+}
+
+fn add_next(edit tuner: Tuner<Int>, out: [Batch<Int>], edit seen: History, weight: Size) {
+  proved require is_tracked(tuner, out, seen) and agrees(tuner.refusals(), seen)
+  claim is_tracked(tuner, out, seen) and agrees(tuner.refusals(), seen)
+
+  tuner.add(seen.added, weight)
+  seen.added += 1
+}
+
+fn take_next(edit tuner: Tuner<Int>, edit out: List<Batch<Int>>, seen: History) {
+  proved require is_tracked(tuner, out, seen) and agrees(tuner.refusals(), seen)
+  claim is_tracked(tuner, out, seen) and agrees(tuner.refusals(), seen)
+
+  // No batch of several items is as heavy as a refusal that counts.
+  claim every batch in out[(old out).size..] {
+    every refused in seen.refused {
+      if seen.counts(refused) and batch.items.size > 1 { batch.weight < refused.weight }
+    }
+  }
+
+  batch = tuner.next_batch() else return
+  proof ceiling_agrees(tuner.refusals(), seen)
+  out.push(batch)
+}
+
+fn report_one(
+  edit tuner: Tuner<Int>,
+  edit out: List<Batch<Int>>,
+  edit seen: History,
+  pick: Size,
+  outcome: Outcome,
+) {
+  proved require pick < out.size
+  proved require is_tracked(tuner, out, seen) and agrees(tuner.refusals(), seen)
+  claim is_tracked(tuner, out, seen) and agrees(tuner.refusals(), seen)
+
+  batch = out.remove(pick)
+  sent = Refused { weight: batch.weight, items: batch.items }
+  prove every item in sent.items { not seen.settled.has(item) }
+  match tuner.report(batch, outcome) {
+    :accepted(items) => seen.settled.extend(items)
+    :rejected(item, reason) => {
+      seen.settled.add(item)
+      if reason is :too_large { seen.oversized.add(item) }
+    }
+    :requeued => if outcome is :too_large { seen.refused.push(sent) }
+  }
+}
+
+// Whether each item is its own id, and is in just one place: waiting, out or settled.
+spec fn is_tracked(tuner: Tuner<Int>, out: [Batch<Int>], seen: History) -> Bool {
+  batchtuner.has_ids_for_items(tuner, seen.added)
+    and (every batch in out { batch.items == batch.ids() })
+    and every item: Int {
+      times(tuner.waiting(), item)
+          + out.sum(batch => times(batch.items, item))
+          + Int(seen.settled.has(item))
+        <= Int(item < seen.added)
+    }
+}
+
+spec fn times(items: [Int], item: Int) -> Int { items.count(each => each == item) }
+
+// Whether the tuner's refusals are those of the history.
+spec fn agrees(kept: Refusals, seen: History) -> Bool {
+  kept.recorded == seen.refused.size
+    and (every item in seen.oversized { seen.settled.has(item) })
+    and (every refusal: Refusal {
+      kept.counts(refusal)
+        == (seen.refused.get(refusal.1) is some(refused)
+          and refused.weight == refusal.0
+          and seen.counts(refused))
+    })
+    and every refusal: Refusal, item: ItemId {
+      if kept.counts(refusal) {
+        kept.holds(refusal, item)
+          == (seen.refused.get(refusal.1) is some(refused)
+            and refused.items.has(item)
+            and not seen.settled.has(item))
+      }
+    }
+}
+
+proof fn ceiling_agrees(kept: Refusals, seen: History) {
+  require agrees(kept, seen)
+  claim every refused in seen.refused {
+    if seen.counts(refused) {
+      kept.lightest() is some(lightest) and lightest.0 <= refused.weight
+    }
+  }
+
+  claim if kept.lightest() is some(lightest) {
+    any refused in seen.refused { seen.counts(refused) and lightest.0 == refused.weight }
+  }
+
+  prove every at in 0..seen.refused.size {
+    kept.counts((seen.refused[at].weight, at)) == seen.counts(seen.refused[at])
+  }
 }
