@@ -94,6 +94,9 @@ pub data History {
 
   // The batches that were refused as too large and split, since the ceiling was last cleared.
   refused: List<Refused> = [],
+
+  // The same, but none is ever taken out.
+  ever_refused: List<Refused> = [],
 }
 
 // A refusal counts unless it held an item that has been rejected as too large.
@@ -117,6 +120,7 @@ pub fn ceiling_after(options: Options, calls: [Call]) -> (History, Size?) {
   var tuner = Tuner<Int>.new(options), out = List<Batch<Int>>(), seen = History {}
   for call in calls {
     invariant is_tracked(tuner, out, seen) and agrees(tuner.refusals(), seen)
+    invariant stay_halved(tuner, out, seen)
 
     match call {
       :add(_, weight) => add_next(edit tuner, out, edit seen, weight)
@@ -140,7 +144,9 @@ pub fn ceiling_after(options: Options, calls: [Call]) -> (History, Size?) {
 
 fn add_next(edit tuner: Tuner<Int>, out: [Batch<Int>], edit seen: History, weight: Size) {
   proved require is_tracked(tuner, out, seen) and agrees(tuner.refusals(), seen)
+  proved require stay_halved(tuner, out, seen)
   claim is_tracked(tuner, out, seen) and agrees(tuner.refusals(), seen)
+  claim stay_halved(tuner, out, seen)
 
   tuner.add(seen.added, weight)
   seen.added += 1
@@ -148,6 +154,7 @@ fn add_next(edit tuner: Tuner<Int>, out: [Batch<Int>], edit seen: History, weigh
 
 fn take_next(edit tuner: Tuner<Int>, edit out: List<Batch<Int>>, seen: History) {
   proved require is_tracked(tuner, out, seen) and agrees(tuner.refusals(), seen)
+  proved require stay_halved(tuner, out, seen)
   claim is_tracked(tuner, out, seen) and agrees(tuner.refusals(), seen)
 
   // No batch of several items is as heavy as a refusal that counts.
@@ -156,6 +163,9 @@ fn take_next(edit tuner: Tuner<Int>, edit out: List<Batch<Int>>, seen: History) 
       if seen.counts(refused) and batch.items.size > 1 { batch.weight < refused.weight }
     }
   }
+
+  // No refused batch is offered again whole, since any batch with one of its items is shorter.
+  claim stay_halved(tuner, out, seen)
 
   batch = tuner.next_batch() else return
   proof ceiling_agrees(tuner.refusals(), seen)
@@ -171,18 +181,42 @@ fn report_one(
 ) {
   proved require pick < out.size
   proved require is_tracked(tuner, out, seen) and agrees(tuner.refusals(), seen)
+  proved require stay_halved(tuner, out, seen)
   claim is_tracked(tuner, out, seen) and agrees(tuner.refusals(), seen)
+  claim stay_halved(tuner, out, seen)
 
   batch = out.remove(pick)
   sent = Refused { weight: batch.weight, items: batch.items }
   prove every item in sent.items { not seen.settled.has(item) }
+  prove every item in sent.items { item < seen.added }
+  prove every item in tuner.waiting() { not sent.items.has(item) }
+  prove every other in out {
+    every item in other.items { not sent.items.has(item) }
+  }
+
+  spec before = tuner
   match tuner.report(batch, outcome) {
     :accepted(items) => seen.settled.extend(items)
     :rejected(item, reason) => {
       seen.settled.add(item)
       if reason is :too_large { seen.oversized.add(item) }
     }
-    :requeued => if outcome is :too_large { seen.refused.push(sent) }
+    :requeued => {
+      prove every at, item in tuner.waiting() {
+        if at < sent.items.size {
+          item == sent.items[at] and tuner.max_count_at(at) == (sent.items.size + 1) / 2
+        } else {
+          item == before.waiting()[at - sent.items.size]
+            and tuner.max_count_at(at) == before.max_count_at(at - sent.items.size)
+        }
+      }
+
+      prove stay_halved(tuner, out, seen)
+      if outcome is :too_large {
+        seen.refused.push(sent)
+        seen.ever_refused.push(sent)
+      }
+    }
   }
 }
 
@@ -196,6 +230,21 @@ spec fn is_tracked(tuner: Tuner<Int>, out: [Batch<Int>], seen: History) -> Bool 
           + Int(seen.settled.has(item))
         <= Int(item < seen.added)
     }
+}
+
+// Whether each item that was in a refused batch is in a shorter one, or is waiting for one.
+spec fn stay_halved(tuner: Tuner<Int>, out: [Batch<Int>], seen: History) -> Bool {
+  every refused in seen.ever_refused {
+    (every item in refused.items { item < seen.added })
+      and (every batch in out {
+        every item in batch.items {
+          if refused.items.has(item) { batch.items.size < refused.items.size }
+        }
+      })
+      and every at, item in tuner.waiting() {
+        if refused.items.has(item) { tuner.max_count_at(at) < refused.items.size }
+      }
+  }
 }
 
 spec fn times(items: [Int], item: Int) -> Int { items.count(each => each == item) }
