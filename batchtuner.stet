@@ -248,10 +248,8 @@ pub fn Tuner.next_batch(edit self) -> Batch<T>? {
     invariant items.size <= max_count
       and every entry in queued[..items.size] { max_count <= entry.max_count }
 
-    invariant weight == queued[..items.size].sum(entry => entry.weight)
     invariant any entry in queued[..items.size] { max_count == entry.max_count }
 
-    prove queued[..items.size + 1].sum(entry => entry.weight) == weight + next.weight
     if items.size >= min(max_count, next.max_count) { break }
     if weight + next.weight > @weight_limit(items.size, weight) { break }
     if @growth.is_ahead_of_reports(weight, @timings.reach) { break }

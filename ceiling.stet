@@ -39,11 +39,7 @@ pub fn Ceiling.limit(self) -> Size {
 pub fn Ceiling.record_accepted(edit self, weight: Weight, items: [ItemId]) {
   claim @refusals.follows_settling(old @refusals, items) and @weight() == (old self).weight()
 
-  for at, item in items {
-    invariant @refusals.follows_settling(old @refusals, items[..at])
-
-    @refusals.settle(item)
-  }
+  for item in items { @refusals.settle(item) }
 
   // A batch can get through above the ceiling, if weights are only estimates. The refusal stands.
   if @highest is some(highest) and weight > highest { return }

@@ -119,6 +119,7 @@ pub fn ceiling_after(options: Options, calls: [Call]) -> (History, Size?) {
 
   var tuner = Tuner<Int>.new(options), out = List<Batch<Int>>(), seen = History {}
   for call in calls {
+    // Each of the calls below needs these, and keeps them.
     invariant is_tracked(tuner, out, seen) and agrees(tuner.refusals(), seen)
     invariant stay_halved(tuner, out, seen)
 
