@@ -9,7 +9,7 @@ must only panic explicitly
 
 import ./ceiling { Ceiling }
 import ./growth { Growth, Offer }
-import ./refusals { ItemId, Refusal, Refusals }
+import ./refusals { ItemId, Refusals }
 import ./timing { Items, Timings }
 import ./weights { Count, TotalWeight }
 
