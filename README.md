@@ -48,7 +48,7 @@ demo/main.stet is a longer import that prints each batch. Build it with `stet bu
 | Report | What happens |
 |-|-|
 | `:accepted(elapsed)` | You get the items back, and the timing is learned from. |
-| `:too_large` | The size ceiling drops below the batch's weight, and the batch is halved. A single item is rejected. |
+| `:too_large` | The size ceiling drops below the batch's weight, and the batch is halved. A single item is rejected, which lifts the refusals that it was in. |
 | `:bad_content` | The batch is halved. A single item is rejected. |
 | `:try_again` | For a timeout or an outage. The batch is halved, and nothing is rejected. Pausing and giving up are up to you. |
 
@@ -59,51 +59,60 @@ Anything but `:accepted` means that the receiver kept none of the batch. If it m
 |-|-|
 | `add(item, weight)` | Queues an item, at any time. The weight is 1 by default, and 0 counts as 1. |
 | `next_batch()` | Returns a batch with `items` and `weight`, or none if nothing is waiting. Several may be out at once, so ask again after a report. |
-| `report(batch, outcome)` | Returns `:accepted(items)`, `:rejected(item, reason)` or `:requeued`. Dropping a batch, or reporting it twice, doesn't compile. Report it to the tuner that it came from, since nothing checks that. |
+| `report(batch, outcome)` | Returns `:accepted(items)`, `:rejected(item, reason)` or `:requeued`. Dropping a batch, or reporting it twice, doesn't compile. Report it to the tuner that it came from. Nothing checks that, and another tuner would queue its items as its own. |
 | `has_full_batch()` | Says whether more is waiting than the next batch can hold. To stream a large input, add items until this is true, and then send. Send the rest at the end. |
 | `waiting_count()` | Counts the items that are waiting. |
 | `into_waiting()` | Ends the import, and returns the items that are still waiting. Dropping a tuner without it doesn't compile, even on a path that fails. |
 | `cost()` | The fitted `overhead_seconds` and `seconds_per_unit`, or none at first. |
-| `size_ceiling()`, `forget_size_ceiling()` | Read the ceiling, or clear it. It never rises by itself. |
-
-Weigh items in the unit that the receiver limits, which is usually bytes. If you just count them, one huge item drags the ceiling down as it's isolated, so call `forget_size_ceiling()` when an item is rejected as `:too_large`. Do the same if the receiver has a lower limit for each item than for a batch.
+| `size_ceiling()`, `forget_size_ceiling()` | Read the ceiling, or clear it. |
 
 To share a tuner between tasks, keep it in a `shared type` that you lend to a port with `edit`, so that you still have it to finish. tests/overlapping.tests does that.
+
+## The size ceiling
+The ceiling is one less than the weight of the lightest `:too_large` refusal that still counts, or none if none does. A refusal counts at once. It stops counting for good when any item that was in that batch is rejected as `:too_large`, or when you clear the ceiling. A rejection for bad content lifts nothing.
+
+So an oversized item only holds batches down until it's found, and a limit that was learned from other batches is remembered. Batches then grow back by the growth rule, and items that were halved stay halved. Nothing is learned about the receiver's limit for each item, so every oversized one is found by halving.
+
+An item that fits alone, but not beside others, is never rejected, so it lowers the ceiling for good. To avoid that, weigh items in the unit that the receiver limits, which is usually bytes.
 
 ## Growth
 A batch weighs at most `growth_factor` times the one before it. Since items can't be divided, there are two exceptions:
 - An item that's heavier than that goes alone.
 - A batch that would otherwise gain no item may go over by one item, if earlier steps left that much growth unused. At 1.5, equal items go in batches of 1, 1, 2, 3, 4, 6. Without this they'd go one at a time forever.
 
-If your items differ much in weight, keep the factor at 2 or more. Below that, each heavy item can cut short the batch before it, and batches may never grow past a few items.
+If your items differ much in weight, keep the factor at 2 or more. Below that, each heavy item can cut short the batch before it, and batches may never grow past a few items. At 1.5, items of 500, 200 and 101 go as 500, then 301, then 500 again.
 
 A factor above 2 speeds up growth while batches are quick, or their timings clearly show what an item costs. Otherwise they at most double. With very uneven timings, a high factor can still make a rare batch very late.
 
 ## Trials
-Batches that are all alike can't show how much of their time is overhead, so one slow answer could leave them small for good. To find out whether it has become too cautious, the tuner now and then tries a larger batch. Once the receiver is steady, batches return to the size that suits it within 60 batches, or later if a low growth factor holds them back, or many batches are out at once.
+Batches that are all alike can't show how much of their time is overhead, so one slow answer could leave them small for good. To find out whether it has become too cautious, the tuner now and then tries a larger batch. Once the receiver is steady, batches return to the size that suits it within 60 batches, or later if a low growth factor holds them back. That doesn't cover items of unequal weight at a factor below 2. Batches that are taken together don't compound their growth, so with several out at once it's 60 rounds, of one batch for each worker.
 - A trial may be late. Items that really are slow are tried in a pair again and again, but no more than one batch in ten is late for that: trials are at least 17 batches apart.
 - With steady timings, a trial is 1% larger, rounded up to the weight of the last batch's heaviest item. With uneven ones it's up to half as large again. After a batch that's mostly one item, it holds at most 8 items, or one more than the cost allows.
 - It obeys the growth rule and the size ceiling like any other batch.
 
-Where the overhead alone misses the target, batches aim to take a quarter longer than the overhead. Their trials are smaller instead of larger, unless one item is most of their weight and the ceiling has room for another. With uneven timings these batches wander, and an overhead that's up to 4% under the target may be taken to miss it.
+Where the overhead alone misses the target, batches aim to take a quarter longer than the overhead. Their trials are smaller instead of larger, unless one item is most of their weight and the ceiling has room for another, and they don't come straight after an oversized item. With uneven timings these batches wander, and an overhead that's up to 4% under the target may be taken to miss it. They can stay far too small in three rare cases:
+- The overhead is up to 3% over the target, with jitter of 30% or more.
+- Timings repeat exactly in step with the weights.
+- There's a slight stall on exactly every 17th batch.
 
 ## What's proved
 The proofs are checked for items of type Int.
 - No call loses or repeats an item. A batch is the front of the queue, and a report either hands each of its items back or queues it again.
 - If batches go one at a time, and each is accepted or refused, the import ends with every item settled exactly once, in order.
 - An item is rejected exactly when it's refused on its own.
-- Bad content never changes the size ceiling. Of the outcomes, only `:too_large` does. Bad content and `:try_again` change nothing that has been learned, and `forget_size_ceiling` changes only the ceiling.
-- A batch that's refused as too large is never offered again whole. Its items next go in batches half as long (rounded up), and until you clear the ceiling no batch of several items is as heavy.
+- The ceiling is one less than the lightest refusal that still counts, or none if none does, and while a refusal counts, no later batch of several items is as heavy. That holds with any number of batches out, in any order of reports, and whenever you clear it.
+- Bad content never moves the size ceiling, up or down. Of the outcomes, only `:too_large` does. Bad content and `:try_again` change nothing that has been learned, and `forget_size_ceiling` changes only the ceiling.
+- A batch that's refused as too large is never offered again whole. Its items next go in batches at most half as long (rounded up), and every later batch that holds one is shorter than it, even once the ceiling is lifted or cleared.
 - Growth keeps to the rule above.
 - Trials are rare: of any 17 batches in a row, at most one holds several items that weigh more than the fitted cost allows. That holds with any number of batches out, and whatever is reported. Whether the cost is right is only tested.
 - A batch only stops where the next item would pass a limit, and `has_full_batch` is true exactly when the next batch would leave something waiting. That the limits aren't needlessly low is only tested.
 
 ## What's only tested
 - The fitted costs, and that batches are as large as the target allows. The tests use simulated receivers, with noise, stalls and sudden changes.
-- That batches recover from past timings, refusals and outages, that uneven timings and stalls don't collapse them, and that neither jitter nor a slowdown makes them run away. The tests draw the weights, the timings and the receivers. NOTES.md gives the known cases where batches stay small.
-- That the search for a size limit ends near it after few refusals.
-- Whole imports with several batches out at once, or with the ceiling cleared. Each call in them is covered by the proofs.
+- That batches recover from past timings, refusals and outages, that uneven timings and stalls don't collapse them, and that neither jitter nor a slowdown makes them run away. The tests draw the weights, the timings and the receivers. The known cases where batches stay small are under Growth and Trials.
+- That the search for a size limit ends near it after few refusals, and that batches return to that weight after an oversized item.
+- That an import ends, with every item settled, when several batches are out at once or the ceiling is cleared. Each call in it is covered by the proofs.
 - That a program can't drop a tuner or a batch, or report a batch twice. The compiler refuses those, and a script checks that it does.
-- An import of two million items.
+- Imports of two million items, and that nothing is kept of past refusals but the lightest that counts.
 
 The ranges of options and weights are checked at run time, and one that's out of range panics.
