@@ -1,15 +1,15 @@
 # Notes
 
 ## Open questions
-None.
+- Should an item that runs out of tries count as going back, for rules 7 and 8? The ticket promises them while no item goes back, but also leaves such an item out of what's learned. So with a limit of 1, a receiver that throttles most of each batch keeps batches small, though nothing goes back. I kept the rule on learning, and count the item as going back.
 
 ## Rules that must always hold
-1. Every item that I add ends up accepted or reported as rejected, exactly once, unless I give up and take it back. A tuner or a batch can't just be dropped.
-2. An item is only rejected if it was refused on its own, so no good item is lost with a bad one.
-3. Bad content never moves the size ceiling, up or down.
+1. Every item that I add ends up accepted or reported as rejected, exactly once, unless I give up and take it back. One that the receiver kept is never offered again. A tuner or a batch can't just be dropped.
+2. An item is rejected exactly when it's refused on its own, or its own result refuses it, or it runs out of tries. So no good item is lost with a bad one.
+3. Bad content never moves the size ceiling, up or down. Results for each item never lower it, and only one that's too large lifts it.
 4. A batch that was refused as too large is never offered again whole.
 5. Batch weight grows by no more than my chosen factor per step, with the two exceptions for whole items that README.md gives, and no others.
-6. Every batch that's offered is a step, including halves and retries.
+6. Every batch that's offered is a step, at the weight that was offered, including halves and retries.
 7. Once timings are steady, my batches take about as long as my target. Where the overhead alone misses it, they aim to take a quarter longer than the overhead.
 8. No past timing holds my batches down for good. Once the receiver is steady, they come back to about the size that suits it, within 60 batches if my growth factor lets them. With several out at once, that's 60 rounds, of one batch for each worker. It doesn't cover items of unequal weight at a factor below 2.
 9. No more than one batch in ten is late for being a trial, and a trial obeys the growth rule and the size ceiling.
@@ -19,15 +19,20 @@ None.
     - A slight stall on exactly every 17th batch, which can fall on each trial and leave batches at an eighth of it.
 11. The ceiling is set by exactly those refusals as too large, since I last cleared it, that held no item which has been rejected as too large. While a refusal counts, no later batch of several items is as heavy.
 12. A long import that streams its items doesn't need more and more memory, or time for each batch, as refusals go by.
-13. Rules 1 to 12 rely on my reporting each batch to the tuner that it came from.
+13. A report with the wrong count of results changes nothing, and I still have the batch to report.
+14. Programs that only report whole batches compile unchanged, so `Outcome`, `Fate`, `Reason` and `Options` gain no cases or fields.
+15. These rules hold with any mix of the two reports. But with results for each item, rules 7 and 8 only hold while each batch has some items accepted and none going back.
+16. Rules 1 to 15 rely on my reporting each batch to the tuner that it came from.
 
 ## Other rules that a user would notice
 - A batch that failed goes to the front of the queue. Halves are by count, rounded up, so the second half of an odd batch may be joined by the next item.
+- Items that go back unhalved may be joined by the ones behind them. An item that runs out of tries counts as rejected, so the rest of its batch isn't halved.
 - An item that's heavier than the ceiling or the target allows is still offered, alone.
 - One item is never a full batch by itself, however heavy it is. It becomes one when another is added.
 - After a refusal for size, batches try halfway between the heaviest that fit and the ceiling, until those are within 1/16. So a few more may be refused. The search also ends where no item fits in that half, so it may stop short of the limit by up to two items' weight.
 - When the ceiling lifts, that search goes on from the weight that used to fit, if that's under the new ceiling.
-- Only accepted batches are timed. A negative time is ignored, and its items are still accepted.
+- A report's results lift refusals before it's learned from, so the weight that it shows to fit is held against the new ceiling.
+- Only batches with an accepted item are timed, as if they held just the items marked accepted, bad content or too large. A negative time is ignored, and its items are still accepted.
 - An overhead that's within 0.05% of the target counts as missing it. Once batches are late, or hold about 8 items or fewer, so does one that's within twice the noise of the timings, up to 4%. `cost()` may then give the target as the overhead.
 - A batch that's mostly one item gets trials even when its timings fit a line, unless it's over 3.5 times as heavy as recent batches.
 - Other batches that meet the target get no trials, once the cost has predicted a batch of a new weight.
@@ -35,5 +40,6 @@ None.
 - In those same cases, a stall only shrinks the next batch. That's a timing which its weight can't account for, and which is 1.25 to 1.75 times as long as five in six recent ones, depending on their jitter.
 - Three timings in a row that are clearly slower than the recent ones mean that the receiver has slowed down, and the older ones are forgotten. A slowdown that isn't so clear can pass for overhead, and make a few batches larger before they shrink.
 - A trial counts when it's offered, so one that fails isn't repeated any sooner. An item that's too heavy for a smaller trial goes alone, and counts as that trial if the cost and the ceiling had room for two of it. A larger one that's due after a batch that's mostly one item stays due, even if lighter batches are reported first.
+- A late batch only counts as coming straight after an oversized item, for the choice of its trial, if that item was sent alone. Either report can say so.
 - Unless the timings clearly show the cost per unit, a batch of several items weighs at most twice the heaviest of the last 16, whatever the factor. A stall that the cost leaves out doesn't count. It may weigh more if it's a trial, or would meet the target even if all of their time were put down to weight.
 - Batches that are taken together don't compound their growth past what has worked. Once one has been accepted, a batch stops at the item that takes it past the factor times the heaviest accepted. Only the last 16 count for that, unless their timings clearly show the cost per unit.
