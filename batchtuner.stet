@@ -38,9 +38,8 @@ pub data Options {
 pub unique type Batch<T: Owned> {
   pub readonly items: List<T>,
   pub readonly weight: Weight,
-  item_weights: List<Weight>,
-  item_ids: List<ItemId>,
-} where 1 <= items.size == item_weights.size and item_ids.size == items.size must finish
+  tags: List<Tag>,
+} where 1 <= items.size == tags.size must finish
 
 // How a batch went. Every case but the first means that none of its items was kept.
 pub type Outcome =
@@ -55,13 +54,19 @@ pub type Fate<T: Owned> = accepted(List<T>) | rejected(T, Reason) | requeued
 // Why an item was refused when it was sent on its own.
 pub type Reason = too_large | bad_content
 
-// An item that's waiting. Once it has been in a batch that failed, max_count is the most items that
-// its next batch may hold.
-type Entry<T: Owned> {
-  item: T,
+// What the tuner knows of an item. It stays with the item, in the queue and in each batch.
+type Tag {
   id: ItemId,
   weight: Weight,
-  max_count: Count,
+
+  // Once the item has been in a batch that was halved, the most items that its batch may hold.
+  max_count: Count = Size.largest(),
+}
+
+// An item that's waiting.
+type Entry<T: Owned> {
+  item: T,
+  tag: Tag,
 
   // The least max_count from here to the back, which spares has_full_batch a search of the queue.
   least_max_count: Count,
@@ -81,10 +86,10 @@ pub unique type Tuner<T: Owned> {
   // Whether an item has been rejected as too large since the last acceptance.
   is_after_oversized: Bool = false,
 } must finish
-  claim @waiting_weight == @queue.items().sum(entry => entry.weight)
+  claim @waiting_weight == @queue.items().sum(entry => entry.tag.weight)
   claim every i in 0..@queue.size {
     @queue.items()[i].least_max_count == min(
-      @queue.items()[i].max_count,
+      @queue.items()[i].tag.max_count,
       if i + 1 < @queue.size { @queue.items()[i + 1].least_max_count } else { Size.largest() },
     )
   }
@@ -109,23 +114,15 @@ pub fn Tuner.new(options: Options) -> Tuner<T> {
 // costs something to send, and no limit on weight could bound a batch of weightless ones.
 pub fn Tuner.add(edit self, take item: T, weight: Size = 1) {
   claim identical(@waiting(), (old self).waiting() + [old item])
-  claim @queue.items()[@queue.size - 1].weight == max(weight, 1)
+  claim @queue.items()[@queue.size - 1].tag.weight == max(weight, 1)
   claim identical(@queue.items()[..@queue.size - 1], (old @queue).items())
-  claim @queue.items()[@queue.size - 1].id == old @next_id and @next_id == old @next_id + 1
+  claim @queue.items()[@queue.size - 1].tag.id == old @next_id and @next_id == old @next_id + 1
   claim @differs_only_in_queue(old self)
 
-  max_count = Size.largest()
-  entry = Entry {
-    item,
-    id: @next_id,
-    weight: max(weight, 1),
-    max_count,
-    least_max_count: max_count,
-  }
-
+  tag = Tag { id: @next_id, weight: max(weight, 1) }
   @next_id += 1
-  @waiting_weight += entry.weight
-  @queue.push_back(entry)
+  @waiting_weight += tag.weight
+  @queue.push_back(Entry { item, tag, least_max_count: tag.max_count })
 }
 
 // Returns how many items are waiting, not counting those in batches that are out.
@@ -145,7 +142,7 @@ pub fn Tuner.has_full_batch(self) -> Bool {
   if @queue.size > @queue[0].least_max_count or @waiting_weight > Size.largest() { return true }
 
   // If there's room for the last item, there was for each one before it.
-  last_weight = @queue[@queue.size - 1].weight
+  last_weight = @queue[@queue.size - 1].tag.weight
   others = Offer { count: @queue.size - 1, weight: Weight(@waiting_weight - last_weight) }
   @waiting_weight > @weight_limit(others.count, others.weight)
     or @growth.is_ahead_of_reports(others.weight, @timings.reach)
@@ -203,13 +200,12 @@ pub fn Tuner.next_batch(edit self) -> Batch<T>? {
 
   // Items that were halved stay halved.
   claim if result is some(batch) {
-    every entry in queued[..batch.items.size] { batch.items.size <= entry.max_count }
+    every entry in queued[..batch.items.size] { batch.items.size <= entry.tag.max_count }
   }
 
   claim if result is some(batch) {
-    batch.weight == queued[..batch.items.size].sum(entry => entry.weight)
-      and batch.item_weights == queued[..batch.items.size].map(entry => entry.weight)
-      and batch.item_ids == queued[..batch.items.size].map(entry => entry.id)
+    batch.weight == queued[..batch.items.size].sum(entry => entry.tag.weight)
+      and batch.tags == queued[..batch.items.size].map(entry => entry.tag)
   }
 
   // A batch is as long as the limits allow.
@@ -225,7 +221,7 @@ pub fn Tuner.next_batch(edit self) -> Batch<T>? {
 
   claim if result is some(batch) {
     count = batch.items.size
-    (old @growth).permits(count, batch.weight, queued[count - 1].weight)
+    (old @growth).permits(count, batch.weight, queued[count - 1].tag.weight)
       and @growth.follows(old @growth, count, batch.weight)
   }
 
@@ -238,32 +234,31 @@ pub fn Tuner.next_batch(edit self) -> Batch<T>? {
   }
 
   first = try @queue.pop_front()
-  @waiting_weight -= first.weight
-  var weight: Weight = first.weight, max_count = first.max_count
-  var item_weights: List<Weight> = [first.weight], item_ids: List<ItemId> = [first.id]
+  @waiting_weight -= first.tag.weight
+  var weight: Weight = first.tag.weight, max_count = first.tag.max_count
+  var tags: List<Tag> = [first.tag]
   var items: List<T> = [take first.item]
   var left_out: Weight? = none
   while @queue.first() is some(next) {
     invariant identical(@queue.items(), queued[items.size..])
     invariant items.size <= max_count
-      and every entry in queued[..items.size] { max_count <= entry.max_count }
+      and every entry in queued[..items.size] { max_count <= entry.tag.max_count }
 
-    invariant any entry in queued[..items.size] { max_count == entry.max_count }
+    invariant any entry in queued[..items.size] { max_count == entry.tag.max_count }
 
-    if items.size >= min(max_count, next.max_count) { break }
-    if weight + next.weight > @weight_limit(items.size, weight) { break }
+    if items.size >= min(max_count, next.tag.max_count) { break }
+    if weight + next.tag.weight > @weight_limit(items.size, weight) { break }
     if @growth.is_ahead_of_reports(weight, @timings.reach) { break }
-    if not @growth.has_room(Offer { count: items.size, weight }, next.weight) {
-      left_out = next.weight
+    if not @growth.has_room(Offer { count: items.size, weight }, next.tag.weight) {
+      left_out = next.tag.weight
       break
     }
 
     entry = @queue.pop_front() else never
-    @waiting_weight -= entry.weight
-    weight += entry.weight
-    max_count = min(max_count, entry.max_count)
-    item_weights.push(entry.weight)
-    item_ids.push(entry.id)
+    @waiting_weight -= entry.tag.weight
+    weight += entry.tag.weight
+    max_count = min(max_count, entry.tag.max_count)
+    tags.push(entry.tag)
     items.push(take entry.item)
   }
 
@@ -274,7 +269,7 @@ pub fn Tuner.next_batch(edit self) -> Batch<T>? {
     is_growing: left_out is not none,
     size_limit: @ceiling.limit(),
   )
-  Batch { items, weight, item_weights, item_ids }
+  Batch { items, weight, tags }
 }
 
 // Returns the most that the time target and the size ceiling allow a batch to weigh with one more
@@ -302,12 +297,10 @@ pub fn Tuner.report(edit self, take batch: Batch<T>, outcome: Outcome) -> Fate<T
       and identical(@queue.items()[sent.size..], (old @queue).items())
   }
 
-  // Items that go back keep their weights, and their next batch is at most half as long.
+  // Items that go back keep their tags, but their next batch is at most half as long.
   claim if result is :requeued {
     every i in 0..sent.size {
-      @queue.items()[i].weight == (old batch.item_weights)[i]
-        and @queue.items()[i].id == (old batch.item_ids)[i]
-        and @max_count_at(i) == (sent.size + 1) / 2
+      @queue.items()[i].tag == Tag { ..(old batch.tags)[i], max_count: (sent.size + 1) / 2 }
     }
   }
 
@@ -355,7 +348,7 @@ pub fn Tuner.report(edit self, take batch: Batch<T>, outcome: Outcome) -> Fate<T
 
   // That rejection lifts the refusals that held the item, and nothing else lifts any.
   spec before = (old self).refusals()
-  spec ids = old batch.item_ids
+  spec ids = (old batch).ids()
   claim if result is :rejected(_, reason) { (reason is :too_large) == (outcome is :too_large) }
   claim match result {
     :rejected(_, :too_large) => @refusals().follows_lifting(before, ids[0])
@@ -367,88 +360,82 @@ pub fn Tuner.report(edit self, take batch: Batch<T>, outcome: Outcome) -> Fate<T
     }
   }
 
-  Batch { items, weight, item_weights, item_ids } = take batch
+  Batch { items, weight, tags } = take batch
   match outcome {
     :accepted(elapsed) => {
-      @ceiling.record_accepted(weight, item_ids)
-      @growth.record_accepted(weight)
-      heaviest = item_weights.max() else never
-
-      // Batches that each follow an oversized item can't grow, though they leave no ceiling.
-      can_grow = not @is_after_oversized
-        and weight + max(heaviest, @queue.first()?.weight else 1) <= @ceiling.limit()
-
-      @is_after_oversized = false
-      @timings.record(Items { count: items.size, heaviest, can_grow }, weight, elapsed)
+      @learn_from_accepted(tags, weight, elapsed)
       :accepted(items)
     }
     :too_large => {
       // One item's own refusal would be lifted at once.
-      if items.size > 1 { @ceiling.record_too_large(weight, item_ids) }
-      @reject_or_split(items, item_weights, item_ids, :too_large)
+      if items.size > 1 { @ceiling.record_too_large(weight, tags.map(tag => tag.id)) }
+      @reject_or_split(items, tags, :too_large)
     }
-    :bad_content => @reject_or_split(items, item_weights, item_ids, :bad_content)
+    :bad_content => @reject_or_split(items, tags, :bad_content)
     :try_again => {
-      @requeue_in_halves(items, item_weights, item_ids)
+      @requeue_in_halves(items, tags)
       :requeued
     }
   }
 }
 
-fn Tuner.reject_or_split(
-  edit self,
-  take items: List<T>,
-  item_weights: [Weight],
-  item_ids: [ItemId],
-  reason: Reason,
-) -> Fate<T> {
-  require 1 <= items.size == item_weights.size and item_ids.size == items.size
+// Learns that the receiver took these items, of this weight in all, in this time.
+fn Tuner.learn_from_accepted(edit self, tags: [Tag], weight: Weight, elapsed: Duration) {
+  require tags.size >= 1
+
+  @ceiling.record_accepted(weight, tags.map(tag => tag.id))
+  @growth.record_accepted(weight)
+  heaviest = (tags.max_by(tag => tag.weight) else never).weight
+
+  // Batches that each follow an oversized item can't grow, though they leave no ceiling.
+  can_grow = not @is_after_oversized
+    and weight + max(heaviest, @queue.first()?.tag.weight else 1) <= @ceiling.limit()
+
+  @is_after_oversized = false
+  @timings.record(Items { count: tags.size, heaviest, can_grow }, weight, elapsed)
+}
+
+fn Tuner.reject_or_split(edit self, take items: List<T>, tags: [Tag], reason: Reason) -> Fate<T> {
+  require 1 <= items.size == tags.size
 
   if items.size > 1 {
-    @requeue_in_halves(items, item_weights, item_ids)
+    @requeue_in_halves(items, tags)
     return :requeued
   }
 
   match reason {
     :too_large => {
-      @ceiling.record_oversized_item(item_ids[0])
+      @ceiling.record_oversized_item(tags[0].id)
       @is_after_oversized = true
     }
-    :bad_content => @ceiling.record_bad_item(item_ids[0])
+    :bad_content => @ceiling.record_bad_item(tags[0].id)
   }
 
   :rejected(items.remove(0), reason)
 }
 
 // The limit is kept with each item, so it holds however many other batches come back in between.
-fn Tuner.requeue_in_halves(
-  edit self,
-  take items: List<T>,
-  item_weights: [Weight],
-  item_ids: [ItemId],
-) {
-  require 1 <= items.size == item_weights.size and item_ids.size == items.size
-  claim identical(@waiting(), old items + (old self).waiting())
-  claim identical(@queue.items()[item_weights.size..], (old @queue).items())
-  claim every i in 0..item_weights.size {
-    @queue.items()[i].weight == item_weights[i]
-      and @queue.items()[i].id == item_ids[i]
-      and @queue.items()[i].max_count == (item_weights.size + 1) / 2
-  }
+fn Tuner.requeue_in_halves(edit self, take items: List<T>, tags: [Tag]) {
+  require 1 <= items.size == tags.size
 
   max_count = items.size.ceil_div(2)
-  least_max_count = min(max_count, @queue.first()?.least_max_count else max_count)
-  while items.pop() is some(item) {
-    invariant every i in 0..item_weights.size - items.size {
-      @queue.items()[i].weight == item_weights[items.size + i]
-        and @queue.items()[i].id == item_ids[items.size + i]
-        and @queue.items()[i].max_count == max_count
-    }
+  @requeue(items, tags.map(tag => Tag { ..tag, max_count }))
+}
 
-    id = item_ids[items.size]
-    weight = item_weights[items.size]
-    @waiting_weight += weight
-    @queue.push_front(Entry { item, id, weight, max_count, least_max_count })
+// Puts items at the front of the queue, in order.
+fn Tuner.requeue(edit self, take items: List<T>, tags: [Tag]) {
+  require items.size == tags.size
+  claim identical(@waiting(), old items + (old self).waiting())
+  claim identical(@queue.items()[tags.size..], (old @queue).items())
+  claim every i in 0..tags.size { @queue.items()[i].tag == tags[i] }
+
+  while items.pop() is some(item) {
+    invariant every i in 0..tags.size - items.size { @queue.items()[i].tag == tags[items.size + i] }
+
+    tag = tags[items.size]
+    least_max_count = min(tag.max_count, @queue.first()?.least_max_count else tag.max_count)
+    @waiting_weight += tag.weight
+    @queue.push_front(Entry { item, tag, least_max_count })
   }
 }
 
@@ -459,11 +446,11 @@ pub spec fn Tuner.waiting(self) -> List<T> { @queue.items().map(entry => entry.i
 internal spec fn Tuner.refusals(self) -> Refusals { @ceiling.refusals }
 
 // The ids of a batch's items.
-internal spec fn Batch.ids(self) -> List<ItemId> { @item_ids }
+internal spec fn Batch.ids(self) -> List<ItemId> { @tags.map(tag => tag.id) }
 
 // Whether each waiting item is its own id, and this is the next one.
 internal spec fn has_ids_for_items(tuner: Tuner<Int>, next: ItemId) -> Bool {
-  tuner.next_id == next and every entry in tuner.queue.items() { entry.item == entry.id }
+  tuner.next_id == next and every entry in tuner.queue.items() { entry.item == entry.tag.id }
 }
 
 // The time that batches are cut to meet.
@@ -478,9 +465,9 @@ pub spec fn Tuner.can_hold(self, count: Int) -> Bool {
   if count <= 1 { return true }
 
   entries = @queue.items()[..count]
-  weight = entries.sum(entry => entry.weight)
-  last_weight = entries[count - 1].weight
-  (every entry in entries { count <= entry.max_count })
+  weight = entries.sum(entry => entry.tag.weight)
+  last_weight = entries[count - 1].tag.weight
+  (every entry in entries { count <= entry.tag.max_count })
     and last_weight <= weight <= Size.largest()
     and weight <= @weight_limit(count - 1, weight - last_weight)
     and @growth.permits(count, weight, last_weight)
@@ -505,5 +492,5 @@ pub spec fn Tuner.differs_only_in_queue(self, before: Tuner<T>) -> Bool {
 
 // The most items that may be in a batch with the one at this position, or 0 if there's none there.
 pub spec fn Tuner.max_count_at(self, position: Int) -> Int {
-  if 0 <= position < @queue.size { @queue.items()[position].max_count } else { 0 }
+  if 0 <= position < @queue.size { @queue.items()[position].tag.max_count } else { 0 }
 }
