@@ -40,6 +40,7 @@ pub unique type Batch<T: Owned> {
   pub readonly weight: Weight,
   tags: List<Tag>,
 } where 1 <= items.size == tags.size must finish
+  claim @weight == @tags.sum(tag => tag.weight)
 
 // How a batch went. Every case but the first means that none of its items was kept.
 pub type Outcome =
@@ -53,6 +54,23 @@ pub type Fate<T: Owned> = accepted(List<T>) | rejected(T, Reason) | requeued
 
 // Why an item was refused when it was sent on its own.
 pub type Reason = too_large | bad_content
+
+// What the receiver did with one item of a batch.
+pub type ItemResult =
+  | accepted  // It kept the item.
+  | bad_content
+  | too_large
+  | try_again  // The item failed for now, as when it's throttled.
+  | skipped    // The item wasn't kept, through no fault of its own.
+
+// What became of a batch that was reported item by item.
+pub type ItemFates<T: Owned> =
+  | settled(List<T>, List<(T, ItemReason)>)  // The accepted and the rejected. The rest went back.
+  | wrong_count(Batch<T>)  // There wasn't one result for each item, so it's still to be reported.
+
+// Why an item's own result rejected it. This isn't Reason, since a case that's added there would
+// break every program that matches on it.
+pub type ItemReason = too_large | bad_content
 
 // What the tuner knows of an item. It stays with the item, in the queue and in each batch.
 type Tag {
@@ -377,6 +395,51 @@ pub fn Tuner.report(edit self, take batch: Batch<T>, outcome: Outcome) -> Fate<T
       :requeued
     }
   }
+}
+
+// Says how long a batch took, and what became of each of its items, in order. Returns those that
+// were accepted and those that were rejected. The rest go back to the front of the queue, and are
+// only halved if that's all of them.
+pub fn Tuner.report_items(
+  edit self,
+  take batch: Batch<T>,
+  elapsed: Duration,
+  results: [ItemResult],
+) -> ItemFates<T> {
+  if results.size != batch.items.size { return :wrong_count(batch) }
+
+  Batch { items, tags, .. } = take batch
+  var accepted = List<T>(), rejected = List<(T, ItemReason)>()
+  var returning = List<T>(), returning_tags = List<Tag>()
+  for at, item in take items {
+    tag = tags[at]
+    match results[at] {
+      :accepted => accepted.push(item)
+      :bad_content => {
+        @ceiling.record_bad_item(tag.id)
+        rejected.push((item, :bad_content))
+      }
+      :too_large => {
+        @ceiling.record_oversized_item(tag.id)
+        rejected.push((item, :too_large))
+      }
+      :try_again | :skipped => {
+        returning.push(item)
+        returning_tags.push(tag)
+      }
+    }
+  }
+
+  if returning.size == tags.size {
+    @requeue_in_halves(returning, returning_tags)
+  } else {
+    @requeue(returning, returning_tags)
+  }
+
+  // An oversized item only comes between two batches if it's sent alone.
+  if results is [:too_large] { @is_after_oversized = true }
+
+  :settled(accepted, rejected)
 }
 
 // Learns that the receiver took these items, of this weight in all, in this time.

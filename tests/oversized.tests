@@ -1,7 +1,8 @@
 // What becomes of the size ceiling when an item is rejected, judged only by what a user of the
 // package can see. The target is 1s, and the factor is 2.
 
-import batchtuner { Batch, Options, Outcome, Tuner, Weight }
+import batchtuner { Options, Outcome, Tuner, Weight }
+import ./letters { add_each, take_batch, tuner_of }
 
 // It refuses as too large any batch that's over its limit, or that holds the oversized item.
 data Receiver { per_unit: Duration, limit: Size = Size.largest() }
@@ -49,24 +50,6 @@ test "a limit on each item isn't taken for the limit on a batch" {
 }
 
 const accepted: Outcome = :accepted(10ms)
-
-// Makes a tuner whose items are these letters.
-fn tuner_of(letters: Str, weight: Size, first_weight: Weight = 100) -> Tuner<Char> {
-  var tuner = Tuner<Char>.new(Options { target: 1s, first_weight })
-  add_each(edit tuner, letters, weight)
-  tuner
-}
-
-fn add_each(edit tuner: Tuner<Char>, letters: Str, weight: Size) {
-  for letter in letters.chars { tuner.add(letter, weight) }
-}
-
-// Takes the next batch, which has to be these letters.
-fn take_batch(edit tuner: Tuner<Char>, letters: Str) -> Batch<Char> {
-  batch = tuner.next_batch() else panic("items are waiting")
-  expect batch.items == letters.char_list()
-  batch
-}
 
 // Takes and reports the next batch, and returns the ceiling.
 fn answer(edit tuner: Tuner<Char>, letters: Str, outcome: Outcome) -> Size? {

@@ -1,0 +1,111 @@
+// Reports with a result for each item, judged only by what a user of the package can see.
+
+import batchtuner { Batch, ItemReason, ItemResult, Outcome, Tuner }
+import ./letters { add_each, take_batch, tuner_of }
+
+data Settled { accepted: List<Char> = [], rejected: List<(Char, ItemReason)> = [] }
+
+fn settle(
+  edit tuner: Tuner<Char>,
+  take batch: Batch<Char>,
+  elapsed: Duration,
+  results: [ItemResult],
+) -> Settled {
+  match tuner.report_items(batch, elapsed, results) {
+    :settled(accepted, rejected) => Settled { accepted, rejected }
+    :wrong_count(_) => panic("each item has a result")
+  }
+}
+
+// Gives results for the next batch, which has to be these letters.
+fn mark(edit tuner: Tuner<Char>, letters: Str, results: [ItemResult]) -> Settled {
+  batch = take_batch(edit tuner, letters)
+  settle(edit tuner, batch, 10ms, results)
+}
+
+// Reports the whole of the next batch, which has to be these letters.
+fn answer(edit tuner: Tuner<Char>, letters: Str, outcome: Outcome) {
+  batch = take_batch(edit tuner, letters)
+  _ = tuner.report(batch, outcome)
+}
+
+// Ends the import, whose next batch has to be these letters.
+fn expect_next(take tuner: Tuner<Char>, letters: Str) {
+  answer(edit tuner, letters, :try_again)
+  _ = tuner.into_waiting()
+}
+
+test "a report with the wrong count is refused, and the batch can still be reported" {
+  var tuner = tuner_of("abcdefg", 10, first_weight: 60)
+  var batch = take_batch(edit tuner, "abcdef")
+  for count in [5, 7, 0] {
+    batch = match tuner.report_items(batch, 400ms, List.filled(count, ItemResult.accepted)) {
+      :wrong_count(refused) => refused
+      :settled(_, _) => panic("the count is wrong")
+    }
+
+    expect tuner.waiting_count() == 1 and tuner.cost() is none
+  }
+
+  results: List<ItemResult> = [:accepted, :skipped, :bad_content, :try_again, :too_large, :accepted]
+  settled = settle(edit tuner, batch, 400ms, results)
+  expect settled.accepted == ['a', 'f']
+  expect settled.rejected == [('c', :bad_content), ('e', :too_large)]
+  expect tuner.size_ceiling() is none
+  expect_next(tuner, "bdg")
+}
+
+test "a batch that goes back whole is halved" {
+  var tuner = tuner_of("abcd", 10)
+  expect mark(edit tuner, "abcd", [:skipped, :try_again, :skipped, :skipped]) == Settled {}
+  expect tuner.cost() is none
+  expect_next(tuner, "ab")
+}
+
+test "one rejection spares the rest of the batch a halving" {
+  var tuner = tuner_of("abcd", 10)
+  settled = mark(edit tuner, "abcd", [:skipped, :bad_content, :skipped, :skipped])
+  expect settled == Settled { rejected: [('b', :bad_content)] }
+  expect tuner.cost() is none
+  expect_next(tuner, "acd")
+}
+
+// Returns a tuner that has had abcd refused as too large.
+fn after_refusal() -> Tuner<Char> {
+  var tuner = tuner_of("abcd", 10)
+  answer(edit tuner, "abcd", :too_large)
+  expect tuner.size_ceiling() == 39
+  tuner
+}
+
+test "an item that goes back keeps the limit from an earlier halving" {
+  var tuner = after_refusal()
+  answer(edit tuner, "ab", :accepted(10ms))
+  _ = mark(edit tuner, "cd", [:accepted, :try_again])
+  add_each(edit tuner, "efg", 10)
+  expect tuner.size_ceiling() == 39
+  expect_next(tuner, "de")
+}
+
+test "an item that's marked too large lifts the refusal that held it" {
+  var tuner = after_refusal()
+  expect mark(edit tuner, "ab", [:accepted, :too_large]).rejected == [('b', :too_large)]
+  expect tuner.size_ceiling() is none
+  expect_next(tuner, "cd")
+}
+
+test "an item that's marked bad content lifts nothing" {
+  var tuner = after_refusal()
+  expect mark(edit tuner, "ab", [:accepted, :bad_content]).rejected == [('b', :bad_content)]
+  expect tuner.size_ceiling() == 39
+  expect_next(tuner, "cd")
+}
+
+test "an item that went back can still lift the refusal that held it" {
+  var tuner = after_refusal()
+  answer(edit tuner, "ab", :accepted(10ms))
+  _ = mark(edit tuner, "cd", [:accepted, each(:skipped, :try_again)])
+  _ = mark(edit tuner, "d", [:too_large])
+  expect tuner.size_ceiling() is none
+  expect tuner.into_waiting().is_empty()
+}
