@@ -410,9 +410,10 @@ pub fn Tuner.report_items(
 
   Batch { items, tags, .. } = take batch
   var accepted = List<T>(), rejected = List<(T, ItemReason)>()
-  var returning = List<T>(), returning_tags = List<Tag>()
+  var returning = List<T>(), returning_tags = List<Tag>(), timed = List<Tag>()
   for at, item in take items {
     tag = tags[at]
+    if results[at] is :accepted | :bad_content | :too_large { timed.push(tag) }
     match results[at] {
       :accepted => accepted.push(item)
       :bad_content => {
@@ -438,6 +439,11 @@ pub fn Tuner.report_items(
 
   // An oversized item only comes between two batches if it's sent alone.
   if results is [:too_large] { @is_after_oversized = true }
+
+  // This comes last, so that it sees the ceiling and the queue that the next batch will.
+  if not accepted.is_empty() {
+    @learn_from_accepted(timed, timed.sum(tag => tag.weight), elapsed)
+  }
 
   :settled(accepted, rejected)
 }

@@ -377,3 +377,94 @@ test "giving up returns the items that are left" {
   _ = answer_next(edit tuner, :try_again)
   expect tuner.into_waiting() == [2, 3, 4]
 }
+
+// Gives results for the next batch, over and over until there's one for each item.
+fn mark_next(edit tuner: Tuner<Int>, elapsed: Duration, pattern: [ItemResult]) {
+  batch = tuner.next_batch() else panic("something is waiting")
+  results = List.filled_by(batch.items.size, at => pattern[at % pattern.size])
+  match tuner.report_items(batch, elapsed, results) {
+    :settled(_, _) => {}
+    :wrong_count(_) => panic("each item has a result")
+  }
+}
+
+// Has room for any drawn items in its first batch.
+fn roomy_tuner_of(weights: [Size]) -> Tuner<Int> { tuner_of(weights, starting_at(Size.largest())) }
+
+test "results teach just what an accepted batch of the items that were dealt with would" (
+  marked: List<(u8, ItemResult)>,
+  elapsed: Duration,
+) {
+  if marked.is_empty() { return }
+
+  var tuner = roomy_tuner_of(marked.map(((weight, _)) => Size(weight)))
+  mark_next(edit tuner, elapsed, marked.map(((_, result)) => result))
+
+  dealt_with = marked.filter(((_, result)) => result is not :try_again | :skipped)
+  var twin = roomy_tuner_of(dealt_with.map(((weight, _)) => Size(weight)))
+  if marked.any(((_, result)) => result is :accepted) {
+    _ = answer_next(edit twin, :accepted(elapsed))
+  }
+
+  // What's known to fit only shows once there's a ceiling.
+  tuner.ceiling.record_too_large(1_000_000, [-1])
+  twin.ceiling.record_too_large(1_000_000, [-1])
+  expect tuner.timings == twin.timings and tuner.ceiling.limit() == twin.ceiling.limit()
+  expect tuner.growth.heaviest_accepted == twin.growth.heaviest_accepted
+  expect tuner.growth.previous?.weight == marked.sum(((weight, _)) => max(Int(weight), 1))
+  _ = tuner.into_waiting()
+  _ = twin.into_waiting()
+}
+
+type OverheadMs = Int where 0 <= it <= 3000
+
+// So the tests of meeting the target and of recovery cover these reports too.
+test "while some items are accepted and none goes back, batches are as if all were accepted" (
+  weights: List<u8>,
+  overhead: OverheadMs,
+  noise: u8,
+) {
+  all = List.filled_by(2000, at => Size(weights.get(at % (weights.size + 1)) else 1))
+  var tuner = tuner_of(all, starting_at(100)), twin = tuner_of(all, starting_at(100))
+  limit = each(1000, Size.largest())
+  while tuner.next_batch() is some(batch) {
+    sent = copy batch.items
+    if batch.weight > limit {
+      _ = tuner.report(batch, :too_large)
+      expect answer_next(edit twin, :too_large) == sent
+      continue
+    }
+
+    elapsed = (overhead + batch.weight + sent[0] * Int(noise) % 300) * 1ms
+    results = sent.map(item => {
+      if item % 3 == 0 and item != sent[0] { ItemResult.bad_content } else { ItemResult.accepted }
+    })
+
+    if tuner.report_items(batch, elapsed, results) is :wrong_count(_) {
+      panic("the count is right")
+    }
+
+    expect answer_next(edit twin, :accepted(elapsed)) == sent
+  }
+
+  expect_finished(tuner)
+  expect_finished(twin)
+}
+
+test "an item that's sent alone and marked too large is the same as one that's refused" {
+  var tuner = tuner_of([1; 2], starting_at(2)), twin = tuner_of([1; 2], starting_at(2))
+  _ = answer_next(edit tuner, :too_large)
+  _ = answer_next(edit twin, :too_large)
+  mark_next(edit tuner, 10ms, [:too_large])
+  _ = answer_next(edit twin, :too_large)
+  expect tuner.ceiling.limit() == twin.ceiling.limit()
+  expect tuner.is_after_oversized == twin.is_after_oversized
+  expect tuner.into_waiting() == twin.into_waiting()
+}
+
+test "an oversized item among accepted ones doesn't keep the next batch from growing" {
+  var tuner = tuner_of([1; 2], starting_at(2))
+  mark_next(edit tuner, 10ms, [:accepted, :too_large])
+  expect not tuner.is_after_oversized
+  expect_finished(tuner)
+}

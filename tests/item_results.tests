@@ -1,6 +1,6 @@
 // Reports with a result for each item, judged only by what a user of the package can see.
 
-import batchtuner { Batch, ItemReason, ItemResult, Outcome, Tuner }
+import batchtuner { Batch, ItemReason, ItemResult, Options, Outcome, Tuner }
 import ./letters { add_each, take_batch, tuner_of }
 
 data Settled { accepted: List<Char> = [], rejected: List<(Char, ItemReason)> = [] }
@@ -52,6 +52,9 @@ test "a report with the wrong count is refused, and the batch can still be repor
   expect settled.accepted == ['a', 'f']
   expect settled.rejected == [('c', :bad_content), ('e', :too_large)]
   expect tuner.size_ceiling() is none
+
+  cost = tuner.cost() else panic("a batch was timed")
+  expect cost.overhead_seconds == 0.0 and (cost.seconds_per_unit - 0.01).abs() < 1e-9
   expect_next(tuner, "bdg")
 }
 
@@ -108,4 +111,73 @@ test "an item that went back can still lift the refusal that held it" {
   _ = mark(edit tuner, "d", [:too_large])
   expect tuner.size_ceiling() is none
   expect tuner.into_waiting().is_empty()
+}
+
+test "growth counts a batch at the weight that was offered, and not the weight that was kept" {
+  var tuner = tuner_of("abcdefghijklmnop", 10, first_weight: 40)
+  _ = mark(edit tuner, "abcd", List.filled(4, ItemResult.accepted))
+  _ = mark(edit tuner, "efghijkl", [ItemResult.accepted] + List.filled(7, ItemResult.skipped))
+  expect_next(tuner, "fghijklmn")
+}
+
+// How an import of 200,000 items went.
+data Run { sizes: List<Size> = [], accepted: List<Int> = [], rejected: List<Int> = [] }
+
+const all_items = List.filled_by(200_000, at => at + 1)
+
+// The receiver takes 0.1s, and 0.5ms for each item that it marks accepted or bad content.
+fn import_all(results_for: fn([Int]) -> List<ItemResult>) -> Run {
+  var tuner = Tuner<Int>.new(Options { target: 1s, first_weight: 10 }), run = Run {}
+  for item in all_items { tuner.add(item) }
+  while tuner.next_batch() is some(batch) {
+    run.sizes.push(batch.items.size)
+    results = results_for(batch.items)
+    elapsed = 100ms + results.count(each => each is :accepted | :bad_content) * 500us
+    match tuner.report_items(batch, elapsed, results) {
+      :settled(accepted, rejected) => {
+        expect rejected.all(((_, reason)) => reason is :bad_content)
+        run.accepted.extend(accepted)
+        run.rejected.extend(rejected.map(((item, _)) => item))
+      }
+      :wrong_count(_) => panic("each item has a result")
+    }
+  }
+
+  expect tuner.into_waiting().is_empty()
+  run
+}
+
+fn is_bad(item: Int) -> Bool { item % 100 == 0 }
+
+fn Run.expect_to_reject_just_the_bad(self) {
+  expect @rejected == all_items.filter(is_bad)
+  expect @accepted == all_items.filter(item => not is_bad(item))
+}
+
+test "a receiver that keeps the good rows is sent each row once" {
+  run = import_all(items => items.map(item => {
+    if is_bad(item) { ItemResult.bad_content } else { ItemResult.accepted }
+  }))
+
+  run.expect_to_reject_just_the_bad()
+  expect run.sizes.sum() == 200_000 and run.sizes.size <= 150
+}
+
+test "a receiver that names the bad rows and keeps nothing needs no halving" {
+  run = import_all(items => {
+    others: ItemResult = if items.any(is_bad) { :skipped } else { :accepted }
+    items.map(item => if is_bad(item) { ItemResult.bad_content } else { others })
+  })
+
+  run.expect_to_reject_just_the_bad()
+  expect run.sizes.size <= 320
+}
+
+test "an overloaded receiver isn't sent ever larger batches" {
+  run = import_all(items => {
+    List.filled_by(items.size, at => if at < 500 { ItemResult.accepted } else { :try_again })
+  })
+
+  expect run.accepted == all_items
+  expect run.sizes.size <= 450 and run.sizes.all(size => size <= 1100)
 }
