@@ -19,6 +19,9 @@ pub type Weight = weights.Weight
 // A number above 1, with up to two decimal places.
 pub type Factor = growth.Factor
 
+// A limit on how many times an item may be marked try_again. It's at least 1.
+pub type Tries = Count
+
 // What the tuner has learned of how long a batch takes.
 pub type Cost = timing.Cost
 
@@ -70,7 +73,7 @@ pub type ItemFates<T: Owned> =
 
 // Why an item's own result rejected it. This isn't Reason, since a case that's added there would
 // break every program that matches on it.
-pub type ItemReason = too_large | bad_content
+pub type ItemReason = too_large | bad_content | out_of_tries
 
 // What the tuner knows of an item. It stays with the item, in the queue and in each batch.
 type Tag {
@@ -79,6 +82,9 @@ type Tag {
 
   // Once the item has been in a batch that was halved, the most items that its batch may hold.
   max_count: Count = Size.largest(),
+
+  // How many of its results have been try_again.
+  tries: Int = 0,
 }
 
 // An item that's waiting.
@@ -94,6 +100,7 @@ type Entry<T: Owned> {
 // it be dropped, which would lose them, so every import ends with into_waiting.
 pub unique type Tuner<T: Owned> {
   options: Options,
+  max_tries: Tries?,
   queue: Deque<Entry<T>>,
   waiting_weight: TotalWeight = 0,
   next_id: ItemId = 0,
@@ -112,15 +119,18 @@ pub unique type Tuner<T: Owned> {
     )
   }
 
-pub fn Tuner.new(options: Options) -> Tuner<T> {
+// An item that's marked try_again max_tries times is rejected. That isn't one of the options, since
+// a field that's added there would break every program that takes them apart.
+pub fn Tuner.new(options: Options, max_tries: Tries? = none) -> Tuner<T> {
   claim result.waiting().size == 0 and result.size_ceiling() is none
   claim result.refusals().is_new() and result.next_id == 0
-  claim result.options == options and result.cost() is none
+  claim result.options == options and result.max_tries == max_tries and result.cost() is none
   claim result.target() == options.target
   claim result.growth.factor == options.growth_factor and result.growth.saved_hundredths == 0
 
   Tuner {
     options,
+    max_tries,
     queue: Deque(),
     ceiling: Ceiling.new(),
     timings: Timings.new(options.target),
@@ -232,7 +242,7 @@ pub fn Tuner.next_batch(edit self) -> Batch<T>? {
   }
 
   claim identical(@ceiling, old @ceiling) and @options == old @options
-  claim @next_id == old @next_id
+  claim @next_id == old @next_id and @max_tries == old @max_tries
   claim if result is some(batch) and @size_ceiling() is some(highest) {
     batch.weight <= highest or batch.items.size == 1
   }
@@ -352,7 +362,7 @@ pub fn Tuner.report(edit self, take batch: Batch<T>, outcome: Outcome) -> Fate<T
     }
   }
 
-  claim @options == old @options and @next_id == old @next_id
+  claim @options == old @options and @max_tries == old @max_tries and @next_id == old @next_id
 
   // No report brings the next trial any sooner.
   claim @target() == (old self).target() and @trial_wait() == (old self).trial_wait()
@@ -412,19 +422,24 @@ pub fn Tuner.report_items(
   var accepted = List<T>(), rejected = List<(T, ItemReason)>()
   var returning = List<T>(), returning_tags = List<Tag>(), timed = List<Tag>()
   for at, item in take items {
-    tag = tags[at]
+    var tag = tags[at]
     if results[at] is :accepted | :bad_content | :too_large { timed.push(tag) }
     match results[at] {
       :accepted => accepted.push(item)
       :bad_content => {
-        @ceiling.record_bad_item(tag.id)
+        @ceiling.record_failed_item(tag.id)
         rejected.push((item, :bad_content))
       }
       :too_large => {
         @ceiling.record_oversized_item(tag.id)
         rejected.push((item, :too_large))
       }
+      :try_again if @max_tries is some(limit) and tag.tries >= limit - 1 => {
+        @ceiling.record_failed_item(tag.id)
+        rejected.push((item, :out_of_tries))
+      }
       :try_again | :skipped => {
+        if results[at] is :try_again { tag.tries += 1 }
         returning.push(item)
         returning_tags.push(tag)
       }
@@ -477,7 +492,7 @@ fn Tuner.reject_or_split(edit self, take items: List<T>, tags: [Tag], reason: Re
       @ceiling.record_oversized_item(tags[0].id)
       @is_after_oversized = true
     }
-    :bad_content => @ceiling.record_bad_item(tags[0].id)
+    :bad_content => @ceiling.record_failed_item(tags[0].id)
   }
 
   :rejected(items.remove(0), reason)

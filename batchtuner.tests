@@ -468,3 +468,13 @@ test "an oversized item among accepted ones doesn't keep the next batch from gro
   expect not tuner.is_after_oversized
   expect_finished(tuner)
 }
+
+test "however its items are settled, a refusal is no longer kept open for them" {
+  var tuner = Tuner<Int>.new(starting_at(4), max_tries: 1)
+  for item in 0..4 { tuner.add(item) }
+  _ = answer_next(edit tuner, :too_large)
+  result: ItemResult = each(:accepted, :bad_content, :too_large, :try_again)
+  for _ in 0..2 { mark_next(edit tuner, 10ms, [result]) }
+  expect not tuner.ceiling.refusals.is_any_open()
+  expect_finished(tuner)
+}

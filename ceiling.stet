@@ -64,8 +64,8 @@ pub fn Ceiling.record_too_large(edit self, weight: Weight, items: [ItemId]) {
   @highest = min(@highest else Size.largest(), weight - 1)
 }
 
-// Records that an item was rejected for bad content, which leaves the ceiling where it is.
-pub fn Ceiling.record_bad_item(edit self, item: ItemId) {
+// Records that an item was rejected for some reason but size, which leaves the ceiling where it is.
+pub fn Ceiling.record_failed_item(edit self, item: ItemId) {
   claim @refusals.follows_settling(old @refusals, [item])
   claim @differs_only_in_refusals(old self)
 

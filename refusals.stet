@@ -91,7 +91,8 @@ pub fn Refusals.record(edit self, weight: Weight, items: [ItemId]) {
   _ = @open.put(refusal, items.size)
 }
 
-// Records that an item was accepted, or rejected for bad content, so it explains no refusal.
+// Records that an item was accepted, or rejected for some reason but size, so it explains no
+// refusal.
 pub fn Refusals.settle(edit self, item: ItemId) {
   claim @follows_settling(old self, [item])
 
@@ -186,7 +187,7 @@ pub spec fn Refusals.follows_refusal(
     }
 }
 
-// The same for items that are accepted, or rejected for bad content: no refusal stops counting.
+// The same for items that are settled in any way but as too large: no refusal stops counting.
 pub spec fn Refusals.follows_settling(self, before: Refusals, items: [ItemId]) -> Bool {
   @recorded == before.recorded
     and (every refusal: Refusal { @counts(refusal) == before.counts(refusal) })

@@ -1,6 +1,6 @@
 // Reports with a result for each item, judged only by what a user of the package can see.
 
-import batchtuner { Batch, ItemReason, ItemResult, Options, Outcome, Tuner }
+import batchtuner { Batch, ItemReason, ItemResult, Options, Outcome, Tries, Tuner }
 import ./letters { add_each, take_batch, tuner_of }
 
 data Settled { accepted: List<Char> = [], rejected: List<(Char, ItemReason)> = [] }
@@ -74,8 +74,8 @@ test "one rejection spares the rest of the batch a halving" {
 }
 
 // Returns a tuner that has had abcd refused as too large.
-fn after_refusal() -> Tuner<Char> {
-  var tuner = tuner_of("abcd", 10)
+fn after_refusal(max_tries: Tries? = none) -> Tuner<Char> {
+  var tuner = tuner_of("abcd", 10, max_tries: max_tries)
   answer(edit tuner, "abcd", :too_large)
   expect tuner.size_ceiling() == 39
   tuner
@@ -111,6 +111,44 @@ test "an item that went back can still lift the refusal that held it" {
   _ = mark(edit tuner, "d", [:too_large])
   expect tuner.size_ceiling() is none
   expect tuner.into_waiting().is_empty()
+}
+
+test "an item that runs out of tries lifts nothing" {
+  var tuner = after_refusal(max_tries: 1)
+  expect mark(edit tuner, "ab", [:accepted, :try_again]).rejected == [('b', :out_of_tries)]
+  expect tuner.size_ceiling() == 39
+  expect_next(tuner, "cd")
+}
+
+test "skips and failures of a whole batch neither add to an item's tries nor reset them" {
+  var tuner = tuner_of("abc", 10, max_tries: 2)
+  expect mark(edit tuner, "abc", [:try_again, :skipped, :accepted]) == Settled { accepted: ['c'] }
+  answer(edit tuner, "ab", each(:try_again, :bad_content, :too_large))
+  expect mark(edit tuner, "a", [:try_again]) == Settled { rejected: [('a', :out_of_tries)] }
+  expect mark(edit tuner, "b", [:try_again]) == Settled {}
+  expect mark(edit tuner, "b", [:try_again]) == Settled { rejected: [('b', :out_of_tries)] }
+  expect tuner.into_waiting().is_empty()
+}
+
+test "an item that runs out of tries spares the rest of the batch a halving" {
+  var tuner = tuner_of("abcd", 10, max_tries: 1)
+  settled = mark(edit tuner, "abcd", [:skipped, :try_again, :skipped, :skipped])
+  expect settled == Settled { rejected: [('b', :out_of_tries)] }
+  expect tuner.cost() is none
+  expect_next(tuner, "acd")
+}
+
+test "an item that runs out of tries isn't timed" {
+  var tuner = tuner_of("ab", 10, max_tries: 1)
+  _ = mark(edit tuner, "ab", [:accepted, :try_again])
+  expect tuner.cost() is some(cost) and (cost.seconds_per_unit - 0.001).abs() < 1e-9
+  expect tuner.into_waiting().is_empty()
+}
+
+test "there's no limit on tries by default" {
+  var tuner = tuner_of("a", 10)
+  for _ in 0..1000 { expect mark(edit tuner, "a", [:try_again]) == Settled {} }
+  expect tuner.into_waiting() == ['a']
 }
 
 test "growth counts a batch at the weight that was offered, and not the weight that was kept" {

@@ -1,10 +1,15 @@
 // Helpers for small imports whose items are letters. The target is 1s, and the factor is 2.
 
-import batchtuner { Batch, Options, Tuner, Weight }
+import batchtuner { Batch, Options, Tries, Tuner, Weight }
 
 // Makes a tuner whose items are these letters.
-pub fn tuner_of(letters: Str, weight: Size, first_weight: Weight = 100) -> Tuner<Char> {
-  var tuner = Tuner<Char>.new(Options { target: 1s, first_weight })
+pub fn tuner_of(
+  letters: Str,
+  weight: Size,
+  first_weight: Weight = 100,
+  max_tries: Tries? = none,
+) -> Tuner<Char> {
+  var tuner = Tuner<Char>.new(Options { target: 1s, first_weight }, max_tries)
   add_each(edit tuner, letters, weight)
   tuner
 }
