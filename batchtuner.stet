@@ -9,6 +9,7 @@ must only panic explicitly
 
 import ./ceiling { Ceiling }
 import ./growth { Growth, Offer }
+import ./marks { Sorted, Tag, sort_out }
 import ./refusals { ItemId, Refusals }
 import ./timing { Items, Timings }
 import ./weights { Count, TotalWeight }
@@ -58,34 +59,17 @@ pub type Fate<T: Owned> = accepted(List<T>) | rejected(T, Reason) | requeued
 // Why an item was refused when it was sent on its own.
 pub type Reason = too_large | bad_content
 
-// What the receiver did with one item of a batch.
-pub type ItemResult =
-  | accepted  // It kept the item.
-  | bad_content
-  | too_large
-  | try_again  // The item failed for now, as when it's throttled.
-  | skipped    // The item wasn't kept, through no fault of its own.
+// What the receiver did with one item: accepted, bad_content, too_large, try_again or skipped.
+pub type ItemResult = marks.ItemResult
 
 // What became of a batch that was reported item by item.
 pub type ItemFates<T: Owned> =
   | settled(List<T>, List<(T, ItemReason)>)  // The accepted and the rejected. The rest went back.
   | wrong_count(Batch<T>)  // There wasn't one result for each item, so it's still to be reported.
 
-// Why an item's own result rejected it. This isn't Reason, since a case that's added there would
-// break every program that matches on it.
-pub type ItemReason = too_large | bad_content | out_of_tries
-
-// What the tuner knows of an item. It stays with the item, in the queue and in each batch.
-type Tag {
-  id: ItemId,
-  weight: Weight,
-
-  // Once the item has been in a batch that was halved, the most items that its batch may hold.
-  max_count: Count = Size.largest(),
-
-  // How many of its results have been try_again.
-  tries: Int = 0,
-}
+// Why an item's own result rejected it: too_large, bad_content or out_of_tries. This isn't Reason,
+// since a case that's added there would break every program that matches on it.
+pub type ItemReason = marks.ItemReason
 
 // An item that's waiting.
 type Entry<T: Owned> {
@@ -416,36 +400,70 @@ pub fn Tuner.report_items(
   elapsed: Duration,
   results: [ItemResult],
 ) -> ItemFates<T> {
-  if results.size != batch.items.size { return :wrong_count(batch) }
+  spec sent = marks.marks_of(old batch.items, old batch.tags, results)
+  spec back = marks.returning_of(sent, old @max_tries)
+  spec is_any_accepted = sent.any(mark => mark.result is :accepted)
 
-  Batch { items, tags, .. } = take batch
-  var accepted = List<T>(), rejected = List<(T, ItemReason)>()
-  var returning = List<T>(), returning_tags = List<Tag>(), timed = List<Tag>()
-  for at, item in take items {
-    var tag = tags[at]
-    if results[at] is :accepted | :bad_content | :too_large { timed.push(tag) }
-    match results[at] {
-      :accepted => accepted.push(item)
-      :bad_content => {
-        @ceiling.record_failed_item(tag.id)
-        rejected.push((item, :bad_content))
-      }
-      :too_large => {
-        @ceiling.record_oversized_item(tag.id)
-        rejected.push((item, :too_large))
-      }
-      :try_again if @max_tries is some(limit) and tag.tries >= limit - 1 => {
-        @ceiling.record_failed_item(tag.id)
-        rejected.push((item, :out_of_tries))
-      }
-      :try_again | :skipped => {
-        if results[at] is :try_again { tag.tries += 1 }
-        returning.push(item)
-        returning_tags.push(tag)
-      }
+  claim (result is :wrong_count(_)) == (results.size != old batch.items.size)
+  claim if result is :wrong_count(same) { identical(same, old batch) and identical(self, old self) }
+
+  // Each item is accepted, rejected or queued again, as its own result says, and order is kept.
+  claim if result is :settled(accepted, rejected) {
+    identical(accepted, marks.items_of(marks.accepted_of(sent)))
+      and marks.are_rejected(rejected, sent, @max_tries)
+  }
+
+  claim if result is :settled(_, _) {
+    identical(@waiting(), marks.items_of(back) + (old self).waiting())
+      and identical(@queue.items()[back.size..], (old @queue).items())
+  }
+
+  // Items that go back are halved if that's all of them, and otherwise keep the limit they had.
+  claim if result is :settled(_, _) {
+    every at, mark in back {
+      mark.is_kept_in(@queue.items()[at].tag)
+        and @max_count_at(at)
+          == if back.size == sent.size { (sent.size + 1) / 2 } else { mark.tag.max_count }
     }
   }
 
+  // A report can't loosen the limit on growth, or bring the next trial any sooner.
+  claim @growth.previous == old @growth.previous and @growth.factor == old @growth.factor
+  claim @growth.saved_hundredths == old @growth.saved_hundredths
+  claim @target() == (old self).target() and @trial_wait() == (old self).trial_wait()
+  claim @options == old @options and @max_tries == old @max_tries and @next_id == old @next_id
+
+  // Only what the receiver dealt with shows that batches may be heavier, and only if it kept some.
+  claim is_any_accepted or (identical(@timings, old @timings) and @growth == old @growth)
+  claim if result is :settled(_, _) and is_any_accepted {
+    @growth.heaviest_accepted is some(heaviest)
+      and heaviest == max(
+        marks.timed_of(sent).sum(mark => mark.tag.weight),
+        old @growth.heaviest_accepted else 1,
+      )
+  }
+
+  // The ceiling never drops, and only an item that's too large lifts the refusals that held it.
+  claim if @size_ceiling() is some(highest) {
+    (old self).size_ceiling() is some(before) and before <= highest
+  }
+
+  claim results.has(:too_large) or @size_ceiling() == (old self).size_ceiling()
+  claim if result is :settled(_, _) {
+    @refusals().follows_results(
+      (old self).refusals(),
+      marks.oversized_ids(sent),
+      marks.settled_ids(sent, @max_tries),
+    )
+  }
+
+  if results.size != batch.items.size { return :wrong_count(batch) }
+
+  Batch { items, tags, .. } = take batch
+  Sorted { accepted, rejected, returning, returning_tags, timed, oversized, failed } =
+    sort_out(items, tags, results, @max_tries)
+
+  @ceiling.record_rejected(oversized, failed)
   if returning.size == tags.size {
     @requeue_in_halves(returning, returning_tags)
   } else {
@@ -466,6 +484,7 @@ pub fn Tuner.report_items(
 // Learns that the receiver took these items, of this weight in all, in this time.
 fn Tuner.learn_from_accepted(edit self, tags: [Tag], weight: Weight, elapsed: Duration) {
   require tags.size >= 1
+  claim @refusals().follows_settling((old self).refusals(), tags.map(tag => tag.id))
 
   @ceiling.record_accepted(weight, tags.map(tag => tag.id))
   @growth.record_accepted(weight)
@@ -492,7 +511,7 @@ fn Tuner.reject_or_split(edit self, take items: List<T>, tags: [Tag], reason: Re
       @ceiling.record_oversized_item(tags[0].id)
       @is_after_oversized = true
     }
-    :bad_content => @ceiling.record_failed_item(tags[0].id)
+    :bad_content => @ceiling.record_bad_item(tags[0].id)
   }
 
   :rejected(items.remove(0), reason)

@@ -64,8 +64,8 @@ pub fn Ceiling.record_too_large(edit self, weight: Weight, items: [ItemId]) {
   @highest = min(@highest else Size.largest(), weight - 1)
 }
 
-// Records that an item was rejected for some reason but size, which leaves the ceiling where it is.
-pub fn Ceiling.record_failed_item(edit self, item: ItemId) {
+// Records that an item was rejected for bad content, which leaves the ceiling where it is.
+pub fn Ceiling.record_bad_item(edit self, item: ItemId) {
   claim @refusals.follows_settling(old @refusals, [item])
   claim @differs_only_in_refusals(old self)
 
@@ -82,6 +82,24 @@ pub fn Ceiling.record_oversized_item(edit self, item: ItemId) {
   // The limit hadn't moved after all, so it needn't be searched for again.
   if @used_to_fit <= (@highest else Size.largest()) {
     @known_to_fit = max(@known_to_fit, @used_to_fit)
+  }
+}
+
+// Records the items that one report rejected as too large, and those that it rejected otherwise.
+pub fn Ceiling.record_rejected(edit self, oversized: [ItemId], failed: [ItemId]) {
+  claim @refusals.follows_results(old @refusals, oversized, oversized + failed)
+  claim if oversized.is_empty() { @differs_only_in_refusals(old self) }
+
+  for at, item in oversized {
+    invariant @refusals.follows_results(old @refusals, oversized[..at], oversized[..at])
+
+    @record_oversized_item(item)
+  }
+
+  for at, item in failed {
+    invariant @refusals.follows_results(old @refusals, oversized, oversized + failed[..at])
+
+    @refusals.settle(item)
   }
 }
 

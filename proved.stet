@@ -190,6 +190,7 @@ fn report_one(
   sent = Refused { weight: batch.weight, items: batch.items }
   prove every item in sent.items { not seen.settled.has(item) }
   prove every item in sent.items { item < seen.added }
+  proof are_apart(sent.items, tuner.waiting(), out)
   prove every item in tuner.waiting() { not sent.items.has(item) }
   prove every other in out {
     every item in other.items { not sent.items.has(item) }
@@ -245,6 +246,25 @@ spec fn stay_halved(tuner: Tuner<Int>, out: [Batch<Int>], seen: History) -> Bool
       and every at, item in tuner.waiting() {
         if refused.items.has(item) { tuner.max_count_at(at) < refused.items.size }
       }
+  }
+}
+
+// Items that are each in just one place aren't waiting or in another batch.
+proof fn are_apart(items: [Int], waiting: [Int], out: [Batch<Int>]) {
+  require every item: Int {
+    times(waiting, item) + times(items, item) + out.sum(batch => times(batch.items, item)) <= 1
+  }
+
+  claim every item in waiting { not items.has(item) }
+  claim every batch in out {
+    every item in batch.items { not items.has(item) }
+  }
+
+  prove every item in items { times(items, item) >= 1 }
+  prove every item in items { times(waiting, item) == 0 }
+  prove every item in items { out.sum(batch => times(batch.items, item)) == 0 }
+  prove every item in items {
+    every batch in out { times(batch.items, item) == 0 }
   }
 }
 

@@ -207,6 +207,24 @@ pub spec fn Refusals.follows_lifting(self, before: Refusals, oversized: ItemId) 
     }
 }
 
+// The same for items that are settled together, of which some are rejected as too large.
+pub spec fn Refusals.follows_results(
+  self,
+  before: Refusals,
+  oversized: [ItemId],
+  settled: [ItemId],
+) -> Bool {
+  @recorded == before.recorded
+    and (every refusal: Refusal {
+      @counts(refusal)
+        == (before.counts(refusal) and every item in oversized { not before.holds(refusal, item) })
+    })
+    and every refusal: Refusal, item: ItemId {
+      @holds(refusal, item)
+        == (before.holds(refusal, item) and @counts(refusal) and not settled.has(item))
+    }
+}
+
 spec fn was_in(by_item: Map<ItemId, List<Refusal>>, item: ItemId, refusal: Refusal) -> Bool {
   by_item.get(item) is some(refusals) and refusals.has(refusal)
 }
