@@ -45,6 +45,7 @@ pub unique type Batch<T: Owned> {
   tags: List<Tag>,
 } where 1 <= items.size == tags.size must finish
   claim @weight == @tags.sum(tag => tag.weight)
+  claim every tag in @tags { @items.size <= tag.max_count }
 
 // How a batch went. Every case but the first means that none of its items was kept.
 pub type Outcome =
@@ -129,6 +130,7 @@ pub fn Tuner.add(edit self, take item: T, weight: Size = 1) {
   claim @queue.items()[@queue.size - 1].tag.weight == max(weight, 1)
   claim identical(@queue.items()[..@queue.size - 1], (old @queue).items())
   claim @queue.items()[@queue.size - 1].tag.id == old @next_id and @next_id == old @next_id + 1
+  claim @queue.items()[@queue.size - 1].tag.tries == 0
   claim @differs_only_in_queue(old self)
 
   tag = Tag { id: @next_id, weight: max(weight, 1) }
@@ -550,6 +552,10 @@ internal spec fn Tuner.refusals(self) -> Refusals { @ceiling.refusals }
 
 // The ids of a batch's items.
 internal spec fn Batch.ids(self) -> List<ItemId> { @tags.map(tag => tag.id) }
+
+internal spec fn Batch.item_tags(self) -> List<Tag> { @tags }
+
+internal spec fn Tuner.try_limit(self) -> Tries? { @max_tries }
 
 // Whether each waiting item is its own id, and this is the next one.
 internal spec fn has_ids_for_items(tuner: Tuner<Int>, next: ItemId) -> Bool {

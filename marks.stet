@@ -216,6 +216,23 @@ pub spec fn settled_ids<T: Owned>(marks: [Mark<T>], max_tries: Count?) -> [ItemI
   marks.filter(mark => not mark.goes_back(max_tries)).map(mark => mark.tag.id)
 }
 
+// Each item is accepted, rejected or sent back, and only one of those.
+pub proof fn each_has_one_fate(marks: [Mark<Int>], max_tries: Count?) {
+  claim every item: Int {
+    items_of(accepted_of(marks)).count(each => each == item)
+        + items_of(rejected_of(marks, max_tries)).count(each => each == item)
+        + items_of(returning_of(marks, max_tries)).count(each => each == item)
+      == items_of(marks).count(each => each == item)
+  }
+
+  if marks.last() is some(last) {
+    rest = marks[..marks.size - 1]
+    prove marks == rest + [last]
+    each_has_one_fate(rest, max_tries)
+    one_more(rest, last, max_tries)
+  }
+}
+
 proof fn one_more<T: Owned>(marks: [Mark<T>], mark: Mark<T>, max_tries: Count?) {
   spec all = marks + [mark]
   claim settled_ids(all, max_tries)

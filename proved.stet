@@ -1,6 +1,7 @@
 // Rules about whole imports. This file is only here for its proofs, and users can't import it.
 
-import ./batchtuner { Batch, Options, Outcome, Tuner }
+import ./batchtuner { Batch, ItemReason, ItemResult, Options, Outcome, Tries, Tuner }
+import ./marks
 import ./refusals { ItemId, Refusal, Refusals }
 import ./weights { Weight }
 
@@ -52,14 +53,19 @@ pub fn foretells_a_full_batch(edit tuner: Tuner<Int>, outcome: Outcome) -> Bool 
 }
 
 // The number picks one of the batches that are out.
-pub type Call = add(Int, Size) | take_batch | report(Size, Outcome) | forget_ceiling
+pub type Call =
+  | add(Int, Size)
+  | take_batch
+  | report(Size, Outcome)
+  | report_items(Size, Duration, List<ItemResult>)
+  | forget_ceiling
 
 // Makes any calls, with any number of batches out. Returns whether two of any 17 batches in a row
 // each held several items that the cost said were too heavy for the target.
-pub fn offers_trials_close_together(options: Options, calls: [Call]) -> Bool {
+pub fn offers_trials_close_together(options: Options, max_tries: Tries?, calls: [Call]) -> Bool {
   claim not result
 
-  var tuner = Tuner<Int>.new(options), out = List<Batch<Int>>()
+  var tuner = Tuner<Int>.new(options, max_tries), out = List<Batch<Int>>()
   var since_trial = 16, is_close = false
   for call in calls {
     invariant 0 <= since_trial <= 16 and since_trial + tuner.trial_wait() >= 16
@@ -75,6 +81,12 @@ pub fn offers_trials_close_together(options: Options, calls: [Call]) -> Bool {
         out.push(batch)
       }
       :report(pick, outcome) => if pick < out.size { _ = tuner.report(out.remove(pick), outcome) }
+      :report_items(pick, elapsed, results) => if pick < out.size {
+        match tuner.report_items(out.remove(pick), elapsed, results) {
+          :settled(_, _) => {}
+          :wrong_count(batch) => out.push(batch)
+        }
+      }
       :forget_ceiling => tuner.forget_size_ceiling()
     }
   }
@@ -89,7 +101,8 @@ pub data Refused { weight: Weight, items: List<Int> }
 // What a caller has seen of an import, whose items are numbered from 0 as they're added.
 pub data History {
   added: Int = 0,
-  settled: Set<Int> = Set(),
+  settled: List<Int> = [],  // Each item that a report handed back, as accepted or rejected.
+  taken_back: List<Int> = [],
   oversized: Set<Int> = Set(),  // The items that were rejected as too large.
 
   // The batches that were refused as too large and split, since the ceiling was last cleared.
@@ -104,9 +117,15 @@ pub spec fn History.counts(self, refused: Refused) -> Bool {
   every item in refused.items { not @oversized.has(item) }
 }
 
-// Makes any calls, with any number of batches out. Returns what it saw, and the ceiling at the end.
-pub fn ceiling_after(options: Options, calls: [Call]) -> (History, Size?) {
+// Makes any calls, with any number of batches out, and then gives up. Returns what it saw, and the
+// ceiling at the end.
+pub fn ceiling_after(options: Options, max_tries: Tries?, calls: [Call]) -> (History, Size?) {
   spec history = result.0
+
+  // Every item is accepted, rejected or taken back, exactly once.
+  claim every item: Int {
+    times(history.settled, item) + times(history.taken_back, item) == Int(0 <= item < history.added)
+  }
 
   // The ceiling is one less than the lightest refusal that counts, or none if none does.
   claim every refused in history.refused {
@@ -117,7 +136,7 @@ pub fn ceiling_after(options: Options, calls: [Call]) -> (History, Size?) {
     any refused in history.refused { history.counts(refused) and highest == refused.weight - 1 }
   }
 
-  var tuner = Tuner<Int>.new(options), out = List<Batch<Int>>(), seen = History {}
+  var tuner = Tuner<Int>.new(options, max_tries), out = List<Batch<Int>>(), seen = History {}
   for call in calls {
     // Each of the calls below needs these, and keeps them.
     invariant is_tracked(tuner, out, seen) and agrees(tuner.refusals(), seen)
@@ -129,6 +148,9 @@ pub fn ceiling_after(options: Options, calls: [Call]) -> (History, Size?) {
       :report(pick, outcome) => if pick < out.size {
         report_one(edit tuner, edit out, edit seen, pick, outcome)
       }
+      :report_items(pick, elapsed, results) => if pick < out.size {
+        report_each(edit tuner, edit out, edit seen, pick, elapsed, results)
+      }
       :forget_ceiling => {
         tuner.forget_size_ceiling()
         seen.refused.clear()
@@ -138,9 +160,27 @@ pub fn ceiling_after(options: Options, calls: [Call]) -> (History, Size?) {
 
   ceiling = tuner.size_ceiling()
   proof ceiling_agrees(tuner.refusals(), seen)
-  for batch in take out { _ = tuner.report(batch, :try_again) }
-  _ = tuner.into_waiting()
+  seen.taken_back = give_up(tuner, out)
   (seen, ceiling)
+}
+
+// Ends an import early, and returns the items that weren't settled.
+fn give_up(take tuner: Tuner<Int>, take out: List<Batch<Int>>) -> List<Int> {
+  claim every item: Int {
+    times(result, item)
+      == times((old tuner).waiting(), item) + (old out).sum(batch => times(batch.items, item))
+  }
+
+  for at, batch in take out {
+    invariant every item: Int {
+      times(tuner.waiting(), item)
+        == times((old tuner).waiting(), item) + (old out)[..at].sum(each => times(each.items, item))
+    }
+
+    _ = tuner.report(batch, :try_again)
+  }
+
+  tuner.into_waiting()
 }
 
 fn add_next(edit tuner: Tuner<Int>, out: [Batch<Int>], edit seen: History, weight: Size) {
@@ -158,6 +198,11 @@ fn take_next(edit tuner: Tuner<Int>, edit out: List<Batch<Int>>, seen: History) 
   proved require stay_halved(tuner, out, seen)
   claim is_tracked(tuner, out, seen) and agrees(tuner.refusals(), seen)
 
+  // An item that has been accepted or rejected is never offered again.
+  claim every batch in out {
+    every item in batch.items { not seen.settled.has(item) }
+  }
+
   // No batch of several items is as heavy as a refusal that counts.
   claim every batch in out[(old out).size..] {
     every refused in seen.refused {
@@ -168,9 +213,21 @@ fn take_next(edit tuner: Tuner<Int>, edit out: List<Batch<Int>>, seen: History) 
   // No refused batch is offered again whole, since any batch with one of its items is shorter.
   claim stay_halved(tuner, out, seen)
 
+  proof out_is_unsettled(tuner, out, seen)
+  spec before = tuner
   batch = tuner.next_batch() else return
   proof ceiling_agrees(tuner.refusals(), seen)
+  prove every at, tag in batch.item_tags() {
+    tag.id == before.waiting()[at] and tag.max_count == before.max_count_at(at)
+  }
+
+  prove every at, item in tuner.waiting() {
+    item == before.waiting()[at + batch.items.size]
+      and tuner.max_count_at(at) == before.max_count_at(at + batch.items.size)
+  }
+
   out.push(batch)
+  proof out_is_unsettled(tuner, out, seen)
 }
 
 fn report_one(
@@ -186,6 +243,7 @@ fn report_one(
   claim is_tracked(tuner, out, seen) and agrees(tuner.refusals(), seen)
   claim stay_halved(tuner, out, seen)
 
+  proof out_is_unsettled(tuner, out, seen)
   batch = out.remove(pick)
   sent = Refused { weight: batch.weight, items: batch.items }
   prove every item in sent.items { not seen.settled.has(item) }
@@ -200,7 +258,7 @@ fn report_one(
   match tuner.report(batch, outcome) {
     :accepted(items) => seen.settled.extend(items)
     :rejected(item, reason) => {
-      seen.settled.add(item)
+      seen.settled.push(item)
       if reason is :too_large { seen.oversized.add(item) }
     }
     :requeued => {
@@ -222,15 +280,116 @@ fn report_one(
   }
 }
 
+fn report_each(
+  edit tuner: Tuner<Int>,
+  edit out: List<Batch<Int>>,
+  edit seen: History,
+  pick: Size,
+  elapsed: Duration,
+  results: [ItemResult],
+) {
+  proved require pick < out.size
+  proved require is_tracked(tuner, out, seen) and agrees(tuner.refusals(), seen)
+  proved require stay_halved(tuner, out, seen)
+  claim is_tracked(tuner, out, seen) and agrees(tuner.refusals(), seen)
+  claim stay_halved(tuner, out, seen)
+
+  proof out_is_unsettled(tuner, out, seen)
+  batch = out.remove(pick)
+  spec sent = batch.items
+  spec marked = marks.marks_of(batch.items, batch.item_tags(), results)
+  spec back = marks.returning_of(marked, tuner.try_limit())
+  spec before = tuner
+  spec tags = batch.item_tags()
+  prove every item in sent { not seen.settled.has(item) }
+  prove every item in sent { item < seen.added }
+  proof are_apart(sent, tuner.waiting(), out)
+  prove every tag in batch.item_tags() { sent.size <= tag.max_count }
+
+  match tuner.report_items(batch, elapsed, results) {
+    :settled(accepted, rejected) => {
+      spec limit = before.try_limit()
+      prove every mark in marked { mark.item == mark.tag.id }
+      prove marks.items_of(marked) == sent
+      proof marks.each_has_one_fate(marked, limit)
+      refused = rejected.map(each => each.0)
+      oversized = rejected.filter(each => each.1 is :too_large).map(each => each.0)
+      prove refused == marks.items_of(marks.rejected_of(marked, limit))
+      proof ids_agree(marked, limit, accepted, rejected)
+      prove every item: Int {
+        times(accepted, item) + times(refused, item) + times(marks.items_of(back), item)
+          == times(sent, item)
+      }
+
+      prove every item: Int {
+        times(tuner.waiting(), item)
+          == times(marks.items_of(back), item) + times(before.waiting(), item)
+      }
+
+      prove every mark in back { marked.has(mark) }
+      prove every mark in back {
+        sent.has(mark.item) and mark.item == mark.tag.id and tags.has(mark.tag)
+      }
+
+      prove every at, item in tuner.waiting() {
+        if at < back.size {
+          item == back[at].tag.id and tuner.max_count_at(at) <= back[at].tag.max_count
+        } else {
+          item == before.waiting()[at - back.size]
+            and tuner.max_count_at(at) == before.max_count_at(at - back.size)
+        }
+      }
+
+      prove batchtuner.has_ids_for_items(tuner, seen.added)
+      prove stay_halved(tuner, out, seen)
+      proof same_results(
+        tuner.refusals(),
+        before.refusals(),
+        marks.oversized_ids(marked),
+        marks.settled_ids(marked, limit),
+        oversized,
+        accepted + refused,
+      )
+      spec earlier = seen
+      seen.settled.extend(accepted)
+      seen.settled.extend(refused)
+      seen.oversized.extend(oversized)
+      prove every item: Int {
+        times(seen.settled, item)
+          == times(earlier.settled, item) + times(accepted, item) + times(refused, item)
+      }
+
+      prove every item in oversized { refused.has(item) }
+      prove every item in refused { times(refused, item) >= 1 }
+      prove every item in refused { times(sent, item) >= 1 }
+      prove every item in oversized { sent.has(item) }
+      prove every item: Int {
+        seen.oversized.has(item) == (earlier.oversized.has(item) or oversized.has(item))
+      }
+
+      proof still_agrees(
+        before.refusals(),
+        earlier,
+        tuner.refusals(),
+        seen,
+        oversized,
+        accepted + refused,
+      )
+    }
+    :wrong_count(same) => out.push(same)
+  }
+}
+
 // Whether each item is its own id, and is in just one place: waiting, out or settled.
 spec fn is_tracked(tuner: Tuner<Int>, out: [Batch<Int>], seen: History) -> Bool {
   batchtuner.has_ids_for_items(tuner, seen.added)
+    and seen.added >= 0
     and (every batch in out { batch.items == batch.ids() })
     and every item: Int {
       times(tuner.waiting(), item)
           + out.sum(batch => times(batch.items, item))
-          + Int(seen.settled.has(item))
-        <= Int(item < seen.added)
+          + times(seen.settled, item)
+        == Int(0 <= item < seen.added)
     }
 }
 
@@ -243,9 +402,33 @@ spec fn stay_halved(tuner: Tuner<Int>, out: [Batch<Int>], seen: History) -> Bool
           if refused.items.has(item) { batch.items.size < refused.items.size }
         }
       })
+      and (every batch in out {
+        every tag in batch.item_tags() {
+          if refused.items.has(tag.id) { tag.max_count < refused.items.size }
+        }
+      })
       and every at, item in tuner.waiting() {
         if refused.items.has(item) { tuner.max_count_at(at) < refused.items.size }
       }
+  }
+}
+
+proof fn out_is_unsettled(tuner: Tuner<Int>, out: [Batch<Int>], seen: History) {
+  require is_tracked(tuner, out, seen)
+  claim every batch in out {
+    every item in batch.items { item < seen.added and not seen.settled.has(item) }
+  }
+
+  prove every batch in out {
+    every item in batch.items { times(batch.items, item) >= 1 }
+  }
+
+  prove every batch in out {
+    every item in batch.items { out.sum(other => times(other.items, item)) >= 1 }
+  }
+
+  prove every batch in out {
+    every item in batch.items { item < seen.added and times(seen.settled, item) == 0 }
   }
 }
 
@@ -268,6 +451,63 @@ proof fn are_apart(items: [Int], waiting: [Int], out: [Batch<Int>]) {
   }
 }
 
+// The items that a report hands back are those whose ids it gives the ceiling.
+proof fn ids_agree(
+  marked: [marks.Mark<Int>],
+  limit: Tries?,
+  accepted: [Int],
+  rejected: [(Int, ItemReason)],
+) {
+  require every mark in marked { mark.item == mark.tag.id }
+  require accepted == marks.items_of(marks.accepted_of(marked))
+  require marks.are_rejected(rejected, marked, limit)
+  claim every item: Int {
+    rejected.filter(each => each.1 is :too_large).map(each => each.0).has(item)
+      == marks.oversized_ids(marked).has(item)
+  }
+
+  claim every item: Int {
+    (accepted.has(item) or rejected.map(each => each.0).has(item))
+      == marks.settled_ids(marked, limit).has(item)
+  }
+
+  spec refused = marks.rejected_of(marked, limit)
+  prove every mark in refused { marked.has(mark) and mark.rejection(limit) is not none }
+  prove every mark in marked {
+    if mark.rejection(limit) is not none { refused.has(mark) }
+  }
+
+  prove every at, each in rejected {
+    each.0 == refused[at].tag.id and (each.1 is :too_large) == (refused[at].result is :too_large)
+  }
+
+  prove every mark in marked {
+    if mark.result is :too_large { marks.oversized_ids(marked).has(mark.item) }
+  }
+
+  prove every each in rejected {
+    if each.1 is :too_large { marks.oversized_ids(marked).has(each.0) }
+  }
+
+  prove every mark in refused {
+    if mark.result is :too_large { rejected.has((mark.item, :too_large)) }
+  }
+
+  prove every mark in marked {
+    if mark.result is :too_large { rejected.has((mark.item, :too_large)) }
+  }
+
+  prove every mark in marked {
+    if not mark.goes_back(limit) { marks.settled_ids(marked, limit).has(mark.item) }
+  }
+
+  prove every mark in marked {
+    if mark.result is :accepted { accepted.has(mark.item) }
+  }
+
+  prove every mark in refused { rejected.map(each => each.0).has(mark.item) }
+}
+
 spec fn times(items: [Int], item: Int) -> Int { items.count(each => each == item) }
 
 // Whether the tuner's refusals are those of the history.
@@ -288,6 +528,46 @@ spec fn agrees(kept: Refusals, seen: History) -> Bool {
             and not seen.settled.has(item))
       }
     }
+}
+
+// It only matters which items are in each list.
+proof fn same_results(
+  kept: Refusals,
+  before: Refusals,
+  oversized_ids: [Int],
+  settled_ids: [Int],
+  oversized: [Int],
+  settled: [Int],
+) {
+  require kept.follows_results(before, oversized_ids, settled_ids)
+  require every item: Int { oversized.has(item) == oversized_ids.has(item) }
+  require every item: Int { settled.has(item) == settled_ids.has(item) }
+  claim kept.follows_results(before, oversized, settled)
+
+  prove every item in oversized { oversized_ids.has(item) }
+  prove every item in oversized_ids { oversized.has(item) }
+}
+
+proof fn still_agrees(
+  before: Refusals,
+  earlier: History,
+  kept: Refusals,
+  seen: History,
+  oversized: [Int],
+  settled: [Int],
+) {
+  require agrees(before, earlier) and kept.follows_results(before, oversized, settled)
+  require seen.refused == earlier.refused
+  require every item in oversized { settled.has(item) and not earlier.settled.has(item) }
+  require every item: Int {
+    seen.settled.has(item) == (earlier.settled.has(item) or settled.has(item))
+  }
+
+  require every item: Int {
+    seen.oversized.has(item) == (earlier.oversized.has(item) or oversized.has(item))
+  }
+
+  claim agrees(kept, seen)
 }
 
 proof fn ceiling_agrees(kept: Refusals, seen: History) {
