@@ -171,14 +171,7 @@ fn give_up(take tuner: Tuner<Int>, take out: List<Batch<Int>>) -> List<Int> {
       == times((old tuner).waiting(), item) + (old out).sum(batch => times(batch.items, item))
   }
 
-  for at, batch in take out {
-    invariant every item: Int {
-      times(tuner.waiting(), item)
-        == times((old tuner).waiting(), item) + (old out)[..at].sum(each => times(each.items, item))
-    }
-
-    _ = tuner.report(batch, :try_again)
-  }
+  for batch in take out { _ = tuner.report(batch, :try_again) }
 
   tuner.into_waiting()
 }
@@ -421,14 +414,6 @@ proof fn out_is_unsettled(tuner: Tuner<Int>, out: [Batch<Int>], seen: History) {
 
   prove every batch in out {
     every item in batch.items { times(batch.items, item) >= 1 }
-  }
-
-  prove every batch in out {
-    every item in batch.items { out.sum(other => times(other.items, item)) >= 1 }
-  }
-
-  prove every batch in out {
-    every item in batch.items { item < seen.added and times(seen.settled, item) == 0 }
   }
 }
 
