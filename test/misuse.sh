@@ -42,3 +42,10 @@ refuse "$report; $report; $finish" use-after-move
 refuse "$finish; $report" use-after-move
 refuse "$report" 'not-finished: `tuner`'
 refuse "$report; check_in(tuner.waiting_count()); $finish" 'not-finished: .*`tuner`'
+
+# A report of each item may hand the batch back, and that mustn't be dropped either.
+report_items='tuner.report_items(batch, 1s, [:accepted])'
+build "match $report_items { :settled(_, _) => {}; :wrong_count(batch_again) => _ = tuner.report(batch_again, :try_again) }; $finish"
+refuse "_ = $report_items; $finish" not-finished
+refuse "match $report_items { :settled(_, _) => {}; :wrong_count(_) => {} }; $finish" not-finished
+refuse "$report; match $report_items { else => panic(\"twice\") }; $finish" use-after-move
