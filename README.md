@@ -1,6 +1,6 @@
 # batchtuner
 
-Decides how many items a bulk importer should send at once. It learns what a batch costs, as a fixed overhead plus a cost per unit of weight, and cuts the next one to meet your time target. A batch that's refused is split until the items at fault are found.
+Decides how many items a bulk importer should send at once. It learns what a batch costs, as a fixed overhead plus a cost per unit of weight, and cuts the next one to meet your time target. A batch that's refused is split until the items at fault are found, or if your receiver names them, you can report a result for each item.
 
 It sends nothing and reads no clock: you send each batch, and report how it went. Add it to a program with `stet add PATH/TO/THIS/FOLDER local/batchtuner`.
 
@@ -54,12 +54,73 @@ demo/main.stet is a longer import that prints each batch. Build it with `stet bu
 
 Anything but `:accepted` means that the receiver kept none of the batch. If it might have, as after a timeout, your request has to be safe to repeat.
 
+## A result for each item
+If the receiver answers item by item, use `report_items`. Give it the time that the batch took, and one result for each item, in order. You can mix it with `report`, as when a whole request fails.
+
+```stet
+import local/batchtuner { ItemResult, Options, Tuner }
+
+// Stands for your own request. Returns a status for each line.
+fn post(lines: [Text]) -> List<Int> { lines.map(line => if line == "garbled" { 400 } else { 201 }) }
+
+table result_of(status: Int) -> ItemResult {
+  200..=299 => :accepted
+  400       => :bad_content
+  413       => :too_large
+  424       => :skipped
+  else      => :try_again
+}
+
+fn main() {
+  var tuner = Tuner<Text>.new(Options { target: 2s, first_weight: 10_000 }, max_tries: 5)
+  for line in ["1,ann", "garbled", "3,cy"] { tuner.add(line, weight: line.size) }
+
+  while tuner.next_batch() is some(batch) {
+    started = Clock.monotonic()
+    results = post(batch.items).map(result_of)
+    match tuner.report_items(batch, Clock.monotonic() - started, results) {
+      :settled(accepted, rejected) => {
+        Console.print("imported {accepted.size}")
+        for (line, reason) in rejected { Console.print("rejected {line}: {reason}") }
+      }
+      :wrong_count(unreported) => {
+        // There's no telling which lines were kept, so stop before any is sent twice.
+        Log.line("couldn't match the answer to {unreported.items.size} lines")
+        _ = tuner.report(unreported, :try_again)
+        break
+      }
+    }
+
+    // Pause here if any result was :try_again.
+  }
+
+  for line in tuner.into_waiting() { Console.print("not confirmed {line}") }
+}
+```
+
+| Result | What happens to the item |
+|-|-|
+| `:accepted` | The receiver kept it. You get it back. |
+| `:bad_content` | It's rejected at once, for that reason. |
+| `:too_large` | It's rejected at once, for that reason, which lifts the refusals that it was in. |
+| `:try_again` | It failed for now, as when throttled. It goes back, unless it's out of tries. |
+| `:skipped` | It wasn't kept, through no fault of its own. It goes back. |
+
+Items go back to the front of the queue, in order. If the report accepted or rejected any item they aren't halved, but each keeps any limit from an earlier halving. Otherwise the batch is halved.
+
+`max_tries` is an optional second argument of `Tuner.new`. It's at least 1, and there's no limit by default. An item that has been marked `:try_again` that many times in all is rejected as `:out_of_tries`. Skips, and failures of a whole batch, neither add to that count nor reset it, so giving up on those is up to you.
+
+If any item was accepted, the tuner learns what it would from an accepted batch that took this long, and held only the items marked accepted, bad content or too large. Otherwise it learns nothing about time, or about what fits. The growth rule still counts the weight that was offered.
+
+So an overloaded receiver isn't sent ever larger batches. But **batches may stay small while much of each goes back,** or runs out of tries. What this page says of meeting the target and of recovery holds while each batch has some items accepted, and none marked `:try_again` or `:skipped`.
+
 ## Calls
 | Call | What it does |
 |-|-|
 | `add(item, weight)` | Queues an item, at any time. The weight is 1 by default, and 0 counts as 1. |
 | `next_batch()` | Returns a batch with `items` and `weight`, or none if nothing is waiting. Several may be out at once, so ask again after a report. |
 | `report(batch, outcome)` | Returns `:accepted(items)`, `:rejected(item, reason)` or `:requeued`. Dropping a batch, or reporting it twice, doesn't compile. Report it to the tuner that it came from. Nothing checks that, and another tuner would queue its items as its own. |
+| `report_items(batch, elapsed, results)` | Returns `:settled(accepted, rejected)`, each in the batch's order, with an `ItemReason` beside each rejected item. If the count of results is wrong, it changes nothing and returns `:wrong_count(batch)`, which you still have to report. A batch is reported once, by this call or by `report`. |
 | `has_full_batch()` | Says whether more is waiting than the next batch can hold. To stream a large input, add items until this is true, and then send. Send the rest at the end. |
 | `waiting_count()` | Counts the items that are waiting. |
 | `into_waiting()` | Ends the import, and returns the items that are still waiting. Dropping a tuner without it doesn't compile, even on a path that fails. |
@@ -69,9 +130,9 @@ Anything but `:accepted` means that the receiver kept none of the batch. If it m
 To share a tuner between tasks, keep it in a `shared type` that you lend to a port with `edit`, so that you still have it to finish. tests/overlapping.tests does that.
 
 ## The size ceiling
-The ceiling is one less than the weight of the lightest `:too_large` refusal that still counts, or none if none does. A refusal counts at once. It stops counting for good when any item that was in that batch is rejected as `:too_large`, or when you clear the ceiling. A rejection for bad content lifts nothing.
+The ceiling is one less than the weight of the lightest `:too_large` refusal that still counts, or none if none does. A refusal counts at once. It stops counting for good when any item that was in that batch is rejected as `:too_large`, or when you clear the ceiling. No other rejection lifts anything, and results for each item never lower the ceiling.
 
-So an oversized item only holds batches down until it's found, and a limit that was learned from other batches is remembered. Batches then grow back by the growth rule, and items that were halved stay halved. Nothing is learned about the receiver's limit for each item, so every oversized one is found by halving.
+So an oversized item only holds batches down until it's found, and a limit that was learned from other batches is remembered. Batches then grow back by the growth rule, and items that were halved stay halved. Nothing is learned about the receiver's limit for each item, so every oversized one that the receiver doesn't name is found by halving.
 
 An item that fits alone, but not beside others, is never rejected, so it lowers the ceiling for good. To avoid that, weigh items in the unit that the receiver limits, which is usually bytes.
 
@@ -90,7 +151,7 @@ Batches that are all alike can't show how much of their time is overhead, so one
 - With steady timings, a trial is 1% larger, rounded up to the weight of the last batch's heaviest item. With uneven ones it's up to half as large again. After a batch that's mostly one item, it holds at most 8 items, or one more than the cost allows.
 - It obeys the growth rule and the size ceiling like any other batch.
 
-Where the overhead alone misses the target, batches aim to take a quarter longer than the overhead. Their trials are smaller instead of larger, unless one item is most of their weight and the ceiling has room for another, and they don't come straight after an oversized item. With uneven timings these batches wander, and an overhead that's up to 4% under the target may be taken to miss it. They can stay far too small in three rare cases:
+Where the overhead alone misses the target, batches aim to take a quarter longer than the overhead. Their trials are smaller instead of larger, unless one item is most of their weight and the ceiling has room for another, and they don't come straight after an oversized item that was sent alone. With uneven timings these batches wander, and an overhead that's up to 4% under the target may be taken to miss it. They can stay far too small in three rare cases:
 - The overhead is up to 3% over the target, with jitter of 30% or more.
 - Timings repeat exactly in step with the weights.
 - There's a slight stall on exactly every 17th batch.
@@ -98,10 +159,13 @@ Where the overhead alone misses the target, batches aim to take a quarter longer
 ## What's proved
 The proofs are checked for items of type Int.
 - No call loses or repeats an item. A batch is the front of the queue, and a report either hands each of its items back or queues it again.
-- If batches go one at a time, and each is accepted or refused, the import ends with every item settled exactly once, in order.
-- An item is rejected exactly when it's refused on its own.
-- The ceiling is one less than the lightest refusal that still counts, or none if none does, and while a refusal counts, no later batch of several items is as heavy. That holds with any number of batches out, in any order of reports, and whenever you clear it.
-- Bad content never moves the size ceiling, up or down. Of the outcomes, only `:too_large` does. Bad content and `:try_again` change nothing that has been learned, and `forget_size_ceiling` changes only the ceiling.
+- With any number of batches out, and any mix of the two reports, every item is accepted, rejected or taken back exactly once. One that was accepted or rejected is never offered again.
+- If batches go one at a time, and each is accepted or refused as a whole, the import ends with every item settled exactly once, in order.
+- An item is rejected exactly when it's refused on its own, or its own result refuses it, or it runs out of tries. Only a result of `:try_again` changes its count of tries.
+- `report_items` returns the accepted and the rejected in order, with the right reasons, and puts the rest at the front in order. They're halved if that's all of them, and otherwise keep their limits. With the wrong count it changes nothing, and returns the same batch.
+- Results for each item never lower the ceiling, and only `:too_large` lifts a refusal. If none is `:accepted`, they change neither the timings nor the room to grow.
+- The ceiling is one less than the lightest refusal that still counts, or none if none does, and while a refusal counts, no later batch of several items is as heavy. That holds with any number of batches out, in any order and mix of reports, and whenever you clear it.
+- Bad content never moves the size ceiling, up or down. Of the outcomes, only `:too_large` does. For a whole batch, bad content and `:try_again` change nothing that has been learned, and `forget_size_ceiling` changes only the ceiling.
 - A batch that's refused as too large is never offered again whole. Its items next go in batches at most half as long (rounded up), and every later batch that holds one is shorter than it, even once the ceiling is lifted or cleared.
 - Growth keeps to the rule above.
 - Trials are rare: of any 17 batches in a row, at most one holds several items that weigh more than the fitted cost allows. That holds with any number of batches out, and whatever is reported. Whether the cost is right is only tested.
@@ -111,8 +175,9 @@ The proofs are checked for items of type Int.
 - The fitted costs, and that batches are as large as the target allows. The tests use simulated receivers, with noise, stalls and sudden changes.
 - That batches recover from past timings, refusals and outages, that uneven timings and stalls don't collapse them, and that neither jitter nor a slowdown makes them run away. The tests draw the weights, the timings and the receivers. The known cases where batches stay small are under Growth and Trials.
 - That the search for a size limit ends near it after few refusals, and that batches return to that weight after an oversized item.
-- That an import ends, with every item settled, when several batches are out at once or the ceiling is cleared. Each call in it is covered by the proofs.
+- That results for each item teach the same as an accepted batch of those that were dealt with, and teach nothing about what fits if none was accepted.
+- That an import ends, with every item settled, when several batches are out at once, the ceiling is cleared or items are reported one by one. Each call in it is covered by the proofs.
 - That a program can't drop a tuner or a batch, or report a batch twice. The compiler refuses those, and a script checks that it does.
 - Imports of two million items, and that nothing is kept of past refusals but the lightest that counts.
 
-The ranges of options and weights are checked at run time, and one that's out of range panics.
+The ranges of options, weights and `max_tries` are checked at run time, and one that's out of range panics.
