@@ -1,7 +1,7 @@
 # Notes
 
 ## Open questions
-- Should an item that runs out of tries count as going back, for rules 7 and 8? The ticket promises them while no item goes back, but also leaves such an item out of what's learned. So with a limit of 1, a receiver that throttles most of each batch keeps batches small, though nothing goes back. I kept the rule on learning, and count the item as going back.
+None.
 
 ## Rules that must always hold
 1. Every item that I add ends up accepted or reported as rejected, exactly once, unless I give up and take it back. One that the receiver kept is never offered again. A tuner or a batch can't just be dropped.
@@ -10,9 +10,9 @@
 4. A batch that was refused as too large is never offered again whole.
 5. Batch weight grows by no more than my chosen factor per step, with the two exceptions for whole items that README.md gives, and no others.
 6. Every batch that's offered is a step, at the weight that was offered, including halves and retries.
-7. Once timings are steady, my batches take about as long as my target. Where the overhead alone misses it, they aim to take a quarter longer than the overhead.
+7. Once timings are steady, my batches take about as long as my target. Where the overhead alone misses it, they aim to take a quarter longer than the overhead. Both give way to my limits on the count of items.
 8. No past timing holds my batches down for good. Once the receiver is steady, they come back to about the size that suits it, within 60 batches if my growth factor lets them. With several out at once, that's 60 rounds, of one batch for each worker. It doesn't cover items of unequal weight at a factor below 2.
-9. No more than one batch in ten is late for being a trial, and a trial obeys the growth rule and the size ceiling.
+9. No more than one batch in ten is late for being a trial, and a trial obeys the growth rule, the size ceiling and my limits on the count. A batch that's late just for holding the fewest isn't a trial.
 10. Where the overhead misses the target, uneven timings may make my batches wander, but don't collapse them. It has three known limits, which are the only cases that the drawn tests may leave out:
     - An overhead up to 3% over the target, with jitter of 30% or more. About one such import in 5,000 averages a tenth to a fifth of the size that suits.
     - Timings that repeat exactly in step with the weights. Items of 475, 771, 9, 13, 207 and 3, with 8 workers, an overhead of 1.037s and timings that cycle by 30%, stay at 2% of that size.
@@ -21,8 +21,11 @@
 12. A long import that streams its items doesn't need more and more memory, or time for each batch, as refusals go by.
 13. A report with the wrong count of results changes nothing, and I still have the batch to report.
 14. Programs that only report whole batches compile unchanged, so `Outcome`, `Fate`, `Reason` and `Options` gain no cases or fields.
-15. These rules hold with any mix of the two reports. But with results for each item, rules 7 and 8 only hold while each batch has some items accepted and none going back.
-16. Rules 1 to 15 rely on my reporting each batch to the tuner that it came from.
+15. These rules hold with any mix of the two reports. But with results for each item, rules 7 and 8 only hold while each batch has some items accepted and none going back. An item that runs out of tries counts as going back.
+16. No batch holds more items than the most that I set.
+17. Time alone never stops a batch short of the fewest that I set, and nothing is held back to reach it. The growth rule, the ceiling and halving still can, as rules 2, 4, 5 and 11 need.
+18. Programs that set neither limit compile unchanged, and get the same batches as before there were limits.
+19. Rules 1 to 18 rely on my reporting each batch to the tuner that it came from.
 
 ## Other rules that a user would notice
 - A batch that failed goes to the front of the queue. Halves are by count, rounded up, so the second half of an odd batch may be joined by the next item.
