@@ -23,6 +23,9 @@ pub type Factor = growth.Factor
 // A limit on how many times an item may be marked try_again. It's at least 1.
 pub type Tries = Count
 
+// A limit on how many items a batch holds. It's at least 1.
+pub type ItemCount = Count
+
 // What the tuner has learned of how long a batch takes.
 pub type Cost = timing.Cost
 
@@ -86,6 +89,7 @@ type Entry<T: Owned> {
 pub unique type Tuner<T: Owned> {
   options: Options,
   max_tries: Tries?,
+  max_items: Count,
   queue: Deque<Entry<T>>,
   waiting_weight: TotalWeight = 0,
   next_id: ItemId = 0,
@@ -104,9 +108,14 @@ pub unique type Tuner<T: Owned> {
     )
   }
 
-// An item that's marked try_again max_tries times is rejected. That isn't one of the options, since
-// a field that's added there would break every program that takes them apart.
-pub fn Tuner.new(options: Options, max_tries: Tries? = none) -> Tuner<T> {
+// An item that's marked try_again max_tries times is rejected. No batch holds more than max_items.
+// These aren't options, since a field that's added there would break every program that takes them
+// apart.
+pub fn Tuner.new(
+  options: Options,
+  max_tries: Tries? = none,
+  max_items: ItemCount? = none,
+) -> Tuner<T> {
   claim result.waiting().size == 0 and result.size_ceiling() is none
   claim result.refusals().is_new() and result.next_id == 0
   claim result.options == options and result.max_tries == max_tries and result.cost() is none
@@ -116,6 +125,7 @@ pub fn Tuner.new(options: Options, max_tries: Tries? = none) -> Tuner<T> {
   Tuner {
     options,
     max_tries,
+    max_items: max_items else Size.largest(),
     queue: Deque(),
     ceiling: Ceiling.new(),
     timings: Timings.new(options.target),
@@ -153,7 +163,8 @@ pub fn Tuner.has_full_batch(self) -> Bool {
 
   // A batch holds one item whatever it weighs.
   if @queue.size <= 1 { return false }
-  if @queue.size > @queue[0].least_max_count or @waiting_weight > Size.largest() { return true }
+  if @queue.size > min(@queue[0].least_max_count, @max_items) { return true }
+  if @waiting_weight > Size.largest() { return true }
 
   // If there's room for the last item, there was for each one before it.
   last_weight = @queue[@queue.size - 1].tag.weight
@@ -249,7 +260,7 @@ pub fn Tuner.next_batch(edit self) -> Batch<T>? {
 
   first = try @queue.pop_front()
   @waiting_weight -= first.tag.weight
-  var weight: Weight = first.tag.weight, max_count = first.tag.max_count
+  var weight: Weight = first.tag.weight, max_count = min(first.tag.max_count, @max_items)
   var tags: List<Tag> = [first.tag]
   var items: List<T> = [take first.item]
   var left_out: Weight? = none
@@ -258,7 +269,9 @@ pub fn Tuner.next_batch(edit self) -> Batch<T>? {
     invariant items.size <= max_count
       and every entry in queued[..items.size] { max_count <= entry.tag.max_count }
 
-    invariant any entry in queued[..items.size] { max_count == entry.tag.max_count }
+    invariant max_count <= @max_items
+    invariant max_count == @max_items
+      or any entry in queued[..items.size] { max_count == entry.tag.max_count }
 
     if items.size >= min(max_count, next.tag.max_count) { break }
     if weight + next.tag.weight > @weight_limit(items.size, weight) { break }
@@ -494,6 +507,7 @@ fn Tuner.learn_from_accepted(edit self, tags: [Tag], weight: Weight, elapsed: Du
 
   // Batches that each follow an oversized item can't grow, though they leave no ceiling.
   can_grow = not @is_after_oversized
+    and tags.size < @max_items
     and weight + max(heaviest, @queue.first()?.tag.weight else 1) <= @ceiling.limit()
 
   @is_after_oversized = false
@@ -570,7 +584,7 @@ pub spec fn Tuner.trial_wait(self) -> Int { @timings.trial_wait }
 
 // Whether the limits allow a batch of this many items from the front of the queue.
 pub spec fn Tuner.can_hold(self, count: Int) -> Bool {
-  if count > @queue.size { return false }
+  if count > min(@queue.size, @max_items) { return false }
   if count <= 1 { return true }
 
   entries = @queue.items()[..count]

@@ -1,6 +1,6 @@
 // Helpers for small imports whose items are letters. The target is 1s, and the factor is 2.
 
-import batchtuner { Batch, Options, Tries, Tuner, Weight }
+import batchtuner { Batch, ItemCount, Options, Tries, Tuner, Weight }
 
 // Makes a tuner whose items are these letters.
 pub fn tuner_of(
@@ -8,8 +8,9 @@ pub fn tuner_of(
   weight: Size,
   first_weight: Weight = 100,
   max_tries: Tries? = none,
+  max_items: ItemCount? = none,
 ) -> Tuner<Char> {
-  var tuner = Tuner<Char>.new(Options { target: 1s, first_weight }, max_tries)
+  var tuner = Tuner<Char>.new(Options { target: 1s, first_weight }, max_tries, max_items)
   add_each(edit tuner, letters, weight)
   tuner
 }

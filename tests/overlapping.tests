@@ -1,7 +1,7 @@
 // Imports with several batches out at once, judged only by what a user of the package can see.
 
 import batchtuner {
-  Batch, Factor, Fate, ItemFates, ItemReason, ItemResult, Options, Outcome, Tries, Tuner,
+  Batch, Factor, Fate, ItemCount, ItemFates, ItemReason, ItemResult, Options, Outcome, Tries, Tuner,
 }
 import random
 import tasks
@@ -22,6 +22,7 @@ type Pattern = List<ItemResult> where it.size >= 1
 type Referee {
   factor: Factor,
   max_tries: Tries? = none,
+  max_items: ItemCount? = none,
   weights: List<Int> = [],
   waiting: List<Int> = [],
   tries: Map<Int, Int> = Map(),
@@ -55,6 +56,7 @@ fn Referee.forget_ceiling(edit self, edit tuner: Tuner<Int>) {
 
 fn Referee.see_batch(edit self, items: [Int], weight: Int) {
   expect not items.is_empty() and weight == items.sum(item => @weights[item])
+  expect items.size <= (@max_items else items.size)
   expect not items.any(item => @settled.has(item))
   expect items == @waiting[..items.size]
   @waiting.remove_range(0, items.size)
@@ -169,9 +171,10 @@ test "the rules hold in whatever order batches are taken and reported" (
 ) {
   growth_factor: Factor = each(1.01, 1.5, 2, 10)
   max_tries: Tries? = each(none, 1, 2)
+  max_items: ItemCount? = each(none, 3)
   options = Options { target: 1s, first_weight: Int(first) + 1, growth_factor }
-  var tuner = Tuner<Int>.new(options, max_tries)
-  var referee = Referee { factor: growth_factor, max_tries }, out = List<Batch<Int>>()
+  var tuner = Tuner<Int>.new(options, max_tries, max_items)
+  var referee = Referee { factor: growth_factor, max_tries, max_items }, out = List<Batch<Int>>()
   for step in steps {
     match step {
       :add(weights) => for weight in weights { referee.add(edit tuner, weight) }
