@@ -33,7 +33,7 @@ pub data Options {
   // How long each batch should take.
   target: Duration,
 
-  // The most that a batch may weigh until one has been timed.
+  // The most that a batch may weigh until one has been timed, once it holds the fewest items.
   first_weight: Weight,
 
   // How many times heavier a batch may be than the one before it.
@@ -108,14 +108,16 @@ pub unique type Tuner<T: Owned> {
     )
   }
 
-// An item that's marked try_again max_tries times is rejected. No batch holds more than max_items.
-// These aren't options, since a field that's added there would break every program that takes them
-// apart.
+// An item that's marked try_again max_tries times is rejected. Time alone never stops a batch short
+// of min_items, and no batch holds more than max_items. These aren't options, since a field that's
+// added there would break every program that takes them apart.
 pub fn Tuner.new(
   options: Options,
   max_tries: Tries? = none,
+  min_items: ItemCount = 1,
   max_items: ItemCount? = none,
 ) -> Tuner<T> {
+  require min_items <= (max_items else min_items)
   claim result.waiting().size == 0 and result.size_ceiling() is none
   claim result.refusals().is_new() and result.next_id == 0
   claim result.options == options and result.max_tries == max_tries and result.cost() is none
@@ -128,7 +130,7 @@ pub fn Tuner.new(
     max_items: max_items else Size.largest(),
     queue: Deque(),
     ceiling: Ceiling.new(),
-    timings: Timings.new(options.target),
+    timings: Timings.new(options.target, min_items),
     growth: Growth.new(options.growth_factor),
   }
 }
@@ -170,7 +172,7 @@ pub fn Tuner.has_full_batch(self) -> Bool {
   last_weight = @queue[@queue.size - 1].tag.weight
   others = Offer { count: @queue.size - 1, weight: Weight(@waiting_weight - last_weight) }
   @waiting_weight > @weight_limit(others.count, others.weight)
-    or @growth.is_ahead_of_reports(others.weight, @timings.reach)
+    or @growth.is_ahead_of_reports(others.weight, @timings.reach_for(others.count))
     or not @growth.has_room(others, last_weight)
 }
 
@@ -250,10 +252,11 @@ pub fn Tuner.next_batch(edit self) -> Batch<T>? {
       and @growth.follows(old @growth, count, batch.weight)
   }
 
-  // Only a trial holds more than the cost allows, and each makes the next wait for 16 batches.
+  // Past the fewest items, only a trial holds more than the cost allows, and each makes the next
+  // wait for 16 batches.
   claim @target() == (old self).target() and @trial_wait() >= (old self).trial_wait() - 1
   claim if result is some(batch) and (old self).cost() is some(cost) {
-    if batch.items.size > 1 and batch.weight > cost.weight_for(@target()) {
+    if batch.items.size > @timings.min_items and batch.weight > cost.weight_for(@target()) {
       (old self).trial_wait() == 0 and @trial_wait() >= 16
     }
   }
@@ -275,7 +278,7 @@ pub fn Tuner.next_batch(edit self) -> Batch<T>? {
 
     if items.size >= min(max_count, next.tag.max_count) { break }
     if weight + next.tag.weight > @weight_limit(items.size, weight) { break }
-    if @growth.is_ahead_of_reports(weight, @timings.reach) { break }
+    if @growth.is_ahead_of_reports(weight, @timings.reach_for(items.size)) { break }
     if not @growth.has_room(Offer { count: items.size, weight }, next.tag.weight) {
       left_out = next.tag.weight
       break
@@ -302,8 +305,9 @@ pub fn Tuner.next_batch(edit self) -> Batch<T>? {
 // Returns the most that the time target and the size ceiling allow a batch to weigh with one more
 // item, given the count and the weight of those that it holds so far.
 fn Tuner.weight_limit(self, count: Int, held: Size) -> Size {
-  claim if @cost() is none and @size_ceiling() is none { result == @options.first_weight }
-  claim if @cost() is none { result <= @options.first_weight }
+  spec is_guessed = @cost() is none and count >= @timings.min_items
+  claim if is_guessed and @size_ceiling() is none { result == @options.first_weight }
+  claim if is_guessed { result <= @options.first_weight }
 
   min(@timings.limit(count, held) else @options.first_weight, @ceiling.limit())
 }
@@ -594,7 +598,7 @@ pub spec fn Tuner.can_hold(self, count: Int) -> Bool {
     and last_weight <= weight <= Size.largest()
     and weight <= @weight_limit(count - 1, weight - last_weight)
     and @growth.permits(count, weight, last_weight)
-    and @growth.keeps_near_reports(weight, last_weight, @timings.reach)
+    and @growth.keeps_near_reports(weight, last_weight, @timings.reach_for(count - 1))
 }
 
 // If a batch can't hold some of the queue, it can't hold all of it.

@@ -112,6 +112,10 @@ type Trial = larger(Size) | pair(Size) | smaller(Size)
 
 pub type Timings {
   pub readonly target: Duration,
+
+  // The fewest items that a batch holds before its time counts.
+  pub readonly min_items: Count,
+
   samples: List<Sample> = [],  // The oldest is first.
   pub readonly cost: Cost? = none,
 
@@ -121,7 +125,7 @@ pub type Timings {
 
   // The most weight that the timings vouch for. Noise can hide the whole cost of light batches, so
   // unless the cost comes from a clear line, that's the heaviest batch that the cost counts.
-  pub readonly reach: Weight = Size.largest(),
+  reach: Weight = Size.largest(),
 
   // The weight that would meet the target even if none of the time were overhead.
   safe_weight: Size = 0,
@@ -138,11 +142,15 @@ pub type Timings {
 }
   claim @cost is not none or @trial is none
 
-pub fn Timings.new(target: Duration) -> Timings { Timings { target } }
+pub fn Timings.new(target: Duration, min_items: Count = 1) -> Timings {
+  Timings { target, min_items }
+}
 
 // Returns the most that a batch should weigh with one more item, given the count and the weight of
-// those that it holds so far. It's none before the first timing.
-pub fn Timings.limit(self, count: Int = 0, held: Size = 0) -> Size? {
+// those that it holds so far. It's none if that takes a timing, and there hasn't been one.
+pub fn Timings.limit(self, count: Int = 1, held: Size = 0) -> Size? {
+  if count < @min_items { return Size.largest() }
+
   planned = try @planned()
   match @due_trial() {
     some(:larger(weight)) => max(weight, planned)
@@ -154,6 +162,11 @@ pub fn Timings.limit(self, count: Int = 0, held: Size = 0) -> Size? {
     some(:smaller(weight)) => weight
     none => planned
   }
+}
+
+// Returns the most weight that the timings vouch for, in a batch that holds this many items so far.
+pub fn Timings.reach_for(self, count: Int) -> Weight {
+  if count < @min_items { Size.largest() } else { @reach }
 }
 
 // One quick answer can make items look free. So however fast the caller lets batches grow, they at
@@ -176,12 +189,14 @@ pub fn Timings.record_offered(
   size_limit: Size = Size.largest(),
 ) {
   is_trial = match @due_trial() {
-    // It stays due until the growth rule, the ceiling and the queue allow it.
-    some(:larger(_) | :pair(_)) => count > 1 and @planned() is some(planned) and weight > planned
-    // An item that's too heavy for it goes alone. That's only the trial if there was room for
-    // another, since repeating it would then keep batches from growing.
-    some(:smaller(limit)) =>
-      weight <= limit or (@planned() is some(planned) and 2 * weight <= min(planned, size_limit))
+    // It stays due until the growth rule, the ceiling and the queue allow it. A batch that's only
+    // heavy for holding the fewest items isn't one.
+    some(:larger(_) | :pair(_)) =>
+      count > @min_items and @planned() is some(planned) and weight > planned
+    // The fewest items go even if they're too heavy for it. That's only the trial if there was room
+    // for another, since repeating it would then keep batches from growing.
+    some(:smaller(limit)) => weight <= limit
+      or (@planned() is some(planned) and weight + weight / count <= min(planned, size_limit))
     none => false
   }
 
@@ -254,10 +269,10 @@ pub fn Timings.record(edit self, items: Items, weight: Weight, elapsed: Duration
   @reach = if is_trusted and line.shows_slope() { Size.largest() } else { heaviest_of(counted) }
   @safe_weight = cost_of(@recent(), overhead: 0.0, kept: decay).weight_for(@target)
 
-  // An item that was too heavy for a smaller trial leaves it to the lighter ones behind.
+  // If the fewest items were too heavy for a smaller trial, they leave it to lighter ones behind.
   if @due_trial() is some(:smaller(limit))
       and weight > limit
-      and items.count == 1
+      and items.count <= @min_items
       and @trial_patience > 0 {
     @trial_patience -= 1
     return
@@ -270,7 +285,7 @@ pub fn Timings.record(edit self, items: Items, weight: Weight, elapsed: Duration
   trial = if is_trusted and not is_alone { none } else { @choose_trial(cost, line, latest, items) }
   if @keeps_pair_over(trial, cost.weight_for(@target)) { return }
   @trial = trial
-  @trial_patience = if items.count > 1 { window / 2 } else { 0 }
+  @trial_patience = if items.count > @min_items { window / 2 } else { 0 }
 }
 
 // Says whether a pair that's due should stay in place of this trial. The growth rule may only allow

@@ -8,9 +8,10 @@ pub fn tuner_of(
   weight: Size,
   first_weight: Weight = 100,
   max_tries: Tries? = none,
+  min_items: ItemCount = 1,
   max_items: ItemCount? = none,
 ) -> Tuner<Char> {
-  var tuner = Tuner<Char>.new(Options { target: 1s, first_weight }, max_tries, max_items)
+  var tuner = Tuner<Char>.new(Options { target: 1s, first_weight }, max_tries, min_items, max_items)
   add_each(edit tuner, letters, weight)
   tuner
 }

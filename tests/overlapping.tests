@@ -171,9 +171,9 @@ test "the rules hold in whatever order batches are taken and reported" (
 ) {
   growth_factor: Factor = each(1.01, 1.5, 2, 10)
   max_tries: Tries? = each(none, 1, 2)
-  max_items: ItemCount? = each(none, 3)
+  (min_items, max_items): (ItemCount, ItemCount?) = each((1, none), (1, 3), (4, none), (3, 5))
   options = Options { target: 1s, first_weight: Int(first) + 1, growth_factor }
-  var tuner = Tuner<Int>.new(options, max_tries, max_items)
+  var tuner = Tuner<Int>.new(options, max_tries, min_items, max_items)
   var referee = Referee { factor: growth_factor, max_tries, max_items }, out = List<Batch<Int>>()
   for step in steps {
     match step {
