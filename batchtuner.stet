@@ -508,6 +508,7 @@ fn Tuner.learn_from_accepted(edit self, tags: [Tag], weight: Weight, elapsed: Du
   @ceiling.record_accepted(weight, tags.map(tag => tag.id))
   @growth.record_accepted(weight)
   heaviest = (tags.max_by(tag => tag.weight) else never).weight
+  least_weight = tags.first_items(@timings.min_items).sum(tag => TotalWeight(tag.weight))
 
   // Batches that each follow an oversized item can't grow, though they leave no ceiling.
   can_grow = not @is_after_oversized
@@ -515,7 +516,7 @@ fn Tuner.learn_from_accepted(edit self, tags: [Tag], weight: Weight, elapsed: Du
     and weight + max(heaviest, @queue.first()?.tag.weight else 1) <= @ceiling.limit()
 
   @is_after_oversized = false
-  @timings.record(Items { count: tags.size, heaviest, can_grow }, weight, elapsed)
+  @timings.record(Items { count: tags.size, heaviest, least_weight, can_grow }, weight, elapsed)
 }
 
 fn Tuner.reject_or_split(edit self, take items: List<T>, tags: [Tag], reason: Reason) -> Fate<T> {

@@ -14,7 +14,7 @@
 must only panic explicitly
 
 import ./line { Line, Sample, rough_overhead, without_stalls }
-import ./weights { Count, Weight }
+import ./weights { Count, TotalWeight, Weight }
 
 // How many of the latest batches the line is fitted to, and the fewest that come between trials.
 const window = 16
@@ -35,7 +35,8 @@ const slow_run = 3
 // A batch holds few items if it weighs no more than this many of its heaviest.
 const few_items = 64
 
-// A batch is tiny if it weighs no more than this many of its heaviest item.
+// A batch is tiny if it weighs no more than this many of its heaviest item. One that holds up to
+// this many times the fewest items is treated the same, since that's where a collapse would end.
 const tiny_items = 8
 
 // An item is typical if it's at most this many times as heavy as the mean of recent batches.
@@ -102,12 +103,20 @@ fn Cost.predicts(self, sample: Sample) -> Bool {
   (sample.seconds - expected).abs() <= precision * sample.seconds
 }
 
-// How many items a batch held, the weight of the heaviest, and whether the receiver's size limits
-// leave room for one more item.
-pub data Items { count: Count, heaviest: Weight, can_grow: Bool = true }
+// What a batch held.
+pub data Items {
+  count: Count,
+  heaviest: Weight,
+
+  // What it would have weighed if it had stopped at the fewest items.
+  least_weight: TotalWeight = 1,
+
+  // Whether the receiver's size limits leave room for one more item, by weight and by count.
+  can_grow: Bool = true,
+}
 
 // Each case holds the most that the trial may weigh. A pair is the larger trial that follows a
-// batch that's mostly one item.
+// batch that's mostly one item, or that holds no more than the fewest.
 type Trial = larger(Size) | pair(Size) | smaller(Size)
 
 pub type Timings {
@@ -154,7 +163,7 @@ pub fn Timings.limit(self, count: Int = 1, held: Size = 0) -> Size? {
   planned = try @planned()
   match @due_trial() {
     some(:larger(weight)) => max(weight, planned)
-    some(:pair(weight)) => if count < lone_trial_items or held <= planned {
+    some(:pair(weight)) => if count < @most_in_pair() or held <= planned {
       max(weight, planned)
     } else {
       planned
@@ -163,6 +172,9 @@ pub fn Timings.limit(self, count: Int = 1, held: Size = 0) -> Size? {
     none => planned
   }
 }
+
+// Where the fewest is above 1, a pair has room for the extra items, and for half as many again.
+fn Timings.most_in_pair(self) -> Int { lone_trial_items + (@min_items - 1) * 3 / 2 }
 
 // Returns the most weight that the timings vouch for, in a batch that holds this many items so far.
 pub fn Timings.reach_for(self, count: Int) -> Weight {
@@ -227,12 +239,14 @@ pub fn Timings.record(edit self, items: Items, weight: Weight, elapsed: Duration
   line = Line.through(@recent())
   is_uneven = line.noise > uneven_noise * line.mean_seconds
 
-  needs_overhead = misses(@fitted_overhead, @target) or weight <= tiny_items * items.heaviest
+  is_near_fewest = items.count <= tiny_items * @min_items
+  needs_overhead =
+    misses(@fitted_overhead, @target) or is_near_fewest or weight <= tiny_items * items.heaviest
 
   // The weights of a few items can swing in step with the timings. A short line through them then
   // looks right, and would keep batches at those few items.
-  needs_long_view =
-    is_uneven and needs_overhead and @samples.size > window and weight <= few_items * items.heaviest
+  is_few = is_near_fewest or weight <= few_items * items.heaviest
+  needs_long_view = is_uneven and needs_overhead and @samples.size > window and is_few
   is_trusted = not needs_long_view
     and line.is_trusted(if @samples.size < window { early_noise } else { precision })
   if is_trusted or not is_uneven {
@@ -278,10 +292,11 @@ pub fn Timings.record(edit self, items: Items, weight: Weight, elapsed: Duration
     return
   }
 
-  // Items that go alone, or nearly, set their own weights, so a line through them may only show
-  // timings that swing in step. A rare heavy item is no reason for a trial, which would be heavier
-  // still.
-  is_alone = weight < 2 * items.heaviest and latest.weight <= typical_ratio * line.mean_weight
+  // Items that go alone, or nearly, set their own weights, as do batches of the fewest. So a line
+  // through them may only show timings that swing in step. A rare heavy item is no reason for a
+  // trial, which would be heavier still.
+  is_alone = (weight < 2 * items.heaviest or items.count <= @min_items)
+    and latest.weight <= typical_ratio * line.mean_weight
   trial = if is_trusted and not is_alone { none } else { @choose_trial(cost, line, latest, items) }
   if @keeps_pair_over(trial, cost.weight_for(@target)) { return }
   @trial = trial
@@ -317,17 +332,20 @@ fn Timings.choose_trial(self, cost: Cost, line: Line, latest: Sample, items: Ite
   is_mostly_one = count < 2.0
   step = (count * share / rounding_slack).ceil()
 
+  // Such a batch is repeated even if the plan is far below it.
+  is_least = is_mostly_one or items.count <= @min_items
+
   // Giving up on the target would confirm itself, since equal batches never show that the overhead
   // has dropped. These batches are late already, so their trial is a smaller one. But one that's
-  // mostly a single item can hardly shrink, so it grows if it can.
+  // mostly a single item can hardly shrink, and nor can one that's near the fewest, so it grows if
+  // it can.
   is_late = misses(cost.overhead_seconds, @target)
-  if is_late and (not is_mostly_one or not items.can_grow) {
-    fewer = if is_mostly_one { count - step } else { max(count - step, 1.0) }
-    return :smaller(min(room_for(fewer, heaviest), planned))
-  }
+  smaller = room_for(if is_mostly_one { count - step } else { max(count - step, 1.0) }, heaviest)
+  can_shrink = not is_least and items.least_weight <= smaller
+  if is_late and (can_shrink or not items.can_grow) { return :smaller(min(smaller, planned)) }
 
   spare = F64(planned) - latest.weight
-  is_repeat = spare < heaviest and (spare >= 0.0 or is_mostly_one)
+  is_repeat = spare < heaviest and (spare >= 0.0 or is_least)
   was_tried = @recent().any(sample => sample.weight > (count + step - 0.5) * heaviest)
   if not is_repeat or was_tried { return none }
 
@@ -335,9 +353,9 @@ fn Timings.choose_trial(self, cost: Cost, line: Line, latest: Sample, items: Ite
   // Their trial only corrects the cost, so it waits until the smallest step will do.
   is_early = max(line.mean_seconds, latest.seconds) + noise < @target.float_seconds()
   is_exact = line.noise <= precision * line.mean_seconds
-  if is_mostly_one or is_late or is_early or (is_exact and not @is_confirmed) {
+  if is_least or is_late or is_early or (is_exact and not @is_confirmed) {
     room = room_for(count + step, heaviest)
-    if is_mostly_one { :pair(room) } else { :larger(room) }
+    if is_least { :pair(room) } else { :larger(room) }
   } else {
     none
   }

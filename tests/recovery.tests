@@ -1,7 +1,7 @@
 // How batches recover from misleading timings, judged only by what a user of the package can see.
 // The target is 1s, and each item weighs 1.
 
-import batchtuner { Batch, Factor, Options, Outcome, Tuner, Weight }
+import batchtuner { Batch, Factor, ItemCount, Options, Outcome, Tuner, Weight }
 import random
 import ./unevenness { Percent, Unevenness }
 
@@ -12,8 +12,9 @@ fn Receiver.time_for(self, count: Size) -> Duration { @overhead + count * @per_i
 // An import that always has more items. It keeps the size of each batch that it has taken.
 type Import { tuner: Tuner<Int>, sizes: List<Size> = [] }
 
-fn Import.new(first_weight: Weight, growth_factor: Factor = 2) -> Import {
-  Import { tuner: Tuner<Int>.new(Options { target: 1s, first_weight, growth_factor }) }
+fn Import.new(first_weight: Weight, growth_factor: Factor = 2, min_items: ItemCount = 1) -> Import {
+  options = Options { target: 1s, first_weight, growth_factor }
+  Import { tuner: Tuner<Int>.new(options, min_items: min_items) }
 }
 
 fn Import.stop(take self) { _ = take @tuner.into_waiting() }
@@ -425,8 +426,9 @@ fn with_stalls(
   stall: Duration,
   out_count: Size = 1,
   seed: u8 = 0,
+  min_items: ItemCount = 1,
 ) -> Import {
-  var run = Import.new(first_weight: 1), rng = random.new(seed)
+  var run = Import.new(first_weight: 1, min_items: min_items), rng = random.new(seed)
   run.send_overlapping(600, out_count, (number, size) => {
     usual = receiver.uneven_time_for(size, percent, Unevenness.scattered.swing(0, rng.float()))
     if number % gap == 0 { usual + stall } else { usual }
@@ -471,5 +473,102 @@ test "with a high growth factor, late batches that pass for stalls don't keep do
   var run = Import.new(first_weight: 1, growth_factor: 100)
   run.send_unevenly(1000, receiver, :either_extreme, 33, seed: 2)
   expect receiver.time_for(run.sizes.max() else never) <= 10s
+  run.stop()
+}
+
+test "batches don't stay at the fewest when it's the overhead that makes them late" {
+  receiver = Receiver { overhead: 1500ms }
+  var run = Import.new(first_weight: 1, min_items: each(2, 10, 100, 300))
+  run.send_steadily(60, receiver)
+  run.expect_to_suit(receiver)
+  run.stop()
+}
+
+test "batches that a slow answer has left at the fewest come back to the size that suits" {
+  receiver = Receiver { overhead: each(100ms, 700ms, 1500ms), per_item: 500us }
+  var run = Import.new(first_weight: 500, min_items: 500)
+  run.send(1, (_, _) => 30s)
+  run.send_steadily(60, receiver)
+  run.expect_to_suit(receiver)
+  run.stop()
+}
+
+test "a receiver is relearned even if its change doesn't show at the fewest" {
+  // Each takes 3s for ten items.
+  before =
+    each(Receiver { overhead: 0s, per_item: 300ms }, Receiver { overhead: 2s, per_item: 100ms })
+  after = Receiver { overhead: 2990ms }
+  var run = Import.new(first_weight: 1, min_items: 10)
+  run.send_steadily(100, before)
+  run.send_steadily(60, after)
+  run.expect_to_suit(after)
+  run.stop()
+}
+
+test "batches that are late for holding the fewest don't use up the trials, which stay rare" {
+  var run = Import.new(first_weight: 1, min_items: 10)
+  run.send_overlapping(400, out_count: each(1, 8), (_, size) => slow_items.time_for(size))
+  expect run.sizes.all(size => size is 10 | 11) and run.sizes_from(370).has(11)
+  expect every start in 0..383 { run.sizes[start..start + 17].count(size => size == 11) <= 1 }
+  run.stop()
+}
+
+test "a stall in every 20 batches doesn't leave late ones at the fewest" {
+  receiver = Receiver { overhead: 1500ms }
+  run = with_stalls(receiver, percent: 10, gap: 20, stall: 30s, min_items: each(10, 80))
+  expect 200 <= run.mean_size_from(201) <= 750
+  run.stop()
+}
+
+type Fewest = Int where 2 <= it <= 200
+
+test "whatever the fewest, uneven timings neither take batches under it nor make them run away" (
+  min_items: Fewest,
+  out_count: OutCount,
+  overhead: OverheadMs,
+  per_item: ItemMs,
+  kind: Unevenness,
+  percent: Percent,
+  seed: u8,
+) {
+  receiver = receiver_of(overhead, per_item)
+  growth_factor: Factor = each(2, 100)
+  var run = Import.new(first_weight: 1, growth_factor, min_items), rng = random.new(seed)
+  run.send_overlapping(300, out_count, (number, size) => {
+    receiver.uneven_time_for(size, percent, kind.swing(number, rng.float()))
+  })
+
+  // The extra item is for a trial. As README.md says, a high factor can make a rare batch very
+  // late.
+  longest_needed = receiver.time_for(max(receiver.suitable_size(), min_items) + 1)
+  very_late = run.sizes.count(size => receiver.time_for(size) > 10 * longest_needed)
+  expect very_late <= if growth_factor == 2 { 0 } else { 1 }
+  expect run.sizes.all(size => size >= min_items)
+  run.stop()
+}
+
+test "whatever the fewest, batches come down to the size that suits after a slowdown" (
+  min_items: Fewest,
+  overhead: OverheadMs,
+  per_item: QuickItemMs,
+  slowdown: Slowdown,
+  extra_batches: Stretch,
+) {
+  before = Receiver { overhead: overhead * 1ms, per_item: per_item * 1ms }
+  after = Receiver { ..before, per_item: slowdown * before.per_item }
+  change = 100 + extra_batches
+  var run = Import.new(first_weight: 1, min_items: min_items)
+  out_count = each(1, 4)
+  run.send_overlapping(change + 60 * out_count + 10, out_count, (number, size) => {
+    if number < change { before.time_for(size) } else { after.time_for(size) }
+  })
+
+  // The extra item is for a trial. As NOTES.md says, a slowdown that passes for overhead can make a
+  // few batches larger first.
+  first_hit = after.time_for(max(before.suitable_size(), min_items) + 1)
+  expect run.sizes_from(change).count(size => after.time_for(size) > 2 * first_hit) <= 3
+
+  suitable = max(after.suitable_size(), min_items)
+  expect run.sizes.last_items(10).all(size => (size - suitable).abs() <= suitable / 20 + 1)
   run.stop()
 }

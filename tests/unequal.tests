@@ -1,7 +1,7 @@
 // How batches are sized when items differ in weight, as they do when they're weighed in bytes. It's
 // judged only by what a user of the package can see. The target is 1s.
 
-import batchtuner { Batch, Factor, Options, Outcome, Tuner, Weight }
+import batchtuner { Batch, Factor, ItemCount, Options, Outcome, Tuner, Weight }
 import random
 import ./unevenness { Percent, Unevenness }
 
@@ -59,19 +59,30 @@ data Taken { count: Size, weight: Weight, heaviest: Weight, left_out: Weight }
 // How many batches are out at once.
 type Workers = Int where 1 <= it <= 16
 
+// The fewest and the most items for a batch.
+data Counts { fewest: ItemCount = 1, most: ItemCount = Size.largest() }
+
 // An import that goes round its weights without end. An item is its own position.
 type Import {
   tuner: Tuner<Int>,
   factor: Factor,
   weights: List<Weight>,
   workers: Workers,
+  counts: Counts,
   added: Size = 0,
   taken: List<Taken> = [],
 }
 
-fn Import.new(mix: Mix, first_weight: Weight, factor: Factor = 2, workers: Workers = 1) -> Import {
+fn Import.new(
+  mix: Mix,
+  first_weight: Weight,
+  factor: Factor = 2,
+  workers: Workers = 1,
+  counts: Counts = Counts {},
+) -> Import {
   options = Options { target: 1s, first_weight, growth_factor: factor }
-  Import { tuner: Tuner<Int>.new(options), factor, weights: mix.weights(), workers }
+  tuner = Tuner<Int>.new(options, min_items: counts.fewest, max_items: counts.most)
+  Import { tuner, factor, weights: mix.weights(), workers, counts }
 }
 
 fn Import.stop(take self) { _ = take @tuner.into_waiting() }
@@ -115,13 +126,17 @@ fn Import.send_steadily(edit self, batches: Size, receiver: Receiver) {
   @send(batches, (_, weight) => receiver.answer(weight))
 }
 
-// Expects batches to stop within 5% of the suitable weight, as nearly as whole items and the growth
-// rule allow. One in ten may miss that for a trial, and by no more than a trial needs.
+// Expects batches to stop within 5% of the suitable weight, as nearly as whole items, the growth
+// rule and the limits on the count allow. One in ten may miss that for a trial, and by no more than
+// a trial needs.
 fn Import.expect_to_suit(edit self, receiver: Receiver) {
   first = @taken.size
   @send_steadily(40, receiver)
   suitable = receiver.suitable_weight()
   heaviest_item = F64(@weights.max() else never)
+
+  // The fewest items may all be heavy, and a trial is 1% more.
+  least_weight = F64(@counts.fewest + @counts.fewest / 100) * heaviest_item
   var misses = 0
   for at in first..@taken.size {
     Taken { count, weight, heaviest, left_out } = @taken[at]
@@ -133,10 +148,12 @@ fn Import.expect_to_suit(edit self, receiver: Receiver) {
 
     // The search for a size limit stops within 1/16 of it, or two items.
     has_room = F64(weight) + 2.0 * heaviest_item <= 15.0 / 16.0 * F64(receiver.limit)
-    is_short = has_room and F64(weight + left_out) <= min(0.95 * suitable, grown)
-    is_long = count > 1 and F64(weight) > 1.05 * suitable
+    is_near_most = F64(count) >= 0.95 * F64(@counts.most)
+    is_short =
+      has_room and not is_near_most and F64(weight + left_out) <= min(0.95 * suitable, grown)
+    is_long = count > @counts.fewest and F64(weight) > 1.05 * suitable
     if is_short or is_long { misses += 1 }
-    expect F64(weight) <= max(1.05 * suitable, heaviest_item) + 1.5 * heaviest_item
+    expect F64(weight) <= max(1.05 * suitable, least_weight) + 1.5 * heaviest_item
   }
 
   expect misses <= 4
@@ -510,5 +527,67 @@ test "a smaller trial that the next item is too heavy for doesn't keep batches f
   var run = Import.new(mix, first_weight: 1, workers: 2)
   run.send_steadily(each(30, 31), Receiver.of(mix, 0, 1500))
   run.expect_no_collapse(Receiver.of(mix, 2729, 3), :alternating, 20)
+  run.stop()
+}
+
+type Fewest = Int where 1 <= it <= 150
+
+test "whatever the limits on the count, 60 steady batches restore the size that suits them" (
+  mix: Mix,
+  past: Past,
+  first_weight: FirstWeight,
+  overhead: OverheadMs,
+  per_item: ItemMs,
+  fewest: Fewest,
+  spare: u8,
+) {
+  counts = Counts { fewest, most: each(fewest + Int(spare), Size.largest()) }
+  var run = Import.new(mix, first_weight, counts: counts)
+  run.go_through(past, mix)
+  receiver = Receiver.of(mix, overhead, per_item)
+  run.send_steadily(60, receiver)
+  run.expect_to_suit(receiver)
+  run.stop()
+}
+
+// A batch of ten that ends with a light item would weigh nearly the same if it held nine.
+test "late batches that the fewest keeps from getting much lighter get a larger trial" {
+  mix: Mix = :repeating([25, 70, 5, 2, 885])
+  before = Receiver { overhead: 2.65, per_unit: 0.000_263 }
+  after = Receiver { overhead: 2.9, per_unit: 0.000_12 }
+  var run = Import.new(mix, first_weight: 1, counts: Counts { fewest: 9 })
+  run.send_steadily(each(20..25), before)
+  run.send_steadily(60, after)
+  run.expect_to_suit(after)
+  run.stop()
+}
+
+test "a trial after the fewest heavy items doesn't make a huge batch of the light ones behind" {
+  receiver = Receiver { overhead: 0.05, per_unit: 0.01 }
+  var run = Import.new(:repeating([1]), first_weight: 10, counts: Counts { fewest: 20 })
+  run.weights = List.filled(20, Weight(100)) + List.filled(5000, Weight(1))
+  run.send_steadily(20, receiver)
+  expect run.taken[1..].all(batch => receiver.time_for(batch.weight) <= 1050ms)
+  run.stop()
+}
+
+// It's no more than the 83 items that suit the least overhead.
+type FewerThanSuit = Int where 2 <= it <= 80
+
+test "whatever the weights and the number of workers, late batches don't stay at the fewest" (
+  mix: Mix,
+  workers: Workers,
+  fewest: FewerThanSuit,
+  overhead: LateOverheadMs,
+  kind: Unevenness,
+  percent: Percent,
+  seed: u8,
+) {
+  // This is the first of the known limits of rule 10 in NOTES.md.
+  if overhead <= 1030 and percent >= 30 { return }
+
+  var run = Import.new(mix, first_weight: 1, workers: workers, counts: Counts { fewest })
+  run.send_steadily(30, Receiver.of(mix, 0, 1500))
+  run.expect_no_collapse(Receiver.of(mix, overhead, 3), kind, percent, seed)
   run.stop()
 }
