@@ -122,6 +122,8 @@ pub fn Tuner.new(
   claim result.refusals().is_new() and result.next_id == 0
   claim result.options == options and result.max_tries == max_tries and result.cost() is none
   claim result.target() == options.target
+  claim result.fewest() == min_items and result.most() == (max_items else Size.largest())
+  claim result.growth.previous is none and result.growth.heaviest_accepted is none
   claim result.growth.factor == options.growth_factor and result.growth.saved_hundredths == 0
 
   Tuner {
@@ -143,6 +145,7 @@ pub fn Tuner.add(edit self, take item: T, weight: Size = 1) {
   claim identical(@queue.items()[..@queue.size - 1], (old @queue).items())
   claim @queue.items()[@queue.size - 1].tag.id == old @next_id and @next_id == old @next_id + 1
   claim @queue.items()[@queue.size - 1].tag.tries == 0
+  claim @max_count_at(@queue.size - 1) == Size.largest()
   claim @differs_only_in_queue(old self)
 
   tag = Tag { id: @next_id, weight: max(weight, 1) }
@@ -240,6 +243,14 @@ pub fn Tuner.next_batch(edit self) -> Batch<T>? {
     (old self).can_hold(batch.items.size) and not (old self).can_hold(batch.items.size + 1)
   }
 
+  // It never holds more than the most, and only stops short of the fewest for a reason besides
+  // time.
+  claim if result is some(batch) { batch.items.size <= @most() }
+  claim if result is some(batch) and batch.items.size < @fewest() {
+    not (old self).can_hold_given_time(batch.items.size + 1)
+  }
+
+  claim @fewest() == (old self).fewest() and @most() == (old self).most()
   claim identical(@ceiling, old @ceiling) and @options == old @options
   claim @next_id == old @next_id and @max_tries == old @max_tries
   claim if result is some(batch) and @size_ceiling() is some(highest) {
@@ -252,11 +263,13 @@ pub fn Tuner.next_batch(edit self) -> Batch<T>? {
       and @growth.follows(old @growth, count, batch.weight)
   }
 
+  claim @growth.heaviest_accepted == old @growth.heaviest_accepted
+
   // Past the fewest items, only a trial holds more than the cost allows, and each makes the next
   // wait for 16 batches.
   claim @target() == (old self).target() and @trial_wait() >= (old self).trial_wait() - 1
   claim if result is some(batch) and (old self).cost() is some(cost) {
-    if batch.items.size > @timings.min_items and batch.weight > cost.weight_for(@target()) {
+    if batch.items.size > @fewest() and batch.weight > cost.weight_for(@target()) {
       (old self).trial_wait() == 0 and @trial_wait() >= 16
     }
   }
@@ -305,7 +318,7 @@ pub fn Tuner.next_batch(edit self) -> Batch<T>? {
 // Returns the most that the time target and the size ceiling allow a batch to weigh with one more
 // item, given the count and the weight of those that it holds so far.
 fn Tuner.weight_limit(self, count: Int, held: Size) -> Size {
-  spec is_guessed = @cost() is none and count >= @timings.min_items
+  spec is_guessed = @cost() is none and count >= @fewest()
   claim if is_guessed and @size_ceiling() is none { result == @options.first_weight }
   claim if is_guessed { result <= @options.first_weight }
 
@@ -366,6 +379,7 @@ pub fn Tuner.report(edit self, take batch: Batch<T>, outcome: Outcome) -> Fate<T
   }
 
   claim @options == old @options and @max_tries == old @max_tries and @next_id == old @next_id
+  claim @fewest() == (old self).fewest() and @most() == (old self).most()
 
   // No report brings the next trial any sooner.
   claim @target() == (old self).target() and @trial_wait() == (old self).trial_wait()
@@ -451,6 +465,7 @@ pub fn Tuner.report_items(
   claim @growth.saved_hundredths == old @growth.saved_hundredths
   claim @target() == (old self).target() and @trial_wait() == (old self).trial_wait()
   claim @options == old @options and @max_tries == old @max_tries and @next_id == old @next_id
+  claim @fewest() == (old self).fewest() and @most() == (old self).most()
 
   // Only what the receiver dealt with shows that batches may be heavier, and only if it kept some.
   claim is_any_accepted or (identical(@timings, old @timings) and @growth == old @growth)
@@ -584,6 +599,11 @@ internal spec fn has_ids_for_items(tuner: Tuner<Int>, next: ItemId) -> Bool {
 // The time that batches are cut to meet.
 pub spec fn Tuner.target(self) -> Duration { @timings.target }
 
+// The limits on the count of items in a batch.
+pub spec fn Tuner.fewest(self) -> Int { @timings.min_items }
+
+pub spec fn Tuner.most(self) -> Int { @max_items }
+
 // The fewest batches that have to be offered before the next trial.
 pub spec fn Tuner.trial_wait(self) -> Int { @timings.trial_wait }
 
@@ -602,10 +622,61 @@ pub spec fn Tuner.can_hold(self, count: Int) -> Bool {
     and @growth.keeps_near_reports(weight, last_weight, @timings.reach_for(count - 1))
 }
 
+// The same for a batch of several items, if time were no object. It reads no timing, and neither
+// the target nor the first weight.
+pub spec fn Tuner.can_hold_given_time(self, count: Int) -> Bool {
+  if not 2 <= count <= min(@queue.size, @max_items) { return false }
+
+  entries = @queue.items()[..count]
+  weight = entries.sum(entry => entry.tag.weight)
+  last_weight = entries[count - 1].tag.weight
+  (every entry in entries { count <= entry.tag.max_count })
+    and weight <= @ceiling.limit()
+    and @growth.permits(count, weight, last_weight)
+    and @growth.keeps_near_reports(weight, last_weight, reach: Size.largest())
+}
+
 // If a batch can't hold some of the queue, it can't hold all of it.
 internal proof fn longer_is_no_easier(tuner: Tuner<Int>, count: Int) {
   require 1 <= count < tuner.queue.size
   claim if tuner.can_hold(tuner.queue.size) { tuner.can_hold(count + 1) }
+}
+
+// Whether every waiting item has this weight and hasn't been halved, there's no ceiling, and no
+// batch has been lighter than the fewest of them.
+internal spec fn is_unhindered(tuner: Tuner<Int>, weight: Int) -> Bool {
+  least = tuner.fewest() * weight
+  tuner.fewest() <= tuner.most()
+    and least <= Size.largest()
+    and tuner.size_ceiling() is none
+    and (every entry in tuner.queue.items() {
+      entry.tag.weight == weight and entry.tag.max_count == Size.largest()
+    })
+    and (tuner.growth.previous?.weight else least) >= least
+    and (tuner.growth.heaviest_accepted else least) >= least
+}
+
+internal proof fn has_room_for_the_fewest(tuner: Tuner<Int>, weight: Int, count: Int) {
+  require is_unhindered(tuner, weight) and 2 <= count <= min(tuner.fewest(), tuner.queue.size)
+  claim tuner.can_hold_given_time(count)
+
+  weigh_front(tuner, weight, count)
+  prove count * weight <= tuner.fewest() * weight
+  prove tuner.ceiling.limit() == Size.largest()
+}
+
+internal proof fn weigh_front(tuner: Tuner<Int>, weight: Int, count: Int) {
+  require is_unhindered(tuner, weight) and 0 <= count <= tuner.queue.size
+  claim tuner.queue.items()[..count].sum(entry => entry.tag.weight) == count * weight
+
+  weigh_alike(tuner.queue.items()[..count], weight)
+}
+
+proof fn weigh_alike(entries: [Entry<Int>], weight: Int) {
+  require every entry in entries { entry.tag.weight == weight }
+  claim entries.sum(entry => entry.tag.weight) == entries.size * weight
+
+  if entries.size > 0 { weigh_alike(entries[..entries.size - 1], weight) }
 }
 
 // Whether the options, and all that has been learned, are as they were.

@@ -1,6 +1,6 @@
 // Rules about whole imports. This file is only here for its proofs, and users can't import it.
 
-import ./batchtuner { Batch, ItemReason, ItemResult, Options, Outcome, Tries, Tuner }
+import ./batchtuner { Batch, ItemCount, ItemReason, ItemResult, Options, Outcome, Tries, Tuner }
 import ./marks
 import ./refusals { ItemId, Refusal, Refusals }
 import ./weights { Weight }
@@ -60,23 +60,41 @@ pub type Call =
   | report_items(Size, Duration, List<ItemResult>)
   | forget_ceiling
 
-// Makes any calls, with any number of batches out. Returns whether two of any 17 batches in a row
-// each held several items that the cost said were too heavy for the target.
-pub fn offers_trials_close_together(options: Options, max_tries: Tries?, calls: [Call]) -> Bool {
-  claim not result
+// All that a caller can choose when making a tuner.
+pub data Setup { options: Options, max_tries: Tries?, min_items: ItemCount, max_items: ItemCount? }
+  where min_items <= (max_items else min_items)
 
-  var tuner = Tuner<Int>.new(options, max_tries), out = List<Batch<Int>>()
-  var since_trial = 16, is_close = false
+fn Setup.tuner(self) -> Tuner<Int> { Tuner<Int>.new(@options, @max_tries, @min_items, @max_items) }
+
+pub data Offers {
+  longest: Size = 0,
+
+  // Whether two of any 17 batches in a row each held more than the fewest items, and more weight
+  // than the cost said would meet the target.
+  has_close_trials: Bool = false,
+}
+
+// Makes any calls, with any number of batches out, and returns what it saw of the batches.
+pub fn offers_after(setup: Setup, calls: [Call]) -> Offers {
+  claim not result.has_close_trials
+  claim if setup.max_items is some(most) { result.longest <= most }
+
+  var tuner = setup.tuner(), out = List<Batch<Int>>()
+  var since_trial = 16, offers = Offers {}
   for call in calls {
     invariant 0 <= since_trial <= 16 and since_trial + tuner.trial_wait() >= 16
+    invariant tuner.fewest() == setup.min_items
+    invariant offers.longest <= tuner.most() == (setup.max_items else Size.largest())
 
     match call {
       :add(item, weight) => tuner.add(item, weight)
       :take_batch => {
-        planned = tuner.cost().map(cost => cost.weight_for(options.target)) else Size.largest()
+        planned =
+          tuner.cost().map(cost => cost.weight_for(setup.options.target)) else Size.largest()
         batch = tuner.next_batch() else continue
-        is_trial = batch.items.size > 1 and batch.weight > planned
-        if is_trial and since_trial < 16 { is_close = true }
+        offers.longest = max(offers.longest, batch.items.size)
+        is_trial = batch.items.size > setup.min_items and batch.weight > planned
+        if is_trial and since_trial < 16 { offers.has_close_trials = true }
         since_trial = if is_trial { 0 } else { min(since_trial + 1, 16) }
         out.push(batch)
       }
@@ -93,7 +111,43 @@ pub fn offers_trials_close_together(options: Options, max_tries: Tries?, calls: 
 
   for batch in take out { _ = tuner.report(batch, :try_again) }
   _ = tuner.into_waiting()
-  is_close
+  offers
+}
+
+// Imports items of one weight, whose batches are each accepted after any time at all. Returns
+// whether one stopped short of the fewest, though more were waiting.
+pub fn sends_a_tiny_batch(setup: Setup, count: Size, weight: Weight, timings: [Duration]) -> Bool {
+  require setup.min_items * weight <= Size.largest()
+  claim not result
+
+  var tuner = setup.tuner(), is_tiny = false
+  for item in 0..count {
+    invariant batchtuner.is_unhindered(tuner, weight) and tuner.fewest() == setup.min_items
+
+    tuner.add(item, weight)
+  }
+
+  for elapsed in timings {
+    invariant batchtuner.is_unhindered(tuner, weight) or tuner.waiting().is_empty()
+    invariant tuner.fewest() == setup.min_items and not is_tiny
+
+    spec before = tuner
+    batch = tuner.next_batch() else break
+    prove batchtuner.is_unhindered(before, weight)
+    if batch.items.size < setup.min_items and tuner.waiting_count() > 0 {
+      proof batchtuner.has_room_for_the_fewest(before, weight, batch.items.size + 1)
+      is_tiny = true
+    }
+
+    proof batchtuner.weigh_front(before, weight, batch.items.size)
+    prove batch.weight == batch.items.size * weight
+    prove tuner.waiting().is_empty() or batch.weight >= setup.min_items * weight
+    prove tuner.waiting().is_empty() or batchtuner.is_unhindered(tuner, weight)
+    _ = tuner.report(batch, :accepted(elapsed))
+  }
+
+  _ = tuner.into_waiting()
+  is_tiny
 }
 
 pub data Refused { weight: Weight, items: List<Int> }
@@ -119,7 +173,7 @@ pub spec fn History.counts(self, refused: Refused) -> Bool {
 
 // Makes any calls, with any number of batches out, and then gives up. Returns what it saw, and the
 // ceiling at the end.
-pub fn ceiling_after(options: Options, max_tries: Tries?, calls: [Call]) -> (History, Size?) {
+pub fn ceiling_after(setup: Setup, calls: [Call]) -> (History, Size?) {
   spec history = result.0
 
   // Every item is accepted, rejected or taken back, exactly once.
@@ -136,7 +190,7 @@ pub fn ceiling_after(options: Options, max_tries: Tries?, calls: [Call]) -> (His
     any refused in history.refused { history.counts(refused) and highest == refused.weight - 1 }
   }
 
-  var tuner = Tuner<Int>.new(options, max_tries), out = List<Batch<Int>>(), seen = History {}
+  var tuner = setup.tuner(), out = List<Batch<Int>>(), seen = History {}
   for call in calls {
     // Each of the calls below needs these, and keeps them.
     invariant is_tracked(tuner, out, seen) and agrees(tuner.refusals(), seen)
