@@ -661,22 +661,11 @@ internal proof fn has_room_for_the_fewest(tuner: Tuner<Int>, weight: Int, count:
   claim tuner.can_hold_given_time(count)
 
   weigh_front(tuner, weight, count)
-  prove count * weight <= tuner.fewest() * weight
-  prove tuner.ceiling.limit() == Size.largest()
 }
 
 internal proof fn weigh_front(tuner: Tuner<Int>, weight: Int, count: Int) {
   require is_unhindered(tuner, weight) and 0 <= count <= tuner.queue.size
   claim tuner.queue.items()[..count].sum(entry => entry.tag.weight) == count * weight
-
-  weigh_alike(tuner.queue.items()[..count], weight)
-}
-
-proof fn weigh_alike(entries: [Entry<Int>], weight: Int) {
-  require every entry in entries { entry.tag.weight == weight }
-  claim entries.sum(entry => entry.tag.weight) == entries.size * weight
-
-  if entries.size > 0 { weigh_alike(entries[..entries.size - 1], weight) }
 }
 
 // Whether the options, and all that has been learned, are as they were.

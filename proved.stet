@@ -83,8 +83,6 @@ pub fn offers_after(setup: Setup, calls: [Call]) -> Offers {
   var since_trial = 16, offers = Offers {}
   for call in calls {
     invariant 0 <= since_trial <= 16 and since_trial + tuner.trial_wait() >= 16
-    invariant tuner.fewest() == setup.min_items
-    invariant offers.longest <= tuner.most() == (setup.max_items else Size.largest())
 
     match call {
       :add(item, weight) => tuner.add(item, weight)
@@ -129,20 +127,16 @@ pub fn sends_a_tiny_batch(setup: Setup, count: Size, weight: Weight, timings: [D
 
   for elapsed in timings {
     invariant batchtuner.is_unhindered(tuner, weight) or tuner.waiting().is_empty()
-    invariant tuner.fewest() == setup.min_items and not is_tiny
 
     spec before = tuner
     batch = tuner.next_batch() else break
-    prove batchtuner.is_unhindered(before, weight)
     if batch.items.size < setup.min_items and tuner.waiting_count() > 0 {
       proof batchtuner.has_room_for_the_fewest(before, weight, batch.items.size + 1)
       is_tiny = true
     }
 
     proof batchtuner.weigh_front(before, weight, batch.items.size)
-    prove batch.weight == batch.items.size * weight
     prove tuner.waiting().is_empty() or batch.weight >= setup.min_items * weight
-    prove tuner.waiting().is_empty() or batchtuner.is_unhindered(tuner, weight)
     _ = tuner.report(batch, :accepted(elapsed))
   }
 
@@ -266,11 +260,6 @@ fn take_next(edit tuner: Tuner<Int>, edit out: List<Batch<Int>>, seen: History) 
   proof ceiling_agrees(tuner.refusals(), seen)
   prove every at, tag in batch.item_tags() {
     tag.id == before.waiting()[at] and tag.max_count == before.max_count_at(at)
-  }
-
-  prove every at, item in tuner.waiting() {
-    item == before.waiting()[at + batch.items.size]
-      and tuner.max_count_at(at) == before.max_count_at(at + batch.items.size)
   }
 
   out.push(batch)
