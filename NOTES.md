@@ -1,7 +1,7 @@
 # Notes
 
 ## Open questions
-None.
+- Should the fewest overrule the growth rule too? The ticket only has it overrule time, so I kept rule 5. After a halving, or when much heavier items follow light ones, a few batches are short of the fewest while they grow back. A receiver that has never dealt with half of the fewest in one batch, at a factor of 2, keeps them short.
 
 ## Rules that must always hold
 1. Every item that I add ends up accepted or reported as rejected, exactly once, unless I give up and take it back. One that the receiver kept is never offered again. A tuner or a batch can't just be dropped.
@@ -32,17 +32,19 @@ None.
 - Items that go back unhalved may be joined by the ones behind them. An item that runs out of tries counts as rejected, so the rest of its batch isn't halved.
 - An item that's heavier than the ceiling or the target allows is still offered, alone.
 - One item is never a full batch by itself, however heavy it is. It becomes one when another is added.
+- Where the fewest and the most are so close that batches of each weigh within about 1%, no trial can show the overhead, and batches may stay at either.
 - After a refusal for size, batches try halfway between the heaviest that fit and the ceiling, until those are within 1/16. So a few more may be refused. The search also ends where no item fits in that half, so it may stop short of the limit by up to two items' weight.
 - When the ceiling lifts, that search goes on from the weight that used to fit, if that's under the new ceiling.
 - A report's results lift refusals before it's learned from, so the weight that it shows to fit is held against the new ceiling.
 - Only batches with an accepted item are timed, as if they held just the items marked accepted, bad content or too large. A negative time is ignored, and its items are still accepted.
 - An overhead that's within 0.05% of the target counts as missing it. Once batches are late, or hold about 8 items or fewer, so does one that's within twice the noise of the timings, up to 4%. `cost()` may then give the target as the overhead.
-- A batch that's mostly one item gets trials even when its timings fit a line, unless it's over 3.5 times as heavy as recent batches.
+- The rules here on batches of about 8 items or fewer also cover any that holds up to 8 times the fewest. So setting the fewest can change how batches follow uneven timings, even where none is held up by it.
+- A batch that's mostly one item, or that holds no more than the fewest, gets trials even when its timings fit a line, unless it's over 3.5 times as heavy as recent batches.
 - Other batches that meet the target get no trials, once the cost has predicted a batch of a new weight.
 - Where timings are uneven, and the overhead misses the target or batches hold about 8 items or fewer, up to 64 batches are remembered, so a change in the receiver takes longer to follow.
 - In those same cases, a stall only shrinks the next batch. That's a timing which its weight can't account for, and which is 1.25 to 1.75 times as long as five in six recent ones, depending on their jitter.
 - Three timings in a row that are clearly slower than the recent ones mean that the receiver has slowed down, and the older ones are forgotten. A slowdown that isn't so clear can pass for overhead, and make a few batches larger before they shrink.
-- A trial counts when it's offered, so one that fails isn't repeated any sooner. An item that's too heavy for a smaller trial goes alone, and counts as that trial if the cost and the ceiling had room for two of it. A larger one that's due after a batch that's mostly one item stays due, even if lighter batches are reported first.
+- A trial counts when it's offered, so one that fails isn't repeated any sooner. The fewest items go even if they're too heavy for a smaller trial, and count as that trial if the cost and the ceiling had room for one more of their mean weight. A larger one that's due after a batch that's mostly one item, or of the fewest, stays due, even if lighter batches are reported first.
 - A late batch only counts as coming straight after an oversized item, for the choice of its trial, if that item was sent alone. Either report can say so.
-- Unless the timings clearly show the cost per unit, a batch of several items weighs at most twice the heaviest of the last 16, whatever the factor. A stall that the cost leaves out doesn't count. It may weigh more if it's a trial, or would meet the target even if all of their time were put down to weight.
-- Batches that are taken together don't compound their growth past what has worked. Once one has been accepted, a batch stops at the item that takes it past the factor times the heaviest accepted. Only the last 16 count for that, unless their timings clearly show the cost per unit.
+- Unless the timings clearly show the cost per unit, a batch of several items weighs at most twice the heaviest of the last 16, whatever the factor, once it holds the fewest. A stall that the cost leaves out doesn't count. It may weigh more if it's a trial, or would meet the target even if all of their time were put down to weight.
+- Batches that are taken together don't compound their growth past what has worked. Once one has been accepted, a batch stops at the item that takes it past the factor times the heaviest accepted. Only the last 16 count for that, unless their timings clearly show the cost per unit, or the batch is still short of the fewest.

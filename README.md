@@ -41,8 +41,31 @@ demo/main.stet is a longer import that prints each batch. Build it with `stet bu
 | Field | Meaning |
 |-|-|
 | `target` | How long each batch should take. It has to be positive. |
-| `first_weight` | The most that a batch may weigh until one has been timed. At least 1. |
+| `first_weight` | The most that a batch may weigh until one has been timed, once it holds the fewest items. At least 1. |
 | `growth_factor` | How many times heavier a batch may be than the one before. Above 1, and 2 by default. |
+
+## The fewest and the most items
+`Tuner.new` takes two optional limits on the count of items in a batch. They work with either report.
+
+```stet
+import local/batchtuner { Options, Tuner }
+
+fn new_tuner() -> Tuner<Text> {
+  Tuner<Text>.new(Options { target: 2s, first_weight: 10_000 }, min_items: 50, max_items: 500)
+}
+```
+
+| Argument | Meaning |
+|-|-|
+| `min_items` | The fewest, for a receiver that charges by the request. A batch that would stop short of it for the sake of time goes on to it, even if it'll be late. That goes for trials and for `first_weight` too. It's 1 by default. |
+| `max_items` | The most, for a receiver that takes only so many, whatever they weigh. No batch holds more, and the rest stay waiting, in order. There's no limit by default. |
+
+Each is at least 1, and `min_items` can't be above `max_items`. What this page says of meeting the target and of recovery holds within them.
+
+The fewest only overrules time, so **a batch can still be smaller:**
+- If fewer items are waiting, they go as they are. To avoid that while you stream, wait for `has_full_batch()`.
+- A batch that fails is still halved, down to one item if need be, and the size ceiling still holds.
+- So does the growth rule, as after a small batch, or when heavy items follow light ones. A batch also stops once it's past `growth_factor` times the heaviest that has been accepted.
 
 ## Outcomes
 | Report | What happens |
@@ -147,11 +170,11 @@ A factor above 2 speeds up growth while batches are quick, or their timings clea
 
 ## Trials
 Batches that are all alike can't show how much of their time is overhead, so one slow answer could leave them small for good. To find out whether it has become too cautious, the tuner now and then tries a larger batch. Once the receiver is steady, batches return to the size that suits it within 60 batches, or later if a low growth factor holds them back. That doesn't cover items of unequal weight at a factor below 2. Batches that are taken together don't compound their growth, so with several out at once it's 60 rounds, of one batch for each worker.
-- A trial may be late. Items that really are slow are tried in a pair again and again, but no more than one batch in ten is late for that: trials are at least 17 batches apart.
-- With steady timings, a trial is 1% larger, rounded up to the weight of the last batch's heaviest item. With uneven ones it's up to half as large again. After a batch that's mostly one item, it holds at most 8 items, or one more than the cost allows.
-- It obeys the growth rule and the size ceiling like any other batch.
+- A trial may be late. Items that really are slow are tried in a pair again and again, but no more than one batch in ten is late for that: trials are at least 17 batches apart. A batch that's late just for holding the fewest isn't a trial, but such batches get trials, as single items do.
+- With steady timings, a trial is 1% larger, rounded up to the weight of the last batch's heaviest item. With uneven ones it's up to half as large again. After a batch that's mostly one item, it holds at most 8 items, or one more than the cost allows. So does one after a batch of the fewest. The 8 rises by 1.5 for each item that `min_items` is above 1.
+- It obeys the growth rule, the size ceiling and the limits on the count like any other batch.
 
-Where the overhead alone misses the target, batches aim to take a quarter longer than the overhead. Their trials are smaller instead of larger, unless one item is most of their weight and the ceiling has room for another, and they don't come straight after an oversized item that was sent alone. With uneven timings these batches wander, and an overhead that's up to 4% under the target may be taken to miss it. They can stay far too small in three rare cases:
+Where the overhead alone misses the target, batches aim to take a quarter longer than the overhead. Their trials are smaller instead of larger, unless one item is most of their weight or they're too near the fewest to shrink, and the ceiling and the most have room for another, and they don't come straight after an oversized item that was sent alone. With uneven timings these batches wander, and an overhead that's up to 4% under the target may be taken to miss it. They can stay far too small in three rare cases:
 - The overhead is up to 3% over the target, with jitter of 30% or more.
 - Timings repeat exactly in step with the weights.
 - There's a slight stall on exactly every 17th batch.
@@ -168,16 +191,20 @@ The proofs are checked for items of type Int.
 - Bad content never moves the size ceiling, up or down. Of the outcomes, only `:too_large` does. For a whole batch, bad content and `:try_again` change nothing that has been learned, and `forget_size_ceiling` changes only the ceiling.
 - A batch that's refused as too large is never offered again whole. Its items next go in batches at most half as long (rounded up), and every later batch that holds one is shorter than it, even once the ceiling is lifted or cleared.
 - Growth keeps to the rule above.
-- Trials are rare: of any 17 batches in a row, at most one holds several items that weigh more than the fitted cost allows. That holds with any number of batches out, and whatever is reported. Whether the cost is right is only tested.
+- No batch holds more items than the most, with any number of batches out and any mix of reports.
+- Time alone never stops a batch short of the fewest. If one is short, nothing more was waiting, or the next item was kept out by a halving, the size ceiling and its search, or the limits on growth. So if items weigh the same, and batches go one at a time and are accepted whole, only the last is short, whatever the timings.
+- Trials are rare: of any 17 batches in a row, at most one holds more than the fewest items and weighs more than the fitted cost allows. That holds with any number of batches out, and whatever is reported. Whether the cost is right is only tested.
 - A batch only stops where the next item would pass a limit, and `has_full_batch` is true exactly when the next batch would leave something waiting. That the limits aren't needlessly low is only tested.
 
 ## What's only tested
 - The fitted costs, and that batches are as large as the target allows. The tests use simulated receivers, with noise, stalls and sudden changes.
 - That batches recover from past timings, refusals and outages, that uneven timings and stalls don't collapse them, and that neither jitter nor a slowdown makes them run away. The tests draw the weights, the timings and the receivers. The known cases where batches stay small are under Growth and Trials.
+- That batches recover in the same way within limits on the count, and don't stay at the fewest when more would suit.
+- That programs which set neither limit get the same batches as before there were limits. A test compares 200 mixed imports with a digest that was taken then.
 - That the search for a size limit ends near it after few refusals, and that batches return to that weight after an oversized item.
 - That results for each item teach the same as an accepted batch of those that were dealt with, and teach nothing about what fits if none was accepted.
 - That an import ends, with every item settled, when several batches are out at once, the ceiling is cleared or items are reported one by one. Each call in it is covered by the proofs.
 - That a program can't drop a tuner or a batch, or report a batch twice. The compiler refuses those, and a script checks that it does.
 - Imports of two million items, and that nothing is kept of past refusals but the lightest that counts.
 
-The ranges of options, weights and `max_tries` are checked at run time, and one that's out of range panics.
+The ranges of options, weights, `max_tries`, `min_items` and `max_items` are checked at run time. One that's out of range panics, and so does a fewest that's above the most.
