@@ -192,7 +192,7 @@ The proofs are checked for items of type Int.
 - A batch that's refused as too large is never offered again whole. Its items next go in batches at most half as long (rounded up), and every later batch that holds one is shorter than it, even once the ceiling is lifted or cleared.
 - Growth keeps to the rule above.
 - No batch holds more items than the most, with any number of batches out and any mix of reports.
-- Time alone never stops a batch short of the fewest. If one is short, nothing more was waiting, or the next item was kept out by a halving, the size ceiling and its search, or the limits on growth. So if items weigh the same, and batches go one at a time and are accepted whole, only the last is short, whatever the timings.
+- Time alone never stops a batch short of the fewest. If one is short, nothing more was waiting, or the next item was kept out by a halving, the size ceiling and its search, or the limits on growth. So if items of one weight are all added first, and batches go one at a time and are accepted whole, only the last is short, whatever the timings. That leaves out weights so vast that the fewest would total over 2^56.
 - Trials are rare: of any 17 batches in a row, at most one holds more than the fewest items and weighs more than the fitted cost allows. That holds with any number of batches out, and whatever is reported. Whether the cost is right is only tested.
 - A batch only stops where the next item would pass a limit, and `has_full_batch` is true exactly when the next batch would leave something waiting. That the limits aren't needlessly low is only tested.
 
