@@ -180,21 +180,24 @@ Where the overhead alone misses the target, batches aim to take a quarter longer
 - There's a slight stall on exactly every 17th batch.
 
 ## What's proved
-The proofs are checked for items of type Int.
+The proofs are checked for items of type Int. They rely on your reporting each batch to the tuner that it came from.
 - No call loses or repeats an item. A batch is the front of the queue, and a report either hands each of its items back or queues it again.
 - With any number of batches out, and any mix of the two reports, every item is accepted, rejected or taken back exactly once. One that was accepted or rejected is never offered again.
-- If batches go one at a time, and each is accepted or refused as a whole, the import ends with every item settled exactly once, in order.
+- If batches go one at a time, and each is reported as `:accepted`, `:too_large` or `:bad_content`, the import ends with every item settled exactly once, in order.
 - An item is rejected exactly when it's refused on its own, or its own result refuses it, or it runs out of tries. Only a result of `:try_again` changes its count of tries.
 - `report_items` returns the accepted and the rejected in order, with the right reasons, and puts the rest at the front in order. They're halved if that's all of them, and otherwise keep their limits. With the wrong count it changes nothing, and returns the same batch.
 - Results for each item never lower the ceiling, and only `:too_large` lifts a refusal. If none is `:accepted`, they change neither the timings nor the room to grow.
 - The ceiling is one less than the lightest refusal that still counts, or none if none does, and while a refusal counts, no later batch of several items is as heavy. That holds with any number of batches out, in any order and mix of reports, and whenever you clear it.
 - Bad content never moves the size ceiling, up or down. Of the outcomes, only `:too_large` does. For a whole batch, bad content and `:try_again` change nothing that has been learned, and `forget_size_ceiling` changes only the ceiling.
 - A batch that's refused as too large is never offered again whole. Its items next go in batches at most half as long (rounded up), and every later batch that holds one is shorter than it, even once the ceiling is lifted or cleared.
-- Growth keeps to the rule above.
+- A batch weighs at most `growth_factor` times the one before it, apart from the two exceptions under Growth.
 - No batch holds more items than the most, with any number of batches out and any mix of reports.
-- Time alone never stops a batch short of the fewest. If one is short, nothing more was waiting, or the next item was kept out by a halving, the size ceiling and its search, or the limits on growth. So if items of one weight are all added first, and batches go one at a time and are accepted whole, only the last is short, whatever the timings. That leaves out weights so vast that the fewest would total over 2^56.
-- Trials are rare: of any 17 batches in a row, at most one holds more than the fewest items and weighs more than the fitted cost allows. That holds with any number of batches out, and whatever is reported. Whether the cost is right is only tested.
-- A batch only stops where the next item would pass a limit, and `has_full_batch` is true exactly when the next batch would leave something waiting. That the limits aren't needlessly low is only tested.
+- Time alone never stops a batch short of the fewest. A batch is only short if nothing more is waiting, or because of a halving, the size ceiling, the search for the receiver's size limit, or the limits on growth.
+- If items of one weight are all added first, and batches go one at a time and are accepted whole, only the last is short of the fewest, whatever the timings. With unequal weights, the limits on growth can leave many short. This rule and the one before it leave out weights so vast that the fewest would total over 2^56.
+- Larger trials are rare: of any 17 batches in a row, at most one both holds more than the fewest items and weighs more than the fitted cost allows. That holds with any number of batches out, and whatever is reported.
+- A batch only stops where the next item would pass a limit, and `has_full_batch` is true exactly when the next batch would leave something waiting.
+
+**No proof says that a batch is the right size, or on time.** The fitted cost, the weight that it allows and the search for a size limit are only tested. While the cost is wrong, many batches in a row can be late, though none is a trial.
 
 ## What's only tested
 - The fitted costs, and that batches are as large as the target allows. The tests use simulated receivers, with noise, stalls and sudden changes.
