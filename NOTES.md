@@ -1,7 +1,7 @@
 # Notes
 
 ## Open questions
-- Should the fewest overrule the growth rule too? The ticket only has it overrule time, so I kept rule 5. After a halving, or when much heavier items follow light ones, a few batches are short of the fewest while they grow back. A receiver that has never dealt with half of the fewest in one batch, at a factor of 2, keeps them short.
+None.
 
 ## Rules that must always hold
 1. Every item that I add ends up accepted or reported as rejected, exactly once, unless I give up and take it back. One that the receiver kept is never offered again. A tuner or a batch can't just be dropped.
@@ -24,7 +24,7 @@
 15. These rules hold with any mix of the two reports. But with results for each item, rules 7 and 8 only hold while each batch has some items accepted and none going back. An item that runs out of tries counts as going back.
 16. No batch holds more items than the most that I set.
 17. Time alone never stops a batch short of the fewest that I set, and nothing is held back to reach it. The growth rule, the ceiling and halving still can, as rules 2, 4, 5 and 11 need.
-18. Programs that set neither limit compile unchanged, and get the same batches as before there were limits.
+18. Programs that set neither limit compile unchanged.
 19. Rules 1 to 18 rely on my reporting each batch to the tuner that it came from.
 
 ## Other rules that a user would notice

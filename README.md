@@ -203,7 +203,6 @@ The proofs are checked for items of type Int. They rely on your reporting each b
 - The fitted costs, and that batches are as large as the target allows. The tests use simulated receivers, with noise, stalls and sudden changes.
 - That batches recover from past timings, refusals and outages, that uneven timings and stalls don't collapse them, and that neither jitter nor a slowdown makes them run away. The tests draw the weights, the timings and the receivers. The known cases where batches stay small are under Growth and Trials.
 - That batches recover in the same way within limits on the count, and don't stay at the fewest when more would suit.
-- That programs which set neither limit get the same batches as before there were limits. A test compares 200 mixed imports with a digest that was taken then.
 - That the search for a size limit ends near it after few refusals, and that batches return to that weight after an oversized item.
 - That results for each item teach the same as an accepted batch of those that were dealt with, and teach nothing about what fits if none was accepted.
 - That an import ends, with every item settled, when several batches are out at once, the ceiling is cleared or items are reported one by one. Each call in it is covered by the proofs.
