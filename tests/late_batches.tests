@@ -2,6 +2,8 @@
 // the package can see.
 
 import batchtuner { Batch, Factor, ItemCount, Options, Tuner, Weight }
+import random
+import ./unevenness { Unevenness }
 
 // An import of items that weigh 1, with a full batch always waiting.
 data Import {
@@ -65,4 +67,97 @@ test "batches head back to the size that suits when the overhead stops missing t
 
   expect sent.sizes_from(last + 1).all(size => size <= 2700)
   expect sent.sizes_from(last + 61).all(size => 855 <= size <= 945)
+}
+
+data Receiver { overhead: Duration, per_item: Duration }
+
+fn Receiver.time_for(self, count: Size) -> Duration { @overhead + count * @per_item }
+
+// Returns the number of items that the rules call for, with a target of 1s.
+fn Receiver.suitable_size(self, min_items: ItemCount = 1) -> Int {
+  spare = if @overhead < 1s { 1s - @overhead } else { @overhead / 4 }
+  max(spare.micros() / @per_item.micros(), min_items)
+}
+
+type OverheadMs = Int where 0 <= it <= 3000
+type ItemMs = Int where 3 <= it <= 300
+type FirstWeight = Int where 1 <= it <= 1000
+type Fewest = Int where 1 <= it <= 200
+type Stretch = Int where 1 <= it <= 60
+type DelayMs = Int where 0 <= it <= 30_000
+type Slowdown = Int where 1 <= it <= 20
+
+// Some batches in a row each take longer by a delay, and their items take some times as long.
+data Spell { first: Stretch, length: Stretch, delay: DelayMs, slowdown: Slowdown }
+
+fn Spell.last(self) -> Int { @first + @length - 1 }
+
+fn Spell.time_for(self, healthy: Receiver, number: Int, size: Size) -> Duration {
+  if not @first <= number <= @last() { return healthy.time_for(size) }
+  healthy.time_for(size * @slowdown) + @delay * 1ms
+}
+
+test "after any slow spell, no batch is over three times what suits, or the spell's last" (
+  spell: Spell,
+  overhead: OverheadMs,
+  per_item: ItemMs,
+  first_weight: FirstWeight,
+  fewest: Fewest,
+) {
+  receiver = Receiver { overhead: overhead * 1ms, per_item: per_item * 1ms }
+  run = Import { first_weight, growth_factor: each(2, 100), min_items: each(1, fewest) }
+  sent = run.send(spell.last() + 80, (number, size) => spell.time_for(receiver, number, size))
+
+  suitable = receiver.suitable_size(run.min_items)
+  most = 3 * max(suitable, sent.sizes[spell.last() - 1])
+  expect sent.sizes_from(spell.last() + 1).all(size => size <= most)
+
+  // The extra item is for a trial.
+  expect sent.sizes_from(spell.last() + 61)
+    .all(size => { (size - suitable).abs() <= suitable / 20 + 1 })
+}
+
+type Workers = Int where 1 <= it <= 8
+type SlightPercent = Int where 0 <= it <= 10
+
+data Jitter { kind: Unevenness, percent: SlightPercent, seed: u8 }
+
+// The same as send, but each timing is off by the jitter.
+fn Import.send_unevenly(
+  self,
+  batches: Size,
+  jitter: Jitter,
+  time_of: fn(Int, Size) -> Duration,
+) -> Sent {
+  var rng = random.new(jitter.seed)
+  @send(batches, (number, size) => {
+    share = 1.0 + F64(jitter.percent) / 100.0 * jitter.kind.swing(number, rng.float())
+    seconds = time_of(number, size).float_seconds() * share
+    Duration.from_float_seconds(seconds) else panic("it's finite")
+  })
+}
+
+test "whatever the jitter and the number of workers, batches don't run away after a slow spell" (
+  spell: Spell,
+  overhead: OverheadMs,
+  per_item: ItemMs,
+  jitter: Jitter,
+  workers: Workers,
+  fewest: Fewest,
+) {
+  receiver = Receiver { overhead: overhead * 1ms, per_item: per_item * 1ms }
+  run = Import { min_items: each(1, fewest), workers }
+  sent = run.send_unevenly(spell.last() + 150, jitter, (number, size) => {
+    spell.time_for(receiver, number, size)
+  })
+
+  // Those that were out when the spell ended were cut for the slow receiver.
+  first_after = spell.last() + workers
+  largest_out = sent.sizes[spell.last() - 1..first_after - 1].max() else never
+  suitable = receiver.suitable_size(run.min_items)
+  needed = receiver.time_for(max(suitable, largest_out))
+  expect sent.sizes_from(first_after).all(size => receiver.time_for(size) <= 10 * needed)
+
+  mean_size = sent.sizes.last_items(50).sum() / 50
+  expect receiver.time_for(mean_size) <= 2 * receiver.time_for(suitable)
 }
