@@ -25,7 +25,8 @@ None.
 16. No batch holds more items than the most that I set.
 17. Time alone never stops a batch short of the fewest that I set, and nothing is held back to reach it. The growth rule, the ceiling and halving still can, as rules 2, 4, 5 and 11 need.
 18. Programs that set neither limit compile unchanged.
-19. Rules 1 to 18 rely on my reporting each batch to the tuner that it came from.
+19. Once a slow spell is over, batches head back to the size that suits, and don't run away. README.md gives the bound.
+20. Rules 1 to 19 rely on my reporting each batch to the tuner that it came from.
 
 ## Other rules that a user would notice
 - A batch that failed goes to the front of the queue. Halves are by count, rounded up, so the second half of an odd batch may be joined by the next item.
@@ -44,6 +45,11 @@ None.
 - Where timings are uneven, and the overhead misses the target or batches hold about 8 items or fewer, up to 64 batches are remembered, so a change in the receiver takes longer to follow.
 - In those same cases, a stall only shrinks the next batch. That's a timing which its weight can't account for, and which is 1.25 to 1.75 times as long as five in six recent ones, depending on their jitter.
 - Three timings in a row that are clearly slower than the recent ones mean that the receiver has slowed down, and the older ones are forgotten. A slowdown that isn't so clear can pass for overhead, and make a few batches larger before they shrink.
+- A timing that's under 0.6 of the fitted overhead stops the next batch from growing. Three in a row, or six if 64 are remembered, mean that the receiver has sped up, and the older ones are forgotten. So are those before the last 16, if they double the noise.
+- After a late batch that was over 2.2 times as heavy and as slow as three of the last 16, the next is no heavier than the heaviest of those 16.
+- If no recent timing is too quick for the line through the latest two of different weights, batches don't grow past what that line allows.
+- While the overhead misses the target, a batch gains at most the lighter of the last two weights that were offered, as in 10, 20, 30, 50, 80. So does one that could be late, unless the cost has been predicting the timings exactly. Neither applies to timings with jitter.
+- The last four rules never stop a batch short of the one before, or hold back a trial, and they let in the item that takes a batch past their limit.
 - A trial counts when it's offered, so one that fails isn't repeated any sooner. The fewest items go even if they're too heavy for a smaller trial, and count as that trial if the cost and the ceiling had room for one more of their mean weight. A larger one that's due after a batch that's mostly one item, or of the fewest, stays due, even if lighter batches are reported first.
 - A late batch only counts as coming straight after an oversized item, for the choice of its trial, if that item was sent alone. Either report can say so.
 - Unless the timings clearly show the cost per unit, a batch of several items weighs at most twice the heaviest of the last 16, whatever the factor, once it holds the fewest. A stall that the cost leaves out doesn't count. It may weigh more if it's a trial, or would meet the target even if all of their time were put down to weight.

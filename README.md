@@ -166,7 +166,10 @@ A batch weighs at most `growth_factor` times the one before it. Since items can'
 
 If your items differ much in weight, keep the factor at 2 or more. Below that, each heavy item can cut short the batch before it, and batches may never grow past a few items. At 1.5, items of 500, 200 and 101 go as 500, then 301, then 500 again.
 
-A factor above 2 speeds up growth while batches are quick, or their timings clearly show what an item costs. Otherwise they at most double. With very uneven timings, a high factor can still make a rare batch very late.
+A factor above 2 speeds up growth while batches are quick, or their timings clearly show what an item costs. Otherwise they at most double. Where the overhead misses the target, exact timings let them grow by about 1.6 times a step at most. With very uneven timings, a high factor can still make a rare batch very late.
+
+## When the receiver changes
+**After a slow spell,** batches head back to the size that suits. With equal items, exact timings and one batch out, none is over three times that size, or three times the spell's last batch if that's more. After a mild spell they may stay up there for 16 batches. With jitter or several workers, or after a spell whose delays vary so that they pass for jitter, a few batches can be larger than that.
 
 ## Trials
 Batches that are all alike can't show how much of their time is overhead, so one slow answer could leave them small for good. To find out whether it has become too cautious, the tuner now and then tries a larger batch. Once the receiver is steady, batches return to the size that suits it within 60 batches, or later if a low growth factor holds them back. That doesn't cover items of unequal weight at a factor below 2. Batches that are taken together don't compound their growth, so with several out at once it's 60 rounds, of one batch for each worker.
@@ -202,6 +205,7 @@ The proofs are checked for items of type Int. They rely on your reporting each b
 ## What's only tested
 - The fitted costs, and that batches are as large as the target allows. The tests use simulated receivers, with noise, stalls and sudden changes.
 - That batches recover from past timings, refusals and outages, that uneven timings and stalls don't collapse them, and that neither jitter nor a slowdown makes them run away. The tests draw the weights, the timings and the receivers. The known cases where batches stay small are under Growth and Trials.
+- That batches keep within the bound above after a slow spell, and head back. The tests draw the spell, the receiver and the fewest. With jitter of up to 10% and up to 8 workers, they only check that no batch takes ten times as long as one of the size that suits, or one that was out when the spell ended.
 - That batches recover in the same way within limits on the count, and don't stay at the fewest when more would suit.
 - That the search for a size limit ends near it after few refusals, and that batches return to that weight after an oversized item.
 - That results for each item teach the same as an accepted batch of those that were dealt with, and teach nothing about what fits if none was accepted.

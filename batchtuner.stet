@@ -322,6 +322,7 @@ fn Tuner.weight_limit(self, count: Int, held: Size) -> Size {
   claim if is_guessed and @size_ceiling() is none { result == @options.first_weight }
   claim if is_guessed { result <= @options.first_weight }
 
+  if @timings.brake_for(count) is some(brake) and @growth.is_braked(held, brake) { return 0 }
   min(@timings.limit(count, held) else @options.first_weight, @ceiling.limit())
 }
 

@@ -14,11 +14,24 @@ pub type Factor = Decimal(2) where it > 1
 
 pub data Offer { count: Count, weight: Weight }
 
+// What the timings ask of growth while the cost may be out of date.
+pub data Brake {
+  // A batch only outgrows the one before it up to this weight.
+  agreed_weight: Size,
+
+  // Past this weight, it only gains as much as the lighter of the last two weights. That keeps the
+  // two batches that follow any other within three times its weight.
+  brisk_weight: Size,
+}
+
 pub type Growth {
   pub readonly factor: Factor,
   pub readonly previous: Offer? = none,
   pub readonly saved_hundredths: Int = 0,
   pub readonly heaviest_accepted: Weight? = none,
+
+  // The weight of the last batch that didn't weigh the same as the previous one.
+  earlier_weight: Weight = Size.largest(),
 } where saved_hundredths >= 0
 
 pub fn Growth.new(factor: Factor) -> Growth { Growth { factor } }
@@ -45,6 +58,16 @@ pub fn Growth.is_ahead_of_reports(self, weight: Weight, reach: Weight) -> Bool {
   @heaviest_accepted is some(heaviest) and hundredths(weight) > @grown(min(heaviest, reach))
 }
 
+// Says whether a brake stops a batch that weighs this much so far. It never stops one short of the
+// batch before, and lets in the item that takes one past its limit. Otherwise a misleading timing,
+// or weights that come in a pattern, could keep batches small for good.
+pub fn Growth.is_braked(self, weight: Size, brake: Brake) -> Bool {
+  previous = @previous else return false
+  gentle_weight = previous.weight + min(previous.weight, @earlier_weight)
+  weight >= max(previous.weight, brake.agreed_weight)
+    or weight >= max(gentle_weight, brake.brisk_weight)
+}
+
 // left_out is the weight of the next item, if it was only left out for lack of room to grow.
 pub fn Growth.record_offered(edit self, batch: Offer, left_out: Weight?) {
   @saved_hundredths = if @previous is some(previous) and left_out is some(item_weight) {
@@ -54,6 +77,10 @@ pub fn Growth.record_offered(edit self, batch: Offer, left_out: Weight?) {
     Int(unused.clamp(0, hundredths(item_weight)))
   } else {
     0
+  }
+
+  if @previous is some(previous) and previous.weight != batch.weight {
+    @earlier_weight = previous.weight
   }
 
   @previous = batch

@@ -10,9 +10,13 @@
 //
 // Uneven timings may never give a line that can be trusted. That does no harm while batches meet
 // the target, but late batches and tiny ones are sized by the overhead, so they take a longer view.
+//
+// A line through timings from before and after a change can make items look free. So batches only
+// grow as far as the latest timings agree with it.
 
 must only panic explicitly
 
+import ./growth { Brake }
 import ./line { Line, Sample, rough_overhead, without_stalls }
 import ./weights { Count, TotalWeight, Weight }
 
@@ -29,8 +33,17 @@ const long_window = 64
 // cancels a swing that repeats every two or three batches, and damps a slower one.
 const long_group = 6
 
-// How many slow timings in a row show that the receiver has slowed down. Fewer may be stalls.
-const slow_run = 3
+// How many timings in a row show that the receiver has changed. Fewer may be stalls or luck.
+const telling_run = 3
+
+// A timing that's under this share of the overhead is too quick to be put down to jitter.
+const quick_share = 0.6
+
+// Jitter alone doesn't make one timing over this many times as long as another.
+const widest_jitter = 2.2
+
+// Old timings are from before a change if they make the noise this many times as great.
+const changed_noise = 2.0
 
 // A batch holds few items if it weighs no more than this many of its heaviest.
 const few_items = 64
@@ -98,9 +111,10 @@ fn misses(overhead_seconds: F64, target: Duration) -> Bool {
   overhead_seconds * (1.0 + precision) >= target.float_seconds()
 }
 
+fn Cost.seconds_for(self, weight: F64) -> F64 { @overhead_seconds + @seconds_per_unit * weight }
+
 fn Cost.predicts(self, sample: Sample) -> Bool {
-  expected = @overhead_seconds + @seconds_per_unit * sample.weight
-  (sample.seconds - expected).abs() <= precision * sample.seconds
+  (sample.seconds - @seconds_for(sample.weight)).abs() <= precision * sample.seconds
 }
 
 // What a batch held.
@@ -139,6 +153,9 @@ pub type Timings {
   // The weight that would meet the target even if none of the time were overhead.
   safe_weight: Size = 0,
 
+  // What holds back growth while the cost may be out of date.
+  brake: Brake? = none,
+
   // Whether the cost has predicted a batch of a new weight, and every batch since.
   is_confirmed: Bool = false,
 
@@ -149,7 +166,7 @@ pub type Timings {
   // How many more batches a smaller trial may be kept for, while the items are too heavy for it.
   trial_patience: Size = 0,
 }
-  claim @cost is not none or @trial is none
+  claim @cost is not none or (@trial is none and @brake is none)
 
 pub fn Timings.new(target: Duration, min_items: Count = 1) -> Timings {
   Timings { target, min_items }
@@ -179,6 +196,11 @@ fn Timings.most_in_pair(self) -> Int { lone_trial_items + (@min_items - 1) * 3 /
 // Returns the most weight that the timings vouch for, in a batch that holds this many items so far.
 pub fn Timings.reach_for(self, count: Int) -> Weight {
   if count < @min_items { Size.largest() } else { @reach }
+}
+
+// Returns the brake on a batch that holds this many items so far. A trial has its own limit.
+pub fn Timings.brake_for(self, count: Int) -> Brake? {
+  if count < @min_items or @due_trial() is not none { none } else { @brake }
 }
 
 // One quick answer can make items look free. So however fast the caller lets batches grow, they at
@@ -229,13 +251,7 @@ pub fn Timings.record(edit self, items: Items, weight: Weight, elapsed: Duration
     and known.predicts(latest)
     and (@is_confirmed or is_new_weight(latest.weight, @recent()))
 
-  if @samples.size >= long_window { @samples.remove(0) }
-  @samples.push(latest)
-
-  // A slow answer makes the next batches lighter. Beside the old ones, which were heavy and fast,
-  // their time would all look like overhead, and batches would grow just when they should shrink.
-  if has_slowed(@recent()) { @samples.remove_range(0, @samples.size - slow_run) }
-
+  @remember(latest)
   line = Line.through(@recent())
   is_uneven = line.noise > uneven_noise * line.mean_seconds
 
@@ -282,6 +298,7 @@ pub fn Timings.record(edit self, items: Items, weight: Weight, elapsed: Duration
   @cost = cost
   @reach = if is_trusted and line.shows_slope() { Size.largest() } else { heaviest_of(counted) }
   @safe_weight = cost_of(@recent(), overhead: 0.0, kept: decay).weight_for(@target)
+  @brake = Brake { agreed_weight: @agreed_weight(latest), brisk_weight: @brisk_weight() }
 
   // If the fewest items were too heavy for a smaller trial, they leave it to lighter ones behind.
   if @due_trial() is some(:smaller(limit))
@@ -301,6 +318,52 @@ pub fn Timings.record(edit self, items: Items, weight: Weight, elapsed: Duration
   if @keeps_pair_over(trial, cost.weight_for(@target)) { return }
   @trial = trial
   @trial_patience = if items.count > @min_items { window / 2 } else { 0 }
+}
+
+// Adds a timing, and forgets those from before a clear change in the receiver.
+fn Timings.remember(edit self, latest: Sample) {
+  if @samples.size >= long_window { @samples.remove(0) }
+  @samples.push(latest)
+
+  // Timings that have long been uneven have more runs of luck, and more to lose by a mistake.
+  run = if @samples.size >= long_window { 2 * telling_run } else { telling_run }
+  has_sped_up =
+    @samples.size > run and @samples.last_items(run).all(sample => @is_too_quick(sample))
+  if has_sped_up { @fitted_overhead = 0.0 }
+
+  // A slow answer makes the next batches lighter. Beside the old ones, which were heavy and fast,
+  // their time would all look like overhead, and batches would grow just when they should shrink.
+  // So would the time of a slow spell, beside the heavier and faster batches that follow it.
+  if has_sped_up or has_slowed(@recent()) { @samples = copy @samples.last_items(telling_run) }
+
+  // A spell that ended less clearly would otherwise mislead the long view for far longer.
+  if @samples.size > window and spans_a_change(@samples) { @samples = copy @recent() }
+}
+
+fn Timings.is_too_quick(self, sample: Sample) -> Bool {
+  sample.seconds < quick_share * @fitted_overhead
+}
+
+// Returns the most weight that the latest timings agree to, whatever the cost says.
+fn Timings.agreed_weight(self, latest: Sample) -> Size {
+  if @is_too_quick(latest) { return 0 }
+
+  is_too_slow = latest.seconds > @target.float_seconds() and is_slowed_by_weight(latest, @recent())
+  since_spell = cost_since_spell(@recent()).map(since => since.weight_for(@target))
+  min(
+    since_spell else Size.largest(),
+    if is_too_slow { heaviest_of(@recent()) } else { Size.largest() },
+  )
+}
+
+// It takes two timings to show that a mild spell is over, so until then growth has to be gentle.
+// Any late batch may be a spell's last, and so may any other while the cost is unconfirmed.
+fn Timings.brisk_weight(self) -> Size {
+  // Jitter and stalls often knock batches down, and they have to grow back quickly.
+  if @samples.size >= long_window or has_jitter(@recent()) { return Size.largest() }
+
+  if misses(@fitted_overhead, @target) { return 0 }
+  if @is_confirmed { Size.largest() } else { @safe_weight }
 }
 
 // Says whether a pair that's due should stay in place of this trial. The growth rule may only allow
@@ -368,9 +431,48 @@ fn room_for(items: F64, item_weight: F64) -> Size {
 
 // Says whether the latest timings are all slower than those before them allow.
 fn has_slowed(samples: [Sample]) -> Bool {
-  if samples.size <= 2 * slow_run { return false }
-  before = Line.through(samples[..samples.size - slow_run])
-  samples.last_items(slow_run).all(sample => not before.allows(sample, early_noise))
+  if samples.size <= 2 * telling_run { return false }
+  before = Line.through(samples[..samples.size - telling_run])
+  samples.last_items(telling_run).all(sample => not before.allows(sample, early_noise))
+}
+
+// Says whether no three timings in a row fit a line, among enough that a spell can't account for
+// it.
+fn has_jitter(samples: [Sample]) -> Bool {
+  if samples.size < window / 2 { return false }
+  for end in 3..=samples.size {
+    if Line.through(samples[end - 3..end]).noise <= (1us).float_seconds() { return false }
+  }
+
+  true
+}
+
+// Says whether all of the timings fit a line far worse than the recent ones do.
+fn spans_a_change(samples: [Sample]) -> Bool {
+  recent = Line.through(samples.last_items(window))
+  Line.through(without_stalls(samples)).noise > changed_noise * recent.noise
+}
+
+// Says whether several far lighter batches were far quicker, so that this one's time can't be
+// mostly overhead.
+fn is_slowed_by_weight(latest: Sample, samples: [Sample]) -> Bool {
+  telling_run <= samples.count(sample => {
+    latest.weight > widest_jitter * sample.weight
+      and latest.seconds > widest_jitter * sample.seconds
+  })
+}
+
+// Returns the cost by the latest timings of two different weights, unless any timing is too quick
+// for it. A slow spell only adds time, so once it's over this is the cost. Jitter goes both ways.
+fn cost_since_spell(samples: [Sample]) -> Cost? {
+  latest = try samples.last()
+  other = try samples.last_where(sample => sample.weight != latest.weight)
+  seconds_per_unit = (latest.seconds - other.seconds) / (latest.weight - other.weight)
+  overhead_seconds = latest.seconds - seconds_per_unit * latest.weight
+  cost = Cost { overhead_seconds, seconds_per_unit }
+  is_any_quicker =
+    samples.any(sample => sample.seconds * (1.0 + precision) < cost.seconds_for(sample.weight))
+  if is_any_quicker { none } else { cost }
 }
 
 // In an even average, a stall would go on shrinking batches for the whole window. But the latest

@@ -161,3 +161,30 @@ test "whatever the jitter and the number of workers, batches don't run away afte
   mean_size = sent.sizes.last_items(50).sum() / 50
   expect receiver.time_for(mean_size) <= 2 * receiver.time_for(suitable)
 }
+
+// Batches of the fewest are all alike, so the first trial after the spell makes items look free.
+test "batches that were at the fewest throughout a slow spell don't run away after it" {
+  (min_items, per_item, spell, kind): (ItemCount, Duration, Spell, Unevenness) = each(
+    (17, 58ms, Spell { first: 31, length: 10, delay: 0, slowdown: 4 }, :creeping),
+    (167, 5ms, Spell { first: 5, length: 59, delay: 0, slowdown: 3 }, :scattered),
+  )
+
+  receiver = Receiver { overhead: 0s, per_item }
+  jitter = Jitter { kind, percent: 5, seed: 2 }
+  sent = Import { min_items }.send_unevenly(150, jitter, (number, size) => {
+    spell.time_for(receiver, number, size)
+  })
+
+  expect sent.sizes_from(spell.last() + 1).all(size => size <= 3 * receiver.suitable_size())
+}
+
+// What holds batches back after a spell mustn't take luck for the end of one.
+test "answers that are now and then far quicker don't collapse late batches" {
+  receiver = Receiver { overhead: 1500ms, per_item: 3ms }
+  var rng = random.new(each(1..=10))
+  sent = Import { first_weight: 1, workers: each(1, 8) }.send(600, (_, size) => {
+    if rng.below(10) == 0 { receiver.time_for(size) / 5 } else { receiver.time_for(size) }
+  })
+
+  expect sent.sizes_from(201).sum() / 400 >= receiver.suitable_size() / 2
+}

@@ -443,6 +443,20 @@ test "a stall in every 20 batches doesn't collapse late ones" {
   run.stop()
 }
 
+test "stalls don't collapse batches whose overhead just equals the target" {
+  receiver = receiver_of(1000, 3)
+  run = with_stalls(receiver, percent: 29, gap: 20, stall: 27s, out_count: 4, seed: 136)
+  expect run.mean_size_from(201) >= receiver.suitable_size() / 5
+  run.stop()
+}
+
+test "slight stalls that keep step with the regrowth of batches don't collapse them" {
+  receiver = receiver_of(1798, 3)
+  run = with_stalls(receiver, percent: 1, gap: 18, stall: 1s, seed: 178)
+  expect run.mean_size_from(201) >= receiver.suitable_size() / 5
+  run.stop()
+}
+
 type StallGap = Int where 15 <= it <= 60
 type StallSeconds = Int where 1 <= it <= 120
 
