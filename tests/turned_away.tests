@@ -1,7 +1,9 @@
 // How batches are sized when the receiver marks some rows as too large and keeps the rest, judged
 // only by what a user of the package can see. The target is 1s, and the factor is 2.
 
-import batchtuner { ItemCount, ItemResult, Options, Tuner, Weight }
+import batchtuner { Cost, ItemCount, ItemResult, Options, Tuner, Weight }
+import random
+import ./unevenness { Unevenness }
 
 // What an ordinary row weighs. The receiver turns away any that's heavier.
 const row_weight = 100
@@ -53,4 +55,90 @@ test "batches still grow when every tenth row is turned away" {
   sent = import_rows(weights, min_items: each(10, 1), (_, kept) => 100ms + kept * 1ms)
   expect sent.sum(batch => batch.kept) == 180_000
   expect sent.all(batch => batch.elapsed <= 1500ms) and sent.size <= 700
+}
+
+type OverheadMs = Int where 0 <= it <= 800
+type Fewest = Int where 1 <= it <= 40
+type OversizedWeight = Int where 101 <= it <= 1_000_000_000
+
+// This many ordinary rows, and then an oversized one.
+data Stretch { gap: u8, oversized_weight: OversizedWeight }
+
+type Stretches = List<Stretch> where it.size <= 20
+
+test "wherever rows are turned away, and whatever they weigh, no batch is far too large" (
+  stretches: Stretches,
+  overhead: OverheadMs,
+  fewest: Fewest,
+) {
+  weights = stretches.flat_map(stretch => {
+    List.filled(stretch.gap, Weight(row_weight)) + [Weight(stretch.oversized_weight)]
+  })
+
+  all = weights + List.filled(3000, Weight(row_weight))
+  sent = import_rows(all, min_items: fewest, (_, kept) => overhead * 1ms + kept * 5ms)
+  expect sent.all(batch => batch.elapsed <= 1500ms)
+}
+
+// A batch of some ordinary rows and some oversized ones, and the milliseconds that it takes.
+data Mixed { kept: Fewest, oversized: List<OversizedWeight>, ms: u16 }
+
+// Returns the cost after these batches. weight_of gives each oversized row's weight.
+fn cost_after(batches: [Mixed], weight_of: fn(OversizedWeight) -> Weight) -> Cost? {
+  // These let each batch take all that's waiting.
+  options = Options { target: 1s, first_weight: 1, growth_factor: 1_000_000_000_000 }
+  var tuner = Tuner<Int>.new(options, min_items: 1_000_000)
+  for mixed in batches {
+    for _ in 0..mixed.kept { tuner.add(0, row_weight) }
+    for weight in mixed.oversized { tuner.add(0, weight_of(weight)) }
+    batch = tuner.next_batch() else panic("items are waiting")
+    results = List.filled(mixed.kept, ItemResult.accepted)
+      + List.filled(mixed.oversized.size, ItemResult.too_large)
+    if tuner.report_items(batch, Int(mixed.ms) * 1ms, results) is :wrong_count(_) {
+      panic("each row has a result")
+    }
+  }
+
+  cost = tuner.cost()
+  expect tuner.into_waiting().is_empty()
+  cost
+}
+
+test "whatever the timings, the cost doesn't depend on what the rows turned away weigh" (
+  batches: List<Mixed>,
+) {
+  expect cost_after(batches, weight => weight) == cost_after(batches, _ => 1)
+}
+
+type Gap = Int where 4 <= it <= 30
+type CommonWeight = Int where 101 <= it <= 1500
+type SlightPercent = Int where 0 <= it <= 10
+
+test "rows that are often turned away don't keep batches from growing" (
+  gap: Gap,
+  oversized_weight: CommonWeight,
+  kind: Unevenness,
+  percent: SlightPercent,
+  seed: u8,
+) {
+  overhead: Duration = each(100ms, 500ms, 1500ms)
+
+  // With no fewest, a row that outweighs those before it may always go alone, as README.md says.
+  (min_items, weight): (ItemCount, Weight) =
+    each((10, oversized_weight), (1, min(oversized_weight, 50 * gap)))
+  weights = rows(15_000, weight, row => row % gap == 0)
+  var rng = random.new(seed)
+  sent = import_rows(weights, min_items, (number, kept) => {
+    share = 1.0 + F64(percent) / 100.0 * kind.swing(number, rng.float())
+    seconds = (overhead + kept * 2ms).float_seconds() * share
+    Duration.from_float_seconds(seconds) else panic("it's a few seconds")
+  })
+
+  // Any row might be kept, so each takes up room by its weight.
+  suitable_rows = (if overhead < 1s { 1s - overhead } else { overhead / 4 }).ms() / 2
+  requests_needed = weights.sum() / (suitable_rows * row_weight)
+
+  // Late batches wander when timings are uneven, as rule 10 in NOTES.md allows.
+  leeway = if overhead < 1s { 2 } else { 5 }
+  expect sent.size <= leeway * requests_needed + 60
 }
