@@ -26,7 +26,8 @@ None.
 17. Time alone never stops a batch short of the fewest that I set, and nothing is held back to reach it. The growth rule, the ceiling and halving still can, as rules 2, 4, 5 and 11 need.
 18. Programs that set neither limit compile unchanged.
 19. Once a slow spell is over, batches head back to the size that suits, and don't run away. README.md gives the bound.
-20. Rules 1 to 19 rely on my reporting each batch to the tuner that it came from.
+20. The weight of an item that's turned away as too large never makes the others look quick. Where such items are common, batches may be early, whatever rules 7 and 8 say.
+21. Rules 1 to 20 rely on my reporting each batch to the tuner that it came from.
 
 ## Other rules that a user would notice
 - A batch that failed goes to the front of the queue. Halves are by count, rounded up, so the second half of an odd batch may be joined by the next item.
@@ -37,7 +38,7 @@ None.
 - After a refusal for size, batches try halfway between the heaviest that fit and the ceiling, until those are within 1/16. So a few more may be refused. The search also ends where no item fits in that half, so it may stop short of the limit by up to two items' weight.
 - When the ceiling lifts, that search goes on from the weight that used to fit, if that's under the new ceiling.
 - A report's results lift refusals before it's learned from, so the weight that it shows to fit is held against the new ceiling.
-- Only batches with an accepted item are timed, as if they held just the items marked accepted, bad content or too large. A negative time is ignored, and its items are still accepted.
+- Only batches with an accepted item are timed, as if they held just the items marked accepted or bad content. A negative time is ignored, and its items are still accepted.
 - An overhead that's within 0.05% of the target counts as missing it. Once batches are late, or hold about 8 items or fewer, so does one that's within twice the noise of the timings, up to 4%. `cost()` may then give the target as the overhead.
 - The rules here on batches of about 8 items or fewer also cover any that holds up to 8 times the fewest. So setting the fewest can change how batches follow uneven timings, even where none is held up by it.
 - A batch that's mostly one item, or that holds no more than the fewest, gets trials even when its timings fit a line, unless it's over 3.5 times as heavy as recent batches.
@@ -52,5 +53,5 @@ None.
 - The last four rules never stop a batch short of the one before, or hold back a trial, and they let in the item that takes a batch past their limit.
 - A trial counts when it's offered, so one that fails isn't repeated any sooner. The fewest items go even if they're too heavy for a smaller trial, and count as that trial if the cost and the ceiling had room for one more of their mean weight. A larger one that's due after a batch that's mostly one item, or of the fewest, stays due, even if lighter batches are reported first.
 - A late batch only counts as coming straight after an oversized item, for the choice of its trial, if that item was sent alone. Either report can say so.
-- Unless the timings clearly show the cost per unit, a batch of several items weighs at most twice the heaviest of the last 16, whatever the factor, once it holds the fewest. A stall that the cost leaves out doesn't count. It may weigh more if it's a trial, or would meet the target even if all of their time were put down to weight.
+- Unless the timings clearly show the cost per unit, a batch of several items weighs at most twice the heaviest of the last 16, whatever the factor, once it holds the fewest. A stall that the cost leaves out doesn't count. Items marked too large only count in the latest batch, and only until the next holds twice as many items. It may weigh more if it's a trial, or would meet the target even if all of their time were put down to weight.
 - Batches that are taken together don't compound their growth past what has worked. Once one has been accepted, a batch stops at the item that takes it past the factor times the heaviest accepted. Only the last 16 count for that, unless their timings clearly show the cost per unit, or the batch is still short of the fewest.

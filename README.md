@@ -133,9 +133,13 @@ Items go back to the front of the queue, in order. If the report accepted or rej
 
 `max_tries` is an optional second argument of `Tuner.new`. It's at least 1, and there's no limit by default. An item that has been marked `:try_again` that many times in all is rejected as `:out_of_tries`. Skips, and failures of a whole batch, neither add to that count nor reset it, so giving up on those is up to you.
 
-If any item was accepted, the tuner learns what it would from an accepted batch that took this long, and held only the items marked accepted, bad content or too large. Otherwise it learns nothing about time, or about what fits. The growth rule still counts the weight that was offered.
+If any item was accepted, the time is put down to the items marked accepted or bad content, by their weight. Those and the ones marked too large show what fits. If none was, the tuner learns nothing about time, or about what fits. The growth rule still counts the weight that was offered.
 
 So an overloaded receiver isn't sent ever larger batches. But **batches may stay small while much of each goes back,** or runs out of tries. What this page says of meeting the target and of recovery holds while each batch has some items accepted, and none marked `:try_again` or `:skipped`.
+
+The weight of an item that's too large never makes the others look quick. But it takes up room in its batch like any other, so where such items are common, **batches are early.** One that's heavier than the target allows still ends its batch once that holds the fewest. With no fewest, ones that outweigh the runs of items between them may always go alone, and keep batches to those runs.
+
+**A very heavy item that's quick can make a batch very late,** if it's accepted or marked bad content, since the items behind it then look just as quick for their weight. Set `max_items` to guard against that.
 
 ## Calls
 | Call | What it does |
@@ -208,7 +212,8 @@ The proofs are checked for items of type Int. They rely on your reporting each b
 - That batches keep within the bound above after a slow spell, and head back. The tests draw the spell, the receiver and the fewest. With jitter of up to 10% and up to 8 workers, they only check that no batch takes ten times as long as one of the size that suits, or one that was out when the spell ended.
 - That batches recover in the same way within limits on the count, and don't stay at the fewest when more would suit.
 - That the search for a size limit ends near it after few refusals, and that batches return to that weight after an oversized item.
-- That results for each item teach the same as an accepted batch of those that were dealt with, and teach nothing about what fits if none was accepted.
+- That results for each item teach the same as an accepted batch of those that were dealt with, if none was too large, and teach nothing about what fits if none was accepted.
+- That the cost leaves out the weight of items marked too large, and that batches still grow where they're common.
 - That an import ends, with every item settled, when several batches are out at once, the ceiling is cleared or items are reported one by one. Each call in it is covered by the proofs.
 - That a program can't drop a tuner or a batch, or report a batch twice. The compiler refuses those, and a script checks that it does.
 - Imports of two million items, and that nothing is kept of past refusals but the lightest that counts.

@@ -11,7 +11,7 @@ import ./ceiling { Ceiling }
 import ./growth { Growth, Offer }
 import ./marks { Sorted, Tag, sort_out }
 import ./refusals { ItemId, Refusals }
-import ./timing { Items, Timings }
+import ./timing { Items, Timed, Timings }
 import ./weights { Count, TotalWeight }
 
 // What an item or a batch weighs, in any unit that the caller likes, such as bytes or rows.
@@ -409,7 +409,7 @@ pub fn Tuner.report(edit self, take batch: Batch<T>, outcome: Outcome) -> Fate<T
   Batch { items, weight, tags } = take batch
   match outcome {
     :accepted(elapsed) => {
-      @learn_from_accepted(tags, weight, elapsed)
+      @learn_from_accepted(tags, weight, timed: tags, elapsed)
       :accepted(items)
     }
     :too_large => {
@@ -473,7 +473,7 @@ pub fn Tuner.report_items(
   claim if result is :settled(_, _) and is_any_accepted {
     @growth.heaviest_accepted is some(heaviest)
       and heaviest == max(
-        marks.timed_of(sent).sum(mark => mark.tag.weight),
+        marks.dealt_with_of(sent).sum(mark => mark.tag.weight),
         old @growth.heaviest_accepted else 1,
       )
   }
@@ -495,7 +495,7 @@ pub fn Tuner.report_items(
   if results.size != batch.items.size { return :wrong_count(batch) }
 
   Batch { items, tags, .. } = take batch
-  Sorted { accepted, rejected, returning, returning_tags, timed, oversized, failed } =
+  Sorted { accepted, rejected, returning, returning_tags, dealt_with, timed, oversized, failed } =
     sort_out(items, tags, results, @max_tries)
 
   @ceiling.record_rejected(oversized, failed)
@@ -510,20 +510,27 @@ pub fn Tuner.report_items(
 
   // This comes last, so that it sees the ceiling and the queue that the next batch will.
   if not accepted.is_empty() {
-    @learn_from_accepted(timed, timed.sum(tag => tag.weight), elapsed)
+    @learn_from_accepted(dealt_with, dealt_with.sum(tag => tag.weight), timed, elapsed)
   }
 
   :settled(accepted, rejected)
 }
 
-// Learns that the receiver took these items, of this weight in all, in this time.
-fn Tuner.learn_from_accepted(edit self, tags: [Tag], weight: Weight, elapsed: Duration) {
-  require tags.size >= 1
+// Learns that the receiver dealt with these items, of this weight in all, and spent this time on
+// those that are timed.
+fn Tuner.learn_from_accepted(
+  edit self,
+  tags: [Tag],
+  weight: Weight,
+  timed: [Tag],
+  elapsed: Duration,
+) {
+  require 1 <= timed.size <= tags.size and timed.sum(tag => tag.weight) <= weight
   claim @refusals().follows_settling((old self).refusals(), tags.map(tag => tag.id))
 
   @ceiling.record_accepted(weight, tags.map(tag => tag.id))
   @growth.record_accepted(weight)
-  heaviest = (tags.max_by(tag => tag.weight) else never).weight
+  heaviest = heaviest_of(tags)
   least_weight = tags.first_items(@timings.min_items).sum(tag => TotalWeight(tag.weight))
 
   // Batches that each follow an oversized item can't grow, though they leave no ceiling.
@@ -532,7 +539,24 @@ fn Tuner.learn_from_accepted(edit self, tags: [Tag], weight: Weight, elapsed: Du
     and weight + max(heaviest, @queue.first()?.tag.weight else 1) <= @ceiling.limit()
 
   @is_after_oversized = false
-  @timings.record(Items { count: tags.size, heaviest, least_weight, can_grow }, weight, elapsed)
+  @timings.record(
+    Items {
+      count: tags.size,
+      weight,
+      heaviest,
+      least_weight,
+      can_grow,
+      has_oversized: timed.size < tags.size,
+    },
+    Timed { weight: timed.sum(tag => tag.weight), heaviest: heaviest_of(timed) },
+    elapsed,
+  )
+}
+
+fn heaviest_of(tags: [Tag]) -> Weight {
+  require tags.size >= 1
+
+  (tags.max_by(tag => tag.weight) else never).weight
 }
 
 fn Tuner.reject_or_split(edit self, take items: List<T>, tags: [Tag], reason: Reason) -> Fate<T> {

@@ -402,18 +402,26 @@ test "results teach just what an accepted batch of the items that were dealt wit
 
   dealt_with = marked.filter(((_, result)) => result is not :try_again | :skipped)
   var twin = roomy_tuner_of(dealt_with.map(((weight, _)) => Size(weight)))
+  timed = dealt_with.filter(((_, result)) => result is not :too_large)
+  var timed_twin = roomy_tuner_of(timed.map(((weight, _)) => Size(weight)))
   if marked.any(((_, result)) => result is :accepted) {
     _ = answer_next(edit twin, :accepted(elapsed))
+    _ = answer_next(edit timed_twin, :accepted(elapsed))
   }
+
+  // Items that are too large are left out of the cost.
+  expect tuner.cost() == timed_twin.cost()
+  expect timed.size < dealt_with.size or tuner.timings == twin.timings
 
   // What's known to fit only shows once there's a ceiling.
   tuner.ceiling.record_too_large(1_000_000, [-1])
   twin.ceiling.record_too_large(1_000_000, [-1])
-  expect tuner.timings == twin.timings and tuner.ceiling.limit() == twin.ceiling.limit()
+  expect tuner.ceiling.limit() == twin.ceiling.limit()
   expect tuner.growth.heaviest_accepted == twin.growth.heaviest_accepted
   expect tuner.growth.previous?.weight == marked.sum(((weight, _)) => max(Int(weight), 1))
   _ = tuner.into_waiting()
   _ = twin.into_waiting()
+  _ = timed_twin.into_waiting()
 }
 
 type OverheadMs = Int where 0 <= it <= 3000

@@ -74,6 +74,12 @@ pub fn Line.is_trusted(self, least_noise: F64) -> Bool {
     and @noise_at_least(least_noise) * leverage <= tolerated_error * @mean_seconds
 }
 
+// Returns the least overhead that the line leaves likely, however scattered the timings are.
+pub fn Line.least_overhead(self) -> F64 {
+  leverage = @leverage else return 0.0
+  max(@overhead - usual_noises * @noise * leverage, 0.0)
+}
+
 // Returns false if noise could account for the time that the line puts down to weight.
 pub fn Line.shows_slope(self) -> Bool {
   @leverage is some(leverage)

@@ -16,7 +16,7 @@
 
 must only panic explicitly
 
-import ./growth { Brake }
+import ./growth { Brake, Offer }
 import ./line { Line, Sample, rough_overhead, without_stalls }
 import ./weights { Count, TotalWeight, Weight }
 
@@ -117,9 +117,10 @@ fn Cost.predicts(self, sample: Sample) -> Bool {
   (sample.seconds - @seconds_for(sample.weight)).abs() <= precision * sample.seconds
 }
 
-// What a batch held.
+// What a batch held. This decides how far the next may grow, and what would make a trial of it.
 pub data Items {
   count: Count,
+  weight: Weight,
   heaviest: Weight,
 
   // What it would have weighed if it had stopped at the fewest items.
@@ -127,7 +128,13 @@ pub data Items {
 
   // Whether the receiver's size limits leave room for one more item, by weight and by count.
   can_grow: Bool = true,
+
+  // Whether any of them was turned away as too large.
+  has_oversized: Bool = false,
 }
+
+// The items that its time is put down to, which are the only ones whose weights the cost knows of.
+pub data Timed { weight: Weight, heaviest: Weight }
 
 // Each case holds the most that the trial may weigh. A pair is the larger trial that follows a
 // batch that's mostly one item, or that holds no more than the fewest.
@@ -149,6 +156,9 @@ pub type Timings {
   // The most weight that the timings vouch for. Noise can hide the whole cost of light batches, so
   // unless the cost comes from a clear line, that's the heaviest batch that the cost counts.
   reach: Weight = Size.largest(),
+
+  // The latest batch that was timed, with any items that it held that were too large.
+  last_batch: Offer? = none,
 
   // The weight that would meet the target even if none of the time were overhead.
   safe_weight: Size = 0,
@@ -177,7 +187,7 @@ pub fn Timings.new(target: Duration, min_items: Count = 1) -> Timings {
 pub fn Timings.limit(self, count: Int = 1, held: Size = 0) -> Size? {
   if count < @min_items { return Size.largest() }
 
-  planned = try @planned()
+  planned = try @planned(count)
   match @due_trial() {
     some(:larger(weight)) => max(weight, planned)
     some(:pair(weight)) => if count < @most_in_pair() or held <= planned {
@@ -195,7 +205,15 @@ fn Timings.most_in_pair(self) -> Int { lone_trial_items + (@min_items - 1) * 3 /
 
 // Returns the most weight that the timings vouch for, in a batch that holds this many items so far.
 pub fn Timings.reach_for(self, count: Int) -> Weight {
-  if count < @min_items { Size.largest() } else { @reach }
+  if count < @min_items { return Size.largest() }
+
+  // Where items that are too large are much of each batch, it couldn't grow without room for them.
+  // But they vouch for no time, so that room only lets the count double.
+  if @last_batch is some(last) and count < 2 * last.count {
+    max(@reach, last.weight)
+  } else {
+    @reach
+  }
 }
 
 // Returns the brake on a batch that holds this many items so far. A trial has its own limit.
@@ -205,8 +223,8 @@ pub fn Timings.brake_for(self, count: Int) -> Brake? {
 
 // One quick answer can make items look free. So however fast the caller lets batches grow, they at
 // most double the weight that the timings vouch for, unless more is safe.
-fn Timings.planned(self) -> Size? {
-  min((try @cost).weight_for(@target), max(2 * @reach, @safe_weight))
+fn Timings.planned(self, count: Int) -> Size? {
+  min((try @cost).weight_for(@target), max(2 * @reach_for(count), @safe_weight))
 }
 
 fn Timings.due_trial(self) -> Trial? {
@@ -226,11 +244,11 @@ pub fn Timings.record_offered(
     // It stays due until the growth rule, the ceiling and the queue allow it. A batch that's only
     // heavy for holding the fewest items isn't one.
     some(:larger(_) | :pair(_)) =>
-      count > @min_items and @planned() is some(planned) and weight > planned
+      count > @min_items and @planned(count - 1) is some(planned) and weight > planned
     // The fewest items go even if they're too heavy for it. That's only the trial if there was room
     // for another, since repeating it would then keep batches from growing.
     some(:smaller(limit)) => weight <= limit
-      or (@planned() is some(planned) and weight + weight / count <= min(planned, size_limit))
+      or (@planned(count) is some(planned) and weight + weight / count <= min(planned, size_limit))
     none => false
   }
 
@@ -242,11 +260,11 @@ pub fn Timings.record_offered(
   }
 }
 
-pub fn Timings.record(edit self, items: Items, weight: Weight, elapsed: Duration) {
+pub fn Timings.record(edit self, items: Items, timed: Timed, elapsed: Duration) {
   // A clock that was set back says nothing about the batch.
   if elapsed < 0s { return }
 
-  latest = Sample { weight: F64(weight), seconds: elapsed.float_seconds() }
+  latest = Sample { weight: F64(timed.weight), seconds: elapsed.float_seconds() }
   @is_confirmed = @cost is some(known)
     and known.predicts(latest)
     and (@is_confirmed or is_new_weight(latest.weight, @recent()))
@@ -256,12 +274,13 @@ pub fn Timings.record(edit self, items: Items, weight: Weight, elapsed: Duration
   is_uneven = line.noise > uneven_noise * line.mean_seconds
 
   is_near_fewest = items.count <= tiny_items * @min_items
-  needs_overhead =
-    misses(@fitted_overhead, @target) or is_near_fewest or weight <= tiny_items * items.heaviest
+  needs_overhead = misses(@fitted_overhead, @target)
+    or is_near_fewest
+    or timed.weight <= tiny_items * timed.heaviest
 
   // The weights of a few items can swing in step with the timings. A short line through them then
   // looks right, and would keep batches at those few items.
-  is_few = is_near_fewest or weight <= few_items * items.heaviest
+  is_few = is_near_fewest or timed.weight <= few_items * timed.heaviest
   needs_long_view = is_uneven and needs_overhead and @samples.size > window and is_few
   is_trusted = not needs_long_view
     and line.is_trusted(if @samples.size < window { early_noise } else { precision })
@@ -277,6 +296,10 @@ pub fn Timings.record(edit self, items: Items, weight: Weight, elapsed: Duration
     // that improves the next line.
     group_size = if needs_long_view and @samples.size >= 4 * long_group { long_group } else { 2 }
     @fitted_overhead = rough_overhead(@samples, group_size) else @fitted_overhead
+  } else if items.has_oversized {
+    // Items that are too large leave batches early. If all of their time were put down to the rest,
+    // they would seem to have no room to grow.
+    @fitted_overhead = max(@fitted_overhead, line.least_overhead())
   }
 
   // An overhead that's fitted just under the target leaves next to no time for items. If noise put
@@ -296,13 +319,14 @@ pub fn Timings.record(edit self, items: Items, weight: Weight, elapsed: Duration
   cost = cost_of(counted, @fitted_overhead, kept: if is_even_average { 1.0 } else { decay })
 
   @cost = cost
+  @last_batch = Offer { count: items.count, weight: items.weight }
   @reach = if is_trusted and line.shows_slope() { Size.largest() } else { heaviest_of(counted) }
   @safe_weight = cost_of(@recent(), overhead: 0.0, kept: decay).weight_for(@target)
   @brake = Brake { agreed_weight: @agreed_weight(latest), brisk_weight: @brisk_weight() }
 
   // If the fewest items were too heavy for a smaller trial, they leave it to lighter ones behind.
   if @due_trial() is some(:smaller(limit))
-      and weight > limit
+      and items.weight > limit
       and items.count <= @min_items
       and @trial_patience > 0 {
     @trial_patience -= 1
@@ -312,7 +336,7 @@ pub fn Timings.record(edit self, items: Items, weight: Weight, elapsed: Duration
   // Items that go alone, or nearly, set their own weights, as do batches of the fewest. So a line
   // through them may only show timings that swing in step. A rare heavy item is no reason for a
   // trial, which would be heavier still.
-  is_alone = (weight < 2 * items.heaviest or items.count <= @min_items)
+  is_alone = (items.weight < 2 * items.heaviest or items.count <= @min_items)
     and latest.weight <= typical_ratio * line.mean_weight
   trial = if is_trusted and not is_alone { none } else { @choose_trial(cost, line, latest, items) }
   if @keeps_pair_over(trial, cost.weight_for(@target)) { return }
@@ -391,7 +415,7 @@ fn Timings.choose_trial(self, cost: Cost, line: Line, latest: Sample, items: Ite
   // A batch is measured in its heaviest items, since it may take one of those to change it. If the
   // weights come in a pattern, a step of an average item can make no difference every time.
   heaviest = F64(items.heaviest)
-  count = latest.weight / heaviest
+  count = F64(items.weight) / heaviest
   is_mostly_one = count < 2.0
   step = (count * share / rounding_slack).ceil()
 
@@ -407,8 +431,9 @@ fn Timings.choose_trial(self, cost: Cost, line: Line, latest: Sample, items: Ite
   can_shrink = not is_least and items.least_weight <= smaller
   if is_late and (can_shrink or not items.can_grow) { return :smaller(min(smaller, planned)) }
 
-  spare = F64(planned) - latest.weight
-  is_repeat = spare < heaviest and (spare >= 0.0 or is_least)
+  // A batch with items that are too large can be both early and over the plan.
+  spare = F64(planned) - F64(items.weight)
+  is_repeat = spare < heaviest and (spare >= 0.0 or is_least or items.has_oversized)
   was_tried = @recent().any(sample => sample.weight > (count + step - 0.5) * heaviest)
   if not is_repeat or was_tried { return none }
 

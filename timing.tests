@@ -16,6 +16,17 @@ const receivers: List<Receiver> = [
 
 const too_slow = Receiver { overhead: 2s, per_item: 1ms }
 
+// Records a batch whose items were all accepted.
+fn Timings.record_whole(
+  edit self,
+  count: Count,
+  weight: Weight,
+  heaviest: Weight,
+  elapsed: Duration,
+) {
+  @record(Items { count, weight, heaviest }, Timed { weight, heaviest }, elapsed)
+}
+
 // Sends equal items toward a target of 1s, at most doubling each batch.
 type Sender { timings: Timings = Timings.new(1s), count: Count, rng: random.Rng = random.new(1) }
 
@@ -28,7 +39,7 @@ fn Sender.send(edit self, receiver: Receiver, batches: Int, noise: F64 = 0.0) ->
     seconds = time.float_seconds() * (1.0 + noise * (2.0 * @rng.float() - 1.0))
     elapsed = Duration.from_float_seconds(seconds) else panic("it's a few seconds")
     @timings.record_offered(@count, @count * item_weight, is_growing: false)
-    @timings.record(Items { count: @count, heaviest: item_weight }, @count * item_weight, elapsed)
+    @timings.record_whole(@count, @count * item_weight, heaviest: item_weight, elapsed)
     limit = @timings.limit() else panic("a batch was timed")
     @count = (limit / item_weight).clamp(1, 2 * @count)
   }
@@ -39,7 +50,7 @@ fn Sender.send(edit self, receiver: Receiver, batches: Int, noise: F64 = 0.0) ->
 fn timings_of(samples: [(Weight, Duration)]) -> Timings {
   var timings = Timings.new(1s)
   for (weight, elapsed) in samples {
-    timings.record(Items { count: weight, heaviest: 1 }, weight, elapsed)
+    timings.record_whole(count: weight, weight, heaviest: 1, elapsed)
   }
 
   timings
@@ -123,7 +134,7 @@ fn late_timings_of(weights: [Weight], heaviest: Weight, noise: F64) -> Timings {
   for at, weight in weights {
     seconds = if at % 2 == 0 { 2.0 + 2.0 * noise } else { 2.0 - 2.0 * noise }
     elapsed = Duration.from_float_seconds(seconds) else panic("it's a few seconds")
-    timings.record(Items { count: weight.ceil_div(heaviest), heaviest }, weight, elapsed)
+    timings.record_whole(count: weight.ceil_div(heaviest), weight, heaviest, elapsed)
   }
 
   timings
@@ -147,7 +158,7 @@ test "a smaller trial keeps room for a heavy item, and for about half of the bat
 
 test "a batch that a smaller trial cut far short of the plan is followed by the plan" (item: u16) {
   var timings = late_timings_of([476, 476, 958, 958, 476, 476, 958, 958], heaviest: 476, noise: 0.1)
-  planned = timings.planned() else panic("batches were timed")
+  planned = timings.planned(count: 1) else panic("batches were timed")
   expect timings.limit() != planned
 
   timings.record_offered(1, 1 + Int(item) % (planned / 2), is_growing: false)

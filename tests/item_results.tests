@@ -54,7 +54,7 @@ test "a report with the wrong count is refused, and the batch can still be repor
   expect tuner.size_ceiling() is none
 
   cost = tuner.cost() else panic("a batch was timed")
-  expect cost.overhead_seconds == 0.0 and (cost.seconds_per_unit - 0.01).abs() < 1e-9
+  expect cost.overhead_seconds == 0.0 and (cost.seconds_per_unit - 0.4 / 30.0).abs() < 1e-9
   expect_next(tuner, "bdg")
 }
 

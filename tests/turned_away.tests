@@ -142,3 +142,14 @@ test "rows that are often turned away don't keep batches from growing" (
   leeway = if overhead < 1s { 2 } else { 5 }
   expect sent.size <= leeway * requests_needed + 60
 }
+
+test "jitter doesn't hide the overhead of batches that rows turned away have left early" {
+  (gap, weight, swing): (Int, Weight, Int) = each((4, 200, 10), (23, 988, 6))
+  sent = import_rows(rows(15_000, weight, row => row % gap == 0), min_items: 1, (number, kept) => {
+    percent = if number % 2 == 1 { 100 + swing } else { 100 - swing }
+    (500ms + kept * 2ms) * percent / 100
+  })
+
+  // Batches of the weight that suits would take about 80 requests.
+  expect sent.size <= 160
+}
