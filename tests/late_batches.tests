@@ -188,3 +188,19 @@ test "answers that are now and then far quicker don't collapse late batches" {
 
   expect sent.sizes_from(201).sum() / 400 >= receiver.suitable_size() / 2
 }
+
+// Returns the mean size of this batch and the later ones.
+fn Sent.mean_size_from(self, number: Int) -> Int {
+  sizes = @sizes_from(number)
+  sizes.sum() / sizes.size
+}
+
+test "batches don't keep growing while the receiver slows gradually" {
+  sent = Import {}.send(200, (number, size) => {
+    per_item = 1ms + (number - 40).clamp(0, 10) * 200us
+    (100ms + size * per_item) * [100, 110, 90, 100][(number - 1) % 4] / 100
+  })
+
+  expect sent.times.all(time => time <= 3500ms)
+  expect 270 <= sent.mean_size_from(111) <= 330
+}
