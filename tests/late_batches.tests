@@ -14,8 +14,8 @@ data Import {
   workers: Int = 1,
 }
 
-// The size of each batch, and the time that was reported for it.
-data Sent { sizes: List<Size> = [], times: List<Duration> = [] }
+// The size of each batch, the time that was reported for it, and the overhead that was then fitted.
+data Sent { sizes: List<Size> = [], times: List<Duration> = [], overheads: List<F64> = [] }
 
 // This is far more than any test allows, and keeps a runaway from filling the memory.
 const most_waiting = 100_000
@@ -37,6 +37,7 @@ fn Import.send(self, batches: Size, time_of: fn(Int, Size) -> Duration) -> Sent 
     sent.sizes.push(batch.items.size)
     sent.times.push(elapsed)
     _ = tuner.report(batch, :accepted(elapsed))
+    sent.overheads.push(tuner.cost()?.overhead_seconds else panic("a batch was timed"))
   }
 
   for batch in take out { _ = tuner.report(batch, :try_again) }
@@ -203,4 +204,35 @@ test "batches don't keep growing while the receiver slows gradually" {
 
   expect sent.times.all(time => time <= 3500ms)
   expect 270 <= sent.mean_size_from(111) <= 330
+}
+
+type SpareOverheadMs = Int where 0 <= it <= 600
+type QuickItemMs = Int where 2 <= it <= 10
+type SlowerPercent = Int where 0 <= it <= 500
+
+test "however gradually the receiver slows, no batch takes far longer than never resizing would" (
+  overhead: SpareOverheadMs,
+  per_item: QuickItemMs,
+  slower: SlowerPercent,
+  length: Stretch,
+  jitter: Jitter,
+) {
+  before = Receiver { overhead: overhead * 1ms, per_item: per_item * 1ms }
+  extra = before.per_item * slower / 100
+  sent = Import {}.send_unevenly(160, jitter, (number, size) => {
+    before.time_for(size) + size * extra * (number - 40).clamp(0, length) / length
+  })
+
+  after = Receiver { ..before, per_item: before.per_item + extra }
+  unresized = after.time_for(before.suitable_size())
+  expect sent.times_from(41).all(time => time <= unresized * 5 / 2)
+
+  // This is the rule that README.md gives. Batches of these sizes only get a larger trial if early.
+  for at in 40..159 {
+    meant_seconds =
+      max(1.0, if sent.overheads[at] < 0.999 { 0.0 } else { 1.25 * sent.overheads[at] })
+    if sent.times[at].float_seconds() > 1.2 * meant_seconds {
+      expect sent.sizes[at - 15..=at].any(size => size >= sent.sizes[at + 1])
+    }
+  }
 }
