@@ -175,6 +175,10 @@ A factor above 2 speeds up growth while batches are quick, or their timings clea
 ## When the receiver changes
 **After a slow spell,** batches head back to the size that suits. With equal items, exact timings and one batch out, none is over three times that size, or three times the spell's last batch if that's more. After a mild spell they may stay up there for 16 batches. With jitter or several workers, or after a spell whose delays vary so that they pass for jitter, a few batches can be larger than that.
 
+**A gradual slowdown** can pass for overhead, which calls for larger batches. So after a batch that takes over 1.2 times as long as it's meant to, the next is no heavier than the heaviest of the last 16, give or take an item, unless it's a trial or needs more to hold the fewest. Batches are meant to take the target, or a quarter longer than the fitted overhead if that misses it.
+
+That rule has a limit. A wrong guess can still take batches back to their size before the slowdown, or double one that was less late than that. The double can take three times the overhead that was guessed, and longer if the receiver slows further. With several batches out, each of them can.
+
 ## Trials
 Batches that are all alike can't show how much of their time is overhead, so one slow answer could leave them small for good. To find out whether it has become too cautious, the tuner now and then tries a larger batch. Once the receiver is steady, batches return to the size that suits it within 60 batches, or later if a low growth factor holds them back. That doesn't cover items of unequal weight at a factor below 2. Batches that are taken together don't compound their growth, so with several out at once it's 60 rounds, of one batch for each worker.
 - A trial may be late. Items that really are slow are tried in a pair again and again, but no more than one batch in ten is late for that: trials are at least 17 batches apart. A batch that's late just for holding the fewest isn't a trial, but such batches get trials, as single items do.
@@ -210,6 +214,7 @@ The proofs are checked for items of type Int. They rely on your reporting each b
 - The fitted costs, and that batches are as large as the target allows. The tests use simulated receivers, with noise, stalls and sudden changes.
 - That batches recover from past timings, refusals and outages, that uneven timings and stalls don't collapse them, and that neither jitter nor a slowdown makes them run away. The tests draw the weights, the timings and the receivers. The known cases where batches stay small are under Growth and Trials.
 - That batches keep within the bound above after a slow spell, and head back. The tests draw the spell, the receiver and the fewest. With jitter of up to 10% and up to 8 workers, they only check that no batch takes ten times as long as one of the size that suits, or one that was out when the spell ended.
+- The rule for a gradual slowdown, and that no batch then takes 2.5 times what never resizing would. The test has one batch out, a factor of 2, and jitter of up to 10%.
 - That batches recover in the same way within limits on the count, and don't stay at the fewest when more would suit.
 - That the search for a size limit ends near it after few refusals, and that batches return to that weight after an oversized item.
 - That results for each item teach the same as an accepted batch of those that were dealt with, if none was too large, and teach nothing about what fits if none was accepted.

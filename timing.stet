@@ -42,6 +42,9 @@ const quick_share = 0.6
 // Jitter alone doesn't make one timing over this many times as long as another.
 const widest_jitter = 2.2
 
+// A batch is clearly late if it takes over this many times as long as batches are meant to.
+const late_ratio = 1.2
+
 // Old timings are from before a change if they make the noise this many times as great.
 const changed_noise = 2.0
 
@@ -94,15 +97,19 @@ pub data Cost { overhead_seconds: F64, seconds_per_unit: F64 }
 internal fn Cost.weight_for(self, target: Duration) -> Size {
   if @seconds_per_unit <= 0.0 { return Size.largest() }
 
+  weight = @seconds_for_items(target) / @seconds_per_unit
+  (weight * rounding_slack).to_int_clamped(0, Size.largest())
+}
+
+// Returns how long a batch is meant to take besides the overhead.
+fn Cost.seconds_for_items(self, target: Duration) -> F64 {
   // If the overhead alone misses the target, tiny batches would pay it for every item and still be
   // late. So they take a quarter longer than the least that's possible.
-  seconds = if misses(@overhead_seconds, target) {
+  if misses(@overhead_seconds, target) {
     @overhead_seconds / 4.0
   } else {
     target.float_seconds() - @overhead_seconds
   }
-
-  (seconds / @seconds_per_unit * rounding_slack).to_int_clamped(0, Size.largest())
 }
 
 // Says whether an overhead alone leaves no time for items. Timings are rounded, so one that equals
@@ -322,7 +329,7 @@ pub fn Timings.record(edit self, items: Items, timed: Timed, elapsed: Duration) 
   @last_batch = Offer { count: items.count, weight: items.weight }
   @reach = if is_trusted and line.shows_slope() { Size.largest() } else { heaviest_of(counted) }
   @safe_weight = cost_of(@recent(), overhead: 0.0, kept: decay).weight_for(@target)
-  @brake = Brake { agreed_weight: @agreed_weight(latest), brisk_weight: @brisk_weight() }
+  @brake = Brake { agreed_weight: @agreed_weight(cost, latest), brisk_weight: @brisk_weight() }
 
   // If the fewest items were too heavy for a smaller trial, they leave it to lighter ones behind.
   if @due_trial() is some(:smaller(limit))
@@ -369,10 +376,14 @@ fn Timings.is_too_quick(self, sample: Sample) -> Bool {
 }
 
 // Returns the most weight that the latest timings agree to, whatever the cost says.
-fn Timings.agreed_weight(self, latest: Sample) -> Size {
+fn Timings.agreed_weight(self, cost: Cost, latest: Sample) -> Size {
   if @is_too_quick(latest) { return 0 }
 
-  is_too_slow = latest.seconds > @target.float_seconds() and is_slowed_by_weight(latest, @recent())
+  // A gradual slowdown passes for overhead, until a heavier batch is later than that would explain.
+  meant_seconds = cost.overhead_seconds + cost.seconds_for_items(@target)
+  is_too_slow = latest.seconds > late_ratio * meant_seconds
+    or (latest.seconds > @target.float_seconds() and is_slowed_by_weight(latest, @recent()))
+
   since_spell = cost_since_spell(@recent()).map(since => since.weight_for(@target))
   min(
     since_spell else Size.largest(),
