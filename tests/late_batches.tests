@@ -236,3 +236,15 @@ test "however gradually the receiver slows, no batch takes far longer than never
     }
   }
 }
+
+test "timings in whole milliseconds don't double batches again and again" {
+  (receiver, workers, settled, least_mean): (Receiver, Int, Int, Int) = each(
+    (Receiver { overhead: 1ms, per_item: 300us }, 1, 41, 150),
+    (Receiver { overhead: 5ms, per_item: 200us }, 8, 321, 200),
+  )
+
+  sent =
+    Import { target: 50ms, workers }.send(1000, (_, size) => receiver.time_for(size).ms() * 1ms)
+  expect sent.sizes_from(settled).all(size => receiver.time_for(size) <= 80ms)
+  expect sent.mean_size_from(settled) >= least_mean
+}
