@@ -248,3 +248,51 @@ test "timings in whole milliseconds don't double batches again and again" {
   expect sent.sizes_from(settled).all(size => receiver.time_for(size) <= 80ms)
   expect sent.mean_size_from(settled) >= least_mean
 }
+
+type StepMs = Int where 1 <= it <= 20
+type ItemUs = Int where 2000 <= it <= 30_000
+type RoomyOverheadMs = Int where 0 <= it <= 900
+
+// A clock that counts in steps. The offset makes it round down, up or anywhere between.
+data Rounding { step: StepMs, offset: u8 }
+
+fn Rounding.of_time(self, time: Duration) -> Duration {
+  step = @step * 1000
+  (time.micros() + step * Int(@offset) / 256) / step * step * 1us
+}
+
+test "however timings are rounded, no settled batch is larger than a trial may be" (
+  rounding: Rounding,
+  overhead: RoomyOverheadMs,
+  per_item: ItemUs,
+  workers: Workers,
+  fewest: Fewest,
+) {
+  receiver = Receiver { overhead: overhead * 1ms, per_item: per_item * 1us }
+  run = Import { min_items: each(1, fewest), workers }
+  settled = 60 * workers
+  sent = run.send(settled + 120, (_, size) => rounding.of_time(receiver.time_for(size)))
+
+  // Rounding moves the size that seems to suit, and a trial is half as large again.
+  suitable = receiver.suitable_size(run.min_items)
+  doubt = (rounding.step * 1000).ceil_div(per_item)
+  expect sent.sizes_from(settled).all(size => size <= ((suitable + doubt) * 3).ceil_div(2))
+  expect sent.mean_size_from(settled) >= suitable * 9 / 10 - doubt
+}
+
+type LateOverheadMs = Int where 1050 <= it <= 3000
+
+test "however timings are rounded, late batches take about a quarter longer than the overhead" (
+  rounding: Rounding,
+  overhead: LateOverheadMs,
+  per_item: ItemUs,
+  workers: Workers,
+) {
+  receiver = Receiver { overhead: overhead * 1ms, per_item: per_item * 1us }
+  settled = 60 * workers
+  sent =
+    Import { workers }.send(settled + 120, (_, size) => rounding.of_time(receiver.time_for(size)))
+
+  suitable = receiver.suitable_size()
+  expect suitable / 2 <= sent.mean_size_from(settled) <= suitable * 3 / 2
+}
