@@ -182,7 +182,7 @@ That rule has a limit. A wrong guess can still take batches back to their size b
 ## Trials
 Batches that are all alike can't show how much of their time is overhead, so one slow answer could leave them small for good. To find out whether it has become too cautious, the tuner now and then tries a larger batch. Once the receiver is steady, batches return to the size that suits it within 60 batches, or later if a low growth factor holds them back. That doesn't cover items of unequal weight at a factor below 2. Batches that are taken together don't compound their growth, so with several out at once it's 60 rounds, of one batch for each worker.
 - A trial may be late. Items that really are slow are tried in a pair again and again, but no more than one batch in ten is late for that: trials are at least 17 batches apart. A batch that's late just for holding the fewest isn't a trial, but such batches get trials, as single items do.
-- With steady timings, a trial is 1% larger, rounded up to the weight of the last batch's heaviest item. With uneven ones it's up to half as large again. After a batch that's mostly one item, it holds at most 8 items, or one more than the cost allows. So does one after a batch of the fewest. The 8 rises by 1.5 for each item that `min_items` is above 1.
+- With steady timings, a trial is 1% larger, rounded up to the weight of the last batch's heaviest item. With uneven ones it's up to half as large again. Timings that you round count as uneven, once batches of different weights take just the same time. Rounding of up to 2% of the target makes no settled batch larger than a trial, unless the overhead is within a few rounding steps of the target. After a batch that's mostly one item, it holds at most 8 items, or one more than the cost allows. So does one after a batch of the fewest. The 8 rises by 1.5 for each item that `min_items` is above 1.
 - It obeys the growth rule, the size ceiling and the limits on the count like any other batch.
 
 Where the overhead alone misses the target, batches aim to take a quarter longer than the overhead. Their trials are smaller instead of larger, unless one item is most of their weight or they're too near the fewest to shrink, and the ceiling and the most have room for another, and they don't come straight after an oversized item that was sent alone. With uneven timings these batches wander, and an overhead that's up to 4% under the target may be taken to miss it. They can stay far too small in three rare cases:
@@ -215,6 +215,7 @@ The proofs are checked for items of type Int. They rely on your reporting each b
 - That batches recover from past timings, refusals and outages, that uneven timings and stalls don't collapse them, and that neither jitter nor a slowdown makes them run away. The tests draw the weights, the timings and the receivers. The known cases where batches stay small are under Growth and Trials.
 - That batches keep within the bound above after a slow spell, and head back. The tests draw the spell, the receiver and the fewest. With jitter of up to 10% and up to 8 workers, they only check that no batch takes ten times as long as one of the size that suits, or one that was out when the spell ended.
 - The rule for a gradual slowdown, and that no batch then takes 2.5 times what never resizing would. The test has one batch out, a factor of 2, and jitter of up to 10%.
+- That rounded timings make no settled batch larger than a trial, with an overhead of up to 90% of the target.
 - That batches recover in the same way within limits on the count, and don't stay at the fewest when more would suit.
 - That the search for a size limit ends near it after few refusals, and that batches return to that weight after an oversized item.
 - That results for each item teach the same as an accepted batch of those that were dealt with, if none was too large, and teach nothing about what fits if none was accepted.

@@ -65,6 +65,9 @@ const decay = 0.6
 // line perfectly.
 const early_noise = 0.02
 
+// Timings that have been rounded are taken to be off by at least this share.
+const rounding_noise = 0.02
+
 // Timings that are within this share of each other count as equal.
 const precision = 0.0005
 
@@ -169,6 +172,10 @@ pub type Timings {
 
   // The weight that would meet the target even if none of the time were overhead.
   safe_weight: Size = 0,
+
+  // Whether recent batches of different weights took just the same time, or all have taken one time
+  // since that was so.
+  is_rounded: Bool = false,
 
   // What holds back growth while the cost may be out of date.
   brake: Brake? = none,
@@ -277,6 +284,9 @@ pub fn Timings.record(edit self, items: Items, timed: Timed, elapsed: Duration) 
     and (@is_confirmed or is_new_weight(latest.weight, @recent()))
 
   @remember(latest)
+  @is_rounded = has_tie(@recent())
+    or (@is_rounded and @recent().all(sample => sample.seconds == latest.seconds))
+
   line = Line.through(@recent())
   is_uneven = line.noise > uneven_noise * line.mean_seconds
 
@@ -290,7 +300,7 @@ pub fn Timings.record(edit self, items: Items, timed: Timed, elapsed: Duration) 
   is_few = is_near_fewest or timed.weight <= few_items * timed.heaviest
   needs_long_view = is_uneven and needs_overhead and @samples.size > window and is_few
   is_trusted = not needs_long_view
-    and line.is_trusted(if @samples.size < window { early_noise } else { precision })
+    and line.is_trusted(if @samples.size < window { early_noise } else { @least_noise() })
   if is_trusted or not is_uneven {
     // Older timings aren't needed, and may be from before the receiver changed.
     @samples.remove_range(0, max(@samples.size - window, 0))
@@ -313,7 +323,8 @@ pub fn Timings.record(edit self, items: Items, timed: Timed, elapsed: Duration) 
   // it there, those tiny batches would be late too. So batches that are already late or tiny take
   // it to miss.
   target_seconds = @target.float_seconds()
-  doubt = min(doubtful_noises * line.noise, doubtful_share * target_seconds)
+  rounding = if @is_rounded { rounding_noise * target_seconds } else { 0.0 }
+  doubt = (doubtful_noises * line.noise).clamp(rounding, doubtful_share * target_seconds)
   if needs_overhead and @fitted_overhead + doubt >= target_seconds {
     @fitted_overhead = max(@fitted_overhead, target_seconds)
   }
@@ -329,7 +340,10 @@ pub fn Timings.record(edit self, items: Items, timed: Timed, elapsed: Duration) 
   @last_batch = Offer { count: items.count, weight: items.weight }
   @reach = if is_trusted and line.shows_slope() { Size.largest() } else { heaviest_of(counted) }
   @safe_weight = cost_of(@recent(), overhead: 0.0, kept: decay).weight_for(@target)
-  @brake = Brake { agreed_weight: @agreed_weight(cost, latest), brisk_weight: @brisk_weight() }
+  @brake = Brake {
+    agreed_weight: @agreed_weight(cost, latest, items),
+    brisk_weight: @brisk_weight(),
+  }
 
   // If the fewest items were too heavy for a smaller trial, they leave it to lighter ones behind.
   if @due_trial() is some(:smaller(limit))
@@ -376,7 +390,7 @@ fn Timings.is_too_quick(self, sample: Sample) -> Bool {
 }
 
 // Returns the most weight that the latest timings agree to, whatever the cost says.
-fn Timings.agreed_weight(self, cost: Cost, latest: Sample) -> Size {
+fn Timings.agreed_weight(self, cost: Cost, latest: Sample, items: Items) -> Size {
   if @is_too_quick(latest) { return 0 }
 
   // A gradual slowdown passes for overhead, until a heavier batch is later than that would explain.
@@ -384,11 +398,16 @@ fn Timings.agreed_weight(self, cost: Cost, latest: Sample) -> Size {
   is_too_slow = latest.seconds > late_ratio * meant_seconds
     or (latest.seconds > @target.float_seconds() and is_slowed_by_weight(latest, @recent()))
 
-  since_spell = cost_since_spell(@recent()).map(since => since.weight_for(@target))
-  min(
-    since_spell else Size.largest(),
-    if is_too_slow { heaviest_of(@recent()) } else { Size.largest() },
-  )
+  var agreed = if is_too_slow { heaviest_of(@recent()) } else { Size.largest() }
+  if cost_since_spell(@recent()) is some(since) { agreed = min(agreed, since.weight_for(@target)) }
+
+  // Rounding can leave no tie, and still tilt a short line until its overhead misses the target.
+  // The span has no room for items that are too large.
+  if misses(@fitted_overhead, @target) and not items.has_oversized {
+    agreed = min(agreed, span_of(@recent()))
+  }
+
+  agreed
 }
 
 // It takes two timings to show that a mild spell is over, so until then growth has to be gentle.
@@ -415,12 +434,17 @@ fn Timings.keeps_pair_over(self, trial: Trial?, planned: Size) -> Bool {
 
 fn Timings.recent(self) -> [Sample] { @samples.last_items(window) }
 
+// Rounded timings can fit a line perfectly, even a level one, though each of them is off.
+fn Timings.least_noise(self) -> F64 {
+  if @is_rounded { rounding_noise } else { precision }
+}
+
 // Returns a batch that would show the overhead, if there's reason to doubt it and the plan would
 // otherwise repeat the latest batch. One item that takes 0.6s of a 1s target looks like all that
 // fits, though nearly all of that time may be overhead.
 fn Timings.choose_trial(self, cost: Cost, line: Line, latest: Sample, items: Items) -> Trial? {
   planned = cost.weight_for(@target)
-  noise = line.noise_at_least(precision)
+  noise = line.noise_at_least(@least_noise())
   share = min(trial_step * noise / line.mean_seconds, largest_step)
 
   // A batch is measured in its heaviest items, since it may take one of those to change it. If the
@@ -451,7 +475,7 @@ fn Timings.choose_trial(self, cost: Cost, line: Line, latest: Sample, items: Ite
   // Batches of several items that meet the target are the right size, whatever the overhead is.
   // Their trial only corrects the cost, so it waits until the smallest step will do.
   is_early = max(line.mean_seconds, latest.seconds) + noise < @target.float_seconds()
-  is_exact = line.noise <= precision * line.mean_seconds
+  is_exact = not @is_rounded and line.noise <= precision * line.mean_seconds
   if is_least or is_late or is_early or (is_exact and not @is_confirmed) {
     room = room_for(count + step, heaviest)
     if is_least { :pair(room) } else { :larger(room) }
@@ -521,6 +545,23 @@ fn without_past_stalls(samples: [Sample]) -> List<Sample> {
 fn heaviest_of(samples: [Sample]) -> Weight {
   heaviest = samples.max_by(sample => sample.weight) else panic("a batch was timed")
   heaviest.weight.to_int_clamped(1, Size.largest())
+}
+
+// Says whether any two batches of different weights took just the same time.
+fn has_tie(samples: [Sample]) -> Bool {
+  samples.any(
+    one => samples.any(other => one.seconds == other.seconds and one.weight != other.weight)
+  )
+}
+
+// Returns how far a line through these timings can be followed: past the heaviest, by twice the
+// range of their weights. There's no line if those are all the same.
+fn span_of(samples: [Sample]) -> Size {
+  heaviest = F64(heaviest_of(samples))
+  lightest = samples.min_by(sample => sample.weight) else panic("a batch was timed")
+  range = heaviest - lightest.weight
+  if range <= 0.0 { return Size.largest() }
+  (heaviest + 2.0 * range).to_int_clamped(0, Size.largest())
 }
 
 // Says whether a weight is at least the smallest trial's step from that of every sample.
