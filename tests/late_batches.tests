@@ -296,3 +296,19 @@ test "however timings are rounded, late batches take about a quarter longer than
   suitable = receiver.suitable_size()
   expect suitable / 2 <= sent.mean_size_from(settled) <= suitable * 3 / 2
 }
+
+test "a fewest that holds nothing up doesn't let jitter double batches" {
+  sent = Import { min_items: 100 }.send(400, (number, size) => {
+    (100ms + size * 2ms) * [105, 100, 95, 100][(number - 1) % 4] / 100
+  })
+
+  expect sent.sizes_from(101).all(size => size <= 700) and sent.mean_size_from(101) >= 405
+}
+
+test "a fewest that holds nothing up does no harm with random jitter and two batches out" {
+  jitter = Jitter { kind: :either_extreme, percent: 2, seed: 2 }
+  sent = Import { min_items: 37, workers: 2 }.send_unevenly(320, jitter, (_, size) => size * 9ms)
+
+  // 111 items suit.
+  expect sent.sizes_from(120).all(size => size <= 166)
+}
