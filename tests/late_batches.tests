@@ -312,3 +312,22 @@ test "a fewest that holds nothing up does no harm with random jitter and two bat
   // 111 items suit.
   expect sent.sizes_from(120).all(size => size <= 166)
 }
+
+type SmallOverheadMs = Int where 0 <= it <= 500
+type Several = Int where 3 <= it <= 10
+
+test "where several times the fewest suit, no settled batch is larger than a trial may be" (
+  overhead: SmallOverheadMs,
+  per_item: QuickItemMs,
+  several: Several,
+  jitter: Jitter,
+  workers: Workers,
+) {
+  receiver = Receiver { overhead: overhead * 1ms, per_item: per_item * 1ms }
+  suitable = receiver.suitable_size()
+  run = Import { min_items: suitable / several, workers }
+  settled = 60 * workers
+  sent = run.send_unevenly(settled + 200, jitter, (_, size) => receiver.time_for(size))
+  expect sent.sizes_from(settled).all(size => size <= suitable * 3 / 2)
+  expect sent.mean_size_from(settled) >= suitable * 9 / 10
+}
