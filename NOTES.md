@@ -40,7 +40,7 @@ None.
 - A report's results lift refusals before it's learned from, so the weight that it shows to fit is held against the new ceiling.
 - Only batches with an accepted item are timed, as if they held just the items marked accepted or bad content. A negative time is ignored, and its items are still accepted.
 - An overhead that's within 0.05% of the target counts as missing it. Once batches are late, or hold about 8 items or fewer, so does one that's within twice the noise of the timings, up to 4%, or within 2% if they're rounded. `cost()` may then give the target as the overhead.
-- The rules here on batches of about 8 items or fewer also cover any that holds up to 8 times the fewest. So setting the fewest can change how batches follow uneven timings, even where none is held up by it.
+- The rules here on batches of about 8 items or fewer also cover any that holds up to twice the fewest. So a fewest that's near the size that suits can change how batches follow uneven timings, even where none is held up by it.
 - A batch that's mostly one item, or that holds no more than the fewest, gets trials even when its timings fit a line, unless it's over 3.5 times as heavy as recent batches.
 - Other batches that meet the target get no trials, once the cost has predicted a batch of a new weight, or while timings are seen to be rounded.
 - Rounded timings can leave batches far too small, if the overhead is within one rounding step of the target. Rarely, they also leave late batches at the fewest, if each trial is rounded to look slower than it is.

@@ -62,6 +62,8 @@ fn new_tuner() -> Tuner<Text> {
 
 Each is at least 1, and `min_items` can't be above `max_items`. What this page says of meeting the target and of recovery holds within them.
 
+Where three or more times the fewest suit, it doesn't make settled batches any larger. Nearer than that, uneven timings can now and then double one.
+
 The fewest only overrules time, so **a batch can still be smaller:**
 - If fewer items are waiting, they go as they are. To avoid that while you stream, wait for `has_full_batch()`.
 - A batch that fails is still halved, down to one item if need be, and the size ceiling still holds.
@@ -216,7 +218,7 @@ The proofs are checked for items of type Int. They rely on your reporting each b
 - That batches keep within the bound above after a slow spell, and head back. The tests draw the spell, the receiver and the fewest. With jitter of up to 10% and up to 8 workers, they only check that no batch takes ten times as long as one of the size that suits, or one that was out when the spell ended.
 - The rule for a gradual slowdown, and that no batch then takes 2.5 times what never resizing would. The test has one batch out, a factor of 2, and jitter of up to 10%.
 - That rounded timings make no settled batch larger than a trial, with an overhead of up to 90% of the target.
-- That batches recover in the same way within limits on the count, and don't stay at the fewest when more would suit.
+- That batches recover in the same way within limits on the count, and don't stay at the fewest when more would suit. Where three or more times the fewest suit, no settled batch is larger than a trial, with jitter of up to 10% and an overhead of up to half the target.
 - That the search for a size limit ends near it after few refusals, and that batches return to that weight after an oversized item.
 - That results for each item teach the same as an accepted batch of those that were dealt with, if none was too large, and teach nothing about what fits if none was accepted.
 - That the cost leaves out the weight of items marked too large, and that batches still grow where they're common.

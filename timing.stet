@@ -51,9 +51,12 @@ const changed_noise = 2.0
 // A batch holds few items if it weighs no more than this many of its heaviest.
 const few_items = 64
 
-// A batch is tiny if it weighs no more than this many of its heaviest item. One that holds up to
-// this many times the fewest items is treated the same, since that's where a collapse would end.
+// A batch is tiny if it weighs no more than this many of its heaviest item.
 const tiny_items = 8
+
+// One that holds up to this many times the fewest items is treated the same, since that's where a
+// collapse would end. Any more would include batches that the fewest doesn't hold up.
+const near_fewest = 2
 
 // An item is typical if it's at most this many times as heavy as the mean of recent batches.
 const typical_ratio = 3.5
@@ -290,7 +293,7 @@ pub fn Timings.record(edit self, items: Items, timed: Timed, elapsed: Duration) 
   line = Line.through(@recent())
   is_uneven = line.noise > uneven_noise * line.mean_seconds
 
-  is_near_fewest = items.count <= tiny_items * @min_items
+  is_near_fewest = items.count <= near_fewest * @min_items
   needs_overhead = misses(@fitted_overhead, @target)
     or is_near_fewest
     or timed.weight <= tiny_items * timed.heaviest

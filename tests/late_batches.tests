@@ -328,6 +328,9 @@ test "where several times the fewest suit, no settled batch is larger than a tri
   run = Import { min_items: suitable / several, workers }
   settled = 60 * workers
   sent = run.send_unevenly(settled + 200, jitter, (_, size) => receiver.time_for(size))
-  expect sent.sizes_from(settled).all(size => size <= suitable * 3 / 2)
+
+  // Quick answers make a larger size seem to suit, and a trial is half as large again as that.
+  seeming = (suitable * 100).ceil_div(100 - jitter.percent)
+  expect sent.sizes_from(settled).all(size => size <= (seeming * 3).ceil_div(2))
   expect sent.mean_size_from(settled) >= suitable * 9 / 10
 }
