@@ -525,7 +525,8 @@ fn Tuner.learn_from_accepted(
   timed: [Tag],
   elapsed: Duration,
 ) {
-  require 1 <= timed.size <= tags.size and timed.sum(tag => tag.weight) <= weight
+  require 1 <= timed.size <= tags.size
+  proved require timed.sum(tag => tag.weight) <= weight
   claim @refusals().follows_settling((old self).refusals(), tags.map(tag => tag.id))
 
   @ceiling.record_accepted(weight, tags.map(tag => tag.id))
