@@ -172,12 +172,12 @@ A batch weighs at most `growth_factor` times the one before it. Since items can'
 
 If your items differ much in weight, keep the factor at 2 or more. Below that, each heavy item can cut short the batch before it, and batches may never grow past a few items. At 1.5, items of 500, 200 and 101 go as 500, then 301, then 500 again.
 
-A factor above 2 speeds up growth while batches are quick, or their timings clearly show what an item costs. Otherwise they at most double. Where the overhead misses the target, exact timings let them grow by about 1.6 times a step at most. With very uneven timings, a high factor can still make a rare batch very late.
+A factor above 2 speeds up growth while batches are quick, or their timings clearly show what an item costs. Otherwise they at most double. Where the overhead misses the target and timings are exact, they grow more gently whatever the factor, as in 10, 20, 30, 50, 80. With very uneven timings, a high factor can still make a rare batch very late.
 
 ## When the receiver changes
 **After a slow spell,** batches head back to the size that suits. With equal items, exact timings and one batch out, none is over three times that size, or three times the spell's last batch if that's more. After a mild spell they may stay up there for 16 batches. With jitter or several workers, or after a spell whose delays vary so that they pass for jitter, a few batches can be larger than that.
 
-**A gradual slowdown** can pass for overhead, which calls for larger batches. So after a batch that takes over 1.2 times as long as it's meant to, the next is no heavier than the heaviest of the last 16, give or take an item, unless it's a trial or needs more to hold the fewest. Batches are meant to take the target, or a quarter longer than the fitted overhead if that misses it.
+**A gradual slowdown** can pass for overhead, which calls for larger batches. So after a batch that takes over 1.2 times as long as it's meant to, the next is no heavier than the heaviest of the last 16 that were timed, or than the one before it, give or take an item, unless it's a trial or needs more to hold the fewest. Batches are meant to take the target, or a quarter longer than the fitted overhead if that misses it.
 
 That rule has a limit. A wrong guess can still take batches back to their size before the slowdown, or double one that was less late than that. The double can take three times the overhead that was guessed, and longer if the receiver slows further. With several batches out, each of them can.
 

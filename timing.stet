@@ -416,11 +416,12 @@ fn Timings.agreed_weight(self, cost: Cost, latest: Sample, items: Items) -> Size
 // It takes two timings to show that a mild spell is over, so until then growth has to be gentle.
 // Any late batch may be a spell's last, and so may any other while the cost is unconfirmed.
 fn Timings.brisk_weight(self) -> Size {
+  is_late = misses(@fitted_overhead, @target)
+  if @is_confirmed and not is_late { return Size.largest() }
+
   // Jitter and stalls often knock batches down, and they have to grow back quickly.
   if @samples.size >= long_window or has_jitter(@recent()) { return Size.largest() }
-
-  if misses(@fitted_overhead, @target) { return 0 }
-  if @is_confirmed { Size.largest() } else { @safe_weight }
+  if is_late { 0 } else { @safe_weight }
 }
 
 // Says whether a pair that's due should stay in place of this trial. The growth rule may only allow
