@@ -50,7 +50,7 @@ None.
 - A timing that's under 0.6 of the fitted overhead stops the next batch from growing. Three in a row, or six if 64 are remembered, mean that the receiver has sped up, and the older ones are forgotten. So are those before the last 16, if they double the noise.
 - After a late batch that was over 2.2 times as heavy and as slow as three of the last 16, the next is no heavier than the heaviest of those 16.
 - If no recent timing is too quick for the line through the latest two of different weights, batches don't grow past what that line allows.
-- While the overhead misses the target, a batch gains at most the lighter of the last two weights that were offered, as in 10, 20, 30, 50, 80. So does one that could be late, unless the cost has been predicting the timings exactly. Neither applies to timings with jitter.
+- Unless the cost has been predicting the timings exactly, a batch that could be late gains at most the lighter of the last two weights that were offered, as in 10, 20, 30, 50, 80. If it has, and the overhead misses the target, batches at most double. Neither applies to timings with jitter.
 - While the overhead misses the target, a batch only passes the heaviest of the last 16 by twice the range of their weights, unless they're all equal or the latest held an item marked too large.
 - The last five rules never stop a batch short of the one before, or hold back a trial, and they let in the item that takes a batch past their limit.
 - A trial counts when it's offered, so one that fails isn't repeated any sooner. The fewest items go even if they're too heavy for a smaller trial, and count as that trial if the cost and the ceiling had room for one more of their mean weight. A larger one that's due after a batch that's mostly one item, or of the fewest, stays due, even if lighter batches are reported first.

@@ -172,7 +172,7 @@ A batch weighs at most `growth_factor` times the one before it. Since items can'
 
 If your items differ much in weight, keep the factor at 2 or more. Below that, each heavy item can cut short the batch before it, and batches may never grow past a few items. At 1.5, items of 500, 200 and 101 go as 500, then 301, then 500 again.
 
-A factor above 2 speeds up growth while batches are quick, or their timings clearly show what an item costs. Otherwise they at most double. Where the overhead misses the target and timings are exact, they grow more gently whatever the factor, as in 10, 20, 30, 50, 80. With very uneven timings, a high factor can still make a rare batch very late.
+A factor above 2 speeds up growth while batches are quick, or their timings clearly show what an item costs. Otherwise they at most double. Where the overhead misses the target and timings are exact, they at most double whatever the factor, and grow more gently while the cost fails to predict them. With very uneven timings, a high factor can still make a rare batch very late.
 
 ## When the receiver changes
 **After a slow spell,** batches head back to the size that suits. With equal items, exact timings and one batch out, none is over three times that size, or three times the spell's last batch if that's more. After a mild spell they may stay up there for 16 batches. With jitter or several workers, or after a spell whose delays vary so that they pass for jitter, a few batches can be larger than that.

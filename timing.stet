@@ -345,7 +345,7 @@ pub fn Timings.record(edit self, items: Items, timed: Timed, elapsed: Duration) 
   @safe_weight = cost_of(@recent(), overhead: 0.0, kept: decay).weight_for(@target)
   @brake = Brake {
     agreed_weight: @agreed_weight(cost, latest, items),
-    brisk_weight: @brisk_weight(),
+    brisk_weight: @brisk_weight(timed),
   }
 
   // If the fewest items were too heavy for a smaller trial, they leave it to lighter ones behind.
@@ -414,10 +414,12 @@ fn Timings.agreed_weight(self, cost: Cost, latest: Sample, items: Items) -> Size
 }
 
 // It takes two timings to show that a mild spell is over, so until then growth has to be gentle.
-// Any late batch may be a spell's last, and so may any other while the cost is unconfirmed.
-fn Timings.brisk_weight(self) -> Size {
+// A timing that the cost predicted wasn't the first of those, but a late one may be a spell's last.
+fn Timings.brisk_weight(self, timed: Timed) -> Size {
   is_late = misses(@fitted_overhead, @target)
-  if @is_confirmed and not is_late { return Size.largest() }
+  if @is_confirmed {
+    return if is_late { min(2 * timed.weight, Size.largest()) } else { Size.largest() }
+  }
 
   // Jitter and stalls often knock batches down, and they have to grow back quickly.
   if @samples.size >= long_window or has_jitter(@recent()) { return Size.largest() }

@@ -591,3 +591,12 @@ test "whatever the weights and the number of workers, late batches don't stay at
   run.expect_no_collapse(Receiver.of(mix, overhead, 3), kind, percent, seed)
   run.stop()
 }
+
+test "late batches of unequal items grow straight back after a smaller trial" {
+  mix: Mix = :scattered(0)
+  receiver = Receiver.of(mix, 1000, 3)
+  var run = Import.new(mix, first_weight: 1, counts: Counts { most: 13 })
+  run.send_steadily(60, receiver)
+  run.expect_to_suit(receiver)
+  run.stop()
+}
