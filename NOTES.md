@@ -4,30 +4,31 @@
 None.
 
 ## Rules that must always hold
+They hold with any mix of the two reports, and rely on my reporting each batch to the tuner that it came from.
+
 1. Every item that I add ends up accepted or reported as rejected, exactly once, unless I give up and take it back. One that the receiver kept is never offered again. A tuner or a batch can't just be dropped.
 2. An item is rejected exactly when it's refused on its own, or its own result refuses it, or it runs out of tries. So no good item is lost with a bad one.
-3. Bad content never moves the size ceiling, up or down. Results for each item never lower it, and only one that's too large lifts it.
+3. The size ceiling is set by exactly those batches that were refused as too large, since I last cleared it, and held no item which has been rejected as too large. So bad content never moves it, up or down, and results for each item never lower it. While a refusal counts, no later batch of several items is as heavy.
 4. A batch that was refused as too large is never offered again whole.
-5. Batch weight grows by no more than my chosen factor per step, with the two exceptions for whole items that README.md gives, and no others.
-6. Every batch that's offered is a step, at the weight that was offered, including halves and retries.
-7. Once timings are steady, my batches take about as long as my target. Where the overhead alone misses it, they aim to take a quarter longer than the overhead. Both give way to my limits on the count of items.
-8. No past timing holds my batches down for good. Once the receiver is steady, they come back to about the size that suits it, within 60 batches if my growth factor lets them. With several out at once, that's 60 rounds, of one batch for each worker. It doesn't cover items of unequal weight at a factor below 2.
+5. Batch weight grows by no more than my chosen factor per step, with the two exceptions for whole items that README.md gives, and no others. Every batch that's offered is a step, at the weight that was offered, including halves and retries.
+6. Once timings are steady, my batches take about as long as my target. Where the overhead alone misses it, they aim to take a quarter longer than the overhead.
+7. No past timing holds my batches down for good. Once the receiver is steady, they come back to about the size that suits it, within 60 batches if my growth factor lets them. With several out at once, that's 60 rounds, of one batch for each worker. After a slow spell they don't run away on the way back, and README.md gives the bound.
+8. Rules 6 and 7 have these provisos:
+    - They give way to my limits on the count of items.
+    - With results for each item, they only hold while each batch has some items accepted and none going back. An item that runs out of tries counts as going back.
+    - Where items that are turned away as too large are common, batches may be early.
+    - Coming back within 60 batches doesn't cover items of unequal weight at a factor below 2.
 9. No more than one batch in ten is late for being a trial, and a trial obeys the growth rule, the size ceiling and my limits on the count. A batch that's late just for holding the fewest isn't a trial.
-10. Where the overhead misses the target, uneven timings may make my batches wander, but don't collapse them. It has three known limits, which are the only cases that the drawn tests may leave out:
+10. Where the overhead misses the target, uneven timings may make my batches wander, but don't collapse them. It has four known limits. The drawn tests may leave out the first three, and no other case.
     - An overhead up to 3% over the target, with jitter of 30% or more. About one such import in 5,000 averages a tenth to a fifth of the size that suits.
     - Timings that repeat exactly in step with the weights. Items of 475, 771, 9, 13, 207 and 3, with 8 workers, an overhead of 1.037s and timings that cycle by 30%, stay at 2% of that size.
-    - A slight stall on exactly every 17th batch, which can fall on each trial and leave batches at an eighth of it.
-11. The ceiling is set by exactly those refusals as too large, since I last cleared it, that held no item which has been rejected as too large. While a refusal counts, no later batch of several items is as heavy.
-12. A long import that streams its items doesn't need more and more memory, or time for each batch, as refusals go by.
+    - A slight stall on exactly every 17th batch, which can fall on each trial and leave batches at one item.
+    - An overhead near the target, with jitter of 15% to 29%. Within 1% of the target, 210 of 40,000 imports with 1 to 16 workers had batches under a fifth of the size that suits.
+11. No batch holds more items than the most that I set. Time alone never stops one short of the fewest, and nothing is held back to reach it. The growth rule, the ceiling and halving still can, as rules 2 to 5 need.
+12. The weight of an item that's turned away as too large never makes the others look quick.
 13. A report with the wrong count of results changes nothing, and I still have the batch to report.
-14. Programs that only report whole batches compile unchanged, so `Outcome`, `Fate`, `Reason` and `Options` gain no cases or fields.
-15. These rules hold with any mix of the two reports. But with results for each item, rules 7 and 8 only hold while each batch has some items accepted and none going back. An item that runs out of tries counts as going back.
-16. No batch holds more items than the most that I set.
-17. Time alone never stops a batch short of the fewest that I set, and nothing is held back to reach it. The growth rule, the ceiling and halving still can, as rules 2, 4, 5 and 11 need.
-18. Programs that set neither limit compile unchanged.
-19. Once a slow spell is over, batches head back to the size that suits, and don't run away. README.md gives the bound.
-20. The weight of an item that's turned away as too large never makes the others look quick. Where such items are common, batches may be early, whatever rules 7 and 8 say.
-21. Rules 1 to 20 rely on my reporting each batch to the tuner that it came from.
+14. A long import that streams its items doesn't need more and more memory, or time for each batch, as refusals go by.
+15. `Outcome`, `Fate`, `Reason` and `Options` gain no cases or fields, since a program that lists them all would stop compiling.
 
 ## Other rules that a user would notice
 - A batch that failed goes to the front of the queue. Halves are by count, rounded up, so the second half of an odd batch may be joined by the next item.

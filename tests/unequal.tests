@@ -411,7 +411,7 @@ test "at a factor of 2, no weights keep batches from growing" (mix: Mix) {
   run.stop()
 }
 
-// Rule 8 in NOTES.md leaves this out. The 500 is more than 1.5 times 301, so it goes alone, and
+// Rule 8 in NOTES.md excuses this. The 500 is more than 1.5 times 301, so it goes alone, and
 // all three are more than 1.5 times 500.
 test "below a factor of 2, the growth rule can hold unequal items to a few" {
   var run = Import.new(:repeating([500, 200, 101]), first_weight: 1, factor: 1.5)
