@@ -11,6 +11,7 @@ import ./ceiling { Ceiling }
 import ./growth { Growth, Offer }
 import ./marks { Sorted, Tag, sort_out }
 import ./refusals { ItemId, Refusals }
+import ./settings { Settings }
 import ./timing { Items, Timed, Timings }
 import ./weights { Count, TotalWeight }
 
@@ -87,9 +88,8 @@ type Entry<T: Owned> {
 // A tuner can't be copied, since both copies would then offer the items that were waiting. Nor can
 // it be dropped, which would lose them, so every import ends with into_waiting.
 pub unique type Tuner<T: Owned> {
-  options: Options,
+  settings: Settings,
   max_tries: Tries?,
-  max_items: Count,
   queue: Deque<Entry<T>>,
   waiting_weight: TotalWeight = 0,
   next_id: ItemId = 0,
@@ -120,19 +120,23 @@ pub fn Tuner.new(
   require min_items <= (max_items else min_items)
   claim result.waiting().size == 0 and result.size_ceiling() is none
   claim result.refusals().is_new() and result.next_id == 0
-  claim result.options == options and result.max_tries == max_tries and result.cost() is none
-  claim result.target() == options.target
+  claim result.max_tries == max_tries and result.cost() is none
+  claim result.target() == options.target and result.settings.first_weight == options.first_weight
   claim result.fewest() == min_items and result.most() == (max_items else Size.largest())
   claim result.growth.previous is none and result.growth.heaviest_accepted is none
   claim result.growth.factor == options.growth_factor and result.growth.saved_hundredths == 0
 
   Tuner {
-    options,
+    settings: Settings {
+      target: options.target,
+      first_weight: options.first_weight,
+      fewest: min_items,
+      most: max_items else Size.largest(),
+    },
     max_tries,
-    max_items: max_items else Size.largest(),
     queue: Deque(),
     ceiling: Ceiling.new(),
-    timings: Timings.new(options.target, min_items),
+    timings: Timings.new(),
     growth: Growth.new(options.growth_factor),
   }
 }
@@ -168,14 +172,14 @@ pub fn Tuner.has_full_batch(self) -> Bool {
 
   // A batch holds one item whatever it weighs.
   if @queue.size <= 1 { return false }
-  if @queue.size > min(@queue[0].least_max_count, @max_items) { return true }
+  if @queue.size > min(@queue[0].least_max_count, @settings.most) { return true }
   if @waiting_weight > Size.largest() { return true }
 
   // If there's room for the last item, there was for each one before it.
   last_weight = @queue[@queue.size - 1].tag.weight
   others = Offer { count: @queue.size - 1, weight: Weight(@waiting_weight - last_weight) }
   @waiting_weight > @weight_limit(others.count, others.weight)
-    or @growth.is_ahead_of_reports(others.weight, @timings.reach_for(others.count))
+    or @growth.is_ahead_of_reports(others.weight, @timings.reach_for(@settings, others.count))
     or not @growth.has_room(others, last_weight)
 }
 
@@ -251,7 +255,7 @@ pub fn Tuner.next_batch(edit self) -> Batch<T>? {
   }
 
   claim @fewest() == (old self).fewest() and @most() == (old self).most()
-  claim identical(@ceiling, old @ceiling) and @options == old @options
+  claim identical(@ceiling, old @ceiling) and @settings == old @settings
   claim @next_id == old @next_id and @max_tries == old @max_tries
   claim if result is some(batch) and @size_ceiling() is some(highest) {
     batch.weight <= highest or batch.items.size == 1
@@ -276,7 +280,7 @@ pub fn Tuner.next_batch(edit self) -> Batch<T>? {
 
   first = try @queue.pop_front()
   @waiting_weight -= first.tag.weight
-  var weight: Weight = first.tag.weight, max_count = min(first.tag.max_count, @max_items)
+  var weight: Weight = first.tag.weight, max_count = min(first.tag.max_count, @settings.most)
   var tags: List<Tag> = [first.tag]
   var items: List<T> = [take first.item]
   var left_out: Weight? = none
@@ -285,13 +289,13 @@ pub fn Tuner.next_batch(edit self) -> Batch<T>? {
     invariant items.size <= max_count
       and every entry in queued[..items.size] { max_count <= entry.tag.max_count }
 
-    invariant max_count <= @max_items
-    invariant max_count == @max_items
+    invariant max_count <= @settings.most
+    invariant max_count == @settings.most
       or any entry in queued[..items.size] { max_count == entry.tag.max_count }
 
     if items.size >= min(max_count, next.tag.max_count) { break }
     if weight + next.tag.weight > @weight_limit(items.size, weight) { break }
-    if @growth.is_ahead_of_reports(weight, @timings.reach_for(items.size)) { break }
+    if @growth.is_ahead_of_reports(weight, @timings.reach_for(@settings, items.size)) { break }
     if not @growth.has_room(Offer { count: items.size, weight }, next.tag.weight) {
       left_out = next.tag.weight
       break
@@ -307,6 +311,7 @@ pub fn Tuner.next_batch(edit self) -> Batch<T>? {
 
   @growth.record_offered(Offer { count: items.size, weight }, left_out)
   @timings.record_offered(
+    @settings,
     items.size,
     weight,
     is_growing: left_out is not none,
@@ -319,11 +324,14 @@ pub fn Tuner.next_batch(edit self) -> Batch<T>? {
 // item, given the count and the weight of those that it holds so far.
 fn Tuner.weight_limit(self, count: Int, held: Size) -> Size {
   spec is_guessed = @cost() is none and count >= @fewest()
-  claim if is_guessed and @size_ceiling() is none { result == @options.first_weight }
-  claim if is_guessed { result <= @options.first_weight }
+  claim if is_guessed and @size_ceiling() is none { result == @settings.first_weight }
+  claim if is_guessed { result <= @settings.first_weight }
 
-  if @timings.brake_for(count) is some(brake) and @growth.is_braked(held, brake) { return 0 }
-  min(@timings.limit(count, held) else @options.first_weight, @ceiling.limit())
+  if @timings.brake_for(@settings, count) is some(brake) and @growth.is_braked(held, brake) {
+    return 0
+  }
+
+  min(@timings.limit(@settings, count, held) else @settings.first_weight, @ceiling.limit())
 }
 
 // Says how a batch went, and returns what became of its items. A batch that failed goes back to the
@@ -379,7 +387,7 @@ pub fn Tuner.report(edit self, take batch: Batch<T>, outcome: Outcome) -> Fate<T
     }
   }
 
-  claim @options == old @options and @max_tries == old @max_tries and @next_id == old @next_id
+  claim @settings == old @settings and @max_tries == old @max_tries and @next_id == old @next_id
   claim @fewest() == (old self).fewest() and @most() == (old self).most()
 
   // No report brings the next trial any sooner.
@@ -465,7 +473,7 @@ pub fn Tuner.report_items(
   claim @growth.previous == old @growth.previous and @growth.factor == old @growth.factor
   claim @growth.saved_hundredths == old @growth.saved_hundredths
   claim @target() == (old self).target() and @trial_wait() == (old self).trial_wait()
-  claim @options == old @options and @max_tries == old @max_tries and @next_id == old @next_id
+  claim @settings == old @settings and @max_tries == old @max_tries and @next_id == old @next_id
   claim @fewest() == (old self).fewest() and @most() == (old self).most()
 
   // Only what the receiver dealt with shows that batches may be heavier, and only if it kept some.
@@ -532,15 +540,16 @@ fn Tuner.learn_from_accepted(
   @ceiling.record_accepted(weight, tags.map(tag => tag.id))
   @growth.record_accepted(weight)
   heaviest = heaviest_of(tags)
-  least_weight = tags.first_items(@timings.min_items).sum(tag => TotalWeight(tag.weight))
+  least_weight = tags.first_items(@settings.fewest).sum(tag => TotalWeight(tag.weight))
 
   // Batches that each follow an oversized item can't grow, though they leave no ceiling.
   can_grow = not @is_after_oversized
-    and tags.size < @max_items
+    and tags.size < @settings.most
     and weight + max(heaviest, @queue.first()?.tag.weight else 1) <= @ceiling.limit()
 
   @is_after_oversized = false
   @timings.record(
+    @settings,
     Items {
       count: tags.size,
       weight,
@@ -623,19 +632,19 @@ internal spec fn has_ids_for_items(tuner: Tuner<Int>, next: ItemId) -> Bool {
 }
 
 // The time that batches are cut to meet.
-pub spec fn Tuner.target(self) -> Duration { @timings.target }
+pub spec fn Tuner.target(self) -> Duration { @settings.target }
 
 // The limits on the count of items in a batch.
-pub spec fn Tuner.fewest(self) -> Int { @timings.min_items }
+pub spec fn Tuner.fewest(self) -> Int { @settings.fewest }
 
-pub spec fn Tuner.most(self) -> Int { @max_items }
+pub spec fn Tuner.most(self) -> Int { @settings.most }
 
 // The fewest batches that have to be offered before the next trial.
 pub spec fn Tuner.trial_wait(self) -> Int { @timings.trial_wait }
 
 // Whether the limits allow a batch of this many items from the front of the queue.
 pub spec fn Tuner.can_hold(self, count: Int) -> Bool {
-  if count > min(@queue.size, @max_items) { return false }
+  if count > min(@queue.size, @settings.most) { return false }
   if count <= 1 { return true }
 
   entries = @queue.items()[..count]
@@ -645,13 +654,13 @@ pub spec fn Tuner.can_hold(self, count: Int) -> Bool {
     and last_weight <= weight <= Size.largest()
     and weight <= @weight_limit(count - 1, weight - last_weight)
     and @growth.permits(count, weight, last_weight)
-    and @growth.keeps_near_reports(weight, last_weight, @timings.reach_for(count - 1))
+    and @growth.keeps_near_reports(weight, last_weight, @timings.reach_for(@settings, count - 1))
 }
 
 // The same for a batch of several items, if time were no object. It reads no timing, and neither
 // the target nor the first weight.
 pub spec fn Tuner.can_hold_given_time(self, count: Int) -> Bool {
-  if not 2 <= count <= min(@queue.size, @max_items) { return false }
+  if not 2 <= count <= min(@queue.size, @settings.most) { return false }
 
   entries = @queue.items()[..count]
   weight = entries.sum(entry => entry.tag.weight)
@@ -694,7 +703,7 @@ internal proof fn weigh_front(tuner: Tuner<Int>, weight: Int, count: Int) {
   claim tuner.queue.items()[..count].sum(entry => entry.tag.weight) == count * weight
 }
 
-// Whether the options, and all that has been learned, are as they were.
+// Whether the settings, and all that has been learned, are as they were.
 pub spec fn Tuner.differs_only_in_queue(self, before: Tuner<T>) -> Bool {
   identical(self, Tuner {
     ..before,

@@ -18,6 +18,7 @@ must only panic explicitly
 
 import ./growth { Brake, Offer }
 import ./line { Line, Sample, rough_overhead, without_stalls }
+import ./settings { Settings }
 import ./weights { Count, TotalWeight, Weight }
 
 // How many of the latest batches the line is fitted to, and the fewest that come between trials.
@@ -154,11 +155,6 @@ pub data Timed { weight: Weight, heaviest: Weight }
 type Trial = larger(Size) | pair(Size) | smaller(Size)
 
 pub type Timings {
-  pub readonly target: Duration,
-
-  // The fewest items that a batch holds before its time counts.
-  pub readonly min_items: Count,
-
   samples: List<Sample> = [],  // The oldest is first.
   pub readonly cost: Cost? = none,
 
@@ -195,19 +191,17 @@ pub type Timings {
 }
   claim @cost is not none or (@trial is none and @brake is none)
 
-pub fn Timings.new(target: Duration, min_items: Count = 1) -> Timings {
-  Timings { target, min_items }
-}
+pub fn Timings.new() -> Timings { Timings {} }
 
 // Returns the most that a batch should weigh with one more item, given the count and the weight of
 // those that it holds so far. It's none if that takes a timing, and there hasn't been one.
-pub fn Timings.limit(self, count: Int = 1, held: Size = 0) -> Size? {
-  if count < @min_items { return Size.largest() }
+pub fn Timings.limit(self, settings: Settings, count: Int = 1, held: Size = 0) -> Size? {
+  if count < settings.fewest { return Size.largest() }
 
-  planned = try @planned(count)
+  planned = try @planned(settings, count)
   match @due_trial() {
     some(:larger(weight)) => max(weight, planned)
-    some(:pair(weight)) => if count < @most_in_pair() or held <= planned {
+    some(:pair(weight)) => if count < @most_in_pair(settings) or held <= planned {
       max(weight, planned)
     } else {
       planned
@@ -218,11 +212,13 @@ pub fn Timings.limit(self, count: Int = 1, held: Size = 0) -> Size? {
 }
 
 // Where the fewest is above 1, a pair has room for the extra items, and for half as many again.
-fn Timings.most_in_pair(self) -> Int { lone_trial_items + (@min_items - 1) * 3 / 2 }
+fn Timings.most_in_pair(self, settings: Settings) -> Int {
+  lone_trial_items + (settings.fewest - 1) * 3 / 2
+}
 
 // Returns the most weight that the timings vouch for, in a batch that holds this many items so far.
-pub fn Timings.reach_for(self, count: Int) -> Weight {
-  if count < @min_items { return Size.largest() }
+pub fn Timings.reach_for(self, settings: Settings, count: Int) -> Weight {
+  if count < settings.fewest { return Size.largest() }
 
   // Where items that are too large are much of each batch, it couldn't grow without room for them.
   // But they vouch for no time, so that room only lets the count double.
@@ -234,14 +230,14 @@ pub fn Timings.reach_for(self, count: Int) -> Weight {
 }
 
 // Returns the brake on a batch that holds this many items so far. A trial has its own limit.
-pub fn Timings.brake_for(self, count: Int) -> Brake? {
-  if count < @min_items or @due_trial() is not none { none } else { @brake }
+pub fn Timings.brake_for(self, settings: Settings, count: Int) -> Brake? {
+  if count < settings.fewest or @due_trial() is not none { none } else { @brake }
 }
 
 // One quick answer can make items look free. So however fast the caller lets batches grow, they at
 // most double the weight that the timings vouch for, unless more is safe.
-fn Timings.planned(self, count: Int) -> Size? {
-  min((try @cost).weight_for(@target), max(2 * @reach_for(count), @safe_weight))
+fn Timings.planned(self, settings: Settings, count: Int) -> Size? {
+  min((try @cost).weight_for(settings.target), max(2 * @reach_for(settings, count), @safe_weight))
 }
 
 fn Timings.due_trial(self) -> Trial? {
@@ -252,6 +248,7 @@ fn Timings.due_trial(self) -> Trial? {
 // was out, and after each time that it failed. size_limit is the most that the ceiling allows.
 pub fn Timings.record_offered(
   edit self,
+  settings: Settings,
   count: Count,
   weight: Weight,
   is_growing: Bool,
@@ -260,12 +257,14 @@ pub fn Timings.record_offered(
   is_trial = match @due_trial() {
     // It stays due until the growth rule, the ceiling and the queue allow it. A batch that's only
     // heavy for holding the fewest items isn't one.
-    some(:larger(_) | :pair(_)) =>
-      count > @min_items and @planned(count - 1) is some(planned) and weight > planned
+    some(:larger(_) | :pair(_)) => count > settings.fewest
+      and @planned(settings, count - 1) is some(planned)
+      and weight > planned
     // The fewest items go even if they're too heavy for it. That's only the trial if there was room
     // for another, since repeating it would then keep batches from growing.
     some(:smaller(limit)) => weight <= limit
-      or (@planned(count) is some(planned) and weight + weight / count <= min(planned, size_limit))
+      or (@planned(settings, count) is some(planned)
+        and weight + weight / count <= min(planned, size_limit))
     none => false
   }
 
@@ -277,7 +276,13 @@ pub fn Timings.record_offered(
   }
 }
 
-pub fn Timings.record(edit self, items: Items, timed: Timed, elapsed: Duration) {
+pub fn Timings.record(
+  edit self,
+  settings: Settings,
+  items: Items,
+  timed: Timed,
+  elapsed: Duration,
+) {
   // A clock that was set back says nothing about the batch.
   if elapsed < 0s { return }
 
@@ -293,8 +298,8 @@ pub fn Timings.record(edit self, items: Items, timed: Timed, elapsed: Duration) 
   line = Line.through(@recent())
   is_uneven = line.noise > uneven_noise * line.mean_seconds
 
-  is_near_fewest = items.count <= near_fewest * @min_items
-  needs_overhead = misses(@fitted_overhead, @target)
+  is_near_fewest = items.count <= near_fewest * settings.fewest
+  needs_overhead = misses(@fitted_overhead, settings.target)
     or is_near_fewest
     or timed.weight <= tiny_items * timed.heaviest
 
@@ -325,7 +330,7 @@ pub fn Timings.record(edit self, items: Items, timed: Timed, elapsed: Duration) 
   // An overhead that's fitted just under the target leaves next to no time for items. If noise put
   // it there, those tiny batches would be late too. So batches that are already late or tiny take
   // it to miss.
-  target_seconds = @target.float_seconds()
+  target_seconds = settings.target.float_seconds()
   rounding = if @is_rounded { rounding_noise * target_seconds } else { 0.0 }
   doubt = (doubtful_noises * line.noise).clamp(rounding, doubtful_share * target_seconds)
   if needs_overhead and @fitted_overhead + doubt >= target_seconds {
@@ -335,23 +340,23 @@ pub fn Timings.record(edit self, items: Items, timed: Timed, elapsed: Duration) 
   // Items are only a fifth of a late batch's time, so its noise has five times the effect on their
   // cost, and a tiny batch's has more. An even average keeps the next batch's size from following
   // each swing, which would mislead the line.
-  is_even_average = needs_long_view or (is_uneven and misses(@fitted_overhead, @target))
+  is_even_average = needs_long_view or (is_uneven and misses(@fitted_overhead, settings.target))
   counted = if is_even_average { without_past_stalls(@recent()) } else { copy @recent() }
   cost = cost_of(counted, @fitted_overhead, kept: if is_even_average { 1.0 } else { decay })
 
   @cost = cost
   @last_batch = Offer { count: items.count, weight: items.weight }
   @reach = if is_trusted and line.shows_slope() { Size.largest() } else { heaviest_of(counted) }
-  @safe_weight = cost_of(@recent(), overhead: 0.0, kept: decay).weight_for(@target)
+  @safe_weight = cost_of(@recent(), overhead: 0.0, kept: decay).weight_for(settings.target)
   @brake = Brake {
-    agreed_weight: @agreed_weight(cost, latest, items),
-    brisk_weight: @brisk_weight(timed),
+    agreed_weight: @agreed_weight(settings, cost, latest, items),
+    brisk_weight: @brisk_weight(settings, timed),
   }
 
   // If the fewest items were too heavy for a smaller trial, they leave it to lighter ones behind.
   if @due_trial() is some(:smaller(limit))
       and items.weight > limit
-      and items.count <= @min_items
+      and items.count <= settings.fewest
       and @trial_patience > 0 {
     @trial_patience -= 1
     return
@@ -360,12 +365,17 @@ pub fn Timings.record(edit self, items: Items, timed: Timed, elapsed: Duration) 
   // Items that go alone, or nearly, set their own weights, as do batches of the fewest. So a line
   // through them may only show timings that swing in step. A rare heavy item is no reason for a
   // trial, which would be heavier still.
-  is_alone = (items.weight < 2 * items.heaviest or items.count <= @min_items)
+  is_alone = (items.weight < 2 * items.heaviest or items.count <= settings.fewest)
     and latest.weight <= typical_ratio * line.mean_weight
-  trial = if is_trusted and not is_alone { none } else { @choose_trial(cost, line, latest, items) }
-  if @keeps_pair_over(trial, cost.weight_for(@target)) { return }
+  trial = if is_trusted and not is_alone {
+    none
+  } else {
+    @choose_trial(settings, cost, line, latest, items)
+  }
+
+  if @keeps_pair_over(trial, cost.weight_for(settings.target)) { return }
   @trial = trial
-  @trial_patience = if items.count > @min_items { window / 2 } else { 0 }
+  @trial_patience = if items.count > settings.fewest { window / 2 } else { 0 }
 }
 
 // Adds a timing, and forgets those from before a clear change in the receiver.
@@ -393,20 +403,28 @@ fn Timings.is_too_quick(self, sample: Sample) -> Bool {
 }
 
 // Returns the most weight that the latest timings agree to, whatever the cost says.
-fn Timings.agreed_weight(self, cost: Cost, latest: Sample, items: Items) -> Size {
+fn Timings.agreed_weight(
+  self,
+  settings: Settings,
+  cost: Cost,
+  latest: Sample,
+  items: Items,
+) -> Size {
   if @is_too_quick(latest) { return 0 }
 
   // A gradual slowdown passes for overhead, until a heavier batch is later than that would explain.
-  meant_seconds = cost.overhead_seconds + cost.seconds_for_items(@target)
+  meant_seconds = cost.overhead_seconds + cost.seconds_for_items(settings.target)
   is_too_slow = latest.seconds > late_ratio * meant_seconds
-    or (latest.seconds > @target.float_seconds() and is_slowed_by_weight(latest, @recent()))
+    or (latest.seconds > settings.target.float_seconds() and is_slowed_by_weight(latest, @recent()))
 
   var agreed = if is_too_slow { heaviest_of(@recent()) } else { Size.largest() }
-  if cost_since_spell(@recent()) is some(since) { agreed = min(agreed, since.weight_for(@target)) }
+  if cost_since_spell(@recent()) is some(since) {
+    agreed = min(agreed, since.weight_for(settings.target))
+  }
 
   // Rounding can leave no tie, and still tilt a short line until its overhead misses the target.
   // The span has no room for items that are too large.
-  if misses(@fitted_overhead, @target) and not items.has_oversized {
+  if misses(@fitted_overhead, settings.target) and not items.has_oversized {
     agreed = min(agreed, span_of(@recent()))
   }
 
@@ -415,8 +433,8 @@ fn Timings.agreed_weight(self, cost: Cost, latest: Sample, items: Items) -> Size
 
 // It takes two timings to show that a mild spell is over, so until then growth has to be gentle.
 // A timing that the cost predicted wasn't the first of those, but a late one may be a spell's last.
-fn Timings.brisk_weight(self, timed: Timed) -> Size {
-  is_late = misses(@fitted_overhead, @target)
+fn Timings.brisk_weight(self, settings: Settings, timed: Timed) -> Size {
+  is_late = misses(@fitted_overhead, settings.target)
   if @is_confirmed {
     return if is_late { min(2 * timed.weight, Size.largest()) } else { Size.largest() }
   }
@@ -448,8 +466,15 @@ fn Timings.least_noise(self) -> F64 {
 // Returns a batch that would show the overhead, if there's reason to doubt it and the plan would
 // otherwise repeat the latest batch. One item that takes 0.6s of a 1s target looks like all that
 // fits, though nearly all of that time may be overhead.
-fn Timings.choose_trial(self, cost: Cost, line: Line, latest: Sample, items: Items) -> Trial? {
-  planned = cost.weight_for(@target)
+fn Timings.choose_trial(
+  self,
+  settings: Settings,
+  cost: Cost,
+  line: Line,
+  latest: Sample,
+  items: Items,
+) -> Trial? {
+  planned = cost.weight_for(settings.target)
   noise = line.noise_at_least(@least_noise())
   share = min(trial_step * noise / line.mean_seconds, largest_step)
 
@@ -461,13 +486,13 @@ fn Timings.choose_trial(self, cost: Cost, line: Line, latest: Sample, items: Ite
   step = (count * share / rounding_slack).ceil()
 
   // Such a batch is repeated even if the plan is far below it.
-  is_least = is_mostly_one or items.count <= @min_items
+  is_least = is_mostly_one or items.count <= settings.fewest
 
   // Giving up on the target would confirm itself, since equal batches never show that the overhead
   // has dropped. These batches are late already, so their trial is a smaller one. But one that's
   // mostly a single item can hardly shrink, and nor can one that's near the fewest, so it grows if
   // it can.
-  is_late = misses(cost.overhead_seconds, @target)
+  is_late = misses(cost.overhead_seconds, settings.target)
   smaller = room_for(if is_mostly_one { count - step } else { max(count - step, 1.0) }, heaviest)
   can_shrink = not is_least and items.least_weight <= smaller
   if is_late and (can_shrink or not items.can_grow) { return :smaller(min(smaller, planned)) }
@@ -480,7 +505,7 @@ fn Timings.choose_trial(self, cost: Cost, line: Line, latest: Sample, items: Ite
 
   // Batches of several items that meet the target are the right size, whatever the overhead is.
   // Their trial only corrects the cost, so it waits until the smallest step will do.
-  is_early = max(line.mean_seconds, latest.seconds) + noise < @target.float_seconds()
+  is_early = max(line.mean_seconds, latest.seconds) + noise < settings.target.float_seconds()
   is_exact = not @is_rounded and line.noise <= precision * line.mean_seconds
   if is_least or is_late or is_early or (is_exact and not @is_confirmed) {
     room = room_for(count + step, heaviest)

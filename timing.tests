@@ -3,6 +3,7 @@ import random
 data Receiver { overhead: Duration, per_item: Duration }
 
 const item_weight = 100
+const one_second = Settings { target: 1s, first_weight: 1, fewest: 1, most: Size.largest() }
 
 // Each can meet a target of 1s with a whole number of items.
 const receivers: List<Receiver> = [
@@ -24,11 +25,11 @@ fn Timings.record_whole(
   heaviest: Weight,
   elapsed: Duration,
 ) {
-  @record(Items { count, weight, heaviest }, Timed { weight, heaviest }, elapsed)
+  @record(one_second, Items { count, weight, heaviest }, Timed { weight, heaviest }, elapsed)
 }
 
 // Sends equal items toward a target of 1s, at most doubling each batch.
-type Sender { timings: Timings = Timings.new(1s), count: Count, rng: random.Rng = random.new(1) }
+type Sender { timings: Timings = Timings.new(), count: Count, rng: random.Rng = random.new(1) }
 
 // Returns what each batch would have taken without the noise, which is a share of that time.
 fn Sender.send(edit self, receiver: Receiver, batches: Int, noise: F64 = 0.0) -> List<Duration> {
@@ -38,9 +39,9 @@ fn Sender.send(edit self, receiver: Receiver, batches: Int, noise: F64 = 0.0) ->
     times.push(time)
     seconds = time.float_seconds() * (1.0 + noise * (2.0 * @rng.float() - 1.0))
     elapsed = Duration.from_float_seconds(seconds) else panic("it's a few seconds")
-    @timings.record_offered(@count, @count * item_weight, is_growing: false)
+    @timings.record_offered(one_second, @count, @count * item_weight, is_growing: false)
     @timings.record_whole(@count, @count * item_weight, heaviest: item_weight, elapsed)
-    limit = @timings.limit() else panic("a batch was timed")
+    limit = @timings.limit(one_second) else panic("a batch was timed")
     @count = (limit / item_weight).clamp(1, 2 * @count)
   }
 
@@ -48,7 +49,7 @@ fn Sender.send(edit self, receiver: Receiver, batches: Int, noise: F64 = 0.0) ->
 }
 
 fn timings_of(samples: [(Weight, Duration)]) -> Timings {
-  var timings = Timings.new(1s)
+  var timings = Timings.new()
   for (weight, elapsed) in samples {
     timings.record_whole(count: weight, weight, heaviest: 1, elapsed)
   }
@@ -57,15 +58,15 @@ fn timings_of(samples: [(Weight, Duration)]) -> Timings {
 }
 
 test "one timing is all put down to weight" {
-  expect timings_of([]).limit() is none
-  expect timings_of([(100, 250ms)]).limit() == 400
+  expect timings_of([]).limit(one_second) is none
+  expect timings_of([(100, 250ms)]).limit(one_second) == 400
 }
 
 test "two timings give the overhead and the cost per unit" {
   timings = timings_of([(100, 300ms), (200, 400ms)])
   cost = timings.cost else panic("batches were timed")
   expect (cost.overhead_seconds - 0.2).abs() < 1e-9 and (cost.seconds_per_unit - 0.001).abs() < 1e-9
-  expect timings.limit() == 800
+  expect timings.limit(one_second) == 800
 }
 
 test "jitter between batches of nearly one weight isn't taken for overhead" {
@@ -73,8 +74,8 @@ test "jitter between batches of nearly one weight isn't taken for overhead" {
 }
 
 test "batches that take no time set no limit, and a negative time is ignored" {
-  expect timings_of([(1, 0s), (2, 0s)]).limit() == Size.largest()
-  expect timings_of([(1, -1ms)]).limit() is none
+  expect timings_of([(1, 0s), (2, 0s)]).limit(one_second) == Size.largest()
+  expect timings_of([(1, -1ms)]).limit(one_second) is none
 }
 
 test "from any first batch, it settles exactly on the target" {
@@ -130,7 +131,7 @@ test "the cost is finite and never negative, whatever the timings" (samples: [(W
 
 // Returns timings of 2s, give or take a share, for batches of these weights.
 fn late_timings_of(weights: [Weight], heaviest: Weight, noise: F64) -> Timings {
-  var timings = Timings.new(1s)
+  var timings = Timings.new()
   for at, weight in weights {
     seconds = if at % 2 == 0 { 2.0 + 2.0 * noise } else { 2.0 - 2.0 * noise }
     elapsed = Duration.from_float_seconds(seconds) else panic("it's a few seconds")
@@ -153,14 +154,14 @@ test "a smaller trial keeps room for a heavy item, and for about half of the bat
   noise = each(0.0, 0.01, 0.1, 0.3)
   weights: List<Weight> = [100, 100, weight, weight]
   timings = late_timings_of(weights + weights, heaviest: 100, noise)
-  expect timings.limit() is some(limit) and limit >= max(weight / 2 - 100, 100)
+  expect timings.limit(one_second) is some(limit) and limit >= max(weight / 2 - 100, 100)
 }
 
 test "a batch that a smaller trial cut far short of the plan is followed by the plan" (item: u16) {
   var timings = late_timings_of([476, 476, 958, 958, 476, 476, 958, 958], heaviest: 476, noise: 0.1)
-  planned = timings.planned(count: 1) else panic("batches were timed")
-  expect timings.limit() != planned
+  planned = timings.planned(one_second, count: 1) else panic("batches were timed")
+  expect timings.limit(one_second) != planned
 
-  timings.record_offered(1, 1 + Int(item) % (planned / 2), is_growing: false)
-  expect timings.limit() == planned
+  timings.record_offered(one_second, 1, 1 + Int(item) % (planned / 2), is_growing: false)
+  expect timings.limit(one_second) == planned
 }
