@@ -8,6 +8,7 @@ pub module
 must only panic explicitly
 
 import ./ceiling { Ceiling }
+import ./cost
 import ./growth { Growth, Offer }
 import ./marks { Sorted, Tag, sort_out }
 import ./refusals { ItemId, Refusals }
@@ -28,7 +29,7 @@ pub type Tries = Count
 pub type ItemCount = Count
 
 // What the tuner has learned of how long a batch takes.
-pub type Cost = timing.Cost
+pub type Cost = cost.Cost
 
 pub data Options {
   // How long each batch should take.

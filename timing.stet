@@ -16,38 +16,28 @@
 
 must only panic explicitly
 
+import ./cost { Cost, cost_of, decay, float_slack, misses, tolerance }
 import ./growth { Brake, Offer }
+import ./history { History, early_noise, is_too_quick, recent_count, rounding_noise, telling_run }
 import ./line { Line, Sample, rough_overhead, without_stalls }
 import ./settings { Settings }
 import ./weights { Count, TotalWeight, Weight }
 
-// How many of the latest batches the line is fitted to, and the fewest that come between trials.
-const window = 16
+// The fewest batches that come between trials.
+const trial_gap = 16
 
 // Timings are uneven if their noise is more than this share of a typical one.
 const uneven_noise = 0.02
 
-// How many uneven timings are kept for a rough line.
-const long_window = 64
-
 // How many neighboring timings are averaged for a rough line through batches of few items. That
 // cancels a swing that repeats every two or three batches, and damps a slower one.
 const long_group = 6
-
-// How many timings in a row show that the receiver has changed. Fewer may be stalls or luck.
-const telling_run = 3
-
-// A timing that's under this share of the overhead is too quick to be put down to jitter.
-const quick_share = 0.6
 
 // Jitter alone doesn't make one timing over this many times as long as another.
 const widest_jitter = 2.2
 
 // A batch is clearly late if it takes over this many times as long as batches are meant to.
 const late_ratio = 1.2
-
-// Old timings are from before a change if they make the noise this many times as great.
-const changed_noise = 2.0
 
 // A batch holds few items if it weighs no more than this many of its heaviest.
 const few_items = 64
@@ -61,19 +51,6 @@ const near_fewest = 2
 
 // An item is typical if it's at most this many times as heavy as the mean of recent batches.
 const typical_ratio = 3.5
-
-// How much a timing counts toward the cost per unit, compared with the one after it.
-const decay = 0.6
-
-// Until the window is full, timings are taken to vary by at least this share, since any two fit a
-// line perfectly.
-const early_noise = 0.02
-
-// Timings that have been rounded are taken to be off by at least this share.
-const rounding_noise = 0.02
-
-// Timings that are within this share of each other count as equal.
-const precision = 0.0005
 
 // An overhead that's short of the target by this many times the noise may really miss it.
 const doubtful_noises = 2.0
@@ -92,44 +69,6 @@ const largest_step = 0.5
 // lighter, and a batch of them shows the overhead without being made as heavy. It may always go on
 // to the item that takes it past the plan, since it would be no trial without that one.
 const lone_trial_items = 8
-
-// Keeps a float's rounding error from changing a batch by a whole unit of weight.
-const rounding_slack = 1.000_000_001
-
-// A batch is expected to take overhead_seconds + seconds_per_unit * its weight. These are floats,
-// since a byte usually costs far less than a Duration's microsecond.
-pub data Cost { overhead_seconds: F64, seconds_per_unit: F64 }
-
-// Returns the greatest weight that's expected to take no longer than the target.
-internal fn Cost.weight_for(self, target: Duration) -> Size {
-  if @seconds_per_unit <= 0.0 { return Size.largest() }
-
-  weight = @seconds_for_items(target) / @seconds_per_unit
-  (weight * rounding_slack).to_int_clamped(0, Size.largest())
-}
-
-// Returns how long a batch is meant to take besides the overhead.
-fn Cost.seconds_for_items(self, target: Duration) -> F64 {
-  // If the overhead alone misses the target, tiny batches would pay it for every item and still be
-  // late. So they take a quarter longer than the least that's possible.
-  if misses(@overhead_seconds, target) {
-    @overhead_seconds / 4.0
-  } else {
-    target.float_seconds() - @overhead_seconds
-  }
-}
-
-// Says whether an overhead alone leaves no time for items. Timings are rounded, so one that equals
-// the target may be fitted a little under it.
-fn misses(overhead_seconds: F64, target: Duration) -> Bool {
-  overhead_seconds * (1.0 + precision) >= target.float_seconds()
-}
-
-fn Cost.seconds_for(self, weight: F64) -> F64 { @overhead_seconds + @seconds_per_unit * weight }
-
-fn Cost.predicts(self, sample: Sample) -> Bool {
-  (sample.seconds - @seconds_for(sample.weight)).abs() <= precision * sample.seconds
-}
 
 // What a batch held. This decides how far the next may grow, and what would make a trial of it.
 pub data Items {
@@ -155,7 +94,7 @@ pub data Timed { weight: Weight, heaviest: Weight }
 type Trial = larger(Size) | pair(Size) | smaller(Size)
 
 pub type Timings {
-  samples: List<Sample> = [],  // The oldest is first.
+  history: History = History.new(),
   pub readonly cost: Cost? = none,
 
   // A few fast answers can put the cost's overhead below this one, but don't change it. At first
@@ -171,10 +110,6 @@ pub type Timings {
 
   // The weight that would meet the target even if none of the time were overhead.
   safe_weight: Size = 0,
-
-  // Whether recent batches of different weights took just the same time, or all have taken one time
-  // since that was so.
-  is_rounded: Bool = false,
 
   // What holds back growth while the cost may be out of date.
   brake: Brake? = none,
@@ -270,7 +205,7 @@ pub fn Timings.record_offered(
 
   // Batches that are growing don't count, or smaller trials could outpace a low growth factor.
   if is_trial {
-    @trial_wait = window
+    @trial_wait = trial_gap
   } else if @trial_wait > 0 and not is_growing {
     @trial_wait -= 1
   }
@@ -289,13 +224,11 @@ pub fn Timings.record(
   latest = Sample { weight: F64(timed.weight), seconds: elapsed.float_seconds() }
   @is_confirmed = @cost is some(known)
     and known.predicts(latest)
-    and (@is_confirmed or is_new_weight(latest.weight, @recent()))
+    and (@is_confirmed or is_new_weight(latest.weight, @history.recent()))
 
-  @remember(latest)
-  @is_rounded = has_tie(@recent())
-    or (@is_rounded and @recent().all(sample => sample.seconds == latest.seconds))
+  if @history.record(latest, @fitted_overhead) is :sped_up { @fitted_overhead = 0.0 }
 
-  line = Line.through(@recent())
+  line = Line.through(@history.recent())
   is_uneven = line.noise > uneven_noise * line.mean_seconds
 
   is_near_fewest = items.count <= near_fewest * settings.fewest
@@ -306,12 +239,14 @@ pub fn Timings.record(
   // The weights of a few items can swing in step with the timings. A short line through them then
   // looks right, and would keep batches at those few items.
   is_few = is_near_fewest or timed.weight <= few_items * timed.heaviest
-  needs_long_view = is_uneven and needs_overhead and @samples.size > window and is_few
+  needs_long_view = is_uneven and needs_overhead and @history.samples.size > recent_count and is_few
   is_trusted = not needs_long_view
-    and line.is_trusted(if @samples.size < window { early_noise } else { @least_noise() })
+    and line.is_trusted(
+      if @history.samples.size < recent_count { early_noise } else { @history.least_noise() }
+    )
   if is_trusted or not is_uneven {
     // Older timings aren't needed, and may be from before the receiver changed.
-    @samples.remove_range(0, max(@samples.size - window, 0))
+    @history.keep_last(recent_count)
   }
 
   if is_trusted {
@@ -319,8 +254,13 @@ pub fn Timings.record(
   } else if is_uneven and needs_overhead {
     // A rough overhead is better than an old one. If it's wrong, the size of batches changes, and
     // that improves the next line.
-    group_size = if needs_long_view and @samples.size >= 4 * long_group { long_group } else { 2 }
-    @fitted_overhead = rough_overhead(@samples, group_size) else @fitted_overhead
+    group_size = if needs_long_view and @history.samples.size >= 4 * long_group {
+      long_group
+    } else {
+      2
+    }
+
+    @fitted_overhead = rough_overhead(@history.samples, group_size) else @fitted_overhead
   } else if items.has_oversized {
     // Items that are too large leave batches early. If all of their time were put down to the rest,
     // they would seem to have no room to grow.
@@ -331,7 +271,7 @@ pub fn Timings.record(
   // it there, those tiny batches would be late too. So batches that are already late or tiny take
   // it to miss.
   target_seconds = settings.target.float_seconds()
-  rounding = if @is_rounded { rounding_noise * target_seconds } else { 0.0 }
+  rounding = if @history.is_rounded { rounding_noise * target_seconds } else { 0.0 }
   doubt = (doubtful_noises * line.noise).clamp(rounding, doubtful_share * target_seconds)
   if needs_overhead and @fitted_overhead + doubt >= target_seconds {
     @fitted_overhead = max(@fitted_overhead, target_seconds)
@@ -341,13 +281,18 @@ pub fn Timings.record(
   // cost, and a tiny batch's has more. An even average keeps the next batch's size from following
   // each swing, which would mislead the line.
   is_even_average = needs_long_view or (is_uneven and misses(@fitted_overhead, settings.target))
-  counted = if is_even_average { without_past_stalls(@recent()) } else { copy @recent() }
+  counted = if is_even_average {
+    without_past_stalls(@history.recent())
+  } else {
+    copy @history.recent()
+  }
+
   cost = cost_of(counted, @fitted_overhead, kept: if is_even_average { 1.0 } else { decay })
 
   @cost = cost
   @last_batch = Offer { count: items.count, weight: items.weight }
   @reach = if is_trusted and line.shows_slope() { Size.largest() } else { heaviest_of(counted) }
-  @safe_weight = cost_of(@recent(), overhead: 0.0, kept: decay).weight_for(settings.target)
+  @safe_weight = cost_of(@history.recent(), overhead: 0.0, kept: decay).weight_for(settings.target)
   @brake = Brake {
     agreed_weight: @agreed_weight(settings, cost, latest, items),
     brisk_weight: @brisk_weight(settings, timed),
@@ -375,31 +320,7 @@ pub fn Timings.record(
 
   if @keeps_pair_over(trial, cost.weight_for(settings.target)) { return }
   @trial = trial
-  @trial_patience = if items.count > settings.fewest { window / 2 } else { 0 }
-}
-
-// Adds a timing, and forgets those from before a clear change in the receiver.
-fn Timings.remember(edit self, latest: Sample) {
-  if @samples.size >= long_window { @samples.remove(0) }
-  @samples.push(latest)
-
-  // Timings that have long been uneven have more runs of luck, and more to lose by a mistake.
-  run = if @samples.size >= long_window { 2 * telling_run } else { telling_run }
-  has_sped_up =
-    @samples.size > run and @samples.last_items(run).all(sample => @is_too_quick(sample))
-  if has_sped_up { @fitted_overhead = 0.0 }
-
-  // A slow answer makes the next batches lighter. Beside the old ones, which were heavy and fast,
-  // their time would all look like overhead, and batches would grow just when they should shrink.
-  // So would the time of a slow spell, beside the heavier and faster batches that follow it.
-  if has_sped_up or has_slowed(@recent()) { @samples = copy @samples.last_items(telling_run) }
-
-  // A spell that ended less clearly would otherwise mislead the long view for far longer.
-  if @samples.size > window and spans_a_change(@samples) { @samples = copy @recent() }
-}
-
-fn Timings.is_too_quick(self, sample: Sample) -> Bool {
-  sample.seconds < quick_share * @fitted_overhead
+  @trial_patience = if items.count > settings.fewest { trial_gap / 2 } else { 0 }
 }
 
 // Returns the most weight that the latest timings agree to, whatever the cost says.
@@ -410,22 +331,23 @@ fn Timings.agreed_weight(
   latest: Sample,
   items: Items,
 ) -> Size {
-  if @is_too_quick(latest) { return 0 }
+  if is_too_quick(latest, @fitted_overhead) { return 0 }
 
   // A gradual slowdown passes for overhead, until a heavier batch is later than that would explain.
   meant_seconds = cost.overhead_seconds + cost.seconds_for_items(settings.target)
   is_too_slow = latest.seconds > late_ratio * meant_seconds
-    or (latest.seconds > settings.target.float_seconds() and is_slowed_by_weight(latest, @recent()))
+    or (latest.seconds > settings.target.float_seconds()
+      and is_slowed_by_weight(latest, @history.recent()))
 
-  var agreed = if is_too_slow { heaviest_of(@recent()) } else { Size.largest() }
-  if cost_since_spell(@recent()) is some(since) {
+  var agreed = if is_too_slow { heaviest_of(@history.recent()) } else { Size.largest() }
+  if cost_since_spell(@history.recent()) is some(since) {
     agreed = min(agreed, since.weight_for(settings.target))
   }
 
   // Rounding can leave no tie, and still tilt a short line until its overhead misses the target.
   // The span has no room for items that are too large.
   if misses(@fitted_overhead, settings.target) and not items.has_oversized {
-    agreed = min(agreed, span_of(@recent()))
+    agreed = min(agreed, span_of(@history.recent()))
   }
 
   agreed
@@ -440,7 +362,7 @@ fn Timings.brisk_weight(self, settings: Settings, timed: Timed) -> Size {
   }
 
   // Jitter and stalls often knock batches down, and they have to grow back quickly.
-  if @samples.size >= long_window or has_jitter(@recent()) { return Size.largest() }
+  if @history.is_full() or has_jitter(@history.recent()) { return Size.largest() }
   if is_late { 0 } else { @safe_weight }
 }
 
@@ -456,13 +378,6 @@ fn Timings.keeps_pair_over(self, trial: Trial?, planned: Size) -> Bool {
   }
 }
 
-fn Timings.recent(self) -> [Sample] { @samples.last_items(window) }
-
-// Rounded timings can fit a line perfectly, even a level one, though each of them is off.
-fn Timings.least_noise(self) -> F64 {
-  if @is_rounded { rounding_noise } else { precision }
-}
-
 // Returns a batch that would show the overhead, if there's reason to doubt it and the plan would
 // otherwise repeat the latest batch. One item that takes 0.6s of a 1s target looks like all that
 // fits, though nearly all of that time may be overhead.
@@ -475,7 +390,7 @@ fn Timings.choose_trial(
   items: Items,
 ) -> Trial? {
   planned = cost.weight_for(settings.target)
-  noise = line.noise_at_least(@least_noise())
+  noise = line.noise_at_least(@history.least_noise())
   share = min(trial_step * noise / line.mean_seconds, largest_step)
 
   // A batch is measured in its heaviest items, since it may take one of those to change it. If the
@@ -483,7 +398,7 @@ fn Timings.choose_trial(
   heaviest = F64(items.heaviest)
   count = F64(items.weight) / heaviest
   is_mostly_one = count < 2.0
-  step = (count * share / rounding_slack).ceil()
+  step = (count * share / float_slack).ceil()
 
   // Such a batch is repeated even if the plan is far below it.
   is_least = is_mostly_one or items.count <= settings.fewest
@@ -500,13 +415,13 @@ fn Timings.choose_trial(
   // A batch with items that are too large can be both early and over the plan.
   spare = F64(planned) - F64(items.weight)
   is_repeat = spare < heaviest and (spare >= 0.0 or is_least or items.has_oversized)
-  was_tried = @recent().any(sample => sample.weight > (count + step - 0.5) * heaviest)
+  was_tried = @history.recent().any(sample => sample.weight > (count + step - 0.5) * heaviest)
   if not is_repeat or was_tried { return none }
 
   // Batches of several items that meet the target are the right size, whatever the overhead is.
   // Their trial only corrects the cost, so it waits until the smallest step will do.
   is_early = max(line.mean_seconds, latest.seconds) + noise < settings.target.float_seconds()
-  is_exact = not @is_rounded and line.noise <= precision * line.mean_seconds
+  is_exact = not @history.is_rounded and line.noise <= tolerance * line.mean_seconds
   if is_least or is_late or is_early or (is_exact and not @is_confirmed) {
     room = room_for(count + step, heaviest)
     if is_least { :pair(room) } else { :larger(room) }
@@ -520,28 +435,15 @@ fn room_for(items: F64, item_weight: F64) -> Size {
   ((items + 0.5) * item_weight).to_int_clamped(0, Size.largest())
 }
 
-// Says whether the latest timings are all slower than those before them allow.
-fn has_slowed(samples: [Sample]) -> Bool {
-  if samples.size <= 2 * telling_run { return false }
-  before = Line.through(samples[..samples.size - telling_run])
-  samples.last_items(telling_run).all(sample => not before.allows(sample, early_noise))
-}
-
 // Says whether no three timings in a row fit a line, among enough that a spell can't account for
 // it.
 fn has_jitter(samples: [Sample]) -> Bool {
-  if samples.size < window / 2 { return false }
+  if samples.size < recent_count / 2 { return false }
   for end in 3..=samples.size {
     if Line.through(samples[end - 3..end]).noise <= (1us).float_seconds() { return false }
   }
 
   true
-}
-
-// Says whether all of the timings fit a line far worse than the recent ones do.
-fn spans_a_change(samples: [Sample]) -> Bool {
-  recent = Line.through(samples.last_items(window))
-  Line.through(without_stalls(samples)).noise > changed_noise * recent.noise
 }
 
 // Says whether several far lighter batches were far quicker, so that this one's time can't be
@@ -562,7 +464,7 @@ fn cost_since_spell(samples: [Sample]) -> Cost? {
   overhead_seconds = latest.seconds - seconds_per_unit * latest.weight
   cost = Cost { overhead_seconds, seconds_per_unit }
   is_any_quicker =
-    samples.any(sample => sample.seconds * (1.0 + precision) < cost.seconds_for(sample.weight))
+    samples.any(sample => sample.seconds * (1.0 + tolerance) < cost.seconds_for(sample.weight))
   if is_any_quicker { none } else { cost }
 }
 
@@ -578,13 +480,6 @@ fn heaviest_of(samples: [Sample]) -> Weight {
   heaviest.weight.to_int_clamped(1, Size.largest())
 }
 
-// Says whether any two batches of different weights took just the same time.
-fn has_tie(samples: [Sample]) -> Bool {
-  samples.any(
-    one => samples.any(other => one.seconds == other.seconds and one.weight != other.weight)
-  )
-}
-
 // Returns how far a line through these timings can be followed: past the heaviest, by twice the
 // range of their weights. There's no line if those are all the same.
 fn span_of(samples: [Sample]) -> Size {
@@ -597,25 +492,6 @@ fn span_of(samples: [Sample]) -> Size {
 
 // Says whether a weight is at least the smallest trial's step from that of every sample.
 fn is_new_weight(weight: F64, samples: [Sample]) -> Bool {
-  smallest_step = trial_step * precision / rounding_slack
+  smallest_step = trial_step * tolerance / float_slack
   samples.all(sample => (weight - sample.weight).abs() >= smallest_step * sample.weight)
-}
-
-// Returns the cost that explains these timings, with at most this overhead.
-fn cost_of(samples: [Sample], overhead: F64, kept: F64) -> Cost {
-  seconds = fading_mean(samples, kept, sample => sample.seconds)
-  weight = fading_mean(samples, kept, sample => sample.weight)
-  overhead_seconds = min(overhead, seconds)
-  Cost { overhead_seconds, seconds_per_unit: (seconds - overhead_seconds) / weight }
-}
-
-// Averages a value over the samples. Each counts for `kept` times as much as the one after it.
-fn fading_mean(samples: [Sample], kept: F64, value_of: fn(Sample) -> F64) -> F64 {
-  var sum = 0.0, total = 0.0
-  for sample in samples {
-    sum = sum * kept + value_of(sample)
-    total = total * kept + 1.0
-  }
-
-  sum / total
 }
