@@ -13,8 +13,9 @@ import ./growth { Growth, Offer }
 import ./marks { Sorted, Tag, sort_out }
 import ./refusals { ItemId, Refusals }
 import ./settings { Settings }
-import ./timing { Items, Timed, Timings }
+import ./timing { Timings }
 import ./weights { Count, TotalWeight }
+import ./work { Work }
 
 // What an item or a batch weighs, in any unit that the caller likes, such as bytes or rows.
 pub type Weight = weights.Weight
@@ -98,7 +99,7 @@ pub unique type Tuner<T: Owned> {
   timings: Timings,
   growth: Growth,
 
-  // Whether an item has been rejected as too large since the last acceptance.
+  // Whether an item has been sent alone and rejected as too large, since the last acceptance.
   is_after_oversized: Bool = false,
 } must finish
   claim @waiting_weight == @queue.items().sum(entry => entry.tag.weight)
@@ -418,7 +419,8 @@ pub fn Tuner.report(edit self, take batch: Batch<T>, outcome: Outcome) -> Fate<T
   Batch { items, weight, tags } = take batch
   match outcome {
     :accepted(elapsed) => {
-      @learn_from_accepted(tags, weight, timed: tags, elapsed)
+      @settle(oversized: [], others: tags.map(tag => tag.id), batch_size: tags.size)
+      @learn(tags, List.filled(tags.size, ItemResult.accepted), elapsed)
       :accepted(items)
     }
     :too_large => {
@@ -445,7 +447,7 @@ pub fn Tuner.report_items(
 ) -> ItemFates<T> {
   spec sent = marks.marks_of(old batch.items, old batch.tags, results)
   spec back = marks.returning_of(sent, old @max_tries)
-  spec is_any_accepted = sent.any(mark => mark.result is :accepted)
+  spec is_any_accepted = results.has(:accepted)
 
   claim (result is :wrong_count(_)) == (results.size != old batch.items.size)
   claim if result is :wrong_count(same) { identical(same, old batch) and identical(self, old self) }
@@ -482,7 +484,7 @@ pub fn Tuner.report_items(
   claim if result is :settled(_, _) and is_any_accepted {
     @growth.heaviest_accepted is some(heaviest)
       and heaviest == max(
-        marks.dealt_with_of(sent).sum(mark => mark.tag.weight),
+        work.dealt_with_of(old batch.tags, results).sum(),
         old @growth.heaviest_accepted else 1,
       )
   }
@@ -504,70 +506,51 @@ pub fn Tuner.report_items(
   if results.size != batch.items.size { return :wrong_count(batch) }
 
   Batch { items, tags, .. } = take batch
-  Sorted { accepted, rejected, returning, returning_tags, dealt_with, timed, oversized, failed } =
+  Sorted { accepted, rejected, returning, returning_tags, oversized, others } =
     sort_out(items, tags, results, @max_tries)
 
-  @ceiling.record_rejected(oversized, failed)
+  @settle(oversized, others, batch_size: tags.size)
   if returning.size == tags.size {
     @requeue_in_halves(returning, returning_tags)
   } else {
     @requeue(returning, returning_tags)
   }
 
-  // An oversized item only comes between two batches if it's sent alone.
-  if results is [:too_large] { @is_after_oversized = true }
-
   // This comes last, so that it sees the ceiling and the queue that the next batch will.
-  if not accepted.is_empty() {
-    @learn_from_accepted(dealt_with, dealt_with.sum(tag => tag.weight), timed, elapsed)
-  }
-
+  @learn(tags, results, elapsed)
   :settled(accepted, rejected)
 }
 
-// Learns that the receiver dealt with these items, of this weight in all, and spent this time on
-// those that are timed.
-fn Tuner.learn_from_accepted(
-  edit self,
-  tags: [Tag],
-  weight: Weight,
-  timed: [Tag],
-  elapsed: Duration,
-) {
-  require 1 <= timed.size <= tags.size
-  proved require timed.sum(tag => tag.weight) <= weight
-  claim @refusals().follows_settling((old self).refusals(), tags.map(tag => tag.id))
+// Records which items of a batch were rejected as too large, and which were settled in any other
+// way.
+fn Tuner.settle(edit self, oversized: [ItemId], others: [ItemId], batch_size: Size) {
+  @ceiling.record_settled(oversized, others)
 
-  @ceiling.record_accepted(weight, tags.map(tag => tag.id))
-  @growth.record_accepted(weight)
-  heaviest = heaviest_of(tags)
-  least_weight = tags.first_items(@settings.fewest).sum(tag => TotalWeight(tag.weight))
-
-  // Batches that each follow an oversized item can't grow, though they leave no ceiling.
-  can_grow = not @is_after_oversized
-    and tags.size < @settings.most
-    and weight + max(heaviest, @queue.first()?.tag.weight else 1) <= @ceiling.limit()
-
-  @is_after_oversized = false
-  @timings.record(
-    @settings,
-    Items {
-      count: tags.size,
-      weight,
-      heaviest,
-      least_weight,
-      can_grow,
-      has_oversized: timed.size < tags.size,
-    },
-    Timed { weight: timed.sum(tag => tag.weight), heaviest: heaviest_of(timed) },
-    elapsed,
-  )
+  // An oversized item only comes between two batches if it's sent alone.
+  if batch_size == 1 and not oversized.is_empty() { @is_after_oversized = true }
 }
 
-fn heaviest_of(tags: [Tag]) -> Weight {
-  require tags.size >= 1
+// Learns what fits and what it costs, from a batch whose items had these results.
+fn Tuner.learn(edit self, tags: [Tag], results: [ItemResult], elapsed: Duration) {
+  require tags.size == results.size
+  proved require tags.sum(tag => tag.weight) <= Size.largest()
+  claim identical(@refusals(), (old self).refusals())
 
-  (tags.max_by(tag => tag.weight) else never).weight
+  work = Work.of(tags, results, @settings.fewest) else return
+  @ceiling.record_fit(work.weight)
+  @growth.record_accepted(work.weight)
+  @timings.record(@settings, work, @can_outgrow(work), elapsed)
+  @is_after_oversized = false
+}
+
+// Says whether the receiver's limits leave room for one more item than this, by weight and by
+// count. Batches that each follow an oversized item can't grow either, though they leave no
+// ceiling.
+fn Tuner.can_outgrow(self, work: Work) -> Bool {
+  next_weight = max(work.heaviest, @queue.first()?.tag.weight else 1)
+  work.count < @settings.most
+    and work.weight + next_weight <= @ceiling.limit()
+    and not @is_after_oversized
 }
 
 fn Tuner.reject_or_split(edit self, take items: List<T>, tags: [Tag], reason: Reason) -> Fate<T> {
@@ -579,11 +562,8 @@ fn Tuner.reject_or_split(edit self, take items: List<T>, tags: [Tag], reason: Re
   }
 
   match reason {
-    :too_large => {
-      @ceiling.record_oversized_item(tags[0].id)
-      @is_after_oversized = true
-    }
-    :bad_content => @ceiling.record_bad_item(tags[0].id)
+    :too_large => @settle(oversized: [tags[0].id], others: [], batch_size: 1)
+    :bad_content => @settle(oversized: [], others: [tags[0].id], batch_size: 1)
   }
 
   :rejected(items.remove(0), reason)

@@ -36,10 +36,9 @@ pub fn Ceiling.limit(self) -> Size {
   if untried <= highest / precision { @known_to_fit } else { @known_to_fit + untried.ceil_div(2) }
 }
 
-pub fn Ceiling.record_accepted(edit self, weight: Weight, items: [ItemId]) {
-  claim @refusals.follows_settling(old @refusals, items) and @weight() == (old self).weight()
-
-  for item in items { @refusals.settle(item) }
+// Records that the receiver dealt with a batch of this weight.
+pub fn Ceiling.record_fit(edit self, weight: Weight) {
+  claim identical(@refusals, old @refusals) and @weight() == (old self).weight()
 
   // A batch can get through above the ceiling, if weights are only estimates. The refusal stands.
   if @highest is some(highest) and weight > highest { return }
@@ -64,16 +63,27 @@ pub fn Ceiling.record_too_large(edit self, weight: Weight, items: [ItemId]) {
   @highest = min(@highest else Size.largest(), weight - 1)
 }
 
-// Records that an item was rejected for bad content, which leaves the ceiling where it is.
-pub fn Ceiling.record_bad_item(edit self, item: ItemId) {
-  claim @refusals.follows_settling(old @refusals, [item])
-  claim @differs_only_in_refusals(old self)
+// Records the items that one report rejected as too large, and those that it settled in any other
+// way, which leave the ceiling where it is.
+pub fn Ceiling.record_settled(edit self, oversized: [ItemId], others: [ItemId]) {
+  claim @refusals.follows_results(old @refusals, oversized, oversized + others)
+  claim if oversized.is_empty() { @differs_only_in_refusals(old self) }
 
-  @refusals.settle(item)
+  for at, item in oversized {
+    invariant @refusals.follows_results(old @refusals, oversized[..at], oversized[..at])
+
+    @lift(item)
+  }
+
+  for at, item in others {
+    invariant @refusals.follows_results(old @refusals, oversized, oversized + others[..at])
+
+    @refusals.settle(item)
+  }
 }
 
-// Records that an item was rejected as too large, which lifts every refusal that held it.
-pub fn Ceiling.record_oversized_item(edit self, item: ItemId) {
+// Lifts every refusal that held an oversized item.
+fn Ceiling.lift(edit self, item: ItemId) {
   claim @refusals.follows_lifting(old @refusals, item)
 
   @refusals.lift(item)
@@ -82,24 +92,6 @@ pub fn Ceiling.record_oversized_item(edit self, item: ItemId) {
   // The limit hadn't moved after all, so it needn't be searched for again.
   if @used_to_fit <= (@highest else Size.largest()) {
     @known_to_fit = max(@known_to_fit, @used_to_fit)
-  }
-}
-
-// Records the items that one report rejected as too large, and those that it rejected otherwise.
-pub fn Ceiling.record_rejected(edit self, oversized: [ItemId], failed: [ItemId]) {
-  claim @refusals.follows_results(old @refusals, oversized, oversized + failed)
-  claim if oversized.is_empty() { @differs_only_in_refusals(old self) }
-
-  for at, item in oversized {
-    invariant @refusals.follows_results(old @refusals, oversized[..at], oversized[..at])
-
-    @record_oversized_item(item)
-  }
-
-  for at, item in failed {
-    invariant @refusals.follows_results(old @refusals, oversized, oversized + failed[..at])
-
-    @refusals.settle(item)
   }
 }
 

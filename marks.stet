@@ -34,14 +34,9 @@ pub data Sorted<T: Owned> {
   returning: List<T> = [],
   returning_tags: List<Tag> = [],
 
-  // The items that the receiver dealt with, and those of them that the batch's time is put down to.
-  // One that's too large may be turned away unread, so its weight says nothing about time.
-  dealt_with: List<Tag> = [],
-  timed: List<Tag> = [],
-
-  // The items that were rejected as too large, and those that were rejected for any other reason.
+  // The items that were rejected as too large, and those that were accepted or rejected otherwise.
   oversized: List<ItemId> = [],
-  failed: List<ItemId> = [],
+  others: List<ItemId> = [],
 }
 
 pub fn sort_out<T: Owned>(
@@ -55,17 +50,10 @@ pub fn sort_out<T: Owned>(
   claim result.has_accepted(marks)
   claim result.has_rejected(marks, max_tries)
   claim result.has_returning(marks, max_tries)
-  claim result.dealt_with == dealt_with_of(marks).map(mark => mark.tag)
-  claim result.timed == timed_of(marks).map(mark => mark.tag)
   claim result.oversized == oversized_ids(marks)
-  claim result.failed == failed_ids(marks, max_tries)
-  claim result.dealt_with.sum(tag => tag.weight) <= tags.sum(tag => tag.weight)
-  claim result.dealt_with.sum(tag => tag.weight)
-    == dealt_with_of(marks).sum(mark => mark.tag.weight)
+  claim result.others == other_settled_ids(marks, max_tries)
   claim result.accepted.is_empty() == not marks.any(mark => mark.result is :accepted)
   claim result.has_settled(marks, max_tries)
-  claim result.accepted.size <= result.timed.size <= result.dealt_with.size
-  claim result.timed.sum(tag => tag.weight) <= result.dealt_with.sum(tag => tag.weight)
   claim results.has(:too_large) or result.oversized.is_empty()
 
   var sorted = Sorted<T> {}
@@ -73,14 +61,9 @@ pub fn sort_out<T: Owned>(
     invariant sorted.has_accepted(marks[..at])
     invariant sorted.has_rejected(marks[..at], max_tries)
     invariant sorted.has_returning(marks[..at], max_tries)
-    invariant sorted.dealt_with == dealt_with_of(marks[..at]).map(mark => mark.tag)
-    invariant sorted.timed == timed_of(marks[..at]).map(mark => mark.tag)
     invariant sorted.oversized == oversized_ids(marks[..at])
-    invariant sorted.failed == failed_ids(marks[..at], max_tries)
+    invariant sorted.others == other_settled_ids(marks[..at], max_tries)
     invariant sorted.has_settled(marks[..at], max_tries)
-    invariant not sorted.accepted.is_empty() or every tag in sorted.dealt_with {
-      sorted.oversized.has(tag.id) or sorted.failed.has(tag.id)
-    }
 
     prove identical(marks[..at + 1], marks[..at] + [marks[at]])
     prove identical(marks[at].item, item)
@@ -91,23 +74,19 @@ pub fn sort_out<T: Owned>(
     match results[at] {
       :accepted => {
         sorted.accepted.push(item)
-        sorted.dealt_with.push(tag)
-        sorted.timed.push(tag)
+        sorted.others.push(tag.id)
       }
       :bad_content => {
         sorted.rejected.push((item, :bad_content))
-        sorted.failed.push(tag.id)
-        sorted.dealt_with.push(tag)
-        sorted.timed.push(tag)
+        sorted.others.push(tag.id)
       }
       :too_large => {
         sorted.rejected.push((item, :too_large))
         sorted.oversized.push(tag.id)
-        sorted.dealt_with.push(tag)
       }
       :try_again if max_tries is some(limit) and tag.tries >= limit - 1 => {
         sorted.rejected.push((item, :out_of_tries))
-        sorted.failed.push(tag.id)
+        sorted.others.push(tag.id)
       }
       :try_again | :skipped => {
         if results[at] is :try_again { tag.tries += 1 }
@@ -168,14 +147,6 @@ pub spec fn returning_of<T: Owned>(marks: [Mark<T>], max_tries: Count?) -> [Mark
   marks.filter(mark => mark.goes_back(max_tries))
 }
 
-pub spec fn dealt_with_of<T: Owned>(marks: [Mark<T>]) -> [Mark<T>] {
-  marks.filter(mark => mark.result is :accepted | :bad_content | :too_large)
-}
-
-pub spec fn timed_of<T: Owned>(marks: [Mark<T>]) -> [Mark<T>] {
-  marks.filter(mark => mark.result is :accepted | :bad_content)
-}
-
 pub spec fn Sorted.has_accepted(self, marks: [Mark<T>]) -> Bool {
   identical(@accepted, items_of(accepted_of(marks)))
 }
@@ -205,13 +176,10 @@ pub spec fn Sorted.has_returning(self, marks: [Mark<T>], max_tries: Count?) -> B
     }
 }
 
-// Whether the ceiling will hear of just the items that are settled, in one of these three lists.
+// Whether the ceiling will hear of just the items that are settled, in one of these two lists.
 pub spec fn Sorted.has_settled(self, marks: [Mark<T>], max_tries: Count?) -> Bool {
   every id: ItemId {
-    settled_ids(marks, max_tries).has(id)
-      == (@oversized.has(id)
-        or @failed.has(id)
-        or (not @accepted.is_empty() and @dealt_with.map(tag => tag.id).has(id)))
+    settled_ids(marks, max_tries).has(id) == (@oversized.has(id) or @others.has(id))
   }
 }
 
@@ -219,9 +187,9 @@ pub spec fn oversized_ids<T: Owned>(marks: [Mark<T>]) -> [ItemId] {
   marks.filter(mark => mark.result is :too_large).map(mark => mark.tag.id)
 }
 
-pub spec fn failed_ids<T: Owned>(marks: [Mark<T>], max_tries: Count?) -> [ItemId] {
+pub spec fn other_settled_ids<T: Owned>(marks: [Mark<T>], max_tries: Count?) -> [ItemId] {
   marks
-    .filter(mark => mark.rejection(max_tries) is some(:bad_content | :out_of_tries))
+    .filter(mark => not mark.goes_back(max_tries) and mark.result is not :too_large)
     .map(mark => mark.tag.id)
 }
 

@@ -17,11 +17,12 @@
 must only panic explicitly
 
 import ./cost { Cost, cost_of, decay, float_slack, misses, tolerance }
-import ./growth { Brake, Offer }
+import ./growth { Brake }
 import ./history { History, early_noise, is_too_quick, recent_count, rounding_noise, telling_run }
 import ./line { Line, Sample, rough_overhead, without_stalls }
 import ./settings { Settings }
-import ./weights { Count, TotalWeight, Weight }
+import ./weights { Count, Weight }
+import ./work { Work }
 
 // The fewest batches that come between trials.
 const trial_gap = 16
@@ -70,25 +71,6 @@ const largest_step = 0.5
 // to the item that takes it past the plan, since it would be no trial without that one.
 const lone_trial_items = 8
 
-// What a batch held. This decides how far the next may grow, and what would make a trial of it.
-pub data Items {
-  count: Count,
-  weight: Weight,
-  heaviest: Weight,
-
-  // What it would have weighed if it had stopped at the fewest items.
-  least_weight: TotalWeight = 1,
-
-  // Whether the receiver's size limits leave room for one more item, by weight and by count.
-  can_grow: Bool = true,
-
-  // Whether any of them was turned away as too large.
-  has_oversized: Bool = false,
-}
-
-// The items that its time is put down to, which are the only ones whose weights the cost knows of.
-pub data Timed { weight: Weight, heaviest: Weight }
-
 // Each case holds the most that the trial may weigh. A pair is the larger trial that follows a
 // batch that's mostly one item, or that holds no more than the fewest.
 type Trial = larger(Size) | pair(Size) | smaller(Size)
@@ -105,8 +87,8 @@ pub type Timings {
   // unless the cost comes from a clear line, that's the heaviest batch that the cost counts.
   reach: Weight = Size.largest(),
 
-  // The latest batch that was timed, with any items that it held that were too large.
-  last_batch: Offer? = none,
+  // The latest batch that was timed.
+  last_batch: Work? = none,
 
   // The weight that would meet the target even if none of the time were overhead.
   safe_weight: Size = 0,
@@ -211,17 +193,18 @@ pub fn Timings.record_offered(
   }
 }
 
+// can_grow says whether the receiver's limits leave room for a batch with one more item.
 pub fn Timings.record(
   edit self,
   settings: Settings,
-  items: Items,
-  timed: Timed,
+  work: Work,
+  can_grow: Bool,
   elapsed: Duration,
 ) {
   // A clock that was set back says nothing about the batch.
   if elapsed < 0s { return }
 
-  latest = Sample { weight: F64(timed.weight), seconds: elapsed.float_seconds() }
+  latest = Sample { weight: F64(work.timed_weight), seconds: elapsed.float_seconds() }
   @is_confirmed = @cost is some(known)
     and known.predicts(latest)
     and (@is_confirmed or is_new_weight(latest.weight, @history.recent()))
@@ -231,14 +214,14 @@ pub fn Timings.record(
   line = Line.through(@history.recent())
   is_uneven = line.noise > uneven_noise * line.mean_seconds
 
-  is_near_fewest = items.count <= near_fewest * settings.fewest
+  is_near_fewest = work.count <= near_fewest * settings.fewest
   needs_overhead = misses(@fitted_overhead, settings.target)
     or is_near_fewest
-    or timed.weight <= tiny_items * timed.heaviest
+    or work.timed_weight <= tiny_items * work.timed_heaviest
 
   // The weights of a few items can swing in step with the timings. A short line through them then
   // looks right, and would keep batches at those few items.
-  is_few = is_near_fewest or timed.weight <= few_items * timed.heaviest
+  is_few = is_near_fewest or work.timed_weight <= few_items * work.timed_heaviest
   needs_long_view = is_uneven and needs_overhead and @history.samples.size > recent_count and is_few
   is_trusted = not needs_long_view
     and line.is_trusted(
@@ -261,7 +244,7 @@ pub fn Timings.record(
     }
 
     @fitted_overhead = rough_overhead(@history.samples, group_size) else @fitted_overhead
-  } else if items.has_oversized {
+  } else if work.has_oversized() {
     // Items that are too large leave batches early. If all of their time were put down to the rest,
     // they would seem to have no room to grow.
     @fitted_overhead = max(@fitted_overhead, line.least_overhead())
@@ -290,18 +273,18 @@ pub fn Timings.record(
   cost = cost_of(counted, @fitted_overhead, kept: if is_even_average { 1.0 } else { decay })
 
   @cost = cost
-  @last_batch = Offer { count: items.count, weight: items.weight }
+  @last_batch = work
   @reach = if is_trusted and line.shows_slope() { Size.largest() } else { heaviest_of(counted) }
   @safe_weight = cost_of(@history.recent(), overhead: 0.0, kept: decay).weight_for(settings.target)
   @brake = Brake {
-    agreed_weight: @agreed_weight(settings, cost, latest, items),
-    brisk_weight: @brisk_weight(settings, timed),
+    agreed_weight: @agreed_weight(settings, cost, latest, work),
+    brisk_weight: @brisk_weight(settings, work),
   }
 
   // If the fewest items were too heavy for a smaller trial, they leave it to lighter ones behind.
   if @due_trial() is some(:smaller(limit))
-      and items.weight > limit
-      and items.count <= settings.fewest
+      and work.weight > limit
+      and work.count <= settings.fewest
       and @trial_patience > 0 {
     @trial_patience -= 1
     return
@@ -310,27 +293,21 @@ pub fn Timings.record(
   // Items that go alone, or nearly, set their own weights, as do batches of the fewest. So a line
   // through them may only show timings that swing in step. A rare heavy item is no reason for a
   // trial, which would be heavier still.
-  is_alone = (items.weight < 2 * items.heaviest or items.count <= settings.fewest)
+  is_alone = (work.weight < 2 * work.heaviest or work.count <= settings.fewest)
     and latest.weight <= typical_ratio * line.mean_weight
   trial = if is_trusted and not is_alone {
     none
   } else {
-    @choose_trial(settings, cost, line, latest, items)
+    @choose_trial(settings, cost, line, latest, work, can_grow)
   }
 
   if @keeps_pair_over(trial, cost.weight_for(settings.target)) { return }
   @trial = trial
-  @trial_patience = if items.count > settings.fewest { trial_gap / 2 } else { 0 }
+  @trial_patience = if work.count > settings.fewest { trial_gap / 2 } else { 0 }
 }
 
 // Returns the most weight that the latest timings agree to, whatever the cost says.
-fn Timings.agreed_weight(
-  self,
-  settings: Settings,
-  cost: Cost,
-  latest: Sample,
-  items: Items,
-) -> Size {
+fn Timings.agreed_weight(self, settings: Settings, cost: Cost, latest: Sample, work: Work) -> Size {
   if is_too_quick(latest, @fitted_overhead) { return 0 }
 
   // A gradual slowdown passes for overhead, until a heavier batch is later than that would explain.
@@ -346,7 +323,7 @@ fn Timings.agreed_weight(
 
   // Rounding can leave no tie, and still tilt a short line until its overhead misses the target.
   // The span has no room for items that are too large.
-  if misses(@fitted_overhead, settings.target) and not items.has_oversized {
+  if misses(@fitted_overhead, settings.target) and not work.has_oversized() {
     agreed = min(agreed, span_of(@history.recent()))
   }
 
@@ -355,10 +332,10 @@ fn Timings.agreed_weight(
 
 // It takes two timings to show that a mild spell is over, so until then growth has to be gentle.
 // A timing that the cost predicted wasn't the first of those, but a late one may be a spell's last.
-fn Timings.brisk_weight(self, settings: Settings, timed: Timed) -> Size {
+fn Timings.brisk_weight(self, settings: Settings, work: Work) -> Size {
   is_late = misses(@fitted_overhead, settings.target)
   if @is_confirmed {
-    return if is_late { min(2 * timed.weight, Size.largest()) } else { Size.largest() }
+    return if is_late { min(2 * work.timed_weight, Size.largest()) } else { Size.largest() }
   }
 
   // Jitter and stalls often knock batches down, and they have to grow back quickly.
@@ -387,7 +364,8 @@ fn Timings.choose_trial(
   cost: Cost,
   line: Line,
   latest: Sample,
-  items: Items,
+  work: Work,
+  can_grow: Bool,
 ) -> Trial? {
   planned = cost.weight_for(settings.target)
   noise = line.noise_at_least(@history.least_noise())
@@ -395,13 +373,13 @@ fn Timings.choose_trial(
 
   // A batch is measured in its heaviest items, since it may take one of those to change it. If the
   // weights come in a pattern, a step of an average item can make no difference every time.
-  heaviest = F64(items.heaviest)
-  count = F64(items.weight) / heaviest
+  heaviest = F64(work.heaviest)
+  count = F64(work.weight) / heaviest
   is_mostly_one = count < 2.0
   step = (count * share / float_slack).ceil()
 
   // Such a batch is repeated even if the plan is far below it.
-  is_least = is_mostly_one or items.count <= settings.fewest
+  is_least = is_mostly_one or work.count <= settings.fewest
 
   // Giving up on the target would confirm itself, since equal batches never show that the overhead
   // has dropped. These batches are late already, so their trial is a smaller one. But one that's
@@ -409,12 +387,12 @@ fn Timings.choose_trial(
   // it can.
   is_late = misses(cost.overhead_seconds, settings.target)
   smaller = room_for(if is_mostly_one { count - step } else { max(count - step, 1.0) }, heaviest)
-  can_shrink = not is_least and items.least_weight <= smaller
-  if is_late and (can_shrink or not items.can_grow) { return :smaller(min(smaller, planned)) }
+  can_shrink = not is_least and work.least_weight <= smaller
+  if is_late and (can_shrink or not can_grow) { return :smaller(min(smaller, planned)) }
 
   // A batch with items that are too large can be both early and over the plan.
-  spare = F64(planned) - F64(items.weight)
-  is_repeat = spare < heaviest and (spare >= 0.0 or is_least or items.has_oversized)
+  spare = F64(planned) - F64(work.weight)
+  is_repeat = spare < heaviest and (spare >= 0.0 or is_least or work.has_oversized())
   was_tried = @history.recent().any(sample => sample.weight > (count + step - 0.5) * heaviest)
   if not is_repeat or was_tried { return none }
 

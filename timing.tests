@@ -25,7 +25,16 @@ fn Timings.record_whole(
   heaviest: Weight,
   elapsed: Duration,
 ) {
-  @record(one_second, Items { count, weight, heaviest }, Timed { weight, heaviest }, elapsed)
+  work = Work {
+    count,
+    weight,
+    heaviest,
+    least_weight: 1,
+    timed_weight: weight,
+    timed_heaviest: heaviest,
+  }
+
+  @record(one_second, work, can_grow: true, elapsed)
 }
 
 // Sends equal items toward a target of 1s, at most doubling each batch.
