@@ -2,7 +2,7 @@
 
 must only panic explicitly
 
-import ./weights { Count }
+import ./weights { Count, Weight }
 
 // A line is trusted if its overhead's standard error is within this share of a typical timing.
 const tolerated_error = 0.1
@@ -26,6 +26,11 @@ fn mean_of(samples: [Sample]) -> Sample {
     weight: samples.sum(sample => sample.weight) / count,
     seconds: samples.sum(sample => sample.seconds) / count,
   }
+}
+
+pub fn heaviest_of(samples: [Sample]) -> Weight {
+  heaviest = samples.max_by(sample => sample.weight) else panic("a batch was timed")
+  heaviest.weight.to_int_clamped(1, Size.largest())
 }
 
 pub data Line {

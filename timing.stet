@@ -1,15 +1,7 @@
 // Learns how long a batch takes, as a fixed overhead plus a cost for each unit of weight.
 //
-// The two are learned at different speeds. Only batches of different weights can tell them apart,
-// and a tuner that has settled cuts batches that are all alike. So the overhead comes from a
-// least-squares line, and is kept until another line can be trusted. The cost per unit is whatever
-// explains the rest of the latest timings, so it follows a change within a few batches.
-//
 // A wrong overhead can keep batches at one size, where no timing would ever correct it. So now and
 // then the tuner offers a trial: one batch that's different enough to show the overhead again.
-//
-// Uneven timings may never give a line that can be trusted. That does no harm while batches meet
-// the target, but late batches and tiny ones are sized by the overhead, so they take a longer view.
 //
 // A line through timings from before and after a change can make items look free. So batches only
 // grow as far as the latest timings agree with it.
@@ -17,9 +9,10 @@
 must only panic explicitly
 
 import ./cost { Cost, cost_of, decay, float_slack, misses, tolerance }
+import ./fit { Fit }
 import ./growth { Brake }
-import ./history { History, early_noise, is_too_quick, recent_count, rounding_noise, telling_run }
-import ./line { Line, Sample, rough_overhead, without_stalls }
+import ./history { History, is_too_quick, recent_count, telling_run }
+import ./line { Line, Sample, heaviest_of }
 import ./settings { Settings }
 import ./weights { Count, Weight }
 import ./work { Work }
@@ -27,37 +20,14 @@ import ./work { Work }
 // The fewest batches that come between trials.
 const trial_gap = 16
 
-// Timings are uneven if their noise is more than this share of a typical one.
-const uneven_noise = 0.02
-
-// How many neighboring timings are averaged for a rough line through batches of few items. That
-// cancels a swing that repeats every two or three batches, and damps a slower one.
-const long_group = 6
-
 // Jitter alone doesn't make one timing over this many times as long as another.
 const widest_jitter = 2.2
 
 // A batch is clearly late if it takes over this many times as long as batches are meant to.
 const late_ratio = 1.2
 
-// A batch holds few items if it weighs no more than this many of its heaviest.
-const few_items = 64
-
-// A batch is tiny if it weighs no more than this many of its heaviest item.
-const tiny_items = 8
-
-// One that holds up to this many times the fewest items is treated the same, since that's where a
-// collapse would end. Any more would include batches that the fewest doesn't hold up.
-const near_fewest = 2
-
 // An item is typical if it's at most this many times as heavy as the mean of recent batches.
 const typical_ratio = 3.5
-
-// An overhead that's short of the target by this many times the noise may really miss it.
-const doubtful_noises = 2.0
-
-// The most that it may be short by, as a share of the target.
-const doubtful_share = 0.04
 
 // A trial differs from the batch before it by this many times the noise, as a share of each. That's
 // about twice what a line needs in order to be trusted.
@@ -79,8 +49,7 @@ pub type Timings {
   history: History = History.new(),
   pub readonly cost: Cost? = none,
 
-  // A few fast answers can put the cost's overhead below this one, but don't change it. At first
-  // all of the time is put down to weight, which errs toward small batches.
+  // At first all of the time is put down to weight, which errs toward small batches.
   fitted_overhead: F64 = 0.0,
 
   // The most weight that the timings vouch for. Noise can hide the whole cost of light batches, so
@@ -211,70 +180,16 @@ pub fn Timings.record(
 
   if @history.record(latest, @fitted_overhead) is :sped_up { @fitted_overhead = 0.0 }
 
-  line = Line.through(@history.recent())
-  is_uneven = line.noise > uneven_noise * line.mean_seconds
+  fit = Fit.of(@history, @fitted_overhead, work, settings)
+  Fit { line, is_trusted, cost, .. } = fit
+  @fitted_overhead = fit.overhead
 
-  is_near_fewest = work.count <= near_fewest * settings.fewest
-  needs_overhead = misses(@fitted_overhead, settings.target)
-    or is_near_fewest
-    or work.timed_weight <= tiny_items * work.timed_heaviest
-
-  // The weights of a few items can swing in step with the timings. A short line through them then
-  // looks right, and would keep batches at those few items.
-  is_few = is_near_fewest or work.timed_weight <= few_items * work.timed_heaviest
-  needs_long_view = is_uneven and needs_overhead and @history.samples.size > recent_count and is_few
-  is_trusted = not needs_long_view
-    and line.is_trusted(
-      if @history.samples.size < recent_count { early_noise } else { @history.least_noise() }
-    )
-  if is_trusted or not is_uneven {
-    // Older timings aren't needed, and may be from before the receiver changed.
-    @history.keep_last(recent_count)
-  }
-
-  if is_trusted {
-    @fitted_overhead = line.overhead
-  } else if is_uneven and needs_overhead {
-    // A rough overhead is better than an old one. If it's wrong, the size of batches changes, and
-    // that improves the next line.
-    group_size = if needs_long_view and @history.samples.size >= 4 * long_group {
-      long_group
-    } else {
-      2
-    }
-
-    @fitted_overhead = rough_overhead(@history.samples, group_size) else @fitted_overhead
-  } else if work.has_oversized() {
-    // Items that are too large leave batches early. If all of their time were put down to the rest,
-    // they would seem to have no room to grow.
-    @fitted_overhead = max(@fitted_overhead, line.least_overhead())
-  }
-
-  // An overhead that's fitted just under the target leaves next to no time for items. If noise put
-  // it there, those tiny batches would be late too. So batches that are already late or tiny take
-  // it to miss.
-  target_seconds = settings.target.float_seconds()
-  rounding = if @history.is_rounded { rounding_noise * target_seconds } else { 0.0 }
-  doubt = (doubtful_noises * line.noise).clamp(rounding, doubtful_share * target_seconds)
-  if needs_overhead and @fitted_overhead + doubt >= target_seconds {
-    @fitted_overhead = max(@fitted_overhead, target_seconds)
-  }
-
-  // Items are only a fifth of a late batch's time, so its noise has five times the effect on their
-  // cost, and a tiny batch's has more. An even average keeps the next batch's size from following
-  // each swing, which would mislead the line.
-  is_even_average = needs_long_view or (is_uneven and misses(@fitted_overhead, settings.target))
-  counted = if is_even_average {
-    without_past_stalls(@history.recent())
-  } else {
-    copy @history.recent()
-  }
-
-  cost = cost_of(counted, @fitted_overhead, kept: if is_even_average { 1.0 } else { decay })
+  // Older timings may be from before the receiver changed.
+  if not fit.needs_older_timings { @history.keep_last(recent_count) }
 
   @cost = cost
   @last_batch = work
-  @reach = if is_trusted and line.shows_slope() { Size.largest() } else { heaviest_of(counted) }
+  @reach = if is_trusted and line.shows_slope() { Size.largest() } else { fit.heaviest_counted }
   @safe_weight = cost_of(@history.recent(), overhead: 0.0, kept: decay).weight_for(settings.target)
   @brake = Brake {
     agreed_weight: @agreed_weight(settings, cost, latest, work),
@@ -444,18 +359,6 @@ fn cost_since_spell(samples: [Sample]) -> Cost? {
   is_any_quicker =
     samples.any(sample => sample.seconds * (1.0 + tolerance) < cost.seconds_for(sample.weight))
   if is_any_quicker { none } else { cost }
-}
-
-// In an even average, a stall would go on shrinking batches for the whole window. But the latest
-// timing always counts, since it may be the start of a slowdown.
-fn without_past_stalls(samples: [Sample]) -> List<Sample> {
-  if samples.is_empty() { return [] }
-  without_stalls(samples[..samples.size - 1]) + samples.last_items(1)
-}
-
-fn heaviest_of(samples: [Sample]) -> Weight {
-  heaviest = samples.max_by(sample => sample.weight) else panic("a batch was timed")
-  heaviest.weight.to_int_clamped(1, Size.largest())
 }
 
 // Returns how far a line through these timings can be followed: past the heaviest, by twice the
