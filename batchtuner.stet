@@ -197,7 +197,7 @@ pub fn Tuner.into_waiting(take self) -> List<T> {
 }
 
 // Returns the fitted overhead and cost per unit of weight, or none until a batch has been accepted.
-pub fn Tuner.cost(self) -> Cost? { @timings.cost }
+pub fn Tuner.cost(self) -> Cost? { @timings.plan?.cost }
 
 // Returns the greatest weight that's below every refusal for size that still counts, or none if
 // none does. A refusal counts until an item that it held is rejected as too large, or the ceiling

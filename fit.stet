@@ -55,10 +55,19 @@ pub data Fit {
 
   // The heaviest batch that counts toward the cost.
   heaviest_counted: Weight,
+
+  // Whether the cost has predicted a batch of a new weight, and every batch since.
+  is_confirmed: Bool,
 }
 
 // The history ends with the timing of this work, and earlier_overhead was fitted before it.
-pub fn Fit.of(history: History, earlier_overhead: F64, work: Work, settings: Settings) -> Fit {
+pub fn Fit.of(
+  history: History,
+  earlier_overhead: F64,
+  is_confirmed: Bool,
+  work: Work,
+  settings: Settings,
+) -> Fit {
   view = View.of(history, earlier_overhead, work, settings)
   found = view.overhead(history, earlier_overhead, work)
   overhead = if view.may_miss(found, history, settings.target) {
@@ -84,6 +93,7 @@ pub fn Fit.of(history: History, earlier_overhead: F64, work: Work, settings: Set
     overhead,
     cost: cost_of(counted, overhead, kept: if is_even_average { 1.0 } else { decay }),
     heaviest_counted: heaviest_of(counted),
+    is_confirmed,
   }
 }
 

@@ -2,29 +2,21 @@
 //
 // A wrong overhead can keep batches at one size, where no timing would ever correct it. So now and
 // then the tuner offers a trial: one batch that's different enough to show the overhead again.
-//
-// A line through timings from before and after a change can make items look free. So batches only
-// grow as far as the latest timings agree with it.
 
 must only panic explicitly
 
-import ./cost { Cost, cost_of, decay, float_slack, misses, tolerance }
+import ./cost { Cost, float_slack, misses, tolerance }
 import ./fit { Fit }
 import ./growth { Brake }
-import ./history { History, is_too_quick, recent_count, telling_run }
-import ./line { Line, Sample, heaviest_of }
+import ./history { History, recent_count }
+import ./line { Line, Sample }
+import ./plan { Plan }
 import ./settings { Settings }
 import ./weights { Count, Weight }
 import ./work { Work }
 
 // The fewest batches that come between trials.
 const trial_gap = 16
-
-// Jitter alone doesn't make one timing over this many times as long as another.
-const widest_jitter = 2.2
-
-// A batch is clearly late if it takes over this many times as long as batches are meant to.
-const late_ratio = 1.2
 
 // An item is typical if it's at most this many times as heavy as the mean of recent batches.
 const typical_ratio = 3.5
@@ -47,23 +39,10 @@ type Trial = larger(Size) | pair(Size) | smaller(Size)
 
 pub type Timings {
   history: History = History.new(),
-  pub readonly cost: Cost? = none,
+  pub readonly plan: Plan? = none,
 
   // At first all of the time is put down to weight, which errs toward small batches.
   fitted_overhead: F64 = 0.0,
-
-  // The most weight that the timings vouch for. Noise can hide the whole cost of light batches, so
-  // unless the cost comes from a clear line, that's the heaviest batch that the cost counts.
-  reach: Weight = Size.largest(),
-
-  // The latest batch that was timed.
-  last_batch: Work? = none,
-
-  // The weight that would meet the target even if none of the time were overhead.
-  safe_weight: Size = 0,
-
-  // What holds back growth while the cost may be out of date.
-  brake: Brake? = none,
 
   // Whether the cost has predicted a batch of a new weight, and every batch since.
   is_confirmed: Bool = false,
@@ -75,7 +54,7 @@ pub type Timings {
   // How many more batches a smaller trial may be kept for, while the items are too heavy for it.
   trial_patience: Size = 0,
 }
-  claim @cost is not none or (@trial is none and @brake is none)
+  claim @plan is not none or @trial is none
 
 pub fn Timings.new() -> Timings { Timings {} }
 
@@ -106,24 +85,25 @@ fn Timings.most_in_pair(self, settings: Settings) -> Int {
 pub fn Timings.reach_for(self, settings: Settings, count: Int) -> Weight {
   if count < settings.fewest { return Size.largest() }
 
+  plan = @plan else return Size.largest()
+
   // Where items that are too large are much of each batch, it couldn't grow without room for them.
   // But they vouch for no time, so that room only lets the count double.
-  if @last_batch is some(last) and count < 2 * last.count {
-    max(@reach, last.weight)
-  } else {
-    @reach
-  }
+  if count < 2 * plan.latest.count { max(plan.reach, plan.latest.weight) } else { plan.reach }
 }
 
 // Returns the brake on a batch that holds this many items so far. A trial has its own limit.
 pub fn Timings.brake_for(self, settings: Settings, count: Int) -> Brake? {
-  if count < settings.fewest or @due_trial() is not none { none } else { @brake }
+  if count < settings.fewest or @due_trial() is not none { return none }
+  plan = try @plan
+  Brake { agreed_weight: plan.agreed_weight, brisk_weight: plan.brisk_weight }
 }
 
 // One quick answer can make items look free. So however fast the caller lets batches grow, they at
 // most double the weight that the timings vouch for, unless more is safe.
 fn Timings.planned(self, settings: Settings, count: Int) -> Size? {
-  min((try @cost).weight_for(settings.target), max(2 * @reach_for(settings, count), @safe_weight))
+  plan = try @plan
+  min(plan.cost.weight_for(settings.target), max(2 * @reach_for(settings, count), plan.safe_weight))
 }
 
 fn Timings.due_trial(self) -> Trial? {
@@ -174,27 +154,20 @@ pub fn Timings.record(
   if elapsed < 0s { return }
 
   latest = Sample { weight: F64(work.timed_weight), seconds: elapsed.float_seconds() }
-  @is_confirmed = @cost is some(known)
+  @is_confirmed = @plan?.cost is some(known)
     and known.predicts(latest)
     and (@is_confirmed or is_new_weight(latest.weight, @history.recent()))
 
   if @history.record(latest, @fitted_overhead) is :sped_up { @fitted_overhead = 0.0 }
 
-  fit = Fit.of(@history, @fitted_overhead, work, settings)
+  fit = Fit.of(@history, @fitted_overhead, @is_confirmed, work, settings)
   Fit { line, is_trusted, cost, .. } = fit
   @fitted_overhead = fit.overhead
 
   // Older timings may be from before the receiver changed.
   if not fit.needs_older_timings { @history.keep_last(recent_count) }
 
-  @cost = cost
-  @last_batch = work
-  @reach = if is_trusted and line.shows_slope() { Size.largest() } else { fit.heaviest_counted }
-  @safe_weight = cost_of(@history.recent(), overhead: 0.0, kept: decay).weight_for(settings.target)
-  @brake = Brake {
-    agreed_weight: @agreed_weight(settings, cost, latest, work),
-    brisk_weight: @brisk_weight(settings, work),
-  }
+  @plan = Plan.of(fit, @history, work, settings.target)
 
   // If the fewest items were too heavy for a smaller trial, they leave it to lighter ones behind.
   if @due_trial() is some(:smaller(limit))
@@ -219,43 +192,6 @@ pub fn Timings.record(
   if @keeps_pair_over(trial, cost.weight_for(settings.target)) { return }
   @trial = trial
   @trial_patience = if work.count > settings.fewest { trial_gap / 2 } else { 0 }
-}
-
-// Returns the most weight that the latest timings agree to, whatever the cost says.
-fn Timings.agreed_weight(self, settings: Settings, cost: Cost, latest: Sample, work: Work) -> Size {
-  if is_too_quick(latest, @fitted_overhead) { return 0 }
-
-  // A gradual slowdown passes for overhead, until a heavier batch is later than that would explain.
-  meant_seconds = cost.overhead_seconds + cost.seconds_for_items(settings.target)
-  is_too_slow = latest.seconds > late_ratio * meant_seconds
-    or (latest.seconds > settings.target.float_seconds()
-      and is_slowed_by_weight(latest, @history.recent()))
-
-  var agreed = if is_too_slow { heaviest_of(@history.recent()) } else { Size.largest() }
-  if cost_since_spell(@history.recent()) is some(since) {
-    agreed = min(agreed, since.weight_for(settings.target))
-  }
-
-  // Rounding can leave no tie, and still tilt a short line until its overhead misses the target.
-  // The span has no room for items that are too large.
-  if misses(@fitted_overhead, settings.target) and not work.has_oversized() {
-    agreed = min(agreed, span_of(@history.recent()))
-  }
-
-  agreed
-}
-
-// It takes two timings to show that a mild spell is over, so until then growth has to be gentle.
-// A timing that the cost predicted wasn't the first of those, but a late one may be a spell's last.
-fn Timings.brisk_weight(self, settings: Settings, work: Work) -> Size {
-  is_late = misses(@fitted_overhead, settings.target)
-  if @is_confirmed {
-    return if is_late { min(2 * work.timed_weight, Size.largest()) } else { Size.largest() }
-  }
-
-  // Jitter and stalls often knock batches down, and they have to grow back quickly.
-  if @history.is_full() or has_jitter(@history.recent()) { return Size.largest() }
-  if is_late { 0 } else { @safe_weight }
 }
 
 // Says whether a pair that's due should stay in place of this trial. The growth rule may only allow
@@ -326,49 +262,6 @@ fn Timings.choose_trial(
 // The extra half is for items that are a little heavier than the last ones.
 fn room_for(items: F64, item_weight: F64) -> Size {
   ((items + 0.5) * item_weight).to_int_clamped(0, Size.largest())
-}
-
-// Says whether no three timings in a row fit a line, among enough that a spell can't account for
-// it.
-fn has_jitter(samples: [Sample]) -> Bool {
-  if samples.size < recent_count / 2 { return false }
-  for end in 3..=samples.size {
-    if Line.through(samples[end - 3..end]).noise <= (1us).float_seconds() { return false }
-  }
-
-  true
-}
-
-// Says whether several far lighter batches were far quicker, so that this one's time can't be
-// mostly overhead.
-fn is_slowed_by_weight(latest: Sample, samples: [Sample]) -> Bool {
-  telling_run <= samples.count(sample => {
-    latest.weight > widest_jitter * sample.weight
-      and latest.seconds > widest_jitter * sample.seconds
-  })
-}
-
-// Returns the cost by the latest timings of two different weights, unless any timing is too quick
-// for it. A slow spell only adds time, so once it's over this is the cost. Jitter goes both ways.
-fn cost_since_spell(samples: [Sample]) -> Cost? {
-  latest = try samples.last()
-  other = try samples.last_where(sample => sample.weight != latest.weight)
-  seconds_per_unit = (latest.seconds - other.seconds) / (latest.weight - other.weight)
-  overhead_seconds = latest.seconds - seconds_per_unit * latest.weight
-  cost = Cost { overhead_seconds, seconds_per_unit }
-  is_any_quicker =
-    samples.any(sample => sample.seconds * (1.0 + tolerance) < cost.seconds_for(sample.weight))
-  if is_any_quicker { none } else { cost }
-}
-
-// Returns how far a line through these timings can be followed: past the heaviest, by twice the
-// range of their weights. There's no line if those are all the same.
-fn span_of(samples: [Sample]) -> Size {
-  heaviest = F64(heaviest_of(samples))
-  lightest = samples.min_by(sample => sample.weight) else panic("a batch was timed")
-  range = heaviest - lightest.weight
-  if range <= 0.0 { return Size.largest() }
-  (heaviest + 2.0 * range).to_int_clamped(0, Size.largest())
 }
 
 // Says whether a weight is at least the smallest trial's step from that of every sample.

@@ -73,13 +73,13 @@ test "one timing is all put down to weight" {
 
 test "two timings give the overhead and the cost per unit" {
   timings = timings_of([(100, 300ms), (200, 400ms)])
-  cost = timings.cost else panic("batches were timed")
+  cost = timings.plan?.cost else panic("batches were timed")
   expect (cost.overhead_seconds - 0.2).abs() < 1e-9 and (cost.seconds_per_unit - 0.001).abs() < 1e-9
   expect timings.limit(one_second) == 800
 }
 
 test "jitter between batches of nearly one weight isn't taken for overhead" {
-  expect timings_of([(1000, 1s), (1001, 990ms), (999, 1010ms)]).cost?.overhead_seconds == 0.0
+  expect timings_of([(1000, 1s), (1001, 990ms), (999, 1010ms)]).plan?.cost.overhead_seconds == 0.0
 }
 
 test "batches that take no time set no limit, and a negative time is ignored" {
@@ -133,7 +133,7 @@ test "items that really are slow are tried in a pair once in 17 batches" {
 }
 
 test "the cost is finite and never negative, whatever the timings" (samples: [(Weight, Duration)]) {
-  cost = timings_of(samples).cost else return
+  cost = timings_of(samples).plan?.cost else return
   expect cost.overhead_seconds.is_finite() and cost.overhead_seconds >= 0.0
   expect cost.seconds_per_unit.is_finite() and cost.seconds_per_unit >= 0.0
 }
