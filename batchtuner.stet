@@ -621,7 +621,7 @@ pub spec fn Tuner.fewest(self) -> Int { @settings.fewest }
 pub spec fn Tuner.most(self) -> Int { @settings.most }
 
 // The fewest batches that have to be offered before the next trial.
-pub spec fn Tuner.trial_wait(self) -> Int { @timings.trial_wait }
+pub spec fn Tuner.trial_wait(self) -> Int { @timings.trials.wait }
 
 // Whether the limits allow a batch of this many items from the front of the queue.
 pub spec fn Tuner.can_hold(self, count: Int) -> Bool {

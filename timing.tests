@@ -152,7 +152,7 @@ fn late_timings_of(weights: [Weight], heaviest: Weight, noise: F64) -> Timings {
 
 test "a smaller trial after two heavy items and a few light ones has room for one" {
   timings = late_timings_of([476, 476, 958, 958, 476, 476, 958, 958], heaviest: 476, noise: 0.1)
-  expect timings.trial is some(:smaller(limit)) and 476 <= limit < 958
+  expect timings.trials.next is some(:smaller(limit)) and 476 <= limit < 958
 }
 
 type SeveralHeavy = Int where 200 <= it <= 1000
