@@ -10,6 +10,7 @@ must only panic explicitly
 import ./ceiling { Ceiling }
 import ./cost
 import ./growth { Growth, Offer }
+import ./limits { Limits }
 import ./marks { Sorted, Tag, sort_out }
 import ./refusals { ItemId, Refusals }
 import ./settings { Settings }
@@ -102,6 +103,10 @@ pub unique type Tuner<T: Owned> {
   // Whether an item has been sent alone and rejected as too large, since the last acceptance.
   is_after_oversized: Bool = false,
 } must finish
+  claim @timings.plan is none or @growth.heaviest_accepted is not none
+  claim if @timings.plan is some(plan) {
+    plan.target_weight == plan.cost.weight_for(@settings.target)
+  }
   claim @waiting_weight == @queue.items().sum(entry => entry.tag.weight)
   claim every i in 0..@queue.size {
     @queue.items()[i].least_max_count == min(
@@ -174,15 +179,12 @@ pub fn Tuner.has_full_batch(self) -> Bool {
 
   // A batch holds one item whatever it weighs.
   if @queue.size <= 1 { return false }
-  if @queue.size > min(@queue[0].least_max_count, @settings.most) { return true }
   if @waiting_weight > Size.largest() { return true }
 
   // If there's room for the last item, there was for each one before it.
   last_weight = @queue[@queue.size - 1].tag.weight
   others = Offer { count: @queue.size - 1, weight: Weight(@waiting_weight - last_weight) }
-  @waiting_weight > @weight_limit(others.count, others.weight)
-    or @growth.is_ahead_of_reports(others.weight, @timings.reach_for(@settings, others.count))
-    or not @growth.has_room(others, last_weight)
+  @limits().stop_for(others, last_weight, @queue[0].least_max_count) is not none
 }
 
 // Ends the import, and returns the items that are still waiting, in order. There are none unless
@@ -282,24 +284,21 @@ pub fn Tuner.next_batch(edit self) -> Batch<T>? {
 
   first = try @queue.pop_front()
   @waiting_weight -= first.tag.weight
-  var weight: Weight = first.tag.weight, max_count = min(first.tag.max_count, @settings.most)
+  var weight: Weight = first.tag.weight, max_count = first.tag.max_count
   var tags: List<Tag> = [first.tag]
   var items: List<T> = [take first.item]
   var left_out: Weight? = none
+  limits = @limits()
   while @queue.first() is some(next) {
     invariant identical(@queue.items(), queued[items.size..])
     invariant items.size <= max_count
       and every entry in queued[..items.size] { max_count <= entry.tag.max_count }
 
-    invariant max_count <= @settings.most
-    invariant max_count == @settings.most
-      or any entry in queued[..items.size] { max_count == entry.tag.max_count }
+    invariant any entry in queued[..items.size] { max_count == entry.tag.max_count }
 
-    if items.size >= min(max_count, next.tag.max_count) { break }
-    if weight + next.tag.weight > @weight_limit(items.size, weight) { break }
-    if @growth.is_ahead_of_reports(weight, @timings.reach_for(@settings, items.size)) { break }
-    if not @growth.has_room(Offer { count: items.size, weight }, next.tag.weight) {
-      left_out = next.tag.weight
+    held = Offer { count: items.size, weight }
+    if limits.stop_for(held, next.tag.weight, min(max_count, next.tag.max_count)) is some(stop) {
+      if stop is :growth { left_out = next.tag.weight }
       break
     }
 
@@ -311,29 +310,20 @@ pub fn Tuner.next_batch(edit self) -> Batch<T>? {
     items.push(take entry.item)
   }
 
-  @growth.record_offered(Offer { count: items.size, weight }, left_out)
-  @timings.record_offered(
-    @settings,
-    items.size,
-    weight,
-    is_growing: left_out is not none,
-    size_limit: @ceiling.limit(),
-  )
+  offer = Offer { count: items.size, weight }
+  @growth.record_offered(offer, left_out)
+  @timings.record_offered(limits.is_trial(offer), is_growing: left_out is not none)
   Batch { items, weight, tags }
 }
 
-// Returns the most that the time target and the size ceiling allow a batch to weigh with one more
-// item, given the count and the weight of those that it holds so far.
-fn Tuner.weight_limit(self, count: Int, held: Size) -> Size {
-  spec is_guessed = @cost() is none and count >= @fewest()
-  claim if is_guessed and @size_ceiling() is none { result == @settings.first_weight }
-  claim if is_guessed { result <= @settings.first_weight }
-
-  if @timings.brake_for(@settings, count) is some(brake) and @growth.is_braked(held, brake) {
-    return 0
+fn Tuner.limits(self) -> Limits {
+  Limits {
+    settings: @settings,
+    size_limit: @ceiling.limit(),
+    growth: @growth,
+    plan: @timings.plan,
+    due_trial: @timings.trials.due(),
   }
-
-  min(@timings.limit(@settings, count, held) else @settings.first_weight, @ceiling.limit())
 }
 
 // Says how a batch went, and returns what became of its items. A batch that failed goes back to the
@@ -383,11 +373,7 @@ pub fn Tuner.report(edit self, take batch: Batch<T>, outcome: Outcome) -> Fate<T
     }
   }
 
-  claim if outcome is :bad_content | :try_again {
-    every count: Size, held: Size {
-      @weight_limit(count, held) == (old self).weight_limit(count, held)
-    }
-  }
+  claim if outcome is :bad_content | :try_again { identical(@limits(), (old self).limits()) }
 
   claim @settings == old @settings and @max_tries == old @max_tries and @next_id == old @next_id
   claim @fewest() == (old self).fewest() and @most() == (old self).most()
@@ -633,9 +619,13 @@ pub spec fn Tuner.can_hold(self, count: Int) -> Bool {
   last_weight = entries[count - 1].tag.weight
   (every entry in entries { count <= entry.tag.max_count })
     and last_weight <= weight <= Size.largest()
-    and weight <= @weight_limit(count - 1, weight - last_weight)
+    and weight <= @ceiling.limit()
     and @growth.permits(count, weight, last_weight)
-    and @growth.keeps_near_reports(weight, last_weight, @timings.reach_for(@settings, count - 1))
+    and @growth.keeps_near_reports(weight, last_weight, reach: Size.largest())
+    and (count <= @fewest()
+      or (weight <= @limits().weight_in_time(count - 1, weight - last_weight)
+        and not @limits().is_braked(weight - last_weight)
+        and @growth.keeps_near_reports(weight, last_weight, @limits().reach(count - 1))))
 }
 
 // The same for a batch of several items, if time were no object. It reads no timing, and neither

@@ -14,16 +14,6 @@ pub type Factor = Decimal(2) where it > 1
 
 pub data Offer { count: Count, weight: Weight }
 
-// What the timings ask of growth while the cost may be out of date.
-pub data Brake {
-  // A batch only outgrows the one before it up to this weight.
-  agreed_weight: Size,
-
-  // Past this weight, it only gains as much as the lighter of the last two weights. That keeps the
-  // two batches that follow any other within three times its weight.
-  brisk_weight: Size,
-}
-
 pub type Growth {
   pub readonly factor: Factor,
   pub readonly previous: Offer? = none,
@@ -31,7 +21,7 @@ pub type Growth {
   pub readonly heaviest_accepted: Weight? = none,
 
   // The weight of the last batch that didn't weigh the same as the previous one.
-  earlier_weight: Weight = Size.largest(),
+  pub readonly earlier_weight: Weight = Size.largest(),
 } where saved_hundredths >= 0
 
 pub fn Growth.new(factor: Factor) -> Growth { Growth { factor } }
@@ -51,21 +41,9 @@ pub fn Growth.has_room(self, batch: Offer, item_weight: Weight) -> Bool {
     and wanted <= allowed + @saved_hundredths
 }
 
-// Says whether a batch has already outgrown what acceptances have shown to work. Without this,
-// taking ten batches at once could double the weight ten times before any was reported. An
-// acceptance only counts up to the reach of the timings.
-pub fn Growth.is_ahead_of_reports(self, weight: Weight, reach: Weight) -> Bool {
-  @heaviest_accepted is some(heaviest) and hundredths(weight) > @grown(min(heaviest, reach))
-}
-
-// Says whether a brake stops a batch that weighs this much so far. It never stops one short of the
-// batch before, and lets in the item that takes one past its limit. Otherwise a misleading timing,
-// or weights that come in a pattern, could keep batches small for good.
-pub fn Growth.is_braked(self, weight: Size, brake: Brake) -> Bool {
-  previous = @previous else return false
-  gentle_weight = previous.weight + min(previous.weight, @earlier_weight)
-  weight >= max(previous.weight, brake.agreed_weight)
-    or weight >= max(gentle_weight, brake.brisk_weight)
+// Says whether a weight is over the factor times another.
+pub fn Growth.outgrows(self, weight: Weight, other: Weight) -> Bool {
+  hundredths(weight) > @grown(other)
 }
 
 // left_out is the weight of the next item, if it was only left out for lack of room to grow.

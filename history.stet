@@ -106,7 +106,11 @@ fn spans_a_change(samples: [Sample]) -> Bool {
 
 // Says whether any two batches of different weights took just the same time.
 fn has_tie(samples: [Sample]) -> Bool {
-  samples.any(
-    one => samples.any(other => one.seconds == other.seconds and one.weight != other.weight)
-  )
+  for at, one in samples {
+    if samples[..at].any(other => one.seconds == other.seconds and one.weight != other.weight) {
+      return true
+    }
+  }
+
+  false
 }

@@ -22,6 +22,9 @@ const slow_batch_ratio = 1.2
 pub data Plan {
   cost: Cost,
 
+  // The weight that the cost allows. It's kept here, since it's read for every item.
+  target_weight: Size,
+
   // The latest batch that was timed.
   latest: Work,
 
@@ -43,6 +46,7 @@ pub fn Plan.of(fit: Fit, history: History, work: Work, target: Duration) -> Plan
   safe_weight = cost_of(history.recent(), overhead: 0.0, kept: decay).weight_for(target)
   Plan {
     cost: fit.cost,
+    target_weight: fit.cost.weight_for(target),
     latest: work,
     reach: if fit.is_trusted and fit.line.shows_slope() {
       Size.largest()

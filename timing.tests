@@ -1,4 +1,7 @@
 import random
+import ./growth { Growth, Offer }
+import ./limits { Limits }
+import ./weights { Count, Weight }
 
 data Receiver { overhead: Duration, per_item: Duration }
 
@@ -16,6 +19,25 @@ const receivers: List<Receiver> = [
 ]
 
 const too_slow = Receiver { overhead: 2s, per_item: 1ms }
+
+fn Timings.limits(self) -> Limits {
+  Limits {
+    settings: one_second,
+    size_limit: Size.largest(),
+    growth: Growth.new(2),
+    plan: @plan,
+    due_trial: @trials.due(),
+  }
+}
+
+// Returns the most that time allows the next batch to weigh, or none until one has been timed.
+fn Timings.limit(self) -> Size? {
+  if @plan is none { none } else { @limits().weight_in_time(count: 1, held: 0) }
+}
+
+fn Timings.offer(edit self, count: Count, weight: Weight) {
+  @record_offered(@limits().is_trial(Offer { count, weight }), is_growing: false)
+}
 
 // Records a batch whose items were all accepted.
 fn Timings.record_whole(
@@ -48,9 +70,9 @@ fn Sender.send(edit self, receiver: Receiver, batches: Int, noise: F64 = 0.0) ->
     times.push(time)
     seconds = time.float_seconds() * (1.0 + noise * (2.0 * @rng.float() - 1.0))
     elapsed = Duration.from_float_seconds(seconds) else panic("it's a few seconds")
-    @timings.record_offered(one_second, @count, @count * item_weight, is_growing: false)
+    @timings.offer(@count, @count * item_weight)
     @timings.record_whole(@count, @count * item_weight, heaviest: item_weight, elapsed)
-    limit = @timings.limit(one_second) else panic("a batch was timed")
+    limit = @timings.limit() else panic("a batch was timed")
     @count = (limit / item_weight).clamp(1, 2 * @count)
   }
 
@@ -67,15 +89,15 @@ fn timings_of(samples: [(Weight, Duration)]) -> Timings {
 }
 
 test "one timing is all put down to weight" {
-  expect timings_of([]).limit(one_second) is none
-  expect timings_of([(100, 250ms)]).limit(one_second) == 400
+  expect timings_of([]).limit() is none
+  expect timings_of([(100, 250ms)]).limit() == 400
 }
 
 test "two timings give the overhead and the cost per unit" {
   timings = timings_of([(100, 300ms), (200, 400ms)])
   cost = timings.plan?.cost else panic("batches were timed")
   expect (cost.overhead_seconds - 0.2).abs() < 1e-9 and (cost.seconds_per_unit - 0.001).abs() < 1e-9
-  expect timings.limit(one_second) == 800
+  expect timings.limit() == 800
 }
 
 test "jitter between batches of nearly one weight isn't taken for overhead" {
@@ -83,8 +105,8 @@ test "jitter between batches of nearly one weight isn't taken for overhead" {
 }
 
 test "batches that take no time set no limit, and a negative time is ignored" {
-  expect timings_of([(1, 0s), (2, 0s)]).limit(one_second) == Size.largest()
-  expect timings_of([(1, -1ms)]).limit(one_second) is none
+  expect timings_of([(1, 0s), (2, 0s)]).limit() == Size.largest()
+  expect timings_of([(1, -1ms)]).limit() is none
 }
 
 test "from any first batch, it settles exactly on the target" {
@@ -163,14 +185,14 @@ test "a smaller trial keeps room for a heavy item, and for about half of the bat
   noise = each(0.0, 0.01, 0.1, 0.3)
   weights: List<Weight> = [100, 100, weight, weight]
   timings = late_timings_of(weights + weights, heaviest: 100, noise)
-  expect timings.limit(one_second) is some(limit) and limit >= max(weight / 2 - 100, 100)
+  expect timings.limit() is some(limit) and limit >= max(weight / 2 - 100, 100)
 }
 
 test "a batch that a smaller trial cut far short of the plan is followed by the plan" (item: u16) {
   var timings = late_timings_of([476, 476, 958, 958, 476, 476, 958, 958], heaviest: 476, noise: 0.1)
-  planned = timings.planned(one_second, count: 1) else panic("batches were timed")
-  expect timings.limit(one_second) != planned
+  planned = timings.limits().planned(count: 1) else panic("batches were timed")
+  expect timings.limit() != planned
 
-  timings.record_offered(one_second, 1, 1 + Int(item) % (planned / 2), is_growing: false)
-  expect timings.limit(one_second) == planned
+  timings.offer(count: 1, weight: 1 + Int(item) % (planned / 2))
+  expect timings.limit() == planned
 }
