@@ -2,7 +2,7 @@
 // is 1s, and the factor is 2.
 
 import batchtuner { Batch, Options, Outcome, Tuner, Weight }
-import ./letters { add_each, take_batch, tuner_of }
+import ./helpers/letters { add_each, take_batch, tuner_of }
 
 // Accepts the next batch, which has to be these letters.
 fn accept(edit tuner: Tuner<Char>, letters: Str, elapsed: Duration) {

@@ -1,7 +1,7 @@
 // Reports with a result for each item, judged only by what a user of the package can see.
 
 import batchtuner { Batch, ItemReason, ItemResult, Options, Outcome, Tries, Tuner }
-import ./letters { add_each, take_batch, tuner_of }
+import ./helpers/letters { add_each, take_batch, tuner_of }
 
 data Settled { accepted: List<Char> = [], rejected: List<(Char, ItemReason)> = [] }
 

@@ -3,7 +3,7 @@
 
 import batchtuner { Batch, Factor, ItemCount, Options, Tuner, Weight }
 import random
-import ./unevenness { Unevenness }
+import ./helpers/jitter { Unevenness }
 
 // An import of items that weigh 1, with a full batch always waiting.
 data Import {

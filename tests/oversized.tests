@@ -2,7 +2,7 @@
 // package can see. The target is 1s, and the factor is 2.
 
 import batchtuner { Options, Outcome, Tuner, Weight }
-import ./letters { add_each, take_batch, tuner_of }
+import ./helpers/letters { add_each, take_batch, tuner_of }
 
 // It refuses as too large any batch that's over its limit, or that holds the oversized item.
 data Receiver { per_unit: Duration, limit: Size = Size.largest() }

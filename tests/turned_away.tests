@@ -3,7 +3,7 @@
 
 import batchtuner { Cost, ItemCount, ItemResult, Options, Tuner, Weight }
 import random
-import ./unevenness { Unevenness }
+import ./helpers/jitter { Unevenness }
 
 // What an ordinary row weighs. The receiver turns away any that's heavier.
 const row_weight = 100

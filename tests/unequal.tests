@@ -3,7 +3,7 @@
 
 import batchtuner { Batch, Factor, ItemCount, Options, Outcome, Tuner, Weight }
 import random
-import ./unevenness { Percent, Unevenness }
+import ./helpers/jitter { Percent, Unevenness }
 
 type Bytes = Int where 1 <= it <= 1000
 type Pattern = List<Bytes> where 1 <= it.size <= 8

@@ -1,0 +1,134 @@
+// A simulated import that always has more items. It only sees what a user of the package can.
+
+import batchtuner { Batch, Factor, ItemCount, Options, Outcome, Tuner, Weight }
+import ./jitter { Jitter }
+import ./receiver { Receiver }
+
+// A batch that was taken, with the weights of its heaviest item and of the first that it left
+// waiting.
+pub data Taken { count: Size, weight: Weight, heaviest: Weight, left_out: Weight }
+
+// It goes round its weights without end, and an item is its own position. Batches are numbered from
+// 1.
+pub data Import {
+  tuner: Tuner<Int>,
+  weights: List<Weight>,
+  factor: Factor,
+  fewest: ItemCount,
+  most: ItemCount,
+  workers: Size,
+
+  // Timings that don't rise with size would otherwise double batches without end.
+  most_waiting: Size,
+  added: Size = 0,
+  taken: List<Taken> = [],
+  rejected_count: Size = 0,
+
+  // The time that was reported for each accepted batch, and the overhead that was then fitted.
+  times: List<Duration> = [],
+  overheads: List<F64> = [],
+}
+
+pub fn Import.new(
+  take weights: List<Weight> = [1],
+  first_weight: Weight = 10,
+  factor: Factor = 2,
+  fewest: ItemCount = 1,
+  most: ItemCount = Size.largest(),
+  workers: Size = 1,
+  target: Duration = 1s,
+  most_waiting: Size = 4000,
+) -> Import {
+  options = Options { target, first_weight, growth_factor: factor }
+  tuner = Tuner<Int>.new(options, min_items: fewest, max_items: most)
+  Import { tuner, weights, factor, fewest, most, workers, most_waiting }
+}
+
+pub fn Import.stop(take self) { _ = take @tuner.into_waiting() }
+
+fn Import.weight_of(self, item: Int) -> Weight { @weights[item % @weights.size] }
+
+pub fn Import.next_batch(edit self) -> Batch<Int> {
+  while not @tuner.has_full_batch() and @tuner.waiting_count() < @most_waiting {
+    @tuner.add(@added, @weight_of(@added))
+    @added += 1
+  }
+
+  batch = @tuner.next_batch() else panic("items are waiting")
+  count = batch.items.size
+  heaviest = batch.items.map(item => @weight_of(item)).max() else never
+  left_out = @weight_of(batch.items[0] + count)
+  @taken.push(Taken { count, weight: batch.weight, heaviest, left_out })
+  batch
+}
+
+// Keeps a batch out for each worker, and reports the oldest. answer gets the batch's number and its
+// weight.
+pub fn Import.send(edit self, batches: Size, answer: fn(Int, Size) -> Outcome) {
+  last = @taken.size + batches
+  var out = List<Batch<Int>>()
+  for _ in 0..batches {
+    while out.size < @workers and @taken.size < last { out.push(@next_batch()) }
+    batch = out.remove(0)
+    outcome = answer(@taken.size - out.size, batch.weight)
+    if @tuner.report(batch, outcome) is :rejected(_, _) { @rejected_count += 1 }
+    if outcome is :accepted(elapsed) {
+      @times.push(elapsed)
+      @overheads.push(@tuner.cost()?.overhead_seconds else panic("a batch was timed"))
+    }
+  }
+
+  // None is left, but the compiler can't see that.
+  for batch in take out { _ = @tuner.report(batch, :try_again) }
+}
+
+// The same as send, but each batch is accepted after the time that time_of gives.
+pub fn Import.accept(edit self, batches: Size, time_of: fn(Int, Size) -> Duration) {
+  @send(batches, (number, weight) => :accepted(time_of(number, weight)))
+}
+
+pub fn Import.send_steadily(edit self, batches: Size, receiver: Receiver) {
+  @send(batches, (_, weight) => receiver.answer(weight))
+}
+
+pub fn Import.send_unevenly(edit self, batches: Size, receiver: Receiver, take jitter: Jitter) {
+  @accept(batches, (number, weight) => jitter.apply(number, receiver.time_for(weight)))
+}
+
+// Returns the number of the newest batch that's out while this one is answered. If a receiver goes
+// by that, its changes also hit the batches that are already out.
+pub fn newest_out(number: Int, workers: Size) -> Int { number + workers - 1 }
+
+pub fn Import.sizes(self) -> List<Size> { @sizes_from(1) }
+
+// These return what was seen of this batch and the later ones.
+pub fn Import.sizes_from(self, number: Int) -> List<Size> {
+  @taken[number - 1..].map(batch => batch.count)
+}
+
+pub fn Import.times_from(self, number: Int) -> [Duration] { @times[number - 1..] }
+
+pub fn Import.mean_size_from(self, number: Int) -> Int {
+  sizes = @sizes_from(number)
+  sizes.sum() / sizes.size
+}
+
+// Expects the reported cost to be within 5%, or for a small overhead, within 10ms.
+pub fn Import.expect_cost_of(self, receiver: Receiver) {
+  cost = @tuner.cost() else panic("batches were timed")
+  overhead = receiver.overhead.float_seconds()
+  expect (cost.overhead_seconds - overhead).abs() <= max(0.05 * overhead, 0.01)
+  expect 0.95 <= cost.seconds_per_unit / receiver.seconds_per_unit <= 1.05
+}
+
+// For items that weigh 1. Expects the right cost, and batches that are within 5% of the suitable
+// size, give or take an item for a rare trial.
+pub fn Import.expect_suitable_size(edit self, receiver: Receiver, most_trial_batches: Int = 4) {
+  first = @taken.size + 1
+  @send_steadily(40, receiver)
+  suitable = receiver.suitable_size()
+  misses = @sizes_from(first).map(size => (size - suitable).abs())
+  expect misses.all(miss => miss <= suitable / 20 + 1)
+  expect misses.count(miss => miss > suitable / 20) <= most_trial_batches
+  @expect_cost_of(receiver)
+}
