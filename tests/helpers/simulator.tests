@@ -132,3 +132,43 @@ pub fn Import.expect_suitable_size(edit self, receiver: Receiver, most_trial_bat
   expect misses.count(miss => miss > suitable / 20) <= most_trial_batches
   @expect_cost_of(receiver)
 }
+
+// Expects batches to stop within 5% of the suitable weight, as nearly as whole items, the growth
+// rule and the limits on the count allow. One in ten may miss that for a trial, and by no more than
+// a trial needs.
+pub fn Import.expect_suitable_weight(edit self, receiver: Receiver) {
+  first = @taken.size
+  @send_steadily(40, receiver)
+  suitable = receiver.suitable_weight()
+  heaviest_item = F64(@weights.max() else never)
+
+  // The fewest items may all be heavy, and a trial is 1% more.
+  least_weight = F64(@fewest + @fewest / 100) * heaviest_item
+  var misses = 0
+  for at in first..@taken.size {
+    Taken { count, weight, heaviest, left_out } = @taken[at]
+
+    // An oversized item sets no ceiling, and its batch is never timed, so it teaches nothing.
+    if heaviest > receiver.limit { continue }
+
+    grown = F64(@taken[at - 1].weight * @factor.units) / 100.0
+
+    // The search for a size limit stops within 1/16 of it, or two items.
+    has_room = F64(weight) + 2.0 * heaviest_item <= 15.0 / 16.0 * F64(receiver.limit)
+    is_near_most = F64(count) >= 0.95 * F64(@most)
+    is_short =
+      has_room and not is_near_most and F64(weight + left_out) <= min(0.95 * suitable, grown)
+    is_long = count > @fewest and F64(weight) > 1.05 * suitable
+    if is_short or is_long { misses += 1 }
+    expect F64(weight) <= max(1.05 * suitable, least_weight) + 1.5 * heaviest_item
+  }
+
+  expect misses <= 4
+}
+
+// Sends 600 batches, and expects the last 400 to average within reach of the weight that suits.
+pub fn Import.expect_no_collapse(edit self, receiver: Receiver, take jitter: Jitter) {
+  @send_unevenly(600, receiver, jitter)
+  mean_weight = F64(@taken.last_items(400).sum(batch => batch.weight)) / 400.0
+  expect 0.2 <= mean_weight / receiver.suitable_weight() <= 4.0
+}
