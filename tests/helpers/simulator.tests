@@ -4,6 +4,9 @@ import batchtuner { Batch, Factor, ItemCount, Options, Outcome, Tuner, Weight }
 import ./jitter { Jitter }
 import ./receiver { Receiver }
 
+// Lets far more items wait than usual, for tests that would otherwise hide a runaway.
+pub const long_queue = 100_000
+
 // A batch that was taken, with the weights of its heaviest item and of the first that it left
 // waiting.
 pub data Taken { count: Size, weight: Weight, heaviest: Weight, left_out: Weight }
