@@ -1,11 +1,12 @@
+import ./tests/helpers/numbers { starting_at, take_together }
+import ./tests/helpers/ranges { OverheadMs }
+
 // Makes a tuner whose items are the positions of the given weights.
 fn tuner_of(weights: [Size], options: Options) -> Tuner<Int> {
   var tuner = Tuner<Int>.new(options)
   for index, weight in weights { tuner.add(index, weight) }
   tuner
 }
-
-fn starting_at(first_weight: Weight) -> Options { Options { target: 1s, first_weight } }
 
 // An acceptance whose timing is ignored, which keeps batches at their first weight.
 const untimed: Outcome = :accepted(-1s)
@@ -240,23 +241,10 @@ test "after a bad item, batches grow back step by step" {
   expect_finished(tuner)
 }
 
-// Takes several batches before accepting any, and returns their weights.
-fn take_together(edit tuner: Tuner<Int>, count: Size) -> List<Size> {
-  var batches = List<Batch<Int>>(), weights = List<Size>()
-  for _ in 0..count {
-    batch = tuner.next_batch() else panic("items are waiting")
-    weights.push(batch.weight)
-    batches.push(batch)
-  }
-
-  for batch in take batches { _ = tuner.report(batch, :accepted(0s)) }
-  weights
-}
-
 test "batches that are taken together don't compound their growth" {
   var tuner = tuner_of([1; 1000], starting_at(10))
   _ = answer_next(edit tuner, :accepted(0s))
-  expect take_together(edit tuner, 4) == [20, 21, 21, 21]
+  expect take_together(edit tuner, 4, 0s) == [20, 21, 21, 21]
   _ = tuner.into_waiting()
 }
 
@@ -264,7 +252,7 @@ test "a failed batch doesn't let batches that are taken together grow further" {
   var tuner = tuner_of([1; 1000], starting_at(10))
   _ = answer_next(edit tuner, :accepted(0s))
   expect answer_next(edit tuner, each(:try_again, :bad_content)).size == 20
-  expect take_together(edit tuner, 5) == [10, 10, 20, 21, 21]
+  expect take_together(edit tuner, 5, 0s) == [10, 10, 20, 21, 21]
   _ = tuner.into_waiting()
 }
 
@@ -423,8 +411,6 @@ test "results teach just what an accepted batch of the items that were dealt wit
   _ = twin.into_waiting()
   _ = timed_twin.into_waiting()
 }
-
-type OverheadMs = Int where 0 <= it <= 3000
 
 // So the tests of meeting the target and of recovery cover these reports too.
 test "while some items are accepted and none goes back, batches are as if all were accepted" (

@@ -1,24 +1,23 @@
-import random
 import ./growth { Growth, Offer }
 import ./limits { Limits }
+import ./tests/helpers/jitter { Jitter }
+import ./tests/helpers/receiver { Receiver }
 import ./weights { Count, Weight }
-
-data Receiver { overhead: Duration, per_item: Duration }
 
 const item_weight = 100
 const one_second = Settings { target: 1s, first_weight: 1, fewest: 1, most: Size.largest() }
 
 // Each can meet a target of 1s with a whole number of items.
 const receivers: List<Receiver> = [
-  Receiver { overhead: 0s, per_item: 1ms },
-  Receiver { overhead: 200ms, per_item: 100us },
-  Receiver { overhead: 200ms, per_item: 10ms },
-  Receiver { overhead: 100ms, per_item: 4500us },
-  Receiver { overhead: 600ms, per_item: 1ms },
-  Receiver { overhead: 900ms, per_item: 1ms },
+  Receiver(0s, 1ms),
+  Receiver(200ms, 100us),
+  Receiver(200ms, 10ms),
+  Receiver(100ms, 4500us),
+  Receiver(600ms, 1ms),
+  Receiver(900ms, 1ms),
 ]
 
-const too_slow = Receiver { overhead: 2s, per_item: 1ms }
+const too_slow = Receiver(2s, 1ms)
 
 fn Timings.limits(self) -> Limits {
   Limits {
@@ -60,16 +59,19 @@ fn Timings.record_whole(
 }
 
 // Sends equal items toward a target of 1s, at most doubling each batch.
-type Sender { timings: Timings = Timings.new(), count: Count, rng: random.Rng = random.new(1) }
+type Sender {
+  timings: Timings = Timings.new(),
+  count: Count,
+  jitter: Jitter = Jitter(:scattered, 0),
+}
 
-// Returns what each batch would have taken without the noise, which is a share of that time.
-fn Sender.send(edit self, receiver: Receiver, batches: Int, noise: F64 = 0.0) -> List<Duration> {
+// Returns what each batch would have taken without the jitter. The receiver goes by the count.
+fn Sender.send(edit self, receiver: Receiver, batches: Int) -> List<Duration> {
   var times = List<Duration>()
-  for _ in 0..batches {
-    time = receiver.overhead + @count * receiver.per_item
+  for number in 1..=batches {
+    time = receiver.time_for(@count)
     times.push(time)
-    seconds = time.float_seconds() * (1.0 + noise * (2.0 * @rng.float() - 1.0))
-    elapsed = Duration.from_float_seconds(seconds) else panic("it's a few seconds")
+    elapsed = @jitter.apply(number, time)
     @timings.offer(@count, @count * item_weight)
     @timings.record_whole(@count, @count * item_weight, heaviest: item_weight, elapsed)
     limit = @timings.limit() else panic("a batch was timed")
@@ -123,8 +125,8 @@ test "it settles again after the receiver changes" {
 
 test "it recovers from a tenfold slowdown within a few batches" {
   var sender = Sender { count: 10 }
-  _ = sender.send(Receiver { overhead: 200ms, per_item: 1ms }, 60)
-  times = sender.send(Receiver { overhead: 200ms, per_item: 10ms }, 30)
+  _ = sender.send(Receiver(200ms, 1ms), 60)
+  times = sender.send(Receiver(200ms, 10ms), 30)
   expect times[2..].all(time => time <= 2s) and times[10..].all(time => time <= 1050ms)
 }
 
@@ -138,8 +140,8 @@ test "one long stall shrinks batches for a while, and never makes them late" {
 }
 
 test "with timings that are off by up to 20%, batches average within 3% of the target" {
-  var sender = Sender { count: 1, rng: random.new(each(1, 2, 3, 4, 5)) }
-  times = sender.send(each(receivers), 240, noise: 0.2)[40..]
+  var sender = Sender { count: 1, jitter: Jitter(:scattered, 20, seed: each(1, 2, 3, 4, 5)) }
+  times = sender.send(each(receivers), 240)[40..]
   expect 970ms <= times.sum() / times.size <= 1030ms
 }
 
@@ -150,7 +152,7 @@ test "when the overhead alone misses the target, batches take a quarter longer t
 
 test "items that really are slow are tried in a pair once in 17 batches" {
   var sender = Sender { count: 1 }
-  times = sender.send(Receiver { overhead: 0s, per_item: 600ms }, 100)
+  times = sender.send(Receiver(0s, 600ms), 100)
   expect times.filter(time => time > 1s) == [1200ms; 6]
 }
 

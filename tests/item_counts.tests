@@ -1,35 +1,14 @@
 // The limits on the count of items, judged only by what a user of the package can see. The target
 // is 1s, and the factor is 2.
 
-import batchtuner { Batch, Options, Outcome, Tuner, Weight }
+import batchtuner { Outcome, Tuner }
 import ./helpers/letters { add_each, take_batch, tuner_of }
+import ./helpers/numbers { sizes_of, starting_at, take_together }
 
 // Accepts the next batch, which has to be these letters.
 fn accept(edit tuner: Tuner<Char>, letters: Str, elapsed: Duration) {
   batch = take_batch(edit tuner, letters)
   _ = tuner.report(batch, :accepted(elapsed))
-}
-
-fn starting_at(first_weight: Weight) -> Options { Options { target: 1s, first_weight } }
-
-// Imports items of these weights, and returns the size of each batch. answer gets the batch's
-// number, from 1, and its size and weight.
-fn sizes_of(
-  take tuner: Tuner<Int>,
-  weights: [Int],
-  answer: fn(Int, Size, Weight) -> Outcome,
-) -> List<Size> {
-  for item, weight in weights { tuner.add(item, weight) }
-  var sizes = List<Size>()
-  while tuner.next_batch() is some(batch) {
-    sizes.push(batch.items.size)
-    outcome = answer(sizes.size, batch.items.size, batch.weight)
-    _ = tuner.report(batch, outcome)
-    expect tuner.size_ceiling() is none
-  }
-
-  expect tuner.into_waiting().is_empty()
-  sizes
 }
 
 test "a receiver that limits the count isn't taken to limit the weight" {
@@ -156,19 +135,6 @@ test "the growth rule still stops heavier items short of the fewest" {
   expect sizes_of(tuner, weights, (_, _, _) => :accepted(5s)) == [4, 1, 2, 4]
 }
 
-// Takes several batches before accepting any, and returns their sizes.
-fn take_together(edit tuner: Tuner<Int>, count: Size) -> List<Size> {
-  var batches = List<Batch<Int>>(), sizes = List<Size>()
-  for _ in 0..count {
-    batch = tuner.next_batch() else panic("items are waiting")
-    sizes.push(batch.items.size)
-    batches.push(batch)
-  }
-
-  for batch in take batches { _ = tuner.report(batch, :accepted(5s)) }
-  sizes
-}
-
 // The first batch is accepted at the heavy weight, but by the end no recent timing is of one.
 test "batches that are taken together aren't stopped short of the fewest for lack of timings" {
   var tuner = Tuner<Int>.new(starting_at(1), min_items: 8, max_items: 8)
@@ -176,7 +142,7 @@ test "batches that are taken together aren't stopped short of the fewest for lac
     tuner.add(0, weight)
   }
 
-  for _ in 0..21 { _ = take_together(edit tuner, 1) }
-  expect take_together(edit tuner, 3) == [4, 8, 8]
+  for _ in 0..21 { _ = take_together(edit tuner, 1, 5s) }
+  expect take_together(edit tuner, 3, 5s) == [4, 8, 8]
   _ = tuner.into_waiting()
 }

@@ -3,16 +3,15 @@
 
 import batchtuner { Options, Outcome, Tuner, Weight }
 import ./helpers/letters { add_each, take_batch, tuner_of }
-
-// It refuses as too large any batch that's over its limit, or that holds the oversized item.
-data Receiver { per_unit: Duration, limit: Size = Size.largest() }
+import ./helpers/receiver { Receiver }
 
 const oversized = 30_001
 
 // How an import ended.
 data Ending { requests: Int, rejected: List<Int>, ceiling: Size? }
 
-// Imports items 1 to 200,000, with one batch out at a time.
+// Imports items 1 to 200,000, with one batch out at a time. Any that holds the oversized item is
+// refused as too large.
 fn import_all(receiver: Receiver, first_weight: Weight, weight_of: fn(Int) -> Size) -> Ending {
   var tuner = Tuner<Int>.new(Options { target: 1s, first_weight })
   for item in 1..=200_000 { tuner.add(item, weight_of(item)) }
@@ -20,10 +19,10 @@ fn import_all(receiver: Receiver, first_weight: Weight, weight_of: fn(Int) -> Si
   var requests = 0, rejected = List<Int>()
   while tuner.next_batch() is some(batch) {
     requests += 1
-    outcome: Outcome = if batch.weight > receiver.limit or batch.items.has(oversized) {
+    outcome: Outcome = if batch.items.has(oversized) {
       :too_large
     } else {
-      :accepted(100ms + batch.weight * receiver.per_unit)
+      receiver.answer(batch.weight)
     }
 
     if tuner.report(batch, outcome) is :rejected(item, _) { rejected.push(item) }
@@ -35,13 +34,13 @@ fn import_all(receiver: Receiver, first_weight: Weight, weight_of: fn(Int) -> Si
 }
 
 test "one oversized row among counted ones doesn't hold later batches down" {
-  ending = import_all(Receiver { per_unit: 500us }, first_weight: 10, _ => 1)
+  ending = import_all(Receiver(100ms, 500us), first_weight: 10, _ => 1)
   expect ending.rejected == [oversized]
   expect ending.requests <= 200 and ending.ceiling is none
 }
 
 test "a limit on each item isn't taken for the limit on a batch" {
-  receiver = Receiver { per_unit: 1us, limit: 256_000 }
+  receiver = Receiver { ..Receiver(100ms, 1us), limit: 256_000 }
   ending =
     import_all(receiver, first_weight: 10_000, item => if item == oversized { 20_000 } else { 400 })
   expect ending.rejected == [oversized]

@@ -2,8 +2,8 @@
 // only by what a user of the package can see. The target is 1s, and the factor is 2.
 
 import batchtuner { Cost, ItemCount, ItemResult, Options, Tuner, Weight }
-import random
-import ./helpers/jitter { Unevenness }
+import ./helpers/jitter { Jitter, SlightPercent, Unevenness }
+import ./helpers/receiver { Receiver }
 
 // What an ordinary row weighs. The receiver turns away any that's heavier.
 const row_weight = 100
@@ -57,22 +57,22 @@ test "batches still grow when every tenth row is turned away" {
   expect sent.all(batch => batch.elapsed <= 1500ms) and sent.size <= 700
 }
 
-type OverheadMs = Int where 0 <= it <= 800
-type Fewest = Int where 1 <= it <= 40
+type EasyOverheadMs = Int where 0 <= it <= 800
+type FewRows = Int where 1 <= it <= 40
 type OversizedWeight = Int where 101 <= it <= 1_000_000_000
 
 // This many ordinary rows, and then an oversized one.
-data Stretch { gap: u8, oversized_weight: OversizedWeight }
+data RowRun { gap: u8, oversized_weight: OversizedWeight }
 
-type Stretches = List<Stretch> where it.size <= 20
+type RowRuns = List<RowRun> where it.size <= 20
 
 test "wherever rows are turned away, and whatever they weigh, no batch is far too large" (
-  stretches: Stretches,
-  overhead: OverheadMs,
-  fewest: Fewest,
+  runs: RowRuns,
+  overhead: EasyOverheadMs,
+  fewest: FewRows,
 ) {
-  weights = stretches.flat_map(stretch => {
-    List.filled(stretch.gap, Weight(row_weight)) + [Weight(stretch.oversized_weight)]
+  weights = runs.flat_map(run => {
+    List.filled(run.gap, Weight(row_weight)) + [Weight(run.oversized_weight)]
   })
 
   all = weights + List.filled(3000, Weight(row_weight))
@@ -81,7 +81,7 @@ test "wherever rows are turned away, and whatever they weigh, no batch is far to
 }
 
 // A batch of some ordinary rows and some oversized ones, and the milliseconds that it takes.
-data Mixed { kept: Fewest, oversized: List<OversizedWeight>, ms: u16 }
+data Mixed { kept: FewRows, oversized: List<OversizedWeight>, ms: u16 }
 
 // Returns the cost after these batches. weight_of gives each oversized row's weight.
 fn cost_after(batches: [Mixed], weight_of: fn(OversizedWeight) -> Weight) -> Cost? {
@@ -112,7 +112,6 @@ test "whatever the timings, the cost doesn't depend on what the rows turned away
 
 type Gap = Int where 4 <= it <= 30
 type CommonWeight = Int where 101 <= it <= 1500
-type SlightPercent = Int where 0 <= it <= 10
 
 test "rows that are often turned away don't keep batches from growing" (
   gap: Gap,
@@ -127,16 +126,13 @@ test "rows that are often turned away don't keep batches from growing" (
   (min_items, weight): (ItemCount, Weight) =
     each((10, oversized_weight), (1, min(oversized_weight, 50 * gap)))
   weights = rows(15_000, weight, row => row % gap == 0)
-  var rng = random.new(seed)
-  sent = import_rows(weights, min_items, (number, kept) => {
-    share = 1.0 + F64(percent) / 100.0 * kind.swing(number, rng.float())
-    seconds = (overhead + kept * 2ms).float_seconds() * share
-    Duration.from_float_seconds(seconds) else panic("it's a few seconds")
-  })
+  receiver = Receiver(overhead, 2ms)
+  var jitter = Jitter(kind, percent, seed)
+  sent =
+    import_rows(weights, min_items, (number, kept) => jitter.apply(number, receiver.time_for(kept)))
 
   // Any row might be kept, so each takes up room by its weight.
-  suitable_rows = (if overhead < 1s { 1s - overhead } else { overhead / 4 }).ms() / 2
-  requests_needed = weights.sum() / (suitable_rows * row_weight)
+  requests_needed = weights.sum() / (receiver.suitable_size() * row_weight)
 
   // Late batches wander when timings are uneven, as rule 10 in NOTES.md allows.
   leeway = if overhead < 1s { 2 } else { 5 }
