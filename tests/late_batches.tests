@@ -2,9 +2,8 @@
 // the package can see.
 
 import batchtuner { ItemCount }
-import random
 import ./helpers/jitter { Jitter, SlightPercent, Unevenness }
-import ./helpers/ranges { FewWorkers, Fewest, FirstWeight, OverheadMs }
+import ./helpers/ranges { FairlyQuickItemMs, FewWorkers, Fewest, FirstWeight, OverheadMs }
 import ./helpers/receiver { Receiver }
 import ./helpers/simulator { Import, long_queue }
 
@@ -116,19 +115,6 @@ test "batches that were at the fewest throughout a slow spell don't run away aft
   run.stop()
 }
 
-// What holds batches back after a spell mustn't take luck for the end of one.
-test "answers that are now and then far quicker don't collapse late batches" {
-  receiver = Receiver(1500ms, 3ms)
-  var rng = random.new(each(1..=10))
-  var run = Import(first_weight: 1, workers: each(1, 8), most_waiting: long_queue)
-  run.accept(600, (_, size) => {
-    if rng.below(10) == 0 { receiver.time_for(size) / 5 } else { receiver.time_for(size) }
-  })
-
-  expect run.mean_size_from(201) >= receiver.suitable_size() / 2
-  run.stop()
-}
-
 test "batches don't keep growing while the receiver slows gradually" {
   var run = Import(most_waiting: long_queue)
   run.accept(200, (number, size) => {
@@ -142,7 +128,6 @@ test "batches don't keep growing while the receiver slows gradually" {
 }
 
 type SpareOverheadMs = Int where 0 <= it <= 600
-type FairlyQuickItemMs = Int where 2 <= it <= 10
 type SlowerPercent = Int where 0 <= it <= 500
 
 test "however gradually the receiver slows, no batch takes far longer than never resizing would" (

@@ -1,12 +1,12 @@
 // How batches recover from misleading timings, judged only by what a user of the package can see.
 // The target is 1s, and each item weighs 1.
 
-import batchtuner { Batch, Factor, ItemCount, Outcome, Weight }
+import batchtuner { Factor, Weight }
 import ./helpers/jitter { Jitter, Percent, Unevenness }
 import ./helpers/ranges {
-  FewestOverOne, FirstWeight, ItemMs, LateOverheadMs, OverheadMs, Stretch, Workers,
+  FewestOverOne, FirstWeight, ItemMs, OverheadMs, QuickItemMs, Stretch, Workers,
 }
-import ./helpers/receiver { Receiver }
+import ./helpers/receiver { Receiver, slow_items }
 import ./helpers/simulator { Import, newest_out }
 
 // Sends 300 batches, of which the one with this number takes longer.
@@ -39,13 +39,6 @@ test "batches recover when a slow answer has left them at a few items" {
 test "batches recover from a slow answer when the overhead misses the target" {
   run = with_slow_answer(Receiver(1500ms), first_weight: 10, slow: 1, by: 5s)
   expect run.sizes_from(61).all(size => 200 <= size <= 400)
-  run.stop()
-}
-
-test "items that really are slow go alone, apart from a rare pair" {
-  var run = Import(first_weight: 1)
-  run.send_steadily(1000, Receiver(0s, 600ms))
-  expect run.sizes().all(size => size <= 2) and run.sizes().count(size => size == 1) >= 900
   run.stop()
 }
 
@@ -96,110 +89,6 @@ test "one slow answer at any point is forgotten within 60 batches" {
   })
 
   run.expect_suitable_size(receiver)
-  run.stop()
-}
-
-const slow_items = Receiver(0s, 600ms)
-
-test "trials stay rare with several batches out, and when each pair fails" {
-  pair_outcome: Outcome = each(:accepted(1200ms), :try_again, :bad_content)
-  var run = Import(first_weight: 1)
-  workers = each(1, 8)
-  for _ in 0..400 / workers {
-    var out = List<Batch<Int>>()
-    for _ in 0..workers { out.push(run.next_batch()) }
-    for batch in take out {
-      outcome: Outcome = if batch.items.size == 1 { :accepted(600ms) } else { pair_outcome }
-      _ = run.tuner.report(batch, outcome)
-    }
-  }
-
-  sizes = run.sizes()
-  expect sizes.all(size => size <= 2) and run.sizes_from(380).has(2)
-  expect every start in 0..390 { sizes[start..start + 10].count(size => size == 2) <= 1 }
-  run.stop()
-}
-
-test "a trial keeps under the size ceiling" {
-  var run = Import(first_weight: 2)
-  pair = run.next_batch()
-  _ = run.tuner.report(pair, :too_large)
-  run.send_steadily(100, slow_items)
-  expect run.sizes_from(2).all(size => size == 1)
-  run.stop()
-}
-
-test "a trial waits for a low growth factor to pay for it, and isn't lost" {
-  var run = Import(first_weight: 1, factor: 1.1)
-  run.send_steadily(50, slow_items)
-  expect run.sizes().find(2) == 10
-  run.send_steadily(150, Receiver(599ms))
-  run.expect_suitable_size(Receiver(599ms))
-  run.stop()
-}
-
-test "smaller trials don't outpace a low growth factor" {
-  receiver = Receiver(2s, 100ms)
-  var run = Import(first_weight: 5, factor: 1.01)
-  run.send_steadily(600, receiver)
-  expect run.sizes_from(300).all(size => 4 <= size <= 5)
-  run.stop()
-}
-
-test "a receiver is relearned even if its change doesn't show at the present size" {
-  // Each pair takes the same time for the size that suits the first.
-  (before, after) = each((slow_items, Receiver(599ms)), (Receiver(2s), Receiver(0s, 5ms)))
-
-  var run = Import(first_weight: 1)
-  run.send_steadily(100, before)
-  run.send_steadily(60, after)
-  run.expect_suitable_size(after)
-  run.stop()
-}
-
-test "batches don't collapse when timings alternate and the overhead misses the target" {
-  receiver = Receiver(1500ms)
-  var run = Import(first_weight: 100)
-  run.accept(400, (number, size) => {
-    percent = if number % 2 == 1 { 130 } else { 70 }
-    receiver.time_for(size) * percent / 100
-  })
-
-  expect 100 <= run.mean_size_from(201) <= 750
-  run.stop()
-}
-
-test "batches don't collapse when the overhead only just misses the target" {
-  var run = Import(first_weight: 100)
-  run.send_unevenly(400, Receiver(1010ms), Jitter(:cycling, 20))
-  expect 100 <= run.mean_size_from(201) <= 500
-  run.stop()
-}
-
-test "uneven timings neither collapse late batches nor blow them up" (
-  overhead: LateOverheadMs,
-  first_weight: FirstWeight,
-  kind: Unevenness,
-  percent: Percent,
-  seed: u8,
-) {
-  receiver = Receiver(overhead * 1ms, 3ms)
-  var run = Import(first_weight: first_weight)
-  run.send_unevenly(600, receiver, Jitter(kind, percent, seed))
-  suitable = receiver.suitable_size()
-  expect suitable / 5 <= run.mean_size_from(201) <= suitable * 4
-
-  // They leave nothing behind, either.
-  run.send_steadily(60, receiver)
-  run.expect_suitable_size(receiver)
-  run.stop()
-}
-
-test "with timings that are off by up to 30%, late batches average near the size that suits" {
-  var run = Import(first_weight: each(1, 3, 8, 20, 100, 375, 1000))
-  receiver = Receiver(1500ms)
-  run.send_unevenly(400, receiver, Jitter(each(Unevenness.all), 30, seed: each(1, 2, 3, 4, 5)))
-  expect 100 <= run.mean_size_from(201) <= 750
   run.stop()
 }
 
@@ -268,7 +157,6 @@ test "late batches don't grow when their items get far slower" {
   run.stop()
 }
 
-type QuickItemMs = Int where 1 <= it <= 10
 type Slowdown = Int where 2 <= it <= 100
 
 test "a slowdown doesn't lead to batches that take far longer than the first one it hit" (
@@ -289,63 +177,6 @@ test "a slowdown doesn't lead to batches that take far longer than the first one
   // The extra item is for a trial.
   longest = after.time_for(run.sizes_from(change).max() else never)
   expect longest <= 2 * after.time_for(before.suitable_size() + 1)
-  run.stop()
-}
-
-// Sends 600 batches whose timings are scattered. One in every gap stalls for longer besides.
-fn with_stalls(
-  receiver: Receiver,
-  percent: Percent,
-  gap: Int,
-  stall: Duration,
-  workers: Size = 1,
-  seed: u8 = 0,
-  fewest: ItemCount = 1,
-) -> Import {
-  var run = Import(first_weight: 1, fewest: fewest, workers: workers)
-  var jitter = Jitter(:scattered, percent, seed)
-  run.accept(600, (number, size) => {
-    usual = jitter.apply(number, receiver.time_for(size))
-    if newest_out(number, workers) % gap == 0 { usual + stall } else { usual }
-  })
-
-  run
-}
-
-test "a stall in every 20 batches doesn't collapse late ones" {
-  run = with_stalls(Receiver(1500ms), percent: 10, gap: 20, stall: 30s)
-  expect 100 <= run.mean_size_from(201) <= 750
-  run.stop()
-}
-
-test "stalls don't collapse batches whose overhead just equals the target" {
-  receiver = Receiver(1000ms, 3ms)
-  run = with_stalls(receiver, percent: 29, gap: 20, stall: 27s, workers: 4, seed: 136)
-  expect run.mean_size_from(201) >= receiver.suitable_size() / 5
-  run.stop()
-}
-
-test "slight stalls that keep step with the regrowth of batches don't collapse them" {
-  receiver = Receiver(1798ms, 3ms)
-  run = with_stalls(receiver, percent: 1, gap: 18, stall: 1s, seed: 178)
-  expect run.mean_size_from(201) >= receiver.suitable_size() / 5
-  run.stop()
-}
-
-type StallGap = Int where 15 <= it <= 60
-type StallSeconds = Int where 1 <= it <= 120
-
-test "stalls don't collapse late batches, however long they are" (
-  overhead: LateOverheadMs,
-  percent: Percent,
-  gap: StallGap,
-  stall: StallSeconds,
-  seed: u8,
-) {
-  receiver = Receiver(overhead * 1ms, 3ms)
-  run = with_stalls(receiver, percent, gap, stall * 1s, workers: each(1, 4), seed)
-  suitable = receiver.suitable_size()
-  expect suitable / 5 <= run.mean_size_from(201) <= suitable * 4
   run.stop()
 }
 
@@ -379,33 +210,6 @@ test "batches that a slow answer has left at the fewest come back to the size th
   run.accept(1, (_, _) => 30s)
   run.send_steadily(60, receiver)
   run.expect_suitable_size(receiver)
-  run.stop()
-}
-
-test "a receiver is relearned even if its change doesn't show at the fewest" {
-  // Each takes 3s for ten items.
-  before = each(Receiver(0s, 300ms), Receiver(2s, 100ms))
-  after = Receiver(2990ms)
-  var run = Import(first_weight: 1, fewest: 10)
-  run.send_steadily(100, before)
-  run.send_steadily(60, after)
-  run.expect_suitable_size(after)
-  run.stop()
-}
-
-test "batches that are late for holding the fewest don't use up the trials, which stay rare" {
-  var run = Import(first_weight: 1, fewest: 10, workers: each(1, 8))
-  run.send_steadily(400, slow_items)
-  sizes = run.sizes()
-  expect sizes.all(size => size is 10 | 11) and run.sizes_from(370).has(11)
-  expect every start in 0..383 { sizes[start..start + 17].count(size => size == 11) <= 1 }
-  run.stop()
-}
-
-test "a stall in every 20 batches doesn't leave late ones at the fewest" {
-  receiver = Receiver(1500ms)
-  run = with_stalls(receiver, percent: 10, gap: 20, stall: 30s, fewest: each(10, 80))
-  expect 200 <= run.mean_size_from(201) <= 750
   run.stop()
 }
 

@@ -10,6 +10,9 @@ pub fn Receiver.new(overhead: Duration, per_item: Duration = 1ms) -> Receiver {
   Receiver { overhead, seconds_per_unit: per_item.float_seconds() }
 }
 
+// One item meets a target of 1s, and a pair misses it.
+pub const slow_items = Receiver(0s, 600ms)
+
 pub fn Receiver.time_for(self, weight: Size) -> Duration {
   seconds = @overhead.float_seconds() + F64(weight) * @seconds_per_unit
   Duration.from_float_seconds(seconds) else panic("it's finite")
