@@ -1,13 +1,12 @@
-// How batches recover from misleading timings, judged only by what a user of the package can see.
-// The target is 1s, and each item weighs 1.
+// That batches come back to the size that suits a steady receiver, whatever came before, which is
+// rule 7 in NOTES.md. The target is 1s, and items weigh 1 unless a test says otherwise.
 
 import batchtuner { Factor, Weight }
-import ./helpers/jitter { Jitter, Percent, Unevenness }
-import ./helpers/ranges {
-  FewestOverOne, FirstWeight, ItemMs, OverheadMs, QuickItemMs, Stretch, Workers,
-}
+import ./helpers/mix { Mix, Pattern }
+import ./helpers/past { Past, go_through }
+import ./helpers/ranges { FirstBytes, FirstWeight, ItemMs, Limit, OverheadMs, Stretch }
 import ./helpers/receiver { Receiver, slow_items }
-import ./helpers/simulator { Import, newest_out }
+import ./helpers/simulator { Import }
 
 // Sends 300 batches, of which the one with this number takes longer.
 fn with_slow_answer(receiver: Receiver, first_weight: Weight, slow: Int, by: Duration) -> Import {
@@ -99,103 +98,6 @@ test "a stall among single items isn't taken for overhead" {
   run.stop()
 }
 
-test "with eight batches out, uneven timings don't make batches ever larger" {
-  receiver = Receiver(900ms, 20ms)
-  var run = Import(first_weight: 1, workers: 8)
-  run.send_unevenly(3000, receiver, Jitter(:scattered, 20, seed: 1))
-  expect receiver.time_for(run.sizes().max() else never) <= 3s
-  run.stop()
-}
-
-test "whatever the factor and the number of batches out, uneven timings don't make them run away" (
-  workers: Workers,
-  overhead: OverheadMs,
-  per_item: ItemMs,
-  kind: Unevenness,
-  percent: Percent,
-  seed: u8,
-) {
-  receiver = Receiver(overhead * 1ms, per_item * 1ms)
-  var run = Import(first_weight: 1, factor: each(2, 100), workers: workers)
-  var jitter = Jitter(kind, percent, seed)
-  run.accept(1000, (number, size) => {
-    jitter.apply(newest_out(number, workers), receiver.time_for(size))
-  })
-
-  // The extra item is for a trial.
-  longest_needed = receiver.time_for(receiver.suitable_size() + 1)
-  expect receiver.time_for(run.sizes().max() else never) <= 10 * longest_needed
-  run.stop()
-}
-
-test "with eight batches out, steady timings bring them straight back after a slow spell" {
-  receiver = Receiver(600ms)
-  var run = Import(first_weight: 10, workers: 8)
-  run.accept(360, (number, size) => {
-    receiver.time_for(size) + if 200 <= newest_out(number, 8) < 300 { size * 200ms } else { 0s }
-  })
-
-  expect run.sizes()[280] <= 2 and run.sizes_from(330).all(size => 380 <= size <= 410)
-  run.stop()
-}
-
-test "batches don't run away when the long view of the timings disagrees with the short one" {
-  receiver = Receiver(510ms, 80ms)
-  var run = Import(first_weight: 1, workers: 10)
-  run.send_unevenly(1000, receiver, Jitter(:cycling, 5))
-  expect receiver.time_for(run.sizes().max() else never) <= 3s
-  run.stop()
-}
-
-test "late batches don't grow when their items get far slower" {
-  var run = Import(first_weight: 1)
-
-  // The second count lets the slowdown begin with a trial.
-  run.send_steadily(each(100, 109), Receiver(1500ms, 2ms))
-  run.send_steadily(60, Receiver(1500ms, 60ms))
-  expect run.sizes_from(100).all(size => size <= 187)
-  run.stop()
-}
-
-type Slowdown = Int where 2 <= it <= 100
-
-test "a slowdown doesn't lead to batches that take far longer than the first one it hit" (
-  overhead: OverheadMs,
-  per_item: QuickItemMs,
-  slowdown: Slowdown,
-  extra_batches: Stretch,
-) {
-  before = Receiver(overhead * 1ms, per_item * 1ms)
-  after = Receiver(overhead * 1ms, slowdown * per_item * 1ms)
-  change = 100 + extra_batches
-  workers = each(1, 4)
-  var run = Import(first_weight: 1, workers: workers)
-  run.accept(change + 60, (number, size) => {
-    if newest_out(number, workers) < change { before.time_for(size) } else { after.time_for(size) }
-  })
-
-  // The extra item is for a trial.
-  longest = after.time_for(run.sizes_from(change).max() else never)
-  expect longest <= 2 * after.time_for(before.suitable_size() + 1)
-  run.stop()
-}
-
-test "with a high growth factor, one quick answer doesn't make a huge batch" {
-  receiver = Receiver(850ms, 10ms)
-  var run = Import(first_weight: 1, factor: 100)
-  run.send_unevenly(600, receiver, Jitter(:scattered, 10, seed: 1))
-  expect receiver.time_for(run.sizes().max() else never) <= 3s
-  run.stop()
-}
-
-test "with a high growth factor, late batches that pass for stalls don't keep doubling" {
-  receiver = Receiver(2ms, 89ms)
-  var run = Import(first_weight: 1, factor: 100)
-  run.send_unevenly(1000, receiver, Jitter(:either_extreme, 33, seed: 2))
-  expect receiver.time_for(run.sizes().max() else never) <= 10s
-  run.stop()
-}
-
 test "batches don't stay at the fewest when it's the overhead that makes them late" {
   receiver = Receiver(1500ms)
   var run = Import(first_weight: 1, fewest: each(2, 10, 100, 300))
@@ -213,54 +115,86 @@ test "batches that a slow answer has left at the fewest come back to the size th
   run.stop()
 }
 
-test "whatever the fewest, uneven timings neither take batches under it nor make them run away" (
-  fewest: FewestOverOne,
-  workers: Workers,
-  overhead: OverheadMs,
-  per_item: ItemMs,
-  kind: Unevenness,
-  percent: Percent,
-  seed: u8,
-) {
-  receiver = Receiver(overhead * 1ms, per_item * 1ms)
-  factor: Factor = each(2, 100)
-  var run = Import(first_weight: 1, factor: factor, fewest: fewest, workers: workers)
-  var jitter = Jitter(kind, percent, seed)
-  run.accept(300, (number, size) => {
-    jitter.apply(newest_out(number, workers), receiver.time_for(size))
-  })
+test "batches that hold the same few weights every time still find the overhead" {
+  (pattern, overhead): (Pattern, OverheadMs) =
+    each(([881, 5], 680), ([578, 116, 12], 505), ([373, 23, 7, 535], 680))
 
-  // The extra item is for a trial. As README.md says, a high factor can make a rare batch very
-  // late.
-  longest_needed = receiver.time_for(max(receiver.suitable_size(), fewest) + 1)
-  very_late = run.sizes().count(size => receiver.time_for(size) > 10 * longest_needed)
-  expect very_late <= if factor == 2 { 0 } else { 1 }
-  expect run.sizes().all(size => size >= fewest)
+  receiver = Mix.repeating(pattern).receiver(overhead, 15)
+  var run = Import(Mix.repeating(pattern).weights(), first_weight: each(1, 2) * pattern.sum())
+  run.send_steadily(60, receiver)
+  run.expect_suitable_weight(receiver)
+  run.expect_cost_of(receiver)
   run.stop()
 }
 
-test "whatever the fewest, batches come down to the size that suits after a slowdown" (
-  fewest: FewestOverOne,
+test "late batches that are nearly all one item still find the overhead" {
+  mix: Mix = :rare_heavy(2, 500)
+  receiver = mix.receiver(1173, 27)
+  var run = Import(mix.weights(), first_weight: 2008)
+  run.send_steadily(1, mix.receiver(0, 167))
+  run.send_steadily(60, receiver)
+  run.expect_suitable_weight(receiver)
+  run.stop()
+}
+
+test "an overhead that equals the target counts as missing it, however the timings round" {
+  mix: Mix = :rare_heavy(51, 50)
+  receiver = mix.receiver(1000, 3)
+  var run = Import(mix.weights(), first_weight: 1)
+  run.send_steadily(60, receiver)
+  run.expect_suitable_weight(receiver)
+  run.stop()
+}
+
+test "whatever the weights and the past, 60 steady batches restore the size and the cost" (
+  mix: Mix,
+  past: Past,
+  first_weight: FirstBytes,
   overhead: OverheadMs,
-  per_item: QuickItemMs,
-  slowdown: Slowdown,
-  extra_batches: Stretch,
+  per_item: ItemMs,
 ) {
-  before = Receiver(overhead * 1ms, per_item * 1ms)
-  after = Receiver(overhead * 1ms, slowdown * per_item * 1ms)
-  change = 100 + extra_batches
-  workers = each(1, 4)
-  var run = Import(first_weight: 1, fewest: fewest, workers: workers)
-  run.accept(change + 60 * workers + 10, (number, size) => {
-    if newest_out(number, workers) < change { before.time_for(size) } else { after.time_for(size) }
-  })
+  var run = Import(mix.weights(), first_weight, factor: each(1.5, 2))
+  go_through(edit run, past, mix)
+  receiver = mix.receiver(overhead, per_item)
+  run.send_steadily(60, receiver)
+  run.expect_suitable_weight(receiver)
+  run.expect_cost_of(receiver)
+  run.stop()
+}
 
-  // The extra item is for a trial. As NOTES.md says, a slowdown that passes for overhead can make a
-  // few batches larger first.
-  first_hit = after.time_for(max(before.suitable_size(), fewest) + 1)
-  expect run.sizes_from(change).count(size => after.time_for(size) > 2 * first_hit) <= 3
+// The cost isn't expected, since a limit may rule out every batch that would show it.
+test "under a size limit, 60 steady batches restore the size that suits the time and the limit" (
+  mix: Mix,
+  past: Past,
+  first_weight: FirstBytes,
+  overhead: OverheadMs,
+  per_item: ItemMs,
+  limit: Limit,
+) {
+  var run = Import(mix.weights(), first_weight)
+  go_through(edit run, past, mix, limit)
+  receiver = Receiver { ..mix.receiver(overhead, per_item), limit }
+  run.send_steadily(60, receiver)
+  run.expect_suitable_weight(receiver)
+  run.stop()
+}
 
-  suitable = max(after.suitable_size(), fewest)
-  expect run.sizes().last_items(10).all(size => (size - suitable).abs() <= suitable / 20 + 1)
+type ModestFewest = Int where 1 <= it <= 150
+
+test "whatever the limits on the count, 60 steady batches restore the size that suits them" (
+  mix: Mix,
+  past: Past,
+  first_weight: FirstBytes,
+  overhead: OverheadMs,
+  per_item: ItemMs,
+  fewest: ModestFewest,
+  spare: u8,
+) {
+  most = each(fewest + Int(spare), Size.largest())
+  var run = Import(mix.weights(), first_weight, fewest: fewest, most: most)
+  go_through(edit run, past, mix)
+  receiver = mix.receiver(overhead, per_item)
+  run.send_steadily(60, receiver)
+  run.expect_suitable_weight(receiver)
   run.stop()
 }

@@ -15,6 +15,7 @@ pub type Limit = Int where 1 <= it <= 100_000
 
 // How many batches come in a row.
 pub type Stretch = Int where 1 <= it <= 20
+pub type LongStretch = Int where 1 <= it <= 60
 
 // How many batches are out at once.
 pub type Workers = Int where 1 <= it <= 16

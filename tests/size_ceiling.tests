@@ -118,11 +118,11 @@ test "an item's own refusal sets no ceiling" {
   expect tuner.into_waiting().is_empty()
 }
 
-type Limit = Int where 20 <= it <= 2000
+type SmallLimit = Int where 20 <= it <= 2000
 
 // Sends this many batches of items that weigh 1, to a receiver that refuses any item that's true.
 // Returns the weight of each.
-fn send(edit tuner: Tuner<Bool>, batches: Size, limit: Limit) -> List<Size> {
+fn send(edit tuner: Tuner<Bool>, batches: Size, limit: SmallLimit) -> List<Size> {
   List.filled_by(batches, _ => {
     while not tuner.has_full_batch() { tuner.add(false) }
     batch = tuner.next_batch() else panic("items are waiting")
@@ -134,7 +134,7 @@ fn send(edit tuner: Tuner<Bool>, batches: Size, limit: Limit) -> List<Size> {
 }
 
 test "after an oversized item, batches grow straight back to the limit that they had found" (
-  limit: Limit,
+  limit: SmallLimit,
   offset: u8,
 ) {
   var tuner = Tuner<Bool>.new(Options { target: 1s, first_weight: 10 })
