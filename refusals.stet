@@ -101,7 +101,7 @@ pub fn Refusals.settle(edit self, item: ItemId) {
     invariant @open.is_valid()
     invariant every other: Refusal {
       if @open.get(other) is some(count) {
-        count == mentions(@by_item, other) + times(refusals[at..], other)
+        count == mentions(@by_item, other) + listings_of(other, refusals[at..])
       }
     }
 
@@ -125,7 +125,8 @@ pub fn Refusals.settle(edit self, item: ItemId) {
     }
 
     prove every other: Refusal {
-      times(refusals[at..], other) == Int(other == refusal) + times(refusals[at + 1..], other)
+      listings_of(other, refusals[at..])
+        == Int(other == refusal) + listings_of(other, refusals[at + 1..])
     }
 
     unsettled = @open.get(refusal) else continue
@@ -230,9 +231,9 @@ spec fn was_in(by_item: Map<ItemId, List<Refusal>>, item: ItemId, refusal: Refus
 }
 
 spec fn mentions(by_item: Map<ItemId, List<Refusal>>, refusal: Refusal) -> Int {
-  by_item.values().sum(refusals => times(refusals, refusal))
+  by_item.values().sum(refusals => listings_of(refusal, refusals))
 }
 
-spec fn times(refusals: [Refusal], refusal: Refusal) -> Int {
+spec fn listings_of(refusal: Refusal, refusals: [Refusal]) -> Int {
   refusals.count(each => each == refusal)
 }
