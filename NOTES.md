@@ -31,7 +31,7 @@ They hold with any mix of the two reports, and rely on my reporting each batch t
 15. `Outcome`, `Fate`, `Reason` and `Options` gain no cases or fields, since a program that lists them all would stop compiling.
 
 ## Other rules that a user would notice
-- A batch that failed goes to the front of the queue. Halves are by count, rounded up, so the second half of an odd batch may be joined by the next item.
+- Halves are by count, so the second half of an odd batch may be joined by the next item.
 - Items that go back unhalved may be joined by the ones behind them. An item that runs out of tries counts as rejected, so the rest of its batch isn't halved.
 - An item that's heavier than the ceiling or the target allows is still offered, alone.
 - One item is never a full batch by itself, however heavy it is. It becomes one when another is added.
@@ -39,12 +39,11 @@ They hold with any mix of the two reports, and rely on my reporting each batch t
 - After a refusal for size, batches try halfway between the heaviest that fit and the ceiling, until those are within 1/16. So a few more may be refused. The search also ends where no item fits in that half, so it may stop short of the limit by up to two items' weight.
 - When the ceiling lifts, that search goes on from the weight that used to fit, if that's under the new ceiling.
 - A report's results lift refusals before it's learned from, so the weight that it shows to fit is held against the new ceiling.
-- Only batches with an accepted item are timed, as if they held just the items marked accepted or bad content. A negative time is ignored, and its items are still accepted.
+- A negative time is ignored, and its items are still accepted.
 - An overhead that's within 0.05% of the target counts as missing it. Once batches are late, or hold about 8 items or fewer, so does one that's within twice the noise of the timings, up to 4%, or within 2% if they're rounded. `cost()` may then give the target as the overhead.
 - The rules here on batches of about 8 items or fewer also cover any that holds up to twice the fewest. So a fewest that's near the size that suits can change how batches follow uneven timings, even where none is held up by it.
 - A batch that's mostly one item, or that holds no more than the fewest, gets trials even when its timings fit a line, unless it's over 3.5 times as heavy as recent batches.
 - Other batches that meet the target get no trials, once the cost has predicted a batch of a new weight, or while timings are seen to be rounded.
-- Rounded timings can leave batches far too small, if the overhead is within one rounding step of the target. Rarely, they also leave late batches at the fewest, if each trial is rounded to look slower than it is.
 - Where timings are uneven, and the overhead misses the target or batches hold about 8 items or fewer, up to 64 batches are remembered, so a change in the receiver takes longer to follow.
 - In those same cases, a stall only shrinks the next batch. That's a timing which its weight can't account for, and which is 1.25 to 1.75 times as long as five in six recent ones, depending on their jitter.
 - Three timings in a row that are clearly slower than the recent ones mean that the receiver has slowed down, and the older ones are forgotten. A slowdown that isn't so clear can pass for overhead, and make a few batches larger before they shrink.
@@ -55,6 +54,5 @@ They hold with any mix of the two reports, and rely on my reporting each batch t
 - While the overhead misses the target, a batch only passes the heaviest of the last 16 by twice the range of their weights, unless they're all equal or the latest held an item marked too large.
 - The last five rules never stop a batch short of the one before, or hold back a trial, and they let in the item that takes a batch past their limit.
 - A trial counts when it's offered, so one that fails isn't repeated any sooner. The fewest items go even if they're too heavy for a smaller trial, and count as that trial if the cost and the ceiling had room for one more of their mean weight. A larger one that's due after a batch that's mostly one item, or of the fewest, stays due, even if lighter batches are reported first.
-- A late batch only counts as coming straight after an oversized item, for the choice of its trial, if that item was sent alone. Either report can say so.
 - Unless the timings clearly show the cost per unit, a batch of several items weighs at most twice the heaviest of the last 16, whatever the factor, once it holds the fewest. A stall that the cost leaves out doesn't count. Items marked too large only count in the latest batch, and only until the next holds twice as many items. It may weigh more if it's a trial, or would meet the target even if all of their time were put down to weight.
-- Batches that are taken together don't compound their growth past what has worked. Once one has been accepted, a batch stops at the item that takes it past the factor times the heaviest accepted. Only the last 16 count for that, unless their timings clearly show the cost per unit, or the batch is still short of the fewest.
+- Batches that are taken together don't compound their growth past what has worked. A batch stops at the item that takes it past the factor times the heaviest accepted, and only the last 16 count for that, unless their timings clearly show the cost per unit, or the batch is still short of the fewest.
