@@ -124,11 +124,7 @@ pub fn only_the_last_batch_is_short(
   claim result
 
   var tuner = setup.tuner(), are_full = true
-  for item in 0..count {
-    invariant batchtuner.is_unhindered(tuner, weight) and tuner.fewest() == setup.min_items
-
-    tuner.add(item, weight)
-  }
+  for item in 0..count { tuner.add(item, weight) }
 
   for elapsed in timings {
     invariant batchtuner.is_unhindered(tuner, weight) or tuner.waiting().is_empty()
