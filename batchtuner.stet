@@ -522,10 +522,10 @@ fn Tuner.learn(edit self, tags: [Tag], results: [ItemResult], elapsed: Duration)
   proved require tags.sum(tag => tag.weight) <= Size.largest()
   claim identical(@refusals(), (old self).refusals())
 
-  work = Work.of(tags, results, @settings.fewest) else return
+  work = Work.of(tags, results, elapsed, @settings.fewest) else return
   @ceiling.record_fit(work.weight)
   @growth.record_accepted(work.weight)
-  @timings.record(@settings, work, @can_outgrow(work), elapsed)
+  @timings.record(@settings, work, @can_outgrow(work))
   @is_after_oversized = false
 }
 

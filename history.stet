@@ -42,8 +42,6 @@ pub fn History.new() -> History { History {} }
 
 pub fn History.recent(self) -> [Sample] { @samples.last_items(recent_count) }
 
-pub fn History.latest(self) -> Sample { @samples.last() else panic("a batch was timed") }
-
 // Says whether timings have been uneven for so long that no more can be kept.
 pub fn History.is_full(self) -> Bool { @samples.size >= long_count }
 

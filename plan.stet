@@ -61,10 +61,10 @@ pub fn Plan.of(fit: Fit, history: History, work: Work, target: Duration) -> Plan
 
 // Returns the most weight that the latest timings agree to, whatever the cost says.
 fn agreed_weight(fit: Fit, history: History, work: Work, target: Duration) -> Size {
-  if is_too_quick(history.latest(), fit.overhead) { return 0 }
+  if is_too_quick(work.sample(), fit.overhead) { return 0 }
 
   recent = history.recent()
-  var agreed = if is_too_slow(history, fit.cost, target) {
+  var agreed = if is_too_slow(work.sample(), recent, fit.cost, target) {
     heaviest_of(recent)
   } else {
     Size.largest()
@@ -101,11 +101,10 @@ fn brisk_weight(
 }
 
 // A gradual slowdown passes for overhead, until the latest batch is slower than that would explain.
-fn is_too_slow(history: History, cost: Cost, target: Duration) -> Bool {
-  latest = history.latest()
+fn is_too_slow(latest: Sample, recent: [Sample], cost: Cost, target: Duration) -> Bool {
   meant_seconds = cost.overhead_seconds + cost.seconds_for_items(target)
   latest.seconds > slow_batch_ratio * meant_seconds
-    or (latest.seconds > target.float_seconds() and is_slowed_by_weight(latest, history.recent()))
+    or (latest.seconds > target.float_seconds() and is_slowed_by_weight(latest, recent))
 }
 
 // Says whether no three timings in a row fit a line, among enough that a spell can't account for

@@ -32,17 +32,11 @@ pub fn Timings.record_offered(edit self, is_trial: Bool, is_growing: Bool) {
 }
 
 // can_grow says whether the receiver's limits leave room for a batch with one more item.
-pub fn Timings.record(
-  edit self,
-  settings: Settings,
-  work: Work,
-  can_grow: Bool,
-  elapsed: Duration,
-) {
+pub fn Timings.record(edit self, settings: Settings, work: Work, can_grow: Bool) {
   // A clock that was set back says nothing about the batch.
-  if elapsed < 0s { return }
+  if work.elapsed < 0s { return }
 
-  latest = Sample { weight: F64(work.timed_weight), seconds: elapsed.float_seconds() }
+  latest = work.sample()
   @is_confirmed = @is_confirmed_by(latest)
   if @history.record(latest, @fitted_overhead) is :sped_up { @fitted_overhead = 0.0 }
 

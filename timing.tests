@@ -53,9 +53,10 @@ fn Timings.record_whole(
     least_weight: 1,
     timed_weight: weight,
     timed_heaviest: heaviest,
+    elapsed,
   }
 
-  @record(one_second, work, can_grow: true, elapsed)
+  @record(one_second, work, can_grow: true)
 }
 
 // Sends equal items toward a target of 1s, at most doubling each batch.

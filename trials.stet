@@ -111,7 +111,7 @@ pub fn choose_trial(
   was_tried = history.recent().any(sample => sample.weight > sizes.tried_above)
   if was_tried or not would_repeat(work, planned, sizes.is_least) { return none }
   if sizes.is_least { return :pair(sizes.larger) }
-  if overhead_misses or is_worth_a_trial(fit, history, settings.target) {
+  if overhead_misses or is_worth_a_trial(fit, history, work, settings.target) {
     :larger(sizes.larger)
   } else {
     none
@@ -123,7 +123,7 @@ pub fn choose_trial(
 // trial, which would be heavier still.
 fn sets_its_own_weight(work: Work, fit: Fit, fewest: Count) -> Bool {
   (work.weight < 2 * work.heaviest or work.count <= fewest)
-    and F64(work.timed_weight) <= typical_ratio * fit.line.mean_weight
+    and work.sample().weight <= typical_ratio * fit.line.mean_weight
 }
 
 // Says whether the next batch would be like this one, if there were no trial.
@@ -136,10 +136,10 @@ fn would_repeat(work: Work, planned: Size, is_least: Bool) -> Bool {
 
 // Batches of several items that meet the target are the right size, whatever the overhead is. Their
 // trial only corrects the cost, so unless they're early, it waits until the smallest step will do.
-fn is_worth_a_trial(fit: Fit, history: History, target: Duration) -> Bool {
+fn is_worth_a_trial(fit: Fit, history: History, work: Work, target: Duration) -> Bool {
   line = fit.line
   noise = line.noise_at_least(history.least_noise())
-  is_early = max(line.mean_seconds, history.latest().seconds) + noise < target.float_seconds()
+  is_early = max(line.mean_seconds, work.sample().seconds) + noise < target.float_seconds()
   is_exact = not history.is_rounded and line.noise <= tolerance * line.mean_seconds
   is_early or (is_exact and not fit.is_confirmed)
 }

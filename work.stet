@@ -3,6 +3,7 @@
 
 must only panic explicitly
 
+import ./line { Sample }
 import ./marks { ItemResult, Tag }
 import ./weights { Count, Weight }
 
@@ -20,11 +21,12 @@ pub data Work {
   // unread, so its weight says nothing about time.
   timed_weight: Weight,
   timed_heaviest: Weight,
+  elapsed: Duration,
 }
 
 // Returns none if no item was accepted, since such a batch shows neither what fits nor what it
 // costs.
-pub fn Work.of(tags: [Tag], results: [ItemResult], fewest: Count) -> Work? {
+pub fn Work.of(tags: [Tag], results: [ItemResult], elapsed: Duration, fewest: Count) -> Work? {
   require tags.size == results.size
   proved require tags.sum(tag => tag.weight) <= Size.largest()
   claim (result is not none) == results.has(:accepted)
@@ -69,7 +71,11 @@ pub fn Work.of(tags: [Tag], results: [ItemResult], fewest: Count) -> Work? {
     timed_heaviest = max(timed_heaviest, tag.weight)
   }
 
-  Work { count, weight, heaviest, least_weight, timed_weight, timed_heaviest }
+  Work { count, weight, heaviest, least_weight, timed_weight, timed_heaviest, elapsed }
+}
+
+pub fn Work.sample(self) -> Sample {
+  Sample { weight: F64(@timed_weight), seconds: @elapsed.float_seconds() }
 }
 
 // Says whether any item was turned away as too large.
