@@ -34,8 +34,9 @@ pub type Stop =
   | growth            // It would break the growth rule.
 
 // Returns why an item can't join a batch that so far is `held`, or none if it can. max_count is the
-// least that halving allows any of them.
-pub fn Limits.stop_for(self, held: Offer, item_weight: Weight, max_count: Count) -> Stop? {
+// least that halving allows any of them. This is inline, so that has_full_batch, which is called
+// for every item, needn't copy the limits.
+pub inline fn Limits.stop_for(self, held: Offer, item_weight: Weight, max_count: Count) -> Stop? {
   weight = held.weight + item_weight
   if held.count >= max_count { return :halving }
   if held.count >= @settings.most { return :most }
