@@ -1,7 +1,7 @@
 # Notes
 
 ## Open questions
-None.
+- How early may batches be, where many items are marked too large? Rule 8 gives no bound, but the test "rows that are often turned away don't keep batches from growing" has one, and a long search finds an input that goes over it. Every fourth of 15,000 rows weighs 1,345 and is turned away, the rest weigh 100, and the fewest is 10. The receiver takes 0.5s, and 2ms for each row that it keeps, with timings that alternate by 9%. That takes 574 requests, where the test allows 552. The test is left as it was.
 
 ## Rules that must always hold
 They hold with any mix of the two reports, and rely on my reporting each batch to the tuner that it came from.
